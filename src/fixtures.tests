@@ -1,0 +1,27 @@
+// Short ways for tests to write plants.
+import ./plant { Parents, Plant, PlantId }
+
+pub fn id(number: Int) -> PlantId { PlantId(u32(number)) }
+
+pub fn wild(number: Int, species: Str) -> Plant {
+  Plant { id: id(number), name: "Plant {number}", origin: :species(species) }
+}
+
+pub fn bred(number: Int, seed: Int?, pollen: Int?) -> Plant {
+  parents = Parents { seed: seed.map(n => id(n)), pollen: pollen.map(n => id(n)) }
+  Plant { id: id(number), name: "Plant {number}", origin: :bred(parents) }
+}
+
+pub type Birth = wild(u8) | cross(u8, u8) | partly_known(u8?, u8?)
+pub type Births = List<Birth> where 1 <= it.size <= 12
+
+// Returns a family with no loops, in which each plant's id is its position.
+pub fn family(births: [Birth]) -> List<Plant> {
+  List.filled_by(births.size, at => match births[at] {
+    :wild(species) => wild(at, "Species {species % 3}")
+    _ if at == 0 => bred(at, none, none)
+    :cross(seed, pollen) => bred(at, Int(seed) % at, Int(pollen) % at)
+    :partly_known(seed, pollen) =>
+      bred(at, seed.map(n => Int(n) % at), pollen.map(n => Int(n) % at))
+  })
+}

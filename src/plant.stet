@@ -1,0 +1,32 @@
+// What the collector records about one plant.
+import ./season { Season }
+
+pub type PlantId = distinct u32
+pub type Name = Text where not it.is_blank(), "can't be blank"
+
+// A parent that's none is unknown. Both are the same plant after a self-pollination.
+pub data Parents { seed: PlantId? = none, pollen: PlantId? = none }
+
+pub type Origin = species(Name) | bred(Parents)
+
+pub data Plant {
+  id: PlantId,
+  name: Name,
+  origin: Origin,
+  season: Season = Season {},
+  // This is false for a plant that's only on record, such as a forebear or a friend's plant.
+  is_growing: Bool = true,
+}
+
+// A wild species has no parents on record.
+pub fn Plant.parents(self) -> Parents {
+  if @origin is :bred(parents) { parents } else { Parents {} }
+}
+
+pub fn Plant.is_child_of(self, id: PlantId) -> Bool {
+  claim result == (@origin is :bred(parents) and (parents.seed == id or parents.pollen == id))
+
+  @parents().seed == id or @parents().pollen == id
+}
+
+pub fn Parents.known(self) -> List<PlantId> { [@seed, @pollen].filter_map(parent => parent) }
