@@ -1,0 +1,136 @@
+// The exact fraction of an orchid that comes from each wild species. Each generation halves the
+// fractions, so they're counted in integers of any size, and no pedigree is too deep.
+import big { Nat, power }
+import unicode
+import ./pedigree { Pedigree }
+import ./plant { PlantId }
+
+pub type Source = species(Text) | unknown
+
+// The orchid is cut into 2^halvings equal parts, and each part belongs to one source.
+pub type Ancestry { pub readonly halvings: Size, parts: Map<Source, Nat> }
+  // The fractions add up to exactly one.
+  claim total(@parts) == power(2, @halvings)
+
+spec fn total(parts: Map<Source, Nat>) -> Int { parts.values().sum(count => count.value()) }
+
+spec fn parts_from(parts: Map<Source, Nat>, source: Source) -> Int {
+  if parts.get(source) is some(count) { count.value() } else { 0 }
+}
+
+pub fn Ancestry.pure(source: Source) -> Ancestry {
+  claim result.halvings == 0
+  claim every other: Source {
+    parts_from(result.parts, other) == if other == source { 1 } else { 0 }
+  }
+
+  var parts = Map<Source, Nat>()
+  parts[source] = Nat.from_u64(1)
+  Ancestry { halvings: 0, parts }
+}
+
+pub fn Ancestry.of_cross(seed: Ancestry, pollen: Ancestry) -> Ancestry {
+  // Each source's fraction is the mean of the parents' fractions. That goes for `unknown` too, so
+  // none of it passes to a species.
+  claim result.halvings == max(seed.halvings, pollen.halvings) + 1
+  claim every source: Source {
+    parts_from(result.parts, source)
+      == parts_from(seed.parts, source) * power(2, result.halvings - 1 - seed.halvings)
+        + parts_from(pollen.parts, source) * power(2, result.halvings - 1 - pollen.halvings)
+  }
+
+  finest = max(seed.halvings, pollen.halvings)
+  var parts = Map<Source, Nat>()
+  add_parts(edit parts, seed.parts, finest - seed.halvings)
+  add_parts(edit parts, pollen.parts, finest - pollen.halvings)
+  proof powers_multiply(seed.halvings, finest - seed.halvings)
+  proof powers_multiply(pollen.halvings, finest - pollen.halvings)
+  Ancestry { halvings: finest + 1, parts }
+}
+
+// Adds a parent's parts, after cutting each in half so many times.
+fn add_parts(edit parts: Map<Source, Nat>, parent: Map<Source, Nat>, halvings: Size) {
+  claim total(parts) == total(old parts) + total(parent) * power(2, halvings)
+  claim every source: Source {
+    parts_from(parts, source)
+      == parts_from(old parts, source) + parts_from(parent, source) * power(2, halvings)
+  }
+
+  for source, count in parent {
+    edit sum = parts.get_or_insert(source, Nat.zero())
+    sum = sum.add(count.shl(halvings))
+  }
+}
+
+proof fn powers_multiply(m: Int, n: Int) {
+  require m >= 0, n >= 0
+  claim power(2, m) * power(2, n) == power(2, m + n)
+}
+
+// Returns the ancestry of each of the pedigree's plants, in its order.
+pub fn trace_all(pedigree: Pedigree) -> List<Ancestry> {
+  var traced = List<Ancestry>()
+  for plant in pedigree.plants {
+    traced.push(match plant.origin {
+      :species(name) => Ancestry.pure(:species(botanical_spelling(name)))
+      :bred(parents) => Ancestry.of_cross(
+        of_parent(pedigree, traced, parents.seed),
+        of_parent(pedigree, traced, parents.pollen),
+      )
+    })
+  }
+
+  traced
+}
+
+fn of_parent(pedigree: Pedigree, traced: [Ancestry], parent: PlantId?) -> Ancestry {
+  id = parent else return Ancestry.pure(:unknown)
+  traced[pedigree.position(id)]
+}
+
+// Only the genus takes a capital. This also keeps "vanda  Dearei" from being a second species.
+fn botanical_spelling(name: Str) -> Text {
+  lower = unicode.words(unicode.name_key(name)).join(" ")
+  initial = unicode.first_graphemes(lower, 1)
+  unicode.upper(initial) + lower[initial.size..]
+}
+
+// One source's fraction, which is parts / 2^halvings.
+pub data Share { source: Source, parts: Nat, halvings: Size }
+
+// Lists the species from the largest share to the smallest, and then the unknown share, if any.
+pub fn Ancestry.shares(self) -> List<Share> {
+  claim result.sum(share => share.parts.value()) == power(2, @halvings)
+  claim every share in result { share.halvings == @halvings }
+
+  var shares = @parts.map((source, parts) => Share { source, parts, halvings: @halvings })
+  shares.sort_by(share => (share.source is :unknown, -share.approximate(), share.name()))
+  shares
+}
+
+pub fn Share.name(self) -> Text {
+  match @source {
+    :species(name) => name
+    :unknown => "unknown parentage"
+  }
+}
+
+// The exact fraction in its lowest terms, such as "3/8".
+pub fn Share.fraction(self) -> Text {
+  twos = @parts.trailing_zeros() else return "0"
+  if twos == @halvings { return "1" }
+  "{@parts.shr(twos)}/{Nat.from_u64(1).shl(@halvings - twos)}"
+}
+
+pub fn Share.approximate(self) -> F64 {
+  whole = Nat.from_u64(1).shl(@halvings)
+  @parts.to_integer().divide_to_float(whole.to_integer()) else panic("a share is at most one")
+}
+
+pub Share is Shown {
+  fn text(self) -> Text { "{@fraction()} {@name()}" }
+}
+
+pub Ancestry is Shown {
+  fn text(self) -> Text { @shares().map(share => "{share}").join(", ") }
+}
