@@ -1,5 +1,8 @@
-// Short ways for tests to write plants.
+// Short ways for tests to write records.
+import time { Date }
 import ./plant { Parents, Plant, PlantId }
+import ./season { Season }
+import ./timing { Packet }
 
 pub fn id(number: Int) -> PlantId { PlantId(u32(number)) }
 
@@ -24,4 +27,14 @@ pub fn family(births: [Birth]) -> List<Plant> {
     :partly_known(seed, pollen) =>
       bred(at, seed.map(n => Int(n) % at), pollen.map(n => Int(n) % at))
   })
+}
+
+pub fn day(text: Str) -> Date { Date.read(text) else panic("it isn't a date") }
+
+pub fn flowering(number: Int, months: Str) -> Plant {
+  Plant { ..wild(number, "Species {number}"), season: Season.read(months) else panic("not months") }
+}
+
+pub fn packet(donor: Int, collected: Str, keeping_days: Size) -> Packet {
+  Packet { donor: id(donor), collected: day(collected), keeping_days }
 }

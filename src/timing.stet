@@ -1,0 +1,76 @@
+// When a cross can next be made, with fresh pollen or with stored pollen.
+import time { Date, days_between }
+import ./plant { Plant, PlantId }
+
+// `keeping_days` is the collector's own figure for this packet.
+pub data Packet { donor: PlantId, collected: Date, keeping_days: Size }
+
+// This is 0 on the packet's last good day, and negative after it.
+pub fn Packet.days_left(self, date: Date) -> Int { @keeping_days - days_between(@collected, date) }
+
+pub fn Packet.is_good_on(self, date: Date) -> Bool { 0 <= @days_left(date) <= @keeping_days }
+
+pub type Pollen = fresh | stored(Packet)
+
+// `date` is today, or the first day of a later month.
+pub data Chance { date: Date, pollen: Pollen }
+
+// What the collector needs on the day: a seed parent in flower, and either a flower on the pollen
+// parent, or its pollen from a packet that she has already and that hasn't been kept too long.
+pub spec fn is_workable(
+  chance: Chance,
+  seed: Plant,
+  donor: Plant,
+  packets: [Packet],
+  today: Date,
+) -> Bool {
+  month = chance.date.month
+  has_pollen = match chance.pollen {
+    :fresh => donor.is_growing and donor.season.flowers[month - 1]
+    :stored(packet) => packets.has(packet)
+      and packet.donor == donor.id
+      and 0 <= days_between(packet.collected, today) <= packet.keeping_days
+      and 0 <= days_between(packet.collected, chance.date) <= packet.keeping_days
+  }
+
+  chance.date >= today and seed.is_growing and seed.season.flowers[month - 1] and has_pollen
+}
+
+// Returns the earliest chance. Fresh pollen wins a tie.
+pub fn next_chance(seed: Plant, donor: Plant, packets: [Packet], today: Date) -> Chance? {
+  claim if result is some(chance) { is_workable(chance, seed, donor, packets, today) }
+
+  if not seed.is_growing { return none }
+  first_bloom = try next_day_where(today, month => seed.season.has(month))
+  together = next_day_where(today, month => {
+    donor.is_growing and donor.season.has(month) and seed.season.has(month)
+  })
+
+  if together != first_bloom
+      and best_packet(packets, donor.id, today, first_bloom) is some(packet) {
+    return Chance { date: first_bloom, pollen: :stored(packet) }
+  }
+
+  Chance { date: try together, pollen: :fresh }
+}
+
+// Of the packets that would do, this picks the one that runs out first.
+fn best_packet(packets: [Packet], donor: PlantId, today: Date, needed: Date) -> Packet? {
+  packets
+    .filter(
+      packet => packet.donor == donor and packet.is_good_on(today) and packet.is_good_on(needed)
+    )
+    .min_by(packet => packet.days_left(today))
+}
+
+// Returns the first day, from today on, that's in a suitable month.
+fn next_day_where(today: Date, suits: fn(time.Month) -> Bool) -> Date? {
+  if suits(today.month) { return today }
+  for ahead in 1..12 {
+    month = (today.month - 1 + ahead) % 12 + 1
+    year = try time.Year.of(if month > today.month { today.year } else { today.year + 1 })
+    if suits(month) { return Date { year, month, day: 1 } }
+  }
+
+  none
+}
