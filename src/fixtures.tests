@@ -1,6 +1,7 @@
 // Short ways for tests to write records.
 import time { Date }
 import ./plant { Parents, Plant, PlantId }
+import ./pod { Pod, PodNumber, Status }
 import ./season { Season }
 import ./timing { Packet }
 
@@ -37,4 +38,16 @@ pub fn flowering(number: Int, months: Str) -> Plant {
 
 pub fn packet(donor: Int, collected: Str, keeping_days: Size) -> Packet {
   Packet { donor: id(donor), collected: day(collected), keeping_days }
+}
+
+pub fn attempt(number: Int, seed: Int, pollen: Int, status: Status) -> Pod {
+  Pod {
+    number: PodNumber(u32(number)),
+    seed_parent: id(seed),
+    pollen_parent: id(pollen),
+    pollinated: day("2027-01-01"),
+    first_check: day("2027-01-15"),
+    ripe: day("2027-05-01"),
+    status,
+  }
 }

@@ -1,0 +1,41 @@
+// Whether a cross is worth making, given its timing and what came of earlier attempts.
+import time { Date }
+import ./plant { Plant, PlantId }
+import ./pod { Pod }
+import ./timing { Chance, Packet }
+
+const failures_to_give_up = 3
+
+pub type Advice =
+  | suggested(chance: Chance, failures: Int)
+  | pod_on_plant
+  | already_made
+  | keeps_failing
+  | no_chance
+
+pub fn advise(seed: Plant, donor: Plant, packets: [Packet], pods: [Pod], today: Date) -> Advice {
+  claim if result is :suggested(chance, _) {
+    timing.is_workable(chance, seed, donor, packets, today)
+  }
+
+  // She's never told to spend a flower on a cross that's under way or has given seed.
+  claim every pod in pods {
+    if result is :suggested(_, _) and pod.seed_parent == seed.id and pod.pollen_parent == donor.id {
+      pod.status is :failed
+    }
+  }
+
+  tried = attempts(pods, seed.id, donor.id)
+  if tried.any(pod => pod.status.is_on_plant) { return :pod_on_plant }
+  if tried.any(pod => pod.status is :gave_seed) { return :already_made }
+
+  // Every attempt that's left is a failure.
+  if tried.size >= failures_to_give_up { return :keeps_failing }
+  chance = timing.next_chance(seed, donor, packets, today) else return :no_chance
+  :suggested(chance, tried.size)
+}
+
+// The reverse cross isn't counted, since a cross often takes in one direction only.
+pub fn attempts(pods: [Pod], seed: PlantId, donor: PlantId) -> List<Pod> {
+  pods.filter(pod => pod.seed_parent == seed and pod.pollen_parent == donor)
+}
