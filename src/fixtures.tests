@@ -1,7 +1,10 @@
 // Short ways for tests to write records.
+import json
 import time { Date }
+import ./collection { Collection }
 import ./plant { Parents, Plant, PlantId }
 import ./pod { Pod, PodNumber, Status }
+import ./records { Records }
 import ./season { Season }
 import ./timing { Packet }
 
@@ -51,3 +54,7 @@ pub fn attempt(number: Int, seed: Int, pollen: Int, status: Status) -> Pod {
     status,
   }
 }
+
+pub const sample_json: [u8] = embed "../sample/collection.json"
+
+pub fn sample() -> Collection { Collection.of(json.decode_saved<Records>(sample_json)) }

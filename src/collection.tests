@@ -1,0 +1,53 @@
+import ./fixtures { attempt, bred, id, packet, sample, wild }
+import ./records { Change }
+
+fn refusal(change: Change) -> Text? {
+  before = sample()
+  _ = Collection.of(before.records.after(change)) catch e { return e.reason }
+  none
+}
+
+test "a cross in the sample has both parents' species, and its unknown share" {
+  expect "{sample().cross_ancestry(id(7), id(9))}"
+    == "1/4 Papilionanthe teres, 1/4 Vanda dearei, 1/8 Papilionanthe hookeriana, "
+      + "1/8 Vanda insignis, 1/4 unknown parentage"
+}
+
+test "a plant can't be given its grandchild as a parent, or another plant's name" {
+  expect refusal(:put_plant(bred(1, none, 9))) == "A plant can't be its own ancestor."
+  expect refusal(:put_plant(Plant { ..wild(10, "A"), name: "mandai pink" }))
+    == "There's already a plant called mandai pink."
+}
+
+test "a plant can be deleted only if nothing refers to it" {
+  expect refusal(:remove_plant(id(5)))
+    == "This plant can't be deleted: it's a parent of Pda. Tan Chay Yan."
+  expect refusal(:remove_plant(id(9))) == "This plant can't be deleted: it's a parent of pod 4."
+
+  stored = Records { plants: [wild(1, "A")], packets: [packet(1, "2027-01-01", 9)] }
+  expect stored.after(:remove_plant(id(1))) fails Refusal { .. }
+  expect stored.after(:remove_packet(0)).after(:remove_plant(id(1))) == Records {}
+}
+
+test "pollen and pods have to name plants that are on record, and a pod's number is its own" {
+  expect refusal(:add_packet(packet(99, "2027-01-01", 9)))
+    == "Some pollen comes from a plant that isn't on record."
+  expect refusal(:put_pod(each(attempt(5, 1, 99, :failed), attempt(5, 99, 1, :failed))))
+    == "A pod has a parent that isn't on record."
+
+  pod = attempt(1, 1, 1, :failed)
+  expect Collection.of(Records { plants: [wild(1, "A")], pods: [pod, pod] }) fails Refusal { .. }
+}
+
+test "a plant that she doesn't grow is a pollen parent once its pollen is stored" {
+  before = sample()
+  expect not before.pollen_parents.has(id(4))
+  after = Collection.of(before.records.after(:add_packet(packet(4, "2027-01-01", 90))))
+  expect after.pollen_parents.has(id(4)) and not after.seed_parents.has(id(4))
+}
+
+test "new records are numbered after the highest in use" {
+  expect Records {}.next_plant_id() == id(1)
+  expect Records { plants: [wild(7, "A"), wild(2, "B")] }.next_plant_id() == id(8)
+  expect Records { plants: [wild(0xffff_ffff, "A")] }.next_plant_id() fails Refusal { .. }
+}
