@@ -87,6 +87,13 @@ pub fn Collection.cross_name(self, seed: PlantId?, pollen: PlantId?) -> Text {
   "{@name(seed)} × {@name(pollen)}"
 }
 
+pub fn Collection.parentage(self, plant: Plant) -> Text {
+  match plant.origin {
+    :species(_) => "wild species"
+    :bred(parents) => @cross_name(parents.seed, parents.pollen)
+  }
+}
+
 pub fn Collection.ancestry(self, id: PlantId) -> read Ancestry {
   @ancestries[@pedigree.position(id)]
 }

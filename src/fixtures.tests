@@ -1,5 +1,6 @@
 // Short ways for tests to write records.
 import json
+import system { FakeDisk }
 import time { Date }
 import ./collection { Collection }
 import ./plant { Parents, Plant, PlantId }
@@ -58,3 +59,10 @@ pub fn attempt(number: Int, seed: Int, pollen: Int, status: Status) -> Pod {
 pub const sample_json: [u8] = embed "../sample/collection.json"
 
 pub fn sample() -> Collection { Collection.of(json.decode_saved<Records>(sample_json)) }
+
+// The sample collection is in the folder "sample".
+pub fn sample_disk() -> FakeDisk {
+  var disk = FakeDisk.new()
+  disk.files["sample/collection.json"] = copy sample_json
+  disk
+}

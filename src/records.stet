@@ -11,6 +11,10 @@ pub Records is Json { is_saved = true }
 // Why something wasn't accepted, in a sentence for the collector.
 pub data Refusal { reason: Text }
 
+pub Refusal is Shown {
+  fn text(self) -> Text { @reason }
+}
+
 // A `put` replaces the record that has the same id or number, or else adds one. A packet has no
 // number, and is known by its position.
 pub type Change =

@@ -1,0 +1,28 @@
+// Runs the screen with no terminal, on 8 January 2027.
+import extra/term_ui as ui
+import ../fixtures { day }
+import ../studbook { Studbook }
+import ./app { App }
+import ./view
+
+pub const down = "\x1b[B"
+
+// `text` and `highlighted` are from the last frame.
+pub data Driver { app: App, session: ui.Session, text: Text = "", highlighted: Text = "" }
+
+pub fn Driver.new(folder: Path = "sample", size: (Int, Int) = (80, 24)) -> Driver {
+  app = App { book: Studbook.open(folder), today: day("2027-01-08") }
+  var driver = Driver { app, session: ui.Session.new(size) }
+  driver.press("")
+  driver
+}
+
+pub fn Driver.press(edit self, keys: Str) {
+  @session.send_keys(keys, uses_alt: false)
+  frame = @session.render((edit provider) => with ui.View = edit provider { view.show(edit @app) })
+  @text = frame.text()
+  @highlighted = ui.highlighted_text(frame)
+}
+
+// Runs of spaces don't matter.
+pub fn Driver.shows(self, words: Str) -> Bool { @text.words().list().join(" ").contains(words) }

@@ -1,0 +1,6 @@
+// Color only adds emphasis. Everything is also told by a mark or a word.
+import extra/tui { Style }
+
+pub const plain = Style {}
+pub const muted = Style { dim: true }
+pub const heading = Style { color: :magenta, bold: true }

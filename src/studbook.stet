@@ -1,0 +1,60 @@
+// The collection, and the folder that it's kept in. A change takes effect only once it's saved.
+import io
+import json
+import ./collection { Collection }
+import ./records { Change, Records, Refusal }
+
+// The screen copies its state for each key, so the large values are shared.
+pub type Studbook {
+  folder: Path,
+  pub readonly collection: Frozen<Collection>,
+  earlier: List<Frozen<Records>> = [],
+}
+
+// The caller has to hold the folder's lock for as long as it uses the result.
+pub fn Studbook.open(folder: Path) -> Studbook {
+  Studbook { folder, collection: Frozen.of(Collection.of(load(folder))) }
+}
+
+fn load(folder: Path) -> Records {
+  saved = io.read("{folder}/collection.json") catch io.Error { reason: :missing, .. } {
+    return Records {}
+  }
+
+  json.decode_saved<Records>(saved) catch e {
+    // The error's own text hides a misspelled field's name, which she needs to mend the file.
+    fail Refusal { reason: if e.path.is_empty() { "{e}" } else { "{e.path}: {e.reason}" } }
+  }
+}
+
+fn save(folder: Path, records: Records) {
+  claim if succeeds { io.save returned _ }
+
+  io.save("{folder}/collection.json", json.pretty(json.encode(records)) + "\n") catch e {
+    fail Refusal { reason: "Not saved: {e.unquoted()}" }
+  }
+}
+
+pub fn Studbook.apply(edit self, change: Change) {
+  before = copy @collection.records
+  @adopt(before.after(change))
+  @earlier.push(Frozen.of(before))
+}
+
+pub fn Studbook.undo(edit self) {
+  before = @earlier.last() else fail Refusal { reason: "There's nothing to undo." }
+  @adopt(copy before.value)
+  _ = @earlier.pop()
+}
+
+fn Studbook.adopt(edit self, records: Records) {
+  claim if succeeds {
+    save(records: records) returned _ and @collection.records == records
+  }
+
+  claim if fails { @collection.records == old @collection.records }
+
+  checked = Collection.of(records)
+  save(@folder, records)
+  @collection = Frozen.of(checked)
+}
