@@ -1,8 +1,42 @@
-// The state of the screen: which page is open, and what's selected on it.
+// The state of the screen: what's open, and what's selected.
 import time { Date }
 import ../collection { Collection }
+import ../records { Change, Refusal }
 import ../studbook { Studbook }
+import ./dialogs { Dialog }
 
-pub data App { book: Studbook, today: Date, plant_row: Size = 0 }
+// A notice stays until the next key.
+pub data Notice { text: Text, is_refusal: Bool = false }
+
+pub data App {
+  book: Studbook,
+  today: Date,
+  plant_row: Size = 0,
+  dialog: Dialog? = none,
+  notice: Notice? = none,
+}
 
 pub fn App.collection(self) -> read Collection { @book.collection.value }
+
+pub fn App.apply(edit self, change: Change) {
+  @book.apply(change)
+  @dialog = none
+  @notice = Notice { text: "Saved." }
+  @select_changed(change)
+}
+
+// The lists are sorted, so a record can move when it changes.
+fn App.select_changed(edit self, change: Change) {
+  if change is :put_plant(plant) {
+    @plant_row = @collection().by_name.find(plant.id) else panic("the plant was just saved")
+  }
+}
+
+pub fn App.undo(edit self) {
+  @book.undo() catch e { return @refuse(e) }
+  @notice = Notice { text: "Undid the last change." }
+}
+
+pub fn App.refuse(edit self, refusal: Refusal) {
+  @notice = Notice { text: refusal.reason, is_refusal: true }
+}

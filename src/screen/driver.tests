@@ -26,3 +26,9 @@ pub fn Driver.press(edit self, keys: Str) {
 
 // Runs of spaces don't matter.
 pub fn Driver.shows(self, words: Str) -> Bool { @text.words().list().join(" ").contains(words) }
+
+// Types over the open form's fields, from the one that has the focus, and then presses Enter. A
+// field that's given as "=" is left as it is.
+pub fn Driver.fill(edit self, fields: [Str]) {
+  @press(fields.map(field => if field == "=" { Text() } else { "\x15{field}" }).join("\t") + "\r")
+}

@@ -1,6 +1,7 @@
 // The list of plants, including the forebears that she doesn't grow.
 import extra/term_ui as ui
 import ./app { App }
+import ./plant_form { PlantForm }
 import ./styles
 
 const columns = [
@@ -28,7 +29,17 @@ pub fn show(edit app: App) {
     },
   )
 
+  if ui.is_pressed(:char('a'), help: "add") { app.dialog = :plant(PlantForm {}) }
+
   id = collection.by_name.get(app.plant_row) else return
+  if ui.is_pressed(:char('e'), help: "edit") or ui.is_pressed(:enter) {
+    app.dialog = :plant(PlantForm.of(collection.plant(id), collection.value))
+  }
+
+  if ui.is_pressed(:char('d'), help: "delete") {
+    app.dialog = :delete(collection.name(id), :remove_plant(id))
+  }
+
   ui.panel(collection.name(id), height: :fixed(6), padding: (1, 0), () => {
     ui.text(collection.parentage(collection.plant(id)))
     ui.text("Ancestry: {collection.ancestry(id)}")

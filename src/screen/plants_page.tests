@@ -1,4 +1,5 @@
-import ../fixtures { sample_disk }
+import io
+import ../fixtures { sample, sample_disk }
 import ./driver { Driver, down }
 
 with Fs, Disk, FileInfo, FileControl = sample_disk()
@@ -9,4 +10,81 @@ test "plants are listed by name, with the ancestry of the one that's selected" {
   screen.press(down)
   expect screen.highlighted.contains("Josephine") and screen.highlighted.contains("not grown")
   expect screen.shows("Ancestry: 1/2 Papilionanthe teres, 1/2 Vanda insignis")
+}
+
+test "plants are added to an empty collection, with parents given by part of a name" {
+  io.make_folders("new")
+  var screen = Driver.new("new")
+  screen.press("aBorneo\tVanda dearei\t\t\tjul-sep\r")
+  screen.press("aquince\t\tborn")
+  expect screen.shows("→ Borneo")
+  screen.press("\t\t1 2\t \r")
+  expect screen.highlighted.contains("quince") and screen.highlighted.contains("not grown")
+  expect screen.shows("Ancestry: 1/2 Vanda dearei, 1/2 unknown parentage")
+  expect Driver.new("new").shows("Borneo wild species Jul-Sep quince Borneo × unknown")
+}
+
+test "a form that's refused stays open and says why" {
+  (keys, reason) = each(
+    (" ", "A plant needs a name."),
+    ("MANDAI PINK", "There's already a plant called"),
+    ("New\t\tzzz", "No plant is called zzz."),
+    ("New\t\tple.", "Several plants match"),
+    ("New\tVanda\tmandai", "not both"),
+    ("New\t\t\t\tspring", "Write months like"),
+  )
+
+  var screen = Driver.new()
+  screen.press("a{keys}\r")
+  expect screen.shows(reason) and screen.app.dialog is not none
+  expect screen.app.collection().records == sample().records
+}
+
+test "a whole name can be chosen though a longer one contains it" {
+  var screen = Driver.new()
+  screen.press("aMandai\raNew\t\tmandai\r")
+  expect screen.shows("New Mandai × unknown")
+}
+
+test "a correction can't make a plant its own ancestor" {
+  var screen = Driver.new()
+  screen.press("{down.repeat(5)}e")
+  screen.fill(["=", "", "mandai"])
+  expect screen.shows("A plant can't be its own ancestor.")
+  screen.press("\x1b")
+  expect screen.app.dialog is none and screen.app.collection().records == sample().records
+}
+
+test "a correction reaches a plant's descendants" {
+  var screen = Driver.new()
+  screen.press("{down.repeat(5)}e")
+  screen.fill(["Zed", ""])
+  screen.press("\x1b[H")
+  expect screen.shows("Ancestry: 1/4 Papilionanthe hookeriana, 3/4 unknown parentage")
+}
+
+test "saving a form as it opened changes nothing" {
+  var screen = Driver.new()
+  screen.press("e\r{down}".repeat(9))
+  expect screen.app.dialog is none and screen.app.collection().records == sample().records
+}
+
+test "a plant is deleted after a question, and undo brings it back" {
+  var screen = Driver.new()
+  screen.press("aZed\rd")
+  expect screen.shows("Delete Zed?")
+  screen.press("\r")
+  expect not screen.shows("Zed")
+  screen.press("u")
+  expect screen.shows("Zed")
+}
+
+test "a form can be sent again after a full disk" {
+  var screen = Driver.new()
+  Fs.free_bytes = 0
+  screen.press("aZed\r")
+  expect screen.shows("Not saved")
+  Fs.free_bytes = 1_000_000
+  screen.press("\r")
+  expect Driver.new().shows("Zed")
 }

@@ -4,3 +4,5 @@ import extra/tui { Style }
 pub const plain = Style {}
 pub const muted = Style { dim: true }
 pub const heading = Style { color: :magenta, bold: true }
+pub const good = Style { color: :green, bold: true }
+pub const bad = Style { color: :red }

@@ -1,0 +1,52 @@
+// The boxes that open over a page. A form that's refused stays open, with what was typed.
+import extra/term_ui as ui
+import ../records { Change, Records }
+import ./app { App }
+import ./plant_form { PlantForm }
+import ./styles
+
+pub type Dialog = plant(PlantForm) | delete(what: Text, change: Change)
+
+table title(dialog: Dialog) -> Text {
+  :plant(_)     => "Plant"
+  :delete(_, _) => "Delete"
+}
+
+pub fn show(edit app: App) {
+  var dialog = app.dialog else return
+  ui.dialog("dialog", title(dialog), width: :fixed(70), () => ui.column(padding: (1, 0), () => {
+    is_entered = dialog.show_fields(app.collection().records)
+    app.dialog = dialog
+    ui.text(app.notice?.text else " ", style: styles.bad)
+    if is_entered or ui.is_pressed(:enter) {
+      app.apply(dialog.read(app)) catch e { app.refuse(e) }
+    }
+
+    if ui.is_pressed(:escape) { app.dialog = none }
+    ui.label(
+      if dialog is :delete(_, _) {
+        "Enter delete  Esc keep"
+      } else {
+        "Tab next field  Enter done  Esc cancel"
+      },
+      style: styles.muted,
+    )
+  }))
+}
+
+fn Dialog.show_fields(edit self, records: Records) -> Bool {
+  match edit self {
+    :plant(form) => form.show(records.plants)
+    :delete(what, _) => {
+      ui.text("Delete {what}?")
+      false
+    }
+  }
+}
+
+fn Dialog.read(self, app: App) -> Change {
+  match self {
+    :plant(form) => form.read(app.collection().records)
+    :delete(_, change) => change
+  }
+}

@@ -1,0 +1,58 @@
+// The fields that forms are made of, and how what's typed in them is read.
+import unicode
+import extra/term_ui as ui
+import ../plant { Plant, PlantId }
+import ../records { Refusal }
+import ./styles
+
+// Returns true when Enter is pressed in the field.
+pub fn text_field(title: Str, edit value: Text, hint: Str) -> Bool {
+  var is_entered = false
+  field_row(title, () => is_entered = ui.text_input(title, edit value, placeholder: hint))
+  is_entered
+}
+
+// Shows which plants match as she types, so that she sees what a part of a name will stand for.
+pub fn plant_field(title: Str, edit value: Text, hint: Str, plants: [Plant]) -> Bool {
+  is_entered = text_field(title, edit value, hint)
+  if not value.is_blank() and not plants.any(plant => plant.name == value) {
+    names = matching(plants, value).map(plant => plant.name)
+    found: Text = if names.is_empty() { "no such plant" } else { names.join(" or ") }
+    field_row("", () => ui.label("→ {found}", style: styles.muted))
+  }
+
+  is_entered
+}
+
+// The control has to be named after the title.
+pub fn field_row(title: Str, control: fn()) {
+  ui.row(() => {
+    style = if ui.has_focus(title) { styles.heading } else { styles.plain }
+    ui.label(title, style: style, width: :fixed(20))
+    control()
+  })
+}
+
+// A whole name wins over the longer names that contain it.
+fn matching(plants: [Plant], typed: Str) -> List<Plant> {
+  key = unicode.name_key(typed)
+  found = plants.filter(plant => unicode.name_key(plant.name).contains(key))
+  if found.first_where(plant => unicode.name_key(plant.name) == key) is some(exact) {
+    return [exact]
+  }
+
+  found
+}
+
+// Returns none if the field is blank.
+pub fn read_plant(plants: [Plant], typed: Str) -> PlantId? {
+  name = unicode.trim(typed)
+  if name.is_empty() { return none }
+  match matching(plants, name) {
+    [plant] => plant.id
+    [] => fail Refusal {
+      reason: "No plant is called {name}. Add it first, even if you don't grow it.",
+    }
+    else => fail Refusal { reason: "Several plants match {name}. Type more of the name." }
+  }
+}
