@@ -4,6 +4,12 @@ import ../collection { Collection }
 import ../records { Change, Refusal }
 import ../studbook { Studbook }
 import ./dialogs { Dialog }
+import ./grid { Grid }
+
+pub table Page | key: Char | title: Str {
+  crosses      | '1'       | "Crosses"
+  plants       | '2'       | "Plants"
+}
 
 // A notice stays until the next key.
 pub data Notice { text: Text, is_refusal: Bool = false }
@@ -11,6 +17,8 @@ pub data Notice { text: Text, is_refusal: Bool = false }
 pub data App {
   book: Studbook,
   today: Date,
+  page: Page = :crosses,
+  grid: Grid = Grid {},
   plant_row: Size = 0,
   dialog: Dialog? = none,
   notice: Notice? = none,

@@ -4,8 +4,14 @@ import ./driver { Driver, down }
 
 with Fs, Disk, FileInfo, FileControl = sample_disk()
 
+fn open_page(folder: Path = "sample") -> Driver {
+  var screen = Driver.new(folder)
+  screen.press("2")
+  screen
+}
+
 test "plants are listed by name, with the ancestry of the one that's selected" {
-  var screen = Driver.new()
+  var screen = open_page()
   expect screen.shows("Mandai Pink Ple. Miss Joaquim × unknown May, Nov-Jan")
   screen.press(down)
   expect screen.highlighted.contains("Josephine") and screen.highlighted.contains("not grown")
@@ -14,14 +20,14 @@ test "plants are listed by name, with the ancestry of the one that's selected" {
 
 test "plants are added to an empty collection, with parents given by part of a name" {
   io.make_folders("new")
-  var screen = Driver.new("new")
+  var screen = open_page("new")
   screen.press("aBorneo\tVanda dearei\t\t\tjul-sep\r")
   screen.press("aquince\t\tborn")
   expect screen.shows("→ Borneo")
   screen.press("\t\t1 2\t \r")
   expect screen.highlighted.contains("quince") and screen.highlighted.contains("not grown")
   expect screen.shows("Ancestry: 1/2 Vanda dearei, 1/2 unknown parentage")
-  expect Driver.new("new").shows("Borneo wild species Jul-Sep quince Borneo × unknown")
+  expect open_page("new").shows("Borneo wild species Jul-Sep quince Borneo × unknown")
 }
 
 test "a form that's refused stays open and says why" {
@@ -34,20 +40,20 @@ test "a form that's refused stays open and says why" {
     ("New\t\t\t\tspring", "Write months like"),
   )
 
-  var screen = Driver.new()
+  var screen = open_page()
   screen.press("a{keys}\r")
   expect screen.shows(reason) and screen.app.dialog is not none
   expect screen.app.collection().records == sample().records
 }
 
 test "a whole name can be chosen though a longer one contains it" {
-  var screen = Driver.new()
+  var screen = open_page()
   screen.press("aMandai\raNew\t\tmandai\r")
   expect screen.shows("New Mandai × unknown")
 }
 
 test "a correction can't make a plant its own ancestor" {
-  var screen = Driver.new()
+  var screen = open_page()
   screen.press("{down.repeat(5)}e")
   screen.fill(["=", "", "mandai"])
   expect screen.shows("A plant can't be its own ancestor.")
@@ -56,7 +62,7 @@ test "a correction can't make a plant its own ancestor" {
 }
 
 test "a correction reaches a plant's descendants" {
-  var screen = Driver.new()
+  var screen = open_page()
   screen.press("{down.repeat(5)}e")
   screen.fill(["Zed", ""])
   screen.press("\x1b[H")
@@ -64,13 +70,13 @@ test "a correction reaches a plant's descendants" {
 }
 
 test "saving a form as it opened changes nothing" {
-  var screen = Driver.new()
+  var screen = open_page()
   screen.press("e\r{down}".repeat(9))
   expect screen.app.dialog is none and screen.app.collection().records == sample().records
 }
 
 test "a plant is deleted after a question, and undo brings it back" {
-  var screen = Driver.new()
+  var screen = open_page()
   screen.press("aZed\rd")
   expect screen.shows("Delete Zed?")
   screen.press("\r")
@@ -80,11 +86,11 @@ test "a plant is deleted after a question, and undo brings it back" {
 }
 
 test "a form can be sent again after a full disk" {
-  var screen = Driver.new()
+  var screen = open_page()
   Fs.free_bytes = 0
   screen.press("aZed\r")
   expect screen.shows("Not saved")
   Fs.free_bytes = 1_000_000
   screen.press("\r")
-  expect Driver.new().shows("Zed")
+  expect open_page().shows("Zed")
 }

@@ -6,3 +6,6 @@ pub const muted = Style { dim: true }
 pub const heading = Style { color: :magenta, bold: true }
 pub const good = Style { color: :green, bold: true }
 pub const bad = Style { color: :red }
+pub const later = Style { color: :yellow }
+pub const under_way = Style { color: :cyan }
+pub const open_tab = Style { ..heading, underline: true }

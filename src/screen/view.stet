@@ -1,6 +1,7 @@
 // The whole screen: the open page, what surrounds it, and the keys that work on every page.
 import extra/term_ui as ui
-import ./app { App }
+import ./app { App, Page }
+import ./crosses_page
 import ./dialogs
 import ./plants_page
 import ./styles
@@ -11,19 +12,32 @@ pub fn show(edit app: App) {
     false
   })
 
-  ui.row(() => {
-    ui.label("Orchid Crossing Table", style: styles.heading)
-    ui.spacer()
-    ui.label("{app.today}")
-  })
-
-  plants_page.show(edit app)
-  if app.dialog is none and app.notice is some(notice) {
-    ui.text(notice.text, style: if notice.is_refusal { styles.bad } else { styles.good })
+  show_tabs(edit app)
+  match app.page {
+    :crosses => crosses_page.show(edit app)
+    :plants => plants_page.show(edit app)
   }
 
   if ui.is_pressed(:char('u'), help: "undo") { app.undo() }
   if ui.is_pressed(:char('q'), help: "quit") { ui.quit() }
-  ui.key_help()
+  if app.dialog is none and app.notice is some(notice) {
+    ui.text(notice.text, style: if notice.is_refusal { styles.bad } else { styles.good })
+  } else {
+    ui.key_help()
+  }
+
   dialogs.show(edit app)
+}
+
+fn show_tabs(edit app: App) {
+  ui.row(gap: 2, () => {
+    for page in Page.all {
+      style = if page == app.page { styles.open_tab } else { styles.muted }
+      ui.label("{page.key} {page.title}", style: style)
+      if ui.is_pressed(:char(page.key)) { app.page = page }
+    }
+
+    ui.spacer()
+    ui.label("{app.today}")
+  })
 }

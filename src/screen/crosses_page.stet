@@ -1,0 +1,51 @@
+// The crossing table, and what can be done with the selected cross.
+import extra/term_ui as ui
+import ../plant { PlantId }
+import ../records { Refusal }
+import ./app { App }
+import ./grid
+import ./plant_form { PlantForm }
+import ./styles
+
+pub fn show(edit app: App) {
+  collection = app.book.collection
+  (seed, donor) = app.grid.selection(collection.value) else return show_welcome(edit app)
+  app.grid.show(collection.value, app.today)
+  ui.label(grid.legend, style: styles.muted)
+
+  if ui.is_pressed(:char('n'), help: "next") { select_next_suggestion(edit app, seed) }
+  if ui.is_pressed(:char('r'), help: "reverse") { select_reverse(edit app, seed, donor) }
+  if ui.is_pressed(:char('a')) { app.dialog = :plant(PlantForm {}) }
+}
+
+fn show_welcome(edit app: App) {
+  ui.spacer()
+  ui.text("The table has a row and a column for each plant that you grow.", align: :center)
+  ui.text("Press a to add one.", align: :center)
+  ui.spacer()
+  if ui.is_pressed(:char('a'), help: "add a plant") { app.dialog = :plant(PlantForm {}) }
+}
+
+// Goes along the row, and round to its start.
+fn select_next_suggestion(edit app: App, seed: PlantId) {
+  collection = app.book.collection
+  donors = collection.pollen_parents
+  start = app.grid.columns.position(donors)
+  for step in 1..=donors.size {
+    donor = donors[(start + step) % donors.size]
+    if collection.advise(seed, donor, app.today) is :suggested(_, _) {
+      return app.grid.columns.select(donor)
+    }
+  }
+
+  app.refuse(Refusal { reason: "No cross is suggested for this seed parent." })
+}
+
+fn select_reverse(edit app: App, seed: PlantId, donor: PlantId) {
+  if not app.collection().plant(donor).is_growing {
+    return app.refuse(Refusal { reason: "A plant that you don't grow can't carry a pod." })
+  }
+
+  app.grid.rows.select(donor)
+  app.grid.columns.select(seed)
+}

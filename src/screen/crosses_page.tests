@@ -1,0 +1,43 @@
+import io
+import ../fixtures { id, sample_disk }
+import ./driver { Driver }
+
+with Fs, Disk, FileInfo, FileControl = sample_disk()
+
+fn selected(screen: Driver) -> Text {
+  collection = screen.app.collection()
+  (seed, donor) = screen.app.grid.selection(collection) else panic("the table is empty")
+  collection.cross_name(seed, donor)
+}
+
+test "each cell says when the cross can be made, and how close its parents are" {
+  screen = Driver.new(size: (120, 40))
+  expect screen.shows("Ple. hookeriana pod 13% ● now ● now 50% ● now 25% ● Mar · ◆ now")
+  expect screen.shows("Pda. Tan Chay Yan ● now 3% ● now 50% ● now ●!now 6% · 13% ● Jul 25% ◆ now")
+}
+
+test "the selection stops at the edges, and the table scrolls to it" {
+  var screen = Driver.new()
+  screen.press("hk")
+  expect selected(screen) == "Mandai Pink × Mandai Pink" and screen.highlighted == "● now 50%"
+  screen.press("]]]jjjj")
+  expect selected(screen) == "Ple. teres × V. sanderiana" and screen.highlighted.trim() == "◆ Mar"
+}
+
+test "n goes round the row's suggested crosses, and r to the reverse cross" {
+  var screen = Driver.new()
+  screen.press("jjjjjn")
+  expect selected(screen) == "V. dearei × Pda. Tan Chay Yan"
+  screen.press("n")
+  expect selected(screen) == "V. dearei × Ple. Miss Joaquim"
+  screen.press("nnr")
+  expect selected(screen) == "Pda. Tan Chay Yan × V. dearei"
+}
+
+test "an empty table says how to begin, and a plant with no months has no suggestions" {
+  io.make_folders("new")
+  var screen = Driver.new("new")
+  expect screen.shows("Press a to add one.")
+  screen.press("aFirst\rn")
+  expect selected(screen) == "First × First" and screen.shows("No cross is suggested")
+}

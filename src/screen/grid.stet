@@ -1,0 +1,137 @@
+// The crossing table itself: a row for each seed parent, and a column for each pollen parent.
+import time { Date }
+import extra/term_ui as ui
+import extra/tui { Frame, Style }
+import ../advice { Advice }
+import ../collection { Collection }
+import ../plant { PlantId }
+import ../season
+import ./styles
+
+const header_rows = 2
+const cell_width = 10
+const column_width = cell_width + 1
+
+pub const legend = "● fresh pollen  ◆ stored pollen  ! failed before  · no chance  % kinship"
+
+// One direction of the table. The selection is an id, so that it stays put as plants come and go.
+pub type Axis { selected: PlantId? = none, first_shown: Int = 0, count_shown: Int = 1 }
+
+pub data Grid { rows: Axis = Axis {}, columns: Axis = Axis {} }
+
+// If the selected plant has left the table, the selection goes back to the start.
+pub fn Axis.position(self, plants: [PlantId]) -> Size {
+  plants.find_where(id => id == @selected) else 0
+}
+
+pub fn Axis.select(edit self, id: PlantId) { @selected = id }
+
+fn Axis.move(edit self, plants: [PlantId], steps: Int) {
+  @select(plants[(@position(plants) + steps).clamp(0, plants.size - 1)])
+}
+
+fn Axis.scroll_to_selection(edit self, plants: [PlantId], room: Int) {
+  at = @position(plants)
+  @count_shown = room.clamp(1, plants.size)
+  @first_shown = min(@first_shown, plants.size - @count_shown).clamp(at - @count_shown + 1, at)
+}
+
+// Returns the selected seed parent and pollen parent, or none if the table is empty.
+pub fn Grid.selection(self, collection: Collection) -> (PlantId, PlantId)? {
+  seed = try collection.seed_parents.get(@rows.position(collection.seed_parents))
+  (seed, collection.pollen_parents[@columns.position(collection.pollen_parents)])
+}
+
+pub fn Grid.show(edit self, collection: Collection, today: Date) {
+  require not collection.seed_parents.is_empty()
+
+  @handle_moves(collection.seed_parents, collection.pollen_parents)
+  ui.with_size((width, height) => {
+    name_width = min(width * 3 / 10, 32)
+    @rows.scroll_to_selection(collection.seed_parents, height - header_rows)
+    @columns.scroll_to_selection(collection.pollen_parents, (width - name_width) / column_width)
+    ui.canvas((edit frame) => {
+      @draw_names(edit frame, collection, name_width)
+      @draw_cells(edit frame, collection, name_width, today)
+    })
+  })
+}
+
+fn Grid.handle_moves(edit self, seeds: [PlantId], donors: [PlantId]) {
+  if ui.is_pressed(:up) or ui.is_pressed(:char('k')) { @rows.move(seeds, -1) }
+  if ui.is_pressed(:down) or ui.is_pressed(:char('j')) { @rows.move(seeds, 1) }
+  if ui.is_pressed(:left) or ui.is_pressed(:char('h')) { @columns.move(donors, -1) }
+  if ui.is_pressed(:right) or ui.is_pressed(:char('l')) { @columns.move(donors, 1) }
+  if ui.is_pressed(:page_up) { @rows.move(seeds, -@rows.count_shown) }
+  if ui.is_pressed(:page_down) { @rows.move(seeds, @rows.count_shown) }
+  if ui.is_pressed(:char('[')) { @columns.move(donors, -@columns.count_shown) }
+  if ui.is_pressed(:char(']')) { @columns.move(donors, @columns.count_shown) }
+}
+
+fn Axis.shown(self, plants: [PlantId]) -> [PlantId] {
+  plants[@first_shown..@first_shown + @count_shown]
+}
+
+fn Axis.counter(self, plants: [PlantId]) -> Text { "{@position(plants) + 1}/{plants.size}" }
+
+fn Grid.draw_names(self, edit frame: Frame, collection: Collection, name_width: Int) {
+  (seed, donor) = @selection(collection) else panic("the table isn't empty")
+  room = max(name_width - 1, 0)
+  across = "pollen parent → {@columns.counter(collection.pollen_parents)}"
+  down = "seed parent ↓ {@rows.counter(collection.seed_parents)}"
+  frame.put(0, 0, tui.truncate(across, room), styles.muted)
+  frame.put(0, 1, tui.truncate(down, room), styles.muted)
+
+  for row, id in @rows.shown(collection.seed_parents) {
+    style = if id == seed { styles.heading } else { styles.plain }
+    frame.put(0, header_rows + row, tui.truncate(collection.name(id), room), style)
+  }
+
+  // Neighbors often share a genus, so the rest of the name gets a row to itself.
+  for column, id in @columns.shown(collection.pollen_parents) {
+    style = if id == donor { styles.heading } else { styles.plain }
+    left = name_width + column * column_width
+    (genus, rest) = collection.name(id).cut(' ')
+    frame.put(left, 0, tui.truncate(genus, cell_width), style)
+    frame.put(left, 1, tui.truncate(rest else "", cell_width), style)
+  }
+}
+
+fn Grid.draw_cells(self, edit frame: Frame, collection: Collection, name_width: Int, today: Date) {
+  selection = @selection(collection)
+  for row, seed in @rows.shown(collection.seed_parents) {
+    kinships = collection.kinship.with_all(collection.pedigree.position(seed))
+    for column, donor in @columns.shown(collection.pollen_parents) {
+      (word, style) = summarize(collection.advise(seed, donor, today), today)
+      kinship = short_percent(kinships[collection.pedigree.position(donor)])
+      frame.put(
+        name_width + column * column_width,
+        header_rows + row,
+        word + kinship.pad_start(4),
+        Style { ..style, reverse: selection == (seed, donor) },
+      )
+    }
+  }
+}
+
+// Each summary is five columns wide.
+fn summarize(advice: Advice, today: Date) -> (Text, Style) {
+  match advice {
+    :suggested(chance, failures) => {
+      mark = if chance.pollen is :fresh { "●" } else { "◆" }
+      warning = if failures > 0 { "!" } else { " " }
+      if chance.date == today { return ("{mark}{warning}now", styles.good) }
+      ("{mark}{warning}{season.short_name(chance.date.month)}", styles.later)
+    }
+    :pod_on_plant => ("  pod", styles.under_way)
+    :already_made => ("✓seed", styles.under_way)
+    :keeps_failing => ("✗fail", styles.bad)
+    :no_chance => ("·    ", styles.muted)
+  }
+}
+
+fn short_percent(kinship: F64) -> Text {
+  if kinship == 0.0 { return "" }
+  if kinship < 0.01 { return "<1%" }
+  if kinship > 0.99 { ">99%" } else { "{(kinship * 100.0).round()}%" }
+}
