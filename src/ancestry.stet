@@ -108,6 +108,32 @@ pub fn Ancestry.shares(self) -> List<Share> {
   shares
 }
 
+// Like `shares`, but pools the smallest species so as to fit in so many rows.
+pub fn Ancestry.summary(self, rows: Size) -> List<Share> {
+  require rows >= 2
+  claim result.sum(share => share.parts.value()) == power(2, @halvings)
+
+  shares = @shares()
+  if shares.size <= rows { return shares }
+  unknown_rows = if shares[shares.size - 1].source is :unknown { 1 } else { 0 }
+  (start, end) = (rows - 1 - unknown_rows, shares.size - unknown_rows)
+  pooled = Share {
+    source: :species("from {end - start} other species"),
+    parts: sum_of_parts(shares[start..end]),
+    halvings: @halvings,
+  }
+
+  shares[..start] + [pooled] + shares[end..]
+}
+
+fn sum_of_parts(shares: [Share]) -> Nat {
+  claim result.value() == shares.sum(share => share.parts.value())
+
+  var sum = Nat.zero()
+  for share in shares { sum = sum.add(share.parts) }
+  sum
+}
+
 pub fn Share.name(self) -> Text {
   match @source {
     :species(name) => name

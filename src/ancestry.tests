@@ -58,3 +58,15 @@ test "the printed fractions match a plain model, and add up to one" (births: Bir
 
   expect sum == 1.0
 }
+
+test "a summary pools the smallest species, but never the unknown share" {
+  var plants: List<Plant> = [bred(10, none, none)]
+  for step in 1..=4 {
+    plants += [wild(step, "S{step}"), bred(10 + step, 9 + step, step)]
+  }
+
+  ancestry = of_last(plants)
+  expect ancestry.summary(5) == ancestry.shares()
+  expect ancestry.summary(3).map(share => "{share}").join(", ")
+    == "1/2 S4, 7/16 from 3 other species, 1/16 unknown parentage"
+}

@@ -19,6 +19,7 @@ pub data App {
   today: Date,
   page: Page = :crosses,
   grid: Grid = Grid {},
+  is_report_open: Bool = false,
   plant_row: Size = 0,
   dialog: Dialog? = none,
   notice: Notice? = none,

@@ -3,6 +3,7 @@ import extra/term_ui as ui
 import ../plant { PlantId }
 import ../records { Refusal }
 import ./app { App }
+import ./cross_details
 import ./grid
 import ./plant_form { PlantForm }
 import ./styles
@@ -10,12 +11,36 @@ import ./styles
 pub fn show(edit app: App) {
   collection = app.book.collection
   (seed, donor) = app.grid.selection(collection.value) else return show_welcome(edit app)
+  if app.is_report_open { return show_report(edit app, seed, donor) }
+
   app.grid.show(collection.value, app.today)
   ui.label(grid.legend, style: styles.muted)
+  cross_details.show_summary(
+    collection.value,
+    collection.plant(seed),
+    collection.plant(donor),
+    app.today,
+  )
 
+  if ui.is_pressed(:enter, help: "more") { app.is_report_open = true }
   if ui.is_pressed(:char('n'), help: "next") { select_next_suggestion(edit app, seed) }
   if ui.is_pressed(:char('r'), help: "reverse") { select_reverse(edit app, seed, donor) }
   if ui.is_pressed(:char('a')) { app.dialog = :plant(PlantForm {}) }
+}
+
+fn show_report(edit app: App, seed: PlantId, donor: PlantId) {
+  collection = app.book.collection
+  ui.separator()
+  ui.scroll("report", () => {
+    cross_details.show_report(
+      collection.value,
+      collection.plant(seed),
+      collection.plant(donor),
+      app.today,
+    )
+  })
+
+  if ui.is_pressed(:escape, help: "back") or ui.is_pressed(:enter) { app.is_report_open = false }
 }
 
 fn show_welcome(edit app: App) {

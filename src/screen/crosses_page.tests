@@ -41,3 +41,44 @@ test "an empty table says how to begin, and a plant with no months has no sugges
   screen.press("aFirst\rn")
   expect selected(screen) == "First × First" and screen.shows("No cross is suggested")
 }
+
+test "the selected cross shows its ancestry, kinship, forebears, seasons and attempts" {
+  var screen = Driver.new()
+  screen.press("jlll")
+  expect screen.shows(
+    each(
+      "Pda. Tan Chay Yan × Ple. Miss Joaquim",
+      "Suggested now, with fresh pollen, despite 1 failure.",
+      "3/8 37.5% Papilionanthe teres",
+      "1/4 25% Papilionanthe hookeriana seed ● ● · · · · ● ● · · · ·",
+      "1/4 25% Vanda dearei",
+      "1/8 12.5% Vanda insignis",
+      "Kinship 6.3%: relatives",
+      "Shared forebears: Ple. teres",
+      "Attempts: 2026-07-12 failed",
+    )
+  )
+}
+
+test "the advice says which pollen to use, or what stands in the way" {
+  (keys, sentence) = each(
+    ("jjjj]]", "Suggested from 1 March, with pollen stored on 2026-10-10 (38 days to spare)."),
+    ("jllll", "their flowering doesn't overlap, and no pollen is stored."),
+    ("]", "the stored pollen is past its keeping time."),
+    ("jj", "Under way"),
+    ("jjj]", "Already made"),
+  )
+
+  var screen = Driver.new()
+  screen.press(keys)
+  expect screen.shows(sentence)
+}
+
+test "Enter opens the full report, and Esc goes back to the table" {
+  var screen = Driver.new()
+  screen.press("\r")
+  expect screen.shows("Mandai Pink, Ple. Miss Joaquim, Ple. teres, Ple. hookeriana")
+  expect screen.shows("1/2 50% unknown parentage") and not screen.shows("seed parent ↓")
+  screen.press("\x1b")
+  expect screen.shows("seed parent ↓")
+}

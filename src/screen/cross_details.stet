@@ -1,0 +1,74 @@
+// What's known about one cross: a summary below the table, and a full report that scrolls.
+import time { Date }
+import extra/term_ui as ui
+import extra/tui { Run, Style }
+import ../ancestry { Share }
+import ../collection { Collection }
+import ../plant { Plant }
+import ./styles
+import ./wording
+
+const summary_share_rows = 5
+
+pub fn show_summary(collection: Collection, seed: Plant, donor: Plant, today: Date) {
+  ui.panel(collection.cross_name(seed.id, donor.id), height: :fixed(12), padding: (1, 0), () => {
+    show_advice(collection, seed, donor, today)
+    ui.spacer()
+    ui.row(height: :fixed(summary_share_rows), gap: 2, () => {
+      shares = collection.cross_ancestry(seed.id, donor.id).summary(summary_share_rows)
+      ui.column(width: :fill, () => show_shares(shares, wraps: false))
+      ui.column(width: :fixed(30), () => show_seasons(seed, donor, today))
+    })
+
+    (closeness, forebears) = wording.of_kinship(collection, seed, donor)
+    for line in [closeness, forebears, wording.of_attempts(collection, seed, donor)] {
+      ui.label(line)
+    }
+  })
+}
+
+pub fn show_report(collection: Collection, seed: Plant, donor: Plant, today: Date) {
+  ui.column(gap: 1, () => {
+    ui.text(collection.cross_name(seed.id, donor.id), style: styles.heading)
+    show_advice(collection, seed, donor, today)
+    ui.column(() => show_shares(collection.cross_ancestry(seed.id, donor.id).shares(), wraps: true))
+    (closeness, forebears) = wording.of_kinship(collection, seed, donor)
+    ui.text("{closeness}\n{forebears}\n{wording.of_attempts(collection, seed, donor)}")
+  })
+}
+
+fn show_advice(collection: Collection, seed: Plant, donor: Plant, today: Date) {
+  verdict = collection.advise(seed.id, donor.id, today)
+  sentence = wording.of_advice(verdict, seed, donor, collection.records.packets, today)
+  ui.text(sentence, style: if verdict is :suggested(_, _) { styles.good } else { styles.plain })
+}
+
+fn show_shares(shares: [Share], wraps: Bool) {
+  for share in shares {
+    line = "{share.fraction().pad_start(6)} {wording.percent(share.approximate()).pad_start(6)}  {share.name()}"
+    ui.styled_text([Run { text: line }], wraps: wraps)
+  }
+}
+
+fn show_seasons(seed: Plant, donor: Plant, today: Date) {
+  show_year("", month => Run {
+    text: time.month_names[month - 1][..1],
+    style: if month == today.month { styles.open_tab } else { styles.muted },
+  })
+
+  for (title, plant) in [("seed", seed), ("pollen", donor)] {
+    show_year(title, month => {
+      is_shared = donor.is_growing and donor.season.has(month) and seed.season.has(month)
+      Run {
+        text: if plant.is_growing and plant.season.has(month) { "●" } else { "·" },
+        style: if is_shared { styles.good } else { styles.plain },
+      }
+    })
+  }
+}
+
+fn show_year(title: Str, mark: fn(time.Month) -> Run) {
+  var runs: List<Run> = [Run { text: title.pad_start(6), style: styles.muted }]
+  for month in 1..=12 { runs += [Run { text: " " }, mark(month)] }
+  ui.styled_text(runs, wraps: false)
+}

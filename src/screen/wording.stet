@@ -1,0 +1,80 @@
+// The sentences that describe a cross.
+import time { Date }
+import ../advice { Advice }
+import ../collection { Collection }
+import ../kinship
+import ../plant { Plant }
+import ../timing { Chance, Packet }
+
+pub fn of_advice(
+  verdict: Advice,
+  seed: Plant,
+  donor: Plant,
+  packets: [Packet],
+  today: Date,
+) -> Text {
+  match verdict {
+    :suggested(chance, 0) => "{of_chance(chance, today)}."
+    :suggested(chance, failures) => {
+      "{of_chance(chance, today)}, despite {failures.with_noun("failure", "failures")}."
+    }
+    :pod_on_plant => "Under way: a pod of this cross is on the plant."
+    :already_made => "Already made: this cross has given seed."
+    :keeps_failing => "Not suggested: this cross keeps failing."
+    :no_chance => "Not suggested: {obstacle(seed, donor, packets, today)}."
+  }
+}
+
+fn of_chance(chance: Chance, today: Date) -> Text {
+  month = time.month_names[chance.date.month - 1]
+  when: Text = if chance.date == today { "now" } else { "from 1 {month}" }
+  :stored(packet) = chance.pollen else return "Suggested {when}, with fresh pollen"
+  spare = packet.days_left(chance.date).with_noun("day", "days")
+  "Suggested {when}, with pollen stored on {packet.collected} ({spare} to spare)"
+}
+
+fn obstacle(seed: Plant, donor: Plant, packets: [Packet], today: Date) -> Text {
+  if seed.season.is_empty() { return "the seed parent has no flowering months on record" }
+
+  stored = packets.filter(packet => packet.donor == donor.id and packet.collected <= today)
+  if stored.any(packet => packet.is_good_on(today)) {
+    return "the stored pollen won't keep until the seed parent flowers"
+  }
+
+  if not stored.is_empty() { return "the stored pollen is past its keeping time" }
+  if not donor.is_growing {
+    return "you don't grow the pollen parent, and have none of its pollen"
+  }
+
+  "their flowering doesn't overlap, and no pollen is stored"
+}
+
+// Returns a line on how close the two plants are, and one on the forebears that they share.
+pub fn of_kinship(collection: Collection, seed: Plant, donor: Plant) -> (Text, Text) {
+  pedigree = collection.pedigree
+  shared = kinship.shared_forebears(pedigree, seed.id, donor.id)
+  coefficient = collection.kinship.between(pedigree.position(seed.id), pedigree.position(donor.id))
+  names = shared.map(forebear => collection.name(forebear.id))
+  (
+    "Kinship {percent(coefficient)}: {kinship.relationship(seed, donor, shared).words}",
+    "Shared forebears: {if names.is_empty() { "none on record" } else { names.join(", ") }}",
+  )
+}
+
+// The latest attempt comes first.
+pub fn of_attempts(collection: Collection, seed: Plant, donor: Plant) -> Text {
+  pods = advice.attempts(collection.records.pods, seed.id, donor.id)
+  if pods.is_empty() { return "Attempts: none" }
+  latest_first = pods.sorted_by(pod => pod.pollinated).reversed()
+  "Attempts: {latest_first.map(pod => "{pod.pollinated} {pod.status.words}").join(", ")}"
+}
+
+// Rounding never makes a part look like nothing, or like the whole.
+pub fn percent(fraction: F64) -> Text {
+  if 0.0 < fraction < 0.001 { return "<0.1%" }
+  if 0.999 < fraction < 1.0 { return ">99.9%" }
+  "{(fraction * 1000.0).round() / 10.0}%"
+}
+
+expect [0.0, 0.0001, 0.0625, 0.5, 0.9999, 1.0].map(percent).join(" ")
+  == "0% <0.1% 6.3% 50% >99.9% 100%"
