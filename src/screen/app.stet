@@ -9,6 +9,7 @@ import ./grid { Grid }
 pub table Page | key: Char | title: Str {
   crosses      | '1'       | "Crosses"
   plants       | '2'       | "Plants"
+  pollen       | '3'       | "Pollen"
 }
 
 // A notice stays until the next key.
@@ -21,6 +22,7 @@ pub data App {
   grid: Grid = Grid {},
   is_report_open: Bool = false,
   plant_row: Size = 0,
+  pollen_row: Size = 0,
   dialog: Dialog? = none,
   notice: Notice? = none,
 }
@@ -36,8 +38,11 @@ pub fn App.apply(edit self, change: Change) {
 
 // The lists are sorted, so a record can move when it changes.
 fn App.select_changed(edit self, change: Change) {
-  if change is :put_plant(plant) {
-    @plant_row = @collection().by_name.find(plant.id) else panic("the plant was just saved")
+  match change {
+    :put_plant(plant) =>
+      @plant_row = @collection().by_name.find(plant.id) else panic("it was saved")
+    :add_packet(_) => @pollen_row = @collection().records.packets.size - 1
+    else => {}
   }
 }
 

@@ -6,6 +6,7 @@ import ./app { App }
 import ./cross_details
 import ./grid
 import ./plant_form { PlantForm }
+import ./pollen_form { PollenForm }
 import ./styles
 
 pub fn show(edit app: App) {
@@ -21,6 +22,10 @@ pub fn show(edit app: App) {
     collection.plant(donor),
     app.today,
   )
+
+  if ui.is_pressed(:char('s'), help: "store pollen") {
+    app.dialog = :pollen(PollenForm.from_plant(donor, collection.value, app.today))
+  }
 
   if ui.is_pressed(:enter, help: "more") { app.is_report_open = true }
   if ui.is_pressed(:char('n'), help: "next") { select_next_suggestion(edit app, seed) }

@@ -3,12 +3,14 @@ import extra/term_ui as ui
 import ../records { Change, Records }
 import ./app { App }
 import ./plant_form { PlantForm }
+import ./pollen_form { PollenForm }
 import ./styles
 
-pub type Dialog = plant(PlantForm) | delete(what: Text, change: Change)
+pub type Dialog = plant(PlantForm) | pollen(PollenForm) | delete(what: Text, change: Change)
 
 table title(dialog: Dialog) -> Text {
   :plant(_)     => "Plant"
+  :pollen(_)    => "Stored pollen"
   :delete(_, _) => "Delete"
 }
 
@@ -37,6 +39,7 @@ pub fn show(edit app: App) {
 fn Dialog.show_fields(edit self, records: Records) -> Bool {
   match edit self {
     :plant(form) => form.show(records.plants)
+    :pollen(form) => form.show(records.plants)
     :delete(what, _) => {
       ui.text("Delete {what}?")
       false
@@ -47,6 +50,7 @@ fn Dialog.show_fields(edit self, records: Records) -> Bool {
 fn Dialog.read(self, app: App) -> Change {
   match self {
     :plant(form) => form.read(app.collection().records)
+    :pollen(form) => form.read(app.collection().records.plants, app.today)
     :delete(_, change) => change
   }
 }

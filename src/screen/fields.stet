@@ -1,4 +1,5 @@
 // The fields that forms are made of, and how what's typed in them is read.
+import time { Date }
 import unicode
 import extra/term_ui as ui
 import ../plant { Plant, PlantId }
@@ -55,4 +56,20 @@ pub fn read_plant(plants: [Plant], typed: Str) -> PlantId? {
     }
     else => fail Refusal { reason: "Several plants match {name}. Type more of the name." }
   }
+}
+
+pub fn read_required_plant(plants: [Plant], typed: Str, role: Str) -> PlantId {
+  read_plant(plants, typed) else fail Refusal { reason: "Name the {role}." }
+}
+
+// Only what has happened can be recorded.
+pub fn read_past_date(typed: Str, today: Date) -> Date {
+  date = Date.read(typed.trim()) else fail Refusal { reason: "Write the date like {today}." }
+  if date > today { fail Refusal { reason: "{date} hasn't come yet." } }
+  date
+}
+
+pub fn read_days(typed: Str, what: Str) -> Size {
+  if typed.trim().to_int() is some(number) and Size.of(number) is some(days) { return days }
+  fail Refusal { reason: "Give {what} as a number of days." }
 }

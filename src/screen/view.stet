@@ -4,6 +4,7 @@ import ./app { App, Page }
 import ./crosses_page
 import ./dialogs
 import ./plants_page
+import ./pollen_page
 import ./styles
 
 pub fn show(edit app: App) {
@@ -16,6 +17,7 @@ pub fn show(edit app: App) {
   match app.page {
     :crosses => crosses_page.show(edit app)
     :plants => plants_page.show(edit app)
+    :pollen => pollen_page.show(edit app)
   }
 
   if ui.is_pressed(:char('u'), help: "undo") { app.undo() }

@@ -1,0 +1,50 @@
+import ../fixtures { day, sample, sample_disk }
+import ./driver { Driver, down }
+
+with Fs, Disk, FileInfo, FileControl = sample_disk()
+
+test "storing pollen opens a cross, but only if it keeps until the seed parent flowers" {
+  var screen = Driver.new()
+
+  // V. dearei flowers from 1 July, which is 174 days away.
+  screen.press("jjjjjlls\t\t173\r")
+  expect screen.shows("V. dearei × Ple. hookeriana") and screen.shows("won't keep until")
+  screen.press("3e")
+  screen.fill(["=", "=", "174"])
+  expect screen.shows("Ple. hookeriana 2027-01-08 174 days 174 days left")
+  screen.press("1")
+  expect screen.highlighted.trim() == "◆ Jul"
+}
+
+test "the day after its keeping time, a packet gives way to the next fresh pollen" {
+  var screen = Driver.new()
+  screen.app.today = day("2027-04-08")
+  screen.press("jjj]]")
+  expect screen.highlighted.trim() == "◆ now"
+  screen.app.today = day("2027-04-09")
+  screen.press("")
+  expect screen.highlighted.trim() == "● Sep"
+}
+
+test "deleting a packet withdraws the crosses that needed it" {
+  var screen = Driver.new()
+  screen.press("3{down}d\r")
+  expect screen.shows("V. dearei 2026-08-15 120 days expired") and not screen.shows("sanderiana")
+  screen.press("1]]")
+  expect screen.highlighted.trim() == "·"
+}
+
+test "pollen needs a plant, a date that has come, and a keeping time that she states" {
+  (fields, reason) = each(
+    (["", "=", "30"], "Name the plant"),
+    (["mandai", "8 Jan", "30"], "Write the date like 2027-01-08."),
+    (["mandai", "2027-01-09", "30"], "2027-01-09 hasn't come yet."),
+    (["mandai", "=", "="], "Give the keeping time"),
+    (["mandai", "=", "-1"], "Give the keeping time"),
+  )
+
+  var screen = Driver.new()
+  screen.press("3a")
+  screen.fill(fields)
+  expect screen.shows(reason) and screen.app.collection().records == sample().records
+}
