@@ -6,6 +6,7 @@ import ./ancestry { Ancestry }
 import ./kinship { Kinship }
 import ./pedigree { Pedigree }
 import ./plant { Plant, PlantId }
+import ./pod { Pod }
 import ./records { Records, Refusal }
 
 // A Collection never changes. To make a change, edit a copy of its records and build another.
@@ -17,6 +18,7 @@ pub type Collection {
   pub readonly by_name: List<PlantId>,
   pub readonly seed_parents: List<PlantId>,
   pub readonly pollen_parents: List<PlantId>,
+  pub readonly pods_by_need: List<Pod>,
   // This is in the pedigree's order.
   ancestries: List<Ancestry>,
 }
@@ -38,6 +40,7 @@ pub fn Collection.of(take records: Records) -> Collection {
     pollen_parents: by_name
       .filter(plant => plant.is_growing or donors.has(plant.id))
       .map(plant => plant.id),
+    pods_by_need: pod.in_order_of_need(records.pods),
     kinship: Kinship.of(pedigree),
     ancestries: ancestry.trace_all(pedigree),
     pedigree,

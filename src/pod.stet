@@ -21,3 +21,34 @@ pub data Pod {
   ripe: Date,
   status: Status = :pollinated,
 } where pollinated <= first_check <= ripe, "must be pollinated, checked and ripe in that order"
+
+pub table Purpose | question: Str {
+  setting         | "has it set?"
+  ripeness        | "is it ripe?"
+}
+
+pub data Check { date: Date, purpose: Purpose }
+
+// Returns the checks that are still to be made, the earliest first. One that's overdue stays until
+// she says what she found.
+pub fn Pod.checks(self) -> List<Check> {
+  claim result.is_empty() == (@status is :gave_seed | :failed)
+  claim result.is_empty() or result.has(Check { date: @ripe, purpose: :ripeness })
+
+  ripeness = Check { date: @ripe, purpose: :ripeness }
+  match @status {
+    :pollinated => [Check { date: @first_check, purpose: :setting }, ripeness]
+    :swelling => [ripeness]
+    :gave_seed | :failed => []
+  }
+}
+
+pub fn Pod.is_due(self, today: Date) -> Bool { @checks().any(check => check.date <= today) }
+
+// The pods to check come first, by date, and then the finished ones from the latest back.
+pub fn in_order_of_need(pods: [Pod]) -> List<Pod> {
+  pods.sorted_by(pod => match pod.checks().first() {
+    some(check) => (0, Int(check.date.day_number()))
+    none => (1, -pod.pollinated.day_number())
+  })
+}

@@ -10,6 +10,7 @@ pub table Page | key: Char | title: Str {
   crosses      | '1'       | "Crosses"
   plants       | '2'       | "Plants"
   pollen       | '3'       | "Pollen"
+  pods         | '4'       | "Pods"
 }
 
 // A notice stays until the next key.
@@ -23,6 +24,7 @@ pub data App {
   is_report_open: Bool = false,
   plant_row: Size = 0,
   pollen_row: Size = 0,
+  pod_row: Size = 0,
   dialog: Dialog? = none,
   notice: Notice? = none,
 }
@@ -32,7 +34,10 @@ pub fn App.collection(self) -> read Collection { @book.collection.value }
 pub fn App.apply(edit self, change: Change) {
   @book.apply(change)
   @dialog = none
-  @notice = Notice { text: "Saved." }
+  @notice = Notice {
+    text: if change is :put_pod(pod) { "Saved pod {pod.number}." } else { "Saved." },
+  }
+
   @select_changed(change)
 }
 
@@ -42,6 +47,7 @@ fn App.select_changed(edit self, change: Change) {
     :put_plant(plant) =>
       @plant_row = @collection().by_name.find(plant.id) else panic("it was saved")
     :add_packet(_) => @pollen_row = @collection().records.packets.size - 1
+    :put_pod(pod) => @pod_row = @collection().pods_by_need.find(pod) else panic("it was saved")
     else => {}
   }
 }

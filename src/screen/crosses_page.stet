@@ -6,6 +6,7 @@ import ./app { App }
 import ./cross_details
 import ./grid
 import ./plant_form { PlantForm }
+import ./pod_form { PodForm }
 import ./pollen_form { PollenForm }
 import ./styles
 
@@ -22,6 +23,10 @@ pub fn show(edit app: App) {
     collection.plant(donor),
     app.today,
   )
+
+  if ui.is_pressed(:char('p'), help: "pollinate") {
+    app.dialog = :pod(PodForm.for_cross(seed, donor, collection.value, app.today))
+  }
 
   if ui.is_pressed(:char('s'), help: "store pollen") {
     app.dialog = :pollen(PollenForm.from_plant(donor, collection.value, app.today))

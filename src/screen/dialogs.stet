@@ -3,14 +3,20 @@ import extra/term_ui as ui
 import ../records { Change, Records }
 import ./app { App }
 import ./plant_form { PlantForm }
+import ./pod_form { PodForm }
 import ./pollen_form { PollenForm }
 import ./styles
 
-pub type Dialog = plant(PlantForm) | pollen(PollenForm) | delete(what: Text, change: Change)
+pub type Dialog =
+  | plant(PlantForm)
+  | pollen(PollenForm)
+  | pod(PodForm)
+  | delete(what: Text, change: Change)
 
 table title(dialog: Dialog) -> Text {
   :plant(_)     => "Plant"
   :pollen(_)    => "Stored pollen"
+  :pod(_)       => "Pollination"
   :delete(_, _) => "Delete"
 }
 
@@ -40,6 +46,7 @@ fn Dialog.show_fields(edit self, records: Records) -> Bool {
   match edit self {
     :plant(form) => form.show(records.plants)
     :pollen(form) => form.show(records.plants)
+    :pod(form) => form.show(records.plants)
     :delete(what, _) => {
       ui.text("Delete {what}?")
       false
@@ -51,6 +58,7 @@ fn Dialog.read(self, app: App) -> Change {
   match self {
     :plant(form) => form.read(app.collection().records)
     :pollen(form) => form.read(app.collection().records.plants, app.today)
+    :pod(form) => form.read(app.collection().records, app.today)
     :delete(_, change) => change
   }
 }

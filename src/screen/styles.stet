@@ -7,5 +7,6 @@ pub const heading = Style { color: :magenta, bold: true }
 pub const good = Style { color: :green, bold: true }
 pub const bad = Style { color: :red }
 pub const later = Style { color: :yellow }
+pub const due = Style { color: :yellow, bold: true }
 pub const under_way = Style { color: :cyan }
 pub const open_tab = Style { ..heading, underline: true }

@@ -4,6 +4,7 @@ import ./app { App, Page }
 import ./crosses_page
 import ./dialogs
 import ./plants_page
+import ./pods_page
 import ./pollen_page
 import ./styles
 
@@ -18,6 +19,7 @@ pub fn show(edit app: App) {
     :crosses => crosses_page.show(edit app)
     :plants => plants_page.show(edit app)
     :pollen => pollen_page.show(edit app)
+    :pods => pods_page.show(edit app)
   }
 
   if ui.is_pressed(:char('u'), help: "undo") { app.undo() }
@@ -40,6 +42,11 @@ fn show_tabs(edit app: App) {
     }
 
     ui.spacer()
+    due = app.collection().records.pods.count(pod => pod.is_due(app.today))
+    if due > 0 {
+      ui.label("{due.with_noun("pod", "pods")} to check", style: styles.due)
+    }
+
     ui.label("{app.today}")
   })
 }
