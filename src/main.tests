@@ -94,3 +94,19 @@ test "the date is the local one, and moves on while the program is open" with sc
     }
   })
 }
+
+test "a pollination outlasts a kill, and w puts it in the calendar" with scenarios {
+  with_sample(() => {
+    first = open("sample --today 2027-01-08")
+    first.type_text("p\r")
+    expect comes_to_show(first, "Saved pod 5.")
+    first.signal(:kill)
+    _ = first.wait_for_exit(1s)
+
+    second = open("sample")
+    second.type_text("w")
+    expect comes_to_show(second, "Wrote")
+    expect read_file("sample/pods.ics") is some(calendar)
+      and calendar.contains("20270508\r\nSUMMARY:Pod 5 on Mandai Pink: is it ripe?")
+  })
+}

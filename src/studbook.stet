@@ -1,6 +1,7 @@
 // The collection, and the folder that it's kept in. A change takes effect only once it's saved.
 import io
 import json
+import ./calendar
 import ./collection { Collection }
 import ./records { Change, Records, Refusal }
 
@@ -30,7 +31,11 @@ fn load(folder: Path) -> Records {
 fn save(folder: Path, records: Records) {
   claim if succeeds { io.save returned _ }
 
-  io.save("{folder}/collection.json", json.pretty(json.encode(records)) + "\n") catch e {
+  write(folder, "collection.json", json.pretty(json.encode(records)) + "\n")
+}
+
+fn write(folder: Path, name: Str, contents: Str) {
+  io.save("{folder}/{name}", contents) catch e {
     fail Refusal { reason: "Not saved: {e.unquoted()}" }
   }
 }
@@ -57,4 +62,8 @@ fn Studbook.adopt(edit self, records: Records) {
   checked = Collection.of(records)
   save(@folder, records)
   @collection = Frozen.of(checked)
+}
+
+pub fn Studbook.write_exports(self, now: Moment) {
+  write(@folder, "pods.ics", calendar.render(@collection.value, now))
 }

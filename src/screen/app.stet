@@ -57,6 +57,11 @@ pub fn App.undo(edit self) {
   @notice = Notice { text: "Undid the last change." }
 }
 
+pub fn App.write_exports(edit self) {
+  @book.write_exports(Clock.now()) catch e { return @refuse(e) }
+  @notice = Notice { text: "Wrote pods.ics in the collection's folder." }
+}
+
 pub fn App.refuse(edit self, refusal: Refusal) {
   @notice = Notice { text: refusal.reason, is_refusal: true }
 }

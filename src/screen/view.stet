@@ -22,6 +22,7 @@ pub fn show(edit app: App) {
     :pods => pods_page.show(edit app)
   }
 
+  if ui.is_pressed(:char('w'), help: "write") { app.write_exports() }
   if ui.is_pressed(:char('u'), help: "undo") { app.undo() }
   if ui.is_pressed(:char('q'), help: "quit") { ui.quit() }
   if app.dialog is none and app.notice is some(notice) {

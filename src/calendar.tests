@@ -1,0 +1,26 @@
+import ./fixtures { day, sample }
+
+test "the calendar has the checks that are left on each pod, by date" {
+  lines = render(sample(), day("2027-01-08").start_of_day() + 1500ms).lines()
+  expect lines[3..10].join("\n") == """
+    BEGIN:VEVENT
+    UID:orchid-pod-3-6x8-ripeness
+    DTSTAMP:20270108T000001Z
+    DTSTART;VALUE=DATE:20270104
+    SUMMARY:Pod 3 on V. dearei: is it ripe?
+    DESCRIPTION:V. dearei × V. sanderiana\\, pollinated on 2026-09-06
+    END:VEVENT
+    """
+  expect lines.filter_map(line => line.strip_prefix("DTSTART;VALUE=DATE:")).join(" ")
+    == "20270104 20270116 20270502"
+}
+
+test "a name can't break out of its line" {
+  expect escape("a;b,c\\\nEND") == `a\;b\,c\\` + "\u{fffd}END"
+}
+
+test "a folded line is short, and unfolds to what it was" (extra: u8) {
+  line = "x".repeat(Int(extra)) + "卓锦万代兰".repeat(12)
+  expect fold(line).lines().all(part => part.size <= 75)
+  expect fold(line).replace("\r\n ", "") == "{line}\r\n"
+}
