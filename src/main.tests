@@ -95,7 +95,7 @@ test "the date is the local one, and moves on while the program is open" with sc
   })
 }
 
-test "a pollination outlasts a kill, and w puts it in the calendar" with scenarios {
+test "a pollination outlasts a kill, and w puts it on a label and in the calendar" with scenarios {
   with_sample(() => {
     first = open("sample --today 2027-01-08")
     first.type_text("p\r")
@@ -106,6 +106,7 @@ test "a pollination outlasts a kill, and w puts it in the calendar" with scenari
     second = open("sample")
     second.type_text("w")
     expect comes_to_show(second, "Wrote")
+    expect read_file("sample/labels.html") is some(labels) and labels.contains("Pod 5")
     expect read_file("sample/pods.ics") is some(calendar)
       and calendar.contains("20270508\r\nSUMMARY:Pod 5 on Mandai Pink: is it ripe?")
   })

@@ -3,6 +3,7 @@ import io
 import json
 import ./calendar
 import ./collection { Collection }
+import ./labels
 import ./records { Change, Records, Refusal }
 
 // The screen copies its state for each key, so the large values are shared.
@@ -65,5 +66,6 @@ fn Studbook.adopt(edit self, records: Records) {
 }
 
 pub fn Studbook.write_exports(self, now: Moment) {
+  write(@folder, "labels.html", labels.render(@collection.value).text())
   write(@folder, "pods.ics", calendar.render(@collection.value, now))
 }

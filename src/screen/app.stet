@@ -59,7 +59,7 @@ pub fn App.undo(edit self) {
 
 pub fn App.write_exports(edit self) {
   @book.write_exports(Clock.now()) catch e { return @refuse(e) }
-  @notice = Notice { text: "Wrote pods.ics in the collection's folder." }
+  @notice = Notice { text: "Wrote labels.html and pods.ics in the collection's folder." }
 }
 
 pub fn App.refuse(edit self, refusal: Refusal) {
