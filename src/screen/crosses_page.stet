@@ -4,6 +4,7 @@ import ../plant { PlantId }
 import ../records { Refusal }
 import ./app { App }
 import ./cross_details
+import ./find_form { FindForm }
 import ./grid
 import ./plant_form { PlantForm }
 import ./pod_form { PodForm }
@@ -34,7 +35,8 @@ pub fn show(edit app: App) {
 
   if ui.is_pressed(:enter, help: "more") { app.is_report_open = true }
   if ui.is_pressed(:char('n'), help: "next") { select_next_suggestion(edit app, seed) }
-  if ui.is_pressed(:char('r'), help: "reverse") { select_reverse(edit app, seed, donor) }
+  if ui.is_pressed(:char('/'), help: "find") { app.dialog = :find(FindForm {}) }
+  if ui.is_pressed(:char('r')) { select_reverse(edit app, seed, donor) }
   if ui.is_pressed(:char('a')) { app.dialog = :plant(PlantForm {}) }
 }
 

@@ -82,3 +82,21 @@ test "Enter opens the full report, and Esc goes back to the table" {
   screen.press("\x1b")
   expect screen.shows("seed parent ↓")
 }
+
+test "/ goes to a cross by its parents' names, if they're in the table" {
+  var screen = Driver.new()
+  screen.press("/dear\ttan\r/\tsander\r")
+  expect selected(screen) == "V. dearei × V. sanderiana"
+  screen.press("/insig\r")
+  expect screen.shows("You don't grow V. insignis.")
+  screen.fill(["mandai", "insig"])
+  expect screen.shows("You have no pollen from V. insignis.")
+  expect selected(screen) == "V. dearei × V. sanderiana"
+}
+
+test "a friend's plant is a pollen parent only" {
+  var screen = Driver.new()
+  screen.press("3ainsig\t\t30\r1/\tinsig\rr")
+  expect selected(screen) == "Mandai Pink × V. insignis" and screen.highlighted.trim() == "◆ now"
+  expect screen.shows("can't carry a pod")
+}

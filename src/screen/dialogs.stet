@@ -2,6 +2,7 @@
 import extra/term_ui as ui
 import ../records { Change, Records }
 import ./app { App }
+import ./find_form { FindForm }
 import ./plant_form { PlantForm }
 import ./pod_form { PodForm }
 import ./pollen_form { PollenForm }
@@ -11,12 +12,14 @@ pub type Dialog =
   | plant(PlantForm)
   | pollen(PollenForm)
   | pod(PodForm)
+  | find(FindForm)
   | delete(what: Text, change: Change)
 
 table title(dialog: Dialog) -> Text {
   :plant(_)     => "Plant"
   :pollen(_)    => "Stored pollen"
   :pod(_)       => "Pollination"
+  :find(_)      => "Find a cross"
   :delete(_, _) => "Delete"
 }
 
@@ -27,7 +30,7 @@ pub fn show(edit app: App) {
     app.dialog = dialog
     ui.text(app.notice?.text else " ", style: styles.bad)
     if is_entered or ui.is_pressed(:enter) {
-      app.apply(dialog.read(app)) catch e { app.refuse(e) }
+      submit(edit app, dialog) catch e { app.refuse(e) }
     }
 
     if ui.is_pressed(:escape) { app.dialog = none }
@@ -47,6 +50,7 @@ fn Dialog.show_fields(edit self, records: Records) -> Bool {
     :plant(form) => form.show(records.plants)
     :pollen(form) => form.show(records.plants)
     :pod(form) => form.show(records.plants)
+    :find(form) => form.show(records.plants)
     :delete(what, _) => {
       ui.text("Delete {what}?")
       false
@@ -54,11 +58,16 @@ fn Dialog.show_fields(edit self, records: Records) -> Bool {
   }
 }
 
-fn Dialog.read(self, app: App) -> Change {
-  match self {
-    :plant(form) => form.read(app.collection().records)
-    :pollen(form) => form.read(app.collection().records.plants, app.today)
-    :pod(form) => form.read(app.collection().records, app.today)
-    :delete(_, change) => change
+fn submit(edit app: App, dialog: Dialog) {
+  collection = app.book.collection
+  match dialog {
+    :plant(form) => app.apply(form.read(collection.records))
+    :pollen(form) => app.apply(form.read(collection.records.plants, app.today))
+    :pod(form) => app.apply(form.read(collection.records, app.today))
+    :delete(_, change) => app.apply(change)
+    :find(form) => {
+      app.grid = form.read(app.grid, collection.value)
+      app.dialog = none
+    }
   }
 }
