@@ -11,6 +11,7 @@ pub table Page | key: Char | title: Str {
   plants       | '2'       | "Plants"
   pollen       | '3'       | "Pollen"
   pods         | '4'       | "Pods"
+  help         | '?'       | "Help"
 }
 
 // A notice stays until the next key.

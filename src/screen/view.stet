@@ -3,6 +3,7 @@ import extra/term_ui as ui
 import ./app { App, Page }
 import ./crosses_page
 import ./dialogs
+import ./help_page
 import ./plants_page
 import ./pods_page
 import ./pollen_page
@@ -20,6 +21,7 @@ pub fn show(edit app: App) {
     :plants => plants_page.show(edit app)
     :pollen => pollen_page.show(edit app)
     :pods => pods_page.show(edit app)
+    :help => help_page.show()
   }
 
   if ui.is_pressed(:char('w'), help: "write") { app.write_exports() }

@@ -1,0 +1,40 @@
+// The keys, and how to read the table.
+import extra/term_ui as ui
+import ./styles
+
+const marks = """
+  ● now   suggested, with fresh pollen     pod   a pod is on the plant
+  ◆ Mar   suggested, with stored pollen  ✓seed   it has given seed
+  ●!now   suggested, but it has failed   ✗fail   it has failed three times
+  ·       no pollen when it's needed       25%   the parents' kinship
+  """
+
+const kinship = """
+  Kinship is how inbred the seedlings would be: 50% for a plant with itself,
+  25% for siblings or a parent and its offspring, and 12.5% for half siblings.
+  """
+
+const table_keys = """
+  arrows or h j k l  move      PgUp PgDn [ ]  move by a screenful
+  n  the row's next suggestion     r  the reverse cross     /  find by name
+  p  enter a pollination           s  store the pollen parent's pollen
+  a  add a plant               Enter  every share, forebear and attempt
+  """
+
+const other_keys = """
+  1 2 3 4  open a page     u  undo     q  quit (each change is saved at once)
+  w  write the pedigree labels (labels.html) and the pod calendar (pods.ics)
+  """
+
+pub fn show() {
+  ui.scroll("help", () => {
+    section("In the table", "{marks}\n\n{kinship}")
+    section("Keys in the table", table_keys)
+    section("Keys on every page", other_keys)
+  })
+}
+
+fn section(title: Str, body: Str) {
+  ui.text("\n{title}", style: styles.heading)
+  ui.text(body)
+}
