@@ -1,4 +1,5 @@
-import ../fixtures { sample_disk }
+import ../fixtures { sample, sample_disk }
+import ../studbook { Studbook }
 import ./driver { Driver }
 
 with Fs, Disk, FileInfo, FileControl = sample_disk()
@@ -7,4 +8,53 @@ test "the help fits on one screen" {
   var screen = Driver.new()
   screen.press("?")
   expect screen.shows("suggested, with fresh pollen") and screen.shows("(pods.ics)")
+}
+
+test "every page and form can be drawn at any size" (columns: u8, rows: u8) {
+  var screen = Driver.new(size: (Int(columns), Int(rows) / 4))
+  for keys in ["]", "\x1b[6~", "\r", "\rp", "\x1b2", "e", "\x1b3", "4", "?"] { screen.press(keys) }
+  expect screen.app.page is :help
+}
+
+// Random keys would seldom fill in a form, so some steps are whole phrases.
+table Step       | keys: Str {
+  crosses        | "\x1b1"
+  plants         | "\x1b2"
+  pollen         | "\x1b3"
+  pods           | "\x1b4"
+  down           | "\x1b[B"
+  right          | "]"
+  enter          | "\r"
+  reverse_cross  | "r"
+  next           | "n"
+  pollinate      | "p\r"
+  store          | "s\t\t9\r"
+  fail_pod       | "f"
+  raise_seedling | "grSeedling\r"
+  reparent       | "e\t\x15\t\x15mandai\r"
+  stop_growing   | "e\t\t\t\t\t \r"
+  delete         | "d\r"
+  undo           | "u"
+}
+
+type Steps = List<Step> where it.size <= 40
+
+test "after any keys, what's shown is what's saved, and undo leads back to the start" (
+  steps: Steps,
+) {
+  var screen = Driver.new()
+  for step in steps {
+    screen.press(step.keys)
+    expect Studbook.open("sample").collection.records == screen.app.collection().records
+  }
+
+  screen.press("\x1b" + "u".repeat(2 * steps.size))
+  expect screen.app.collection().records == sample().records
+}
+
+test "w says so if the labels can't be written" {
+  var screen = Driver.new()
+  Fs.free_bytes = 0
+  screen.press("w")
+  expect screen.shows("Not saved") and not screen.shows("Wrote")
 }

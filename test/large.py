@@ -1,0 +1,94 @@
+#!/usr/bin/env python3
+"""Drives the built program on a nursery-sized collection, and checks the files that it writes."""
+import fcntl
+import json
+import os
+import pty
+import random
+import re
+import select
+import struct
+import subprocess
+import termios
+import time
+from collections import Counter
+from fractions import Fraction
+
+PLANTS, SPECIES, PACKETS, PODS = 3000, 40, 1000, 5000
+
+rng = random.Random(1)
+plants = []
+ancestry = {None: {"unknown parentage": Fraction(1)}}
+for number in range(1, PLANTS + 1):
+    if number <= SPECIES:
+        origin = {"species": f"Species {number}"}
+        ancestry[number] = {f"Species {number}": Fraction(1)}
+    else:
+        # Recent parents make the pedigree over a hundred generations deep.
+        seed, pollen = (rng.randrange(max(1, number - 60), number) for _ in range(2))
+        if number % 50 == 0:
+            pollen = None
+        origin = {"bred": {"seed": seed, "pollen": pollen}}
+        both = Counter(ancestry[seed]) + Counter(ancestry[pollen])
+        ancestry[number] = {source: share / 2 for source, share in both.items()}
+    season = str(rng.randint(1, 12))
+    plants.append({"id": number, "name": f"Plant {number}", "origin": origin, "season": season})
+
+packets = [
+    {"donor": rng.randint(1, PLANTS), "collected": "2026-12-01", "keeping_days": 180}
+    for _ in range(PACKETS)
+]
+pods = [
+    {
+        "number": number,
+        "seed_parent": rng.randint(1, PLANTS),
+        "pollen_parent": rng.randint(1, PLANTS),
+        "pollinated": "2026-12-01",
+        "first_check": "2026-12-15",
+        "ripe": "2027-04-01",
+        "status": "swelling" if number % 10 == 0 else "failed",
+    }
+    for number in range(1, PODS + 1)
+]
+
+os.mkdir("nursery")
+with open("nursery/collection.json", "w") as file:
+    # Children come before their parents, which is the slowest order to load.
+    json.dump({"plants": plants[::-1], "packets": packets, "pods": pods}, file)
+
+terminal, far_end = pty.openpty()
+fcntl.ioctl(terminal, termios.TIOCSWINSZ, struct.pack("HHHH", 50, 200, 0, 0))
+command = [os.environ["PROGRAM"], "nursery", "--today", "2027-01-08"]
+program = subprocess.Popen(command, stdin=far_end, stdout=far_end, env={"TERM": "xterm"})
+
+
+def press(keys, expected):
+    start, output = time.monotonic(), b""
+    os.write(terminal, keys.encode())
+    while expected.encode() not in output:
+        assert select.select([terminal], [], [], 60)[0], f"it didn't show {expected!r}"
+        output += os.read(terminal, 65536)
+    print(f"{time.monotonic() - start:.2f} s for {keys!r}")
+
+
+try:
+    press("", "quit")
+    press("/plant 3000\tplant 2999\r", "Plant 3000 × Plant 2999")
+    press("jk" * 5 + "r", "Plant 2999 × Plant 3000")
+    press("p\r", f"Saved pod {PODS + 1}.")
+    press("w", "pods.ics")
+    press("q", "\x1b[?1049l")
+    assert program.wait(10) == 0
+finally:
+    program.kill()
+
+with open("nursery/labels.html", encoding="utf-8") as file:
+    labels = re.findall(r"<h2>Plant (\d+)</h2>.*'ancestry'>(.*?)</p>", file.read())
+assert len(labels) == PLANTS
+for number, text in labels:
+    shares = (share.split(" ", 1) for share in text.split(", "))
+    printed = {source: Fraction(fraction) for fraction, source in shares}
+    assert printed == ancestry[int(number)] and sum(printed.values()) == 1, number
+
+with open("nursery/pods.ics", encoding="utf-8") as file:
+    assert file.read().count("is it ripe?") == PODS // 10 + 1
