@@ -11,19 +11,26 @@ import ./pod_form { PodForm }
 import ./pollen_form { PollenForm }
 import ./styles
 
+// With fewer rows, the summary would crowd out the table.
+const min_rows_for_summary = 18
+
 pub fn show(edit app: App) {
   collection = app.book.collection
   (seed, donor) = app.grid.selection(collection.value) else return show_welcome(edit app)
   if app.is_report_open { return show_report(edit app, seed, donor) }
 
-  app.grid.show(collection.value, app.today)
-  ui.label(grid.legend, style: styles.muted)
-  cross_details.show_summary(
-    collection.value,
-    collection.plant(seed),
-    collection.plant(donor),
-    app.today,
-  )
+  ui.with_size((_, rows) => {
+    app.grid.show(collection.value, app.today)
+    ui.label(grid.legend, style: styles.muted)
+    if rows >= min_rows_for_summary {
+      cross_details.show_summary(
+        collection.value,
+        collection.plant(seed),
+        collection.plant(donor),
+        app.today,
+      )
+    }
+  })
 
   if ui.is_pressed(:char('p'), help: "pollinate") {
     app.dialog = :pod(PodForm.for_cross(seed, donor, collection.value, app.today))

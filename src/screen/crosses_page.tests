@@ -100,3 +100,10 @@ test "a friend's plant is a pollen parent only" {
   expect selected(screen) == "Mandai Pink × V. insignis" and screen.highlighted.trim() == "◆ now"
   expect screen.shows("can't carry a pod")
 }
+
+test "a short screen keeps the table, and leaves the details to the report" {
+  var screen = Driver.new(size: (60, 16))
+  expect screen.highlighted == "● now 50%" and not screen.shows("Kinship")
+  screen.press("\r")
+  expect screen.shows("Kinship 50%")
+}
