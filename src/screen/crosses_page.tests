@@ -107,3 +107,11 @@ test "a short screen keeps the table, and leaves the details to the report" {
   screen.press("\r")
   expect screen.shows("Kinship 50%")
 }
+
+test "a screenful each way leads back to the start" {
+  var screen = Driver.new(size: (80, 20))
+  screen.press("]\x1b[6~")
+  expect selected(screen) == "Ple. Miss Joaquim × V. dearei"
+  screen.press("[\x1b[5~")
+  expect selected(screen) == "Mandai Pink × Mandai Pink"
+}

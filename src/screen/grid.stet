@@ -135,3 +135,5 @@ fn short_percent(kinship: F64) -> Text {
   if kinship < 0.01 { return "<1%" }
   if kinship > 0.99 { ">99%" } else { "{(kinship * 100.0).round()}%" }
 }
+
+expect [0.0, 0.004, 0.125, 0.999].map(short_percent).join(",") == ",<1%,13%,>99%"

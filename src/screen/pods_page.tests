@@ -67,3 +67,10 @@ test "a pod's dates have to be in order, and on the calendar" {
   screen.fill(["=", "=", "=", "=", ripening_days])
   expect screen.shows(reason) and screen.app.collection().records == sample().records
 }
+
+test "an outcome that can't be saved isn't shown as recorded" {
+  var screen = Driver.new()
+  Fs.free_bytes = 0
+  screen.press("4g")
+  expect screen.shows("Not saved") and screen.highlighted.contains("swelling")
+}

@@ -48,3 +48,9 @@ test "pollen needs a plant, a date that has come, and a keeping time that she st
   screen.fill(fields)
   expect screen.shows(reason) and screen.app.collection().records == sample().records
 }
+
+test "the keeping time that she last stated for a plant is offered again" {
+  var screen = Driver.new()
+  screen.press("]s")
+  expect screen.shows("From plant V. dearei") and screen.shows("Keeps for (days) 120")
+}

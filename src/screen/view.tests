@@ -1,3 +1,4 @@
+import io
 import ../fixtures { sample, sample_disk }
 import ../studbook { Studbook }
 import ./driver { Driver }
@@ -57,4 +58,11 @@ test "w says so if the labels can't be written" {
   Fs.free_bytes = 0
   screen.press("w")
   expect screen.shows("Not saved") and not screen.shows("Wrote")
+}
+
+test "an empty list has nothing to edit or delete" {
+  io.make_folders("new")
+  var screen = Driver.new("new")
+  screen.press("{each(2..=4)}edg\r")
+  expect screen.app.dialog is none and screen.shows("a add")
 }
