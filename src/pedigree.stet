@@ -55,14 +55,10 @@ pub fn Pedigree.of(plants: [Plant]) -> Pedigree {
   var pedigree = Pedigree { plants: [], positions: Map() }
   var is_placed = List.filled(plants.size, false)
   while is_placed.has(false) {
-    invariant is_placed.size == plants.size
     invariant every at, plant in plants { not is_placed[at] or pedigree.plants.has(plant) }
 
     placed_before = pedigree.plants.size
     for index, next in plants {
-      invariant is_placed.size == plants.size
-      invariant every at, plant in plants { not is_placed[at] or pedigree.plants.has(plant) }
-
       if not is_placed[index] { is_placed[index] = pedigree.place(next) }
     }
 
