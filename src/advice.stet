@@ -18,6 +18,12 @@ pub fn advise(seed: Plant, donor: Plant, packets: [Packet], pods: [Pod], today: 
     timing.is_workable(chance, seed, donor, packets, today)
   }
 
+  // A cross that she can make, and has never tried, isn't passed over.
+  claim if timing.has_plain_chance(seed, donor, packets, today) {
+    result is :suggested(_, 0)
+      or pods.any(pod => pod.seed_parent == seed.id and pod.pollen_parent == donor.id)
+  }
+
   // She's never told to spend a flower on a cross that's under way or has given seed.
   claim every pod in pods {
     if result is :suggested(_, _) and pod.seed_parent == seed.id and pod.pollen_parent == donor.id {

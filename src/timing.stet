@@ -36,9 +36,21 @@ pub spec fn is_workable(
   chance.date >= today and seed.is_growing and seed.season.flowers[month - 1] and has_pollen
 }
 
+// The two plants flower together, or the seed parent is in flower and a packet is good today.
+pub spec fn has_plain_chance(seed: Plant, donor: Plant, packets: [Packet], today: Date) -> Bool {
+  overlaps = any index in 0..12 { seed.season.flowers[index] and donor.season.flowers[index] }
+  has_packet = any packet in packets {
+    is_workable(Chance { date: today, pollen: :stored(packet) }, seed, donor, packets, today)
+  }
+
+  // The calendar's last year has no next one to wait for.
+  (overlaps and seed.is_growing and donor.is_growing and today.year < 9999) or has_packet
+}
+
 // Returns the earliest chance. Fresh pollen wins a tie.
 pub fn next_chance(seed: Plant, donor: Plant, packets: [Packet], today: Date) -> Chance? {
   claim if result is some(chance) { is_workable(chance, seed, donor, packets, today) }
+  claim if has_plain_chance(seed, donor, packets, today) { result is not none }
 
   if not seed.is_growing { return none }
   first_bloom = try next_day_where(today, month => seed.season.has(month))
