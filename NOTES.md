@@ -7,6 +7,8 @@
   next flowers, or the suggestion couldn't be carried out.
 - **How do past attempts change what's practical?** A cross isn't suggested while its pod is on the
   plant, once it has given seed, or after three failures. The reverse cross is judged by itself.
+- **Should the table know which genera can cross?** The spec doesn't ask it to, so it doesn't. It
+  goes by timing and her own attempts, and shows close kinship without ruling it out.
 
 ## Rules that must always hold
 1. An orchid's ancestry adds up to exactly one, and half of it comes from each parent.
@@ -16,3 +18,29 @@
    within the keeping time I stated, both today and on the day I'd use it.
 5. Every pod that's still on a plant is in my calendar.
 6. What the screen shows as recorded has been saved, and a file that can't be read is left alone.
+
+## Other rules
+- A plant is in flower for the whole of each month that's listed, every year. Today is the
+  computer's local date, unless `--today` gives another.
+- The rows are the plants that she grows. The columns are those, and any other plant that has a
+  packet of pollen on record. A plant may be crossed with itself.
+- A suggestion is for the earliest day. Fresh pollen wins a tie, and then the packet that runs out
+  first.
+- Pollen that keeps for N days is good from the day it's collected through the Nth day after.
+  Pollinating doesn't use a packet up, so she deletes it when it's empty.
+- Any pollination can be recorded, suggested or not, and each counts as one attempt. Neither it nor
+  a packet can be dated in the future.
+- A pod is checked twice: for setting, and for ripeness. The form offers 14 days for the first, and
+  for the second that seed parent's last figure, or 120. A check stays due until she records what
+  she found.
+- Kinship is the coefficient of kinship, which is the seedlings' inbreeding coefficient. Wild plants,
+  even of one species, and unknown parents count as unrelated.
+- Fractions are exact. Percentages are rounded, so they may not add up to 100.
+- A plant is a wild species or has parents, but not both. With neither, it's wholly unknown.
+- No two plants share a name, whatever the case. Species names that differ only in case or spacing
+  are one species.
+- A plant can't be deleted while a plant, a pod or a packet refers to it.
+- There's a label for each plant that she grows, and for each pod that hasn't failed.
+- Undo goes back as far as the start of the session.
+- Only one copy of the program can have a folder open. It reads collection.json once, so an edit
+  made by hand while it's open is overwritten at the next change.
