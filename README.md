@@ -48,7 +48,10 @@ pollen and the pods. Add a forebear or a friend's plant like any other, with "Gr
 |-|-|-|
 | collection.json | the records | at each change |
 | labels.html | pedigree labels, to print from a browser | when you press `w` |
-| pods.ics | the pods to check, to import into a calendar | when you press `w` |
+| pods.ics | the pods to check, to import into a calendar | on opening, at each change and when you press `w` |
+
+If pods.ics can't be written, the change is still saved, and every page says that the calendar is
+out of date until it has been. A calendar app has its own copy, so import the file again there.
 
 ## What's proved
 

@@ -1,4 +1,5 @@
 // Short ways for tests to write records.
+import io
 import json
 import system { FakeDisk }
 import time { Date }
@@ -65,4 +66,37 @@ pub fn sample_disk() -> FakeDisk {
   var disk = FakeDisk.new()
   disk.files["sample/collection.json"] = copy sample_json
   disk
+}
+
+// Reads the sample folder's records without opening it, which would rewrite its calendar.
+pub fn saved_records() -> Records {
+  json.decode_saved<Records>(io.read("sample/collection.json"))
+}
+
+// Whether a calendar file has just the checks that are left on these pods.
+pub fn lists_checks(calendar: Str, pods: [Pod]) -> Bool {
+  var expected = List<Text>(), found = List<Text>()
+  for pod in pods {
+    if pod.status is :pollinated { expected.push("{pod.first_check} {pod.number} has it set?") }
+    if pod.status is :pollinated | :swelling {
+      expected.push("{pod.ripe} {pod.number} is it ripe?")
+    }
+  }
+
+  var date = ""
+  for line in calendar.replace("\r\n ", "").lines() {
+    if line.strip_prefix("DTSTART;VALUE=DATE:") is some(digits) {
+      date = "{digits[..4]}-{digits[4..6]}-{digits[6..]}"
+    }
+
+    if line.strip_prefix("SUMMARY:Pod ") is some(summary) {
+      found.push("{date} {summary.cut(' ').0}{summary.cut_last(':').1 else ""}")
+    }
+  }
+
+  found.sorted() == expected.sorted()
+}
+
+pub fn is_calendar_current() -> Bool {
+  lists_checks(io.read_text("sample/pods.ics"), saved_records().pods)
 }

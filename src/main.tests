@@ -95,13 +95,14 @@ test "the date is the local one, and moves on while the program is open" with sc
   })
 }
 
-test "a pollination outlasts a kill, and w puts it on a label and in the calendar" with scenarios {
+test "a pollination and its calendar outlast a kill, and w puts it on a label" with scenarios {
   with_sample(() => {
     first = open("sample --today 2027-01-08")
     first.type_text("p\r")
     expect comes_to_show(first, "Saved pod 5.")
     first.signal(:kill)
     _ = first.wait_for_exit(1s)
+    expect read_file("sample/pods.ics") is some(at_once) and at_once.contains("Pod 5")
 
     second = open("sample")
     second.type_text("w")

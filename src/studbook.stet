@@ -11,11 +11,17 @@ pub type Studbook {
   folder: Path,
   pub readonly collection: Frozen<Collection>,
   earlier: List<Frozen<Records>> = [],
+  // Why pods.ics is behind the records, if it is.
+  pub readonly calendar_problem: Refusal?,
 }
 
 // The caller has to hold the folder's lock for as long as it uses the result.
 pub fn Studbook.open(folder: Path) -> Studbook {
-  Studbook { folder, collection: Frozen.of(Collection.of(load(folder))) }
+  collection = Collection.of(load(folder))
+
+  // The last run may have stopped between its two files, or she may have edited the records.
+  calendar_problem = write_calendar(folder, collection, Clock.now())
+  Studbook { folder, collection: Frozen.of(collection), calendar_problem }
 }
 
 fn load(folder: Path) -> Records {
@@ -33,6 +39,13 @@ fn save(folder: Path, records: Records) {
   claim if succeeds { io.save returned _ }
 
   write(folder, "collection.json", json.pretty(json.encode(records)) + "\n")
+}
+
+// Returns what went wrong, if anything. It doesn't fail, since a calendar that can't be written
+// mustn't keep her from her records.
+fn write_calendar(folder: Path, collection: Collection, now: Moment) -> Refusal? {
+  write(folder, "pods.ics", calendar.render(collection, now)) catch e { return e }
+  none
 }
 
 fn write(folder: Path, name: Str, contents: Str) {
@@ -62,10 +75,12 @@ fn Studbook.adopt(edit self, records: Records) {
 
   checked = Collection.of(records)
   save(@folder, records)
+  @calendar_problem = write_calendar(@folder, checked, Clock.now())
   @collection = Frozen.of(checked)
 }
 
-pub fn Studbook.write_exports(self, now: Moment) {
+pub fn Studbook.write_exports(edit self, now: Moment) {
+  @calendar_problem = write_calendar(@folder, @collection.value, now)
   write(@folder, "labels.html", labels.render(@collection.value).text())
-  write(@folder, "pods.ics", calendar.render(@collection.value, now))
+  if @calendar_problem is some(problem) { fail problem }
 }

@@ -1,6 +1,6 @@
 import sim
 import system { FakeDisk }
-import ./fixtures { bred, sample, sample_disk, wild }
+import ./fixtures { attempt, bred, is_calendar_current, sample, sample_disk, wild }
 
 with Fs, Disk, FileInfo, FileControl = sample_disk()
 
@@ -34,4 +34,34 @@ test "every plant that was accepted outlasts a failing disk and a power cut" {
   Disk.restart(Sim.below(9))
   found = saved()
   expect book.collection.records.plants.all(plant => found.plants.has(plant))
+}
+
+test "opening brings the calendar up to date with the records" {
+  Fs.files["sample/pods.ics"] = copy "from before an edit by hand".bytes
+  expect Studbook.open("sample").calendar_problem is none and is_calendar_current()
+}
+
+test "on a failing disk, a pod that was accepted is in the calendar unless a problem is noted" {
+  var book = Studbook.open("sample")
+  simulate(
+    () => for number in 5..8 {
+      book.apply(:put_pod(attempt(number, 1, 2, :pollinated))) catch Refusal(_) {}
+    }
+  )
+
+  Disk.restart(Sim.below(9))
+  expect book.calendar_problem is not none
+    or fixtures.lists_checks(io.read_text("sample/pods.ics"), book.collection.records.pods)
+}
+
+test "after a power cut at any point in a change, opening mends the calendar" {
+  var book = Studbook.open("sample")
+  pod = attempt(5, 1, 2, :pollinated)
+  Disk.power_loss_after = each(0..16)
+  book.apply(:put_pod(pod)) catch Refusal(_) {}
+  Disk.restart(each(0..4))
+
+  pods = Studbook.open("sample").collection.records.pods
+  expect pods == sample().records.pods or pods == sample().records.pods + [pod]
+  expect is_calendar_current()
 }

@@ -23,7 +23,7 @@ const table_keys = """
 
 const other_keys = """
   1 2 3 4  open a page     u  undo     q  quit (each change is saved at once)
-  w  write the pedigree labels (labels.html) and the pod calendar (pods.ics)
+  w  write the labels (labels.html); the calendar (pods.ics) keeps up by itself
   """
 
 pub fn show() {

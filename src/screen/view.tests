@@ -1,6 +1,5 @@
 import io
-import ../fixtures { sample, sample_disk }
-import ../studbook { Studbook }
+import ../fixtures { is_calendar_current, sample, sample_disk, saved_records }
 import ./driver { Driver }
 
 with Fs, Disk, FileInfo, FileControl = sample_disk()
@@ -46,7 +45,8 @@ test "after any keys, what's shown is what's saved, and undo leads back to the s
   var screen = Driver.new()
   for step in steps {
     screen.press(step.keys)
-    expect Studbook.open("sample").collection.records == screen.app.collection().records
+    expect saved_records() == screen.app.collection().records
+    expect is_calendar_current()
   }
 
   screen.press("\x1b" + "u".repeat(2 * steps.size))
@@ -58,6 +58,31 @@ test "w says so if the labels can't be written" {
   Fs.free_bytes = 0
   screen.press("w")
   expect screen.shows("Not saved") and not screen.shows("Wrote")
+}
+
+test "a pollination reaches the calendar at once, and undo takes it out" {
+  var screen = Driver.new()
+  screen.press("wp\r")
+  expect io.read_text("sample/pods.ics").contains("Pod 5 on Mandai Pink: has it set?")
+  screen.press("u")
+  expect not io.read_text("sample/pods.ics").contains("Pod 5")
+}
+
+test "a calendar that can't be written stops no change, and every page says so until it can" {
+  var screen = Driver.new()
+  io.remove("sample/pods.ics")
+  io.make_folders("sample/pods.ics")
+  screen.press("p\r")
+  expect screen.shows("Saved pod 5.") and screen.shows("pods.ics is out of date")
+  screen.press(each("1", "2", "3", "4", "?"))
+  expect screen.shows("pods.ics is out of date") and Driver.new().shows("pods.ics is out of date")
+  screen.press("w")
+  expect screen.shows("Not saved") and screen.shows("pods.ics is out of date")
+  expect io.exists("sample/labels.html")
+
+  io.remove("sample/pods.ics")
+  screen.press("w")
+  expect not screen.shows("out of date") and is_calendar_current()
 }
 
 test "an empty list has nothing to edit or delete" {
