@@ -8,7 +8,12 @@ const max_line_bytes = 75
 
 data Event { pod: Pod, check: Check }
 
+// Returns the checks that are left on these pods, by date.
 fn events(pods: [Pod]) -> List<Event> {
+  claim every event: Event {
+    result.has(event) == (pods.has(event.pod) and event.pod.awaits(event.check))
+  }
+
   // No pod is left to split open unseen, and she isn't sent to one that has gone.
   claim every pod in pods {
     if pod.status is :pollinated | :swelling {
@@ -18,12 +23,14 @@ fn events(pods: [Pod]) -> List<Event> {
 
   claim every event in result { event.pod.status is :pollinated | :swelling }
 
-  pods.flat_map(pod => pod.checks().map(check => Event { pod, check }))
+  pods
+    .flat_map(pod => pod.checks().map(check => Event { pod, check }))
+    .sorted_by(event => event.check.date)
 }
 
 pub fn render(collection: Collection, now: Moment) -> Text {
   var lines: List<Text> = ["BEGIN:VCALENDAR", "VERSION:2.0", "PRODID:-//Orchid Crossing Table//EN"]
-  for event in events(collection.records.pods).sorted_by(event => event.check.date) {
+  for event in events(collection.records.pods) {
     lines += event_lines(event.pod, event.check, collection, now)
   }
 

@@ -1,4 +1,7 @@
-import ./fixtures { day, sample }
+import ./fixtures { day, id, lists_checks, sample, wild }
+import ./plant { Name, Plant }
+import ./pod { PodNumber }
+import ./records { Records }
 
 test "the calendar has the checks that are left on each pod, by date" {
   lines = render(sample(), day("2027-01-08").start_of_day() + 1500ms).lines()
@@ -13,6 +16,23 @@ test "the calendar has the checks that are left on each pod, by date" {
     """
   expect lines.filter_map(line => line.strip_prefix("DTSTART;VALUE=DATE:")).join(" ")
     == "20270104 20270116 20270502"
+}
+
+test "the file has each check of any pods, whatever their plant is called" (
+  drawn: List<Pod>,
+  name: Name,
+) {
+  pods = List.filled_by(drawn.size, at => {
+    Pod { ..drawn[at], number: PodNumber(u32(at)), seed_parent: id(1), pollen_parent: id(1) }
+  })
+
+  plant = Plant { ..wild(1, "A"), name }
+  file = render(Collection.of(Records { plants: [plant], pods }), Moment.epoch())
+  expect lists_checks(file, pods)
+
+  // A calendar app keeps only one of the events that share an id.
+  ids = file.lines().filter(line => line.starts_with("UID:"))
+  expect Set.of(ids).size == file.lines().count(line => line == "BEGIN:VEVENT")
 }
 
 test "a name can't break out of its line" {

@@ -29,11 +29,20 @@ pub table Purpose | question: Str {
 
 pub data Check { date: Date, purpose: Purpose }
 
+// The first check is owed until the pod is seen to swell, and the second while it's on the plant.
+pub spec fn Pod.awaits(self, check: Check) -> Bool {
+  match check.purpose {
+    :setting => @status is :pollinated and check.date == @first_check
+    :ripeness => @status is :pollinated | :swelling and check.date == @ripe
+  }
+}
+
 // Returns the checks that are still to be made, the earliest first. One that's overdue stays until
 // she says what she found.
 pub fn Pod.checks(self) -> List<Check> {
   claim result.is_empty() == (@status is :gave_seed | :failed)
-  claim result.is_empty() or result.has(Check { date: @ripe, purpose: :ripeness })
+  claim every check: Check { result.has(check) == @awaits(check) }
+  claim every check in result { result[0].date <= check.date }
 
   ripeness = Check { date: @ripe, purpose: :ripeness }
   match @status {
