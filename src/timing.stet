@@ -52,11 +52,35 @@ pub fn next_chance(seed: Plant, donor: Plant, packets: [Packet], today: Date) ->
   claim if result is some(chance) { is_workable(chance, seed, donor, packets, today) }
   claim if has_plain_chance(seed, donor, packets, today) { result is not none }
 
+  // No day that would work is missed, however far off it is, and none is earlier than this one.
+  claim every other: Chance {
+    if is_workable(other, seed, donor, packets, today) {
+      result is some(chance) and chance.date <= other.date
+    }
+  }
+
+  // A packet is chosen only if there's no fresh pollen that day, and no packet that runs out
+  // sooner.
+  claim every other: Chance {
+    if is_workable(other, seed, donor, packets, today)
+        and result is some(chance)
+        and chance.date == other.date
+        and chance.pollen is :stored(chosen) {
+      other.pollen is :stored(packet) and chosen.days_left(today) <= packet.days_left(today)
+    }
+  }
+
   if not seed.is_growing { return none }
   first_bloom = try next_day_where(today, month => seed.season.has(month))
   together = next_day_where(today, month => {
     donor.is_growing and donor.season.has(month) and seed.season.has(month)
   })
+
+  prove every other: Chance {
+    if first_bloom <= other.date { days_between(first_bloom, other.date) >= 0 }
+  } by {
+    time.epoch_day_is_monotonic(other.date, first_bloom)
+  }
 
   if together != first_bloom
       and best_packet(packets, donor.id, today, first_bloom) is some(packet) {
@@ -77,6 +101,11 @@ fn best_packet(packets: [Packet], donor: PlantId, today: Date, needed: Date) -> 
 
 // Returns the first day, from today on, that's in a suitable month.
 fn next_day_where(today: Date, suits: fn(time.Month) -> Bool) -> Date? {
+  claim if result is some(first) { first >= today and suits(first.month) }
+  claim every day: Date {
+    if day >= today and suits(day.month) { result is some(first) and first <= day }
+  }
+
   if suits(today.month) { return today }
   for ahead in 1..12 {
     month = (today.month - 1 + ahead) % 12 + 1
