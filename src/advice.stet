@@ -13,7 +13,37 @@ pub type Advice =
   | keeps_failing
   | no_chance
 
+// The whole rule for one cross. It has its own limit of three failures, from NOTES.md.
+pub spec fn is_right(
+  advice: Advice,
+  seed: Plant,
+  donor: Plant,
+  packets: [Packet],
+  pods: [Pod],
+  today: Date,
+) -> Bool {
+  tried = pods.filter(pod => pod.seed_parent == seed.id and pod.pollen_parent == donor.id)
+  is_under_way = any pod in tried { pod.status is :pollinated | :swelling }
+  has_only_failed = every pod in tried { pod.status is :failed }
+  match advice {
+    :pod_on_plant => is_under_way
+    :already_made => not is_under_way and any pod in tried { pod.status is :gave_seed }
+    :keeps_failing => has_only_failed and tried.size >= 3
+    :no_chance => has_only_failed
+      and tried.size < 3
+      and every chance: Chance { not timing.is_workable(chance, seed, donor, packets, today) }
+    :suggested(chance, failures) => has_only_failed
+      and failures == tried.size
+      and failures < 3
+      and timing.is_workable(chance, seed, donor, packets, today)
+      and every other: Chance {
+        if timing.is_workable(other, seed, donor, packets, today) { chance.date <= other.date }
+      }
+  }
+}
+
 pub fn advise(seed: Plant, donor: Plant, packets: [Packet], pods: [Pod], today: Date) -> Advice {
+  claim is_right(result, seed, donor, packets, pods, today)
   claim if result is :suggested(chance, _) {
     timing.is_workable(chance, seed, donor, packets, today)
   }

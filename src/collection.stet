@@ -106,5 +106,13 @@ pub fn Collection.cross_ancestry(self, seed: PlantId, pollen: PlantId) -> Ancest
 }
 
 pub fn Collection.advise(self, seed: PlantId, pollen: PlantId, today: Date) -> Advice {
+  claim every bearer in @records.plants {
+    every donor in @records.plants {
+      if bearer.id == seed and donor.id == pollen {
+        advice.is_right(result, bearer, donor, @records.packets, @records.pods, today)
+      }
+    }
+  }
+
   advice.advise(@plant(seed), @plant(pollen), @records.packets, @records.pods, today)
 }

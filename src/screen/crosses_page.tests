@@ -1,5 +1,6 @@
 import io
-import ../fixtures { id, sample_disk }
+import time
+import ../fixtures { day, id, sample_disk }
 import ./driver { Driver }
 
 with Fs, Disk, FileInfo, FileControl = sample_disk()
@@ -14,6 +15,37 @@ test "each cell says when the cross can be made, and how close its parents are" 
   screen = Driver.new(size: (120, 40))
   expect screen.shows("Ple. hookeriana pod 13% ● now ● now 50% ● now 25% ● Mar · ◆ now")
   expect screen.shows("Pda. Tan Chay Yan ● now 3% ● now 50% ● now ●!now 6% · 13% ● Jul 25% ◆ now")
+}
+
+// What a cell has to begin with, going by the sentence below the table.
+fn mark_for(screen: Driver) -> Text {
+  if screen.shows("Under way") { return "pod" }
+  if screen.shows("Already made") { return "✓seed" }
+  if screen.shows("Not suggested") { return "·" }
+  pollen = if screen.shows("with fresh pollen") { "●" } else { "◆" }
+  warning = if screen.shows("despite") { "!" } else { " " }
+  month = time.month_names.first_where(name => screen.shows("Suggested from 1 {name}")) else "now"
+  "{pollen}{warning}{month[..3]}"
+}
+
+test "every cell is in its seed parent's row, and agrees with the sentence below the table" {
+  var screen = Driver.new()
+  screen.app.today = day(each("2027-01-08", "2027-04-09", "2026-11-30"))
+  collection = screen.app.book.collection
+  screen.press("")
+  for seed in collection.seed_parents {
+    for donor in collection.pollen_parents {
+      expect screen.shows("╭ {collection.cross_name(seed, donor)} ─")
+      expect screen.highlighted.trim().starts_with(mark_for(screen))
+      expect screen.text.lines().any(line => {
+        line.starts_with(collection.name(seed)) and line.contains(screen.highlighted.trim())
+      })
+
+      screen.press("l")
+    }
+
+    screen.press("[[j")
+  }
 }
 
 test "the selection stops at the edges, and the table scrolls to it" {
