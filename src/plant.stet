@@ -29,4 +29,8 @@ pub fn Plant.is_child_of(self, id: PlantId) -> Bool {
   @parents().seed == id or @parents().pollen == id
 }
 
-pub fn Parents.known(self) -> List<PlantId> { [@seed, @pollen].filter_map(parent => parent) }
+pub fn Parents.known(self) -> List<PlantId> {
+  claim every id: PlantId { result.has(id) == (@seed == id or @pollen == id) }
+
+  [@seed, @pollen].filter_map(parent => parent)
+}
