@@ -4,7 +4,7 @@ import unicode
 import ./advice { Advice }
 import ./ancestry { Ancestry }
 import ./kinship { Kinship }
-import ./pedigree { Pedigree }
+import ./pedigree { Pedigree, has_every_parent, has_loop, is_on_record }
 import ./plant { Plant, PlantId }
 import ./pod { Pod }
 import ./records { Records, Refusal }
@@ -24,9 +24,49 @@ pub type Collection {
 }
   // So no plant in the records is its own ancestor.
   claim every plant in @records.plants { @pedigree.plants.has(plant) }
+  claim every plant in @pedigree.plants { @records.plants.has(plant) }
+
+  // So `Pedigree.position` finds every id that the records or these lists hold.
+  claim every packet in @records.packets { @pedigree.has(packet.donor) }
+  claim every pod in @records.pods {
+    @pedigree.has(pod.seed_parent) and @pedigree.has(pod.pollen_parent)
+  }
+
+  claim every id in @by_name { @pedigree.has(id) }
+  claim is_permutation(@pods_by_need, @records.pods)
+
+  // The table has just the rows and columns that NOTES.md gives it.
+  claim every id in @seed_parents { @pedigree.has(id) }
+  claim every id in @pollen_parents { @pedigree.has(id) }
+  claim every plant in @records.plants { @seed_parents.has(plant.id) == plant.is_growing }
+  claim every plant in @records.plants {
+    @pollen_parents.has(plant.id)
+      == (plant.is_growing or any packet in @records.packets { packet.donor == plant.id })
+  }
+
+  // So a change to one pod can't touch another.
+  claim @records.pods.all_distinct(pod => pod.number)
+
+spec fn has_sound_parentage(plants: [Plant]) -> Bool {
+  plants.all_distinct(plant => plant.id) and has_every_parent(plants) and not has_loop(plants)
+}
+
+spec fn has_sound_breeding(records: Records) -> Bool {
+  (every packet in records.packets { is_on_record(records.plants, packet.donor) })
+    and (every pod in records.pods {
+      is_on_record(records.plants, pod.seed_parent)
+        and is_on_record(records.plants, pod.pollen_parent)
+    })
+    and records.pods.all_distinct(pod => pod.number)
+}
 
 pub fn Collection.of(take records: Records) -> Collection {
   claim if succeeds { result.records == old records }
+
+  // Sound records are always accepted.
+  claim if has_sound_parentage(old records.plants) and has_sound_breeding(old records) {
+    succeeds or check_names failed _
+  }
 
   pedigree = Pedigree.of(records.plants) catch flaw { fail Refusal { reason: explain(flaw) } }
   check_names(records.plants)
@@ -34,18 +74,41 @@ pub fn Collection.of(take records: Records) -> Collection {
 
   by_name = records.plants.sorted_by(plant => unicode.name_key(plant.name))
   donors = Set.of(records.packets.map(packet => packet.donor))
+  prove every plant in by_name { pedigree.has(plant.id) and records.plants.has(plant) }
+  prove every plant in records.plants { by_name.has(plant) }
+  prove every first in by_name {
+    every second in by_name { first.id != second.id or first == second }
+  }
+
+  pollen_parents = ids_where(by_name, plant => plant.is_growing or donors.has(plant.id))
+  prove every plant in by_name {
+    pollen_parents.has(plant.id) == (plant.is_growing or donors.has(plant.id))
+  }
+
+  prove every id in donors {
+    any packet in records.packets { packet.donor == id }
+  }
+
+  prove every packet in records.packets { donors.has(packet.donor) }
   Collection {
     by_name: by_name.map(plant => plant.id),
-    seed_parents: by_name.filter(plant => plant.is_growing).map(plant => plant.id),
-    pollen_parents: by_name
-      .filter(plant => plant.is_growing or donors.has(plant.id))
-      .map(plant => plant.id),
+    seed_parents: ids_where(by_name, plant => plant.is_growing),
+    pollen_parents,
     pods_by_need: pod.in_order_of_need(records.pods),
     kinship: Kinship.of(pedigree),
     ancestries: ancestry.trace_all(pedigree),
     pedigree,
     records,
   }
+}
+
+fn ids_where(plants: [Plant], is_wanted: fn(Plant) -> Bool) -> List<PlantId> {
+  claim every plant in plants { not is_wanted(plant) or result.has(plant.id) }
+  claim every id in result {
+    any plant in plants { plant.id == id and is_wanted(plant) }
+  }
+
+  plants.filter(is_wanted).map(plant => plant.id)
 }
 
 table explain(flaw: pedigree.Flaw) -> Str {
@@ -55,6 +118,8 @@ table explain(flaw: pedigree.Flaw) -> Str {
 }
 
 fn check_names(plants: [Plant]) {
+  claim succeeds == plants.all_distinct(plant => unicode.name_key(plant.name))
+
   var names = Set<Text>()
   for plant in plants {
     if not names.add(unicode.name_key(plant.name)) {
@@ -64,6 +129,13 @@ fn check_names(plants: [Plant]) {
 }
 
 fn check_breeding(records: Records, pedigree: Pedigree) {
+  claim succeeds
+    == ((every packet in records.packets { pedigree.has(packet.donor) })
+      and (every pod in records.pods {
+        pedigree.has(pod.seed_parent) and pedigree.has(pod.pollen_parent)
+      })
+      and records.pods.all_distinct(pod => pod.number))
+
   if not records.packets.all(packet => pedigree.has(packet.donor)) {
     fail Refusal { reason: "Some pollen comes from a plant that isn't on record." }
   }
