@@ -3,7 +3,7 @@
 import big { Nat, power }
 import unicode
 import ./pedigree { Pedigree }
-import ./plant { PlantId }
+import ./plant { Parents, PlantId }
 
 pub type Source = species(Text) | unknown
 
@@ -18,11 +18,31 @@ spec fn parts_from(parts: Map<Source, Nat>, source: Source) -> Int {
   if parts.get(source) is some(count) { count.value() } else { 0 }
 }
 
-pub fn Ancestry.pure(source: Source) -> Ancestry {
-  claim result.halvings == 0
-  claim every other: Source {
-    parts_from(result.parts, other) == if other == source { 1 } else { 0 }
+pub spec fn Ancestry.parts_of(self, source: Source) -> Int { parts_from(@parts, source) }
+
+pub spec fn Ancestry.is_all_from(self, source: Source) -> Bool {
+  @halvings == 0 and every other: Source {
+    @parts_of(other) == if other == source { 1 } else { 0 }
   }
+}
+
+// Half of it comes from each parent. A parent that's none isn't known.
+pub spec fn Ancestry.is_bred_from(self, seed: Ancestry?, pollen: Ancestry?) -> Bool {
+  @halvings == max(seed?.halvings else 0, pollen?.halvings else 0) + 1 and every source: Source {
+    @parts_of(source) == half_of(seed, source, @halvings) + half_of(pollen, source, @halvings)
+  }
+}
+
+// Half of a parent's share, out of 2^halvings parts. All of an unknown parent's half is unknown.
+spec fn half_of(parent: Ancestry?, source: Source, halvings: Int) -> Int {
+  match parent {
+    some(known) => known.parts_of(source) * power(2, halvings - 1 - known.halvings)
+    none => if source is :unknown { power(2, halvings - 1) } else { 0 }
+  }
+}
+
+pub fn Ancestry.pure(source: Source) -> Ancestry {
+  claim result.is_all_from(source)
 
   var parts = Map<Source, Nat>()
   parts[source] = Nat.from_u64(1)
@@ -32,12 +52,7 @@ pub fn Ancestry.pure(source: Source) -> Ancestry {
 pub fn Ancestry.of_cross(seed: Ancestry, pollen: Ancestry) -> Ancestry {
   // Each source's fraction is the mean of the parents' fractions. That goes for `unknown` too, so
   // none of it passes to a species.
-  claim result.halvings == max(seed.halvings, pollen.halvings) + 1
-  claim every source: Source {
-    parts_from(result.parts, source)
-      == parts_from(seed.parts, source) * power(2, result.halvings - 1 - seed.halvings)
-        + parts_from(pollen.parts, source) * power(2, result.halvings - 1 - pollen.halvings)
-  }
+  claim result.is_bred_from(seed, pollen)
 
   finest = max(seed.halvings, pollen.halvings)
   var parts = Map<Source, Nat>()
@@ -67,25 +82,73 @@ proof fn powers_multiply(m: Int, n: Int) {
   claim power(2, m) * power(2, n) == power(2, m + n)
 }
 
+// A parent's entry in a list that's in the pedigree's order.
+pub spec fn entry(pedigree: Pedigree, traced: [Ancestry], parent: PlantId?) -> Ancestry? {
+  traced.get(try pedigree.find(try parent))
+}
+
 // Returns the ancestry of each of the pedigree's plants, in its order.
 pub fn trace_all(pedigree: Pedigree) -> List<Ancestry> {
-  var traced = List<Ancestry>()
-  for plant in pedigree.plants {
-    traced.push(match plant.origin {
-      :species(name) => Ancestry.pure(:species(botanical_spelling(name)))
-      :bred(parents) => Ancestry.of_cross(
-        of_parent(pedigree, traced, parents.seed),
-        of_parent(pedigree, traced, parents.pollen),
+  claim result.size == pedigree.plants.size
+  claim every at, plant in pedigree.plants {
+    if plant.origin is :species(name) { result[at].is_all_from(wild_source(name)) }
+  }
+
+  claim every at, plant in pedigree.plants {
+    if plant.origin is :bred(parents) {
+      result[at].is_bred_from(
+        entry(pedigree, result, parents.seed),
+        entry(pedigree, result, parents.pollen),
       )
+    }
+  }
+
+  var traced = List<Ancestry>()
+  for done, next in pedigree.plants {
+    invariant traced.size == done
+    invariant every at in 0..done {
+      if pedigree.plants[at].origin is :species(name) { traced[at].is_all_from(wild_source(name)) }
+    }
+
+    invariant every at in 0..done {
+      if pedigree.plants[at].origin is :bred(parents) {
+        traced[at].is_bred_from(
+          entry(pedigree, traced, parents.seed),
+          entry(pedigree, traced, parents.pollen),
+        )
+      }
+    }
+
+    traced.push(match next.origin {
+      :species(name) => Ancestry.pure(wild_source(name))
+      :bred(parents) => of_parents(pedigree, traced, parents)
     })
   }
 
   traced
 }
 
+fn of_parents(pedigree: Pedigree, traced: [Ancestry], parents: Parents) -> Ancestry {
+  claim result.is_bred_from(
+    entry(pedigree, traced, parents.seed),
+    entry(pedigree, traced, parents.pollen),
+  )
+
+  Ancestry.of_cross(
+    of_parent(pedigree, traced, parents.seed),
+    of_parent(pedigree, traced, parents.pollen),
+  )
+}
+
 fn of_parent(pedigree: Pedigree, traced: [Ancestry], parent: PlantId?) -> Ancestry {
   id = parent else return Ancestry.pure(:unknown)
   traced[pedigree.position(id)]
+}
+
+pub fn wild_source(species: Str) -> Source {
+  claim result is :species(_)
+
+  :species(botanical_spelling(species))
 }
 
 // Only the genus takes a capital. This also keeps "vanda  Dearei" from being a second species.

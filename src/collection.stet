@@ -1,8 +1,9 @@
 // All that the collector has recorded, once it has been checked, and what follows from it.
+import big
 import time { Date }
 import unicode
 import ./advice { Advice }
-import ./ancestry { Ancestry }
+import ./ancestry { Ancestry, entry, wild_source }
 import ./kinship { Kinship }
 import ./pedigree { Pedigree, has_every_parent, has_loop, is_on_record }
 import ./plant { Plant, PlantId }
@@ -25,6 +26,21 @@ pub type Collection {
   // So no plant in the records is its own ancestor.
   claim every plant in @records.plants { @pedigree.plants.has(plant) }
   claim every plant in @pedigree.plants { @records.plants.has(plant) }
+
+  // Each plant's ancestry follows from what's recorded of it.
+  claim @ancestries.size == @pedigree.plants.size
+  claim every at, plant in @pedigree.plants {
+    if plant.origin is :species(name) { @ancestries[at].is_all_from(wild_source(name)) }
+  }
+
+  claim every at, plant in @pedigree.plants {
+    if plant.origin is :bred(parents) {
+      @ancestries[at].is_bred_from(
+        entry(@pedigree, @ancestries, parents.seed),
+        entry(@pedigree, @ancestries, parents.pollen),
+      )
+    }
+  }
 
   // So `Pedigree.position` finds every id that the records or these lists hold.
   claim every packet in @records.packets { @pedigree.has(packet.donor) }
@@ -169,11 +185,43 @@ pub fn Collection.parentage(self, plant: Plant) -> Text {
   }
 }
 
+// This is none for an unknown parent.
+spec fn Collection.traced(self, id: PlantId?) -> Ancestry? { entry(@pedigree, @ancestries, id) }
+
 pub fn Collection.ancestry(self, id: PlantId) -> read Ancestry {
+  claim identical(@traced(id), some(result))
+
+  // A wild plant is all its own species.
+  claim every plant in @records.plants {
+    if plant.id == id and plant.origin is :species(name) { result.is_all_from(wild_source(name)) }
+  }
+
+  // A bred plant has half from each recorded parent, and a missing parent's half is unknown.
+  claim every plant in @records.plants {
+    if plant.id == id and plant.origin is :bred(parents) {
+      result.is_bred_from(@traced(parents.seed), @traced(parents.pollen))
+        and (@traced(parents.seed) is none) == (parents.seed is none)
+        and (@traced(parents.pollen) is none) == (parents.pollen is none)
+    }
+  }
+
+  // A label never passes off a plant with a missing parent as more than half known.
+  claim every plant in @records.plants {
+    if plant.id == id
+        and plant.origin is :bred(parents)
+        and (parents.seed is none or parents.pollen is none) {
+      2 * result.parts_of(:unknown) >= big.power(2, result.halvings)
+    }
+  }
+
   @ancestries[@pedigree.position(id)]
 }
 
 pub fn Collection.cross_ancestry(self, seed: PlantId, pollen: PlantId) -> Ancestry {
+  claim @traced(seed) is some(first)
+    and @traced(pollen) is some(second)
+    and result.is_bred_from(first, second)
+
   Ancestry.of_cross(@ancestry(seed), @ancestry(pollen))
 }
 

@@ -140,6 +140,8 @@ fn Pedigree.place(edit self, plant: Plant) -> Bool {
 
 pub fn Pedigree.has(self, id: PlantId) -> Bool { @positions.has(id) }
 
+pub spec fn Pedigree.find(self, id: PlantId) -> Size? { @positions.get(id) }
+
 // Returns where the plant is in `plants`.
 pub fn Pedigree.position(self, id: PlantId) -> Size {
   claim result < @plants.size and @plants[result].id == id
