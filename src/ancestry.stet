@@ -166,8 +166,38 @@ pub fn Ancestry.shares(self) -> List<Share> {
   claim result.sum(share => share.parts.value()) == power(2, @halvings)
   claim every share in result { share.halvings == @halvings }
 
+  // Each source is listed once, with exactly its own share.
+  claim every share in result { share.parts.value() == @parts_of(share.source) }
+  claim result.all_distinct(share => share.source)
+  claim every source: Source {
+    @parts_of(source) == 0 or any share in result { share.source == source }
+  }
+
+  claim every at, share in result { share.source is not :unknown or at == result.size - 1 }
+
   var shares = @parts.map((source, parts) => Share { source, parts, halvings: @halvings })
-  shares.sort_by(share => (share.source is :unknown, -share.approximate(), share.name()))
+  spec unsorted = shares
+  prove unsorted.sum(share => share.parts.value()) == power(2, @halvings)
+  prove every share in unsorted { share.parts.value() == @parts_of(share.source) }
+  prove every source: Source {
+    @parts_of(source) == 0 or any share in unsorted { share.source == source }
+  }
+
+  prove unsorted.all_distinct(share => share.source)
+  shares.sort_by(share => (-share.approximate(), share.name()))
+  prove is_permutation(shares, unsorted)
+  prove shares.sum(share => share.parts.value()) == power(2, @halvings)
+  prove shares.all_distinct(share => share.source)
+  unknown_last(shares)
+}
+
+fn unknown_last(take shares: List<Share>) -> List<Share> {
+  claim is_permutation(result, old shares)
+  claim every at in 1..result.size {
+    result[at - 1].source is not :unknown or result[at].source is :unknown
+  }
+
+  shares.sort_by(share => share.source is :unknown)
   shares
 }
 
@@ -175,6 +205,27 @@ pub fn Ancestry.shares(self) -> List<Share> {
 pub fn Ancestry.summary(self, rows: Size) -> List<Share> {
   require rows >= 2
   claim result.sum(share => share.parts.value()) == power(2, @halvings)
+  claim result.size <= rows and every share in result { share.halvings == @halvings }
+
+  // The unknown share is never pooled. It's the last row, and no other row is unknown.
+  claim @parts_of(:unknown) == 0 or (result.last() is some(last) and last.source is :unknown)
+  claim every at, share in result {
+    if share.source is :unknown {
+      at == result.size - 1 and share.parts.value() == @parts_of(:unknown)
+    }
+  }
+
+  // Only the last species' row can be a pool. Those above it have exactly their own shares.
+  claim every at in 1..result.size {
+    if result[at].source is :species(_) {
+      result[at - 1].parts.value() == @parts_of(result[at - 1].source)
+    }
+  }
+
+  // Nothing is pooled if there's room.
+  claim if @parts.size <= rows {
+    every share in result { share.parts.value() == @parts_of(share.source) }
+  }
 
   shares = @shares()
   if shares.size <= rows { return shares }
