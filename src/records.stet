@@ -26,7 +26,66 @@ pub type Change =
   | put_pod(Pod)
   | remove_pod(PodNumber)
 
+// The change was made, and every other record is as it was, in the same order.
+pub spec fn is_change(before: Records, change: Change, after: Records) -> Bool {
+  plants_are_right = match change {
+    :put_plant(plant) => is_put(before.plants, plant, after.plants, each => each.id == plant.id)
+    :remove_plant(id) => after.plants == before.plants.filter(plant => plant.id != id)
+    else => after.plants == before.plants
+  }
+
+  packets_are_right = match change {
+    :add_packet(packet) => after.packets == before.packets + [packet]
+    :replace_packet(at, packet) =>
+      at < before.packets.size and after.packets == before.packets.with_item_at(at, packet)
+    :remove_packet(at) => at < before.packets.size and after.packets == before.packets.without(at)
+    else => after.packets == before.packets
+  }
+
+  pods_are_right = match change {
+    :put_pod(pod) => is_put(before.pods, pod, after.pods, each => each.number == pod.number)
+    :remove_pod(number) => after.pods == before.pods.filter(pod => pod.number != number)
+    else => after.pods == before.pods
+  }
+
+  plants_are_right and packets_are_right and pods_are_right
+}
+
+spec fn is_put<T: Exact>(before: [T], item: T, after: [T], is_same: fn(T) -> Bool) -> Bool {
+  match before.find_where(is_same) {
+    some(at) => after == before.with_item_at(at, item)
+    none => after == before + [item]
+  }
+}
+
+spec fn Records.refers_to(self, id: PlantId) -> Bool {
+  (any plant in @plants { plant.is_child_of(id) })
+    or (any pod in @pods { pod.seed_parent == id or pod.pollen_parent == id })
+    or (any packet in @packets { packet.donor == id })
+}
+
 pub fn Records.after(take self, change: Change) -> Records {
+  // Only the deletion of a plant that's in use is refused.
+  claim fails == (change is :remove_plant(id) and (old self).refers_to(id))
+  claim if succeeds { is_change(old self, change, result) }
+
+  // No record is lost, apart from the one that she corrected or deleted.
+  claim if succeeds {
+    every plant in old @plants {
+      result.plants.has(plant)
+        or (change is :put_plant(put) and put.id == plant.id)
+        or (change is :remove_plant(id) and id == plant.id)
+    }
+  }
+
+  claim if succeeds {
+    every pod in old @pods {
+      result.pods.has(pod)
+        or (change is :put_pod(put) and put.number == pod.number)
+        or (change is :remove_pod(number) and number == pod.number)
+    }
+  }
+
   match change {
     :put_plant(plant) => match @plants.find_where(each => each.id == plant.id) {
       some(at) => @plants[at] = plant
@@ -65,10 +124,20 @@ fn Records.use_of(self, id: PlantId) -> Text? {
 }
 
 pub fn Records.next_plant_id(self) -> PlantId {
+  // So adding a plant never overwrites one.
+  claim if succeeds {
+    every plant in @plants { plant.id != result }
+  }
+
   PlantId(next_number(@plants.map(plant => u32(plant.id))))
 }
 
 pub fn Records.next_pod_number(self) -> PodNumber {
+  // So a new pollination never overwrites an earlier one.
+  claim if succeeds {
+    every pod in @pods { pod.number != result }
+  }
+
   PodNumber(next_number(@pods.map(pod => u32(pod.number))))
 }
 
