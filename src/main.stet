@@ -22,6 +22,18 @@ data Options {
 
 Options is cli.Cli { folder as "FOLDER", today as "--today DATE" }
 
+// Nothing is written until the records have been read, and only a checked change replaces them.
+claim before io.save(_, _, _) { studbook.load returned _ }
+claim never uses files except [files.read, io.make_folders, io.lock, studbook.write]
+
+claim never uses studbook.write except [
+  studbook.save,
+  studbook.write_calendar,
+  Studbook.write_exports,
+]
+
+claim never uses studbook.save except [Studbook.adopt]
+
 // How long the program has to finish after a signal such as SIGTERM.
 const time_to_stop = 5s
 

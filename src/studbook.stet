@@ -4,7 +4,7 @@ import json
 import ./calendar
 import ./collection { Collection }
 import ./labels
-import ./records { Change, Records, Refusal }
+import ./records { Change, Records, Refusal, is_change }
 
 // The screen copies its state for each key, so the large values are shared.
 pub type Studbook {
@@ -14,9 +14,45 @@ pub type Studbook {
   // Why pods.ics is behind the records, if it is.
   pub readonly calendar_problem: Refusal?,
 }
+  // No method, now or later, shows her records that it didn't save in this folder.
+  claim every method { @folder == old @folder }
+  claim every method {
+    @collection.records == old @collection.records
+      or (last save(to, saved) returned _ and to == @folder and saved == @collection.records)
+  }
+
+  // Nor does one leave the calendar behind the records without noting it.
+  claim every method {
+    (@collection.records == old @collection.records and @calendar_problem == old @calendar_problem)
+      or (last write_calendar(to, shown, _) returned problem
+        and to == @folder
+        and shown.records == @collection.records
+        and problem == @calendar_problem)
+  }
+
+fn records_file(folder: Path) -> Path { "{folder}/collection.json" }
+fn calendar_file(folder: Path) -> Path { "{folder}/pods.ics" }
+fn labels_file(folder: Path) -> Path { "{folder}/labels.html" }
 
 // The caller has to hold the folder's lock for as long as it uses the result.
 pub fn Studbook.open(folder: Path) -> Studbook {
+  claim if succeeds {
+    result.folder == folder and any load(from) returned records {
+      from == folder and records == result.collection.records
+    }
+  }
+
+  claim if succeeds {
+    last write_calendar(to, shown, _) returned problem
+      and to == folder
+      and shown.records == result.collection.records
+      and problem == result.calendar_problem
+  }
+
+  // A file that can't be read is left alone, and so is the calendar that was made from it.
+  claim if fails { io.save never called }
+  claim save never called
+
   collection = Collection.of(load(folder))
 
   // The last run may have stopped between its two files, or she may have edited the records.
@@ -25,7 +61,17 @@ pub fn Studbook.open(folder: Path) -> Studbook {
 }
 
 fn load(folder: Path) -> Records {
-  saved = io.read("{folder}/collection.json") catch io.Error { reason: :missing, .. } {
+  // Only a missing file counts as an empty collection.
+  claim if succeeds {
+    (io.read failed io.Error { reason: :missing, .. } and result == Records {})
+      or any io.read(path, _) returned bytes {
+        path == records_file(folder)
+          and json.decode_saved<Records>(bytes) returns found
+          and found == result
+      }
+  }
+
+  saved = io.read(records_file(folder)) catch io.Error { reason: :missing, .. } {
     return Records {}
   }
 
@@ -36,31 +82,70 @@ fn load(folder: Path) -> Records {
 }
 
 fn save(folder: Path, records: Records) {
-  claim if succeeds { io.save returned _ }
+  claim if succeeds {
+    any io.save(path, bytes, durable) returned _ {
+      path == records_file(folder) and bytes == file_text(records).bytes and durable
+    }
+  }
 
-  write(folder, "collection.json", json.pretty(json.encode(records)) + "\n")
+  claim io.save.calls.size <= 1
+
+  write(records_file(folder), file_text(records))
+}
+
+fn file_text(records: Records) -> Text {
+  // So `load` reads the same records back.
+  claim json.means_as_saved(result, records)
+
+  json.pretty(json.encode(records)) + "\n"
 }
 
 // Returns what went wrong, if anything. It doesn't fail, since a calendar that can't be written
 // mustn't keep her from her records.
 fn write_calendar(folder: Path, collection: Collection, now: Moment) -> Refusal? {
-  write(folder, "pods.ics", calendar.render(collection, now)) catch e { return e }
+  claim before io.save(path, _, _) { path == calendar_file(folder) }
+  claim if result is none {
+    any io.save(path, bytes, durable) returned _ {
+      path == calendar_file(folder) and bytes == calendar.render(collection, now).bytes and durable
+    }
+  }
+
+  write(calendar_file(folder), calendar.render(collection, now)) catch e { return e }
   none
 }
 
-fn write(folder: Path, name: Str, contents: Str) {
-  io.save("{folder}/{name}", contents) catch e {
-    fail Refusal { reason: "Not saved: {e.unquoted()}" }
-  }
+fn write(path: Path, contents: Str) {
+  io.save(path, contents) catch e { fail Refusal { reason: "Not saved: {e.unquoted()}" } }
 }
 
+// The records as they were before each change that can be undone.
+spec fn Studbook.history(self) -> [Records] { @earlier.map(records => records.value) }
+
 pub fn Studbook.apply(edit self, change: Change) {
+  claim if fails {
+    Records.after failed _ or Collection.of failed _ or io.save failed _
+  }
+
+  claim if succeeds {
+    is_change(old @collection.records, change, @collection.records)
+  }
+
+  claim if succeeds { @history() == old @history() + [old @collection.records] }
+  claim if fails {
+    @collection.records == old @collection.records and @history() == old @history()
+  }
+
   before = copy @collection.records
   @adopt(before.after(change))
   @earlier.push(Frozen.of(before))
 }
 
 pub fn Studbook.undo(edit self) {
+  claim if succeeds { @history() + [@collection.records] == old @history() }
+  claim if fails {
+    @collection.records == old @collection.records and @history() == old @history()
+  }
+
   before = @earlier.last() else fail Refusal { reason: "There's nothing to undo." }
   @adopt(copy before.value)
   _ = @earlier.pop()
@@ -80,7 +165,11 @@ fn Studbook.adopt(edit self, records: Records) {
 }
 
 pub fn Studbook.write_exports(edit self, now: Moment) {
+  claim before io.save(path, _, _) {
+    path == calendar_file(old @folder) or path == labels_file(old @folder)
+  }
+
   @calendar_problem = write_calendar(@folder, @collection.value, now)
-  write(@folder, "labels.html", labels.render(@collection.value).text())
+  write(labels_file(@folder), labels.render(@collection.value).text())
   if @calendar_problem is some(problem) { fail problem }
 }

@@ -65,3 +65,14 @@ test "after a power cut at any point in a change, opening mends the calendar" {
   expect pods == sample().records.pods or pods == sample().records.pods + [pod]
   expect is_calendar_current()
 }
+
+test "any records read back from their file as they were" (records: Records) {
+  save("sample", records)
+  expect load("sample") == records
+}
+
+test "a file that she may not read isn't taken for an empty collection" {
+  Fs.denied = ["sample/collection.json"]
+  expect Studbook.open("sample") fails io.Error { reason: :denied, .. }
+  expect Fs.files.keys() == ["sample/collection.json"]
+}
