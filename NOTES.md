@@ -33,6 +33,8 @@
 - A pod is checked twice: for setting, and for ripeness. The form offers 14 days for the first, and
   for the second that seed parent's last figure, or 120. A check stays due until she records what
   she found.
+- If a change is reported as not saved, the earlier records are written back. Should the disk fail
+  then too, the file holds the records from either before or after that change.
 - The records are saved before the calendar. If the program stops between the two, the calendar
   catches up when the collection is next opened. An edit made by hand to pods.ics is overwritten.
 - Kinship is the coefficient of kinship, which is the seedlings' inbreeding coefficient. Wild plants,

@@ -157,9 +157,16 @@ fn Studbook.adopt(edit self, records: Records) {
   }
 
   claim if fails { @collection.records == old @collection.records }
+  claim if fails and save called { save(records: old @collection.records) called }
 
   checked = Collection.of(records)
-  save(@folder, records)
+  save(@folder, records) catch e {
+    // A save can fail after it has replaced the file, so put back what she still sees. If that
+    // fails too, there's no more to do than to report the first failure.
+    save(@folder, @collection.records) catch _ {}
+    fail e
+  }
+
   @calendar_problem = write_calendar(@folder, checked, Clock.now())
   @collection = Frozen.of(checked)
 }

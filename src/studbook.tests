@@ -1,6 +1,7 @@
 import sim
 import system { FakeDisk }
-import ./fixtures { attempt, bred, is_calendar_current, sample, sample_disk, wild }
+import ./fixtures { attempt, bred, is_calendar_current, sample, sample_disk, saved_records, wild }
+import ./pod { PodNumber }
 
 with Fs, Disk, FileInfo, FileControl = sample_disk()
 
@@ -75,4 +76,13 @@ test "a file that she may not read isn't taken for an empty collection" {
   Fs.denied = ["sample/collection.json"]
   expect Studbook.open("sample") fails io.Error { reason: :denied, .. }
   expect Fs.files.keys() == ["sample/collection.json"]
+}
+
+test "whichever step of a deletion fails, the files hold what she sees, or a problem is noted" {
+  var book = Studbook.open("sample")
+  Fs.failing_changes = [each(0..12)]
+  book.apply(:remove_pod(PodNumber(4))) catch Refusal(_) {}
+  Disk.restart(each(0..4))
+  expect saved_records() == book.collection.records
+  expect book.calendar_problem is not none or is_calendar_current()
 }
