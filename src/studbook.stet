@@ -94,7 +94,7 @@ fn save(folder: Path, records: Records) {
 }
 
 fn file_text(records: Records) -> Text {
-  // So `load` reads the same records back.
+  // This takes a season to be what it prints, so that the file reads back is only tested.
   claim json.means_as_saved(result, records)
 
   json.pretty(json.encode(records)) + "\n"
