@@ -70,3 +70,13 @@ test "a summary pools the smallest species, but never the unknown share" {
   expect ancestry.summary(3).map(share => "{share}").join(", ")
     == "1/2 S4, 7/16 from 3 other species, 1/16 unknown parentage"
 }
+
+test "a summary with no unknown share pools from the last row" {
+  var plants: List<Plant> = [wild(10, "S0")]
+  for step in 1..=3 {
+    plants += [wild(step, "S{step}"), bred(10 + step, 9 + step, step)]
+  }
+
+  expect of_last(plants).summary(3).map(share => "{share}").join(", ")
+    == "1/2 S3, 1/4 S2, 1/4 from 2 other species"
+}

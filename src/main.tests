@@ -73,6 +73,10 @@ test "a file that's damaged, or has a loop in it, is left alone" with scenarios 
     (`"pods": [`, `"pods": `, "can't read collection.json"),
     (`"season"`, `"seasons"`, "seasons"),
     (`"seed": 1,`, `"seed": 9,`, "own ancestor"),
+    (`"seed": 1,`, `"seed": 99,`, "parent that isn't on record"),
+    (`"id": 9,`, `"id": 8,`, "same id"),
+    (`"donor": 6,`, `"donor": 99,`, "plant that isn't on record"),
+    (`"seed_parent": 7,`, `"seed_parent": 99,`, "pod has a parent"),
   )
 
   damaged = sample_json.utf8_lossy().replace(from, to)
@@ -81,6 +85,7 @@ test "a file that's damaged, or has a loop in it, is left alone" with scenarios 
     result = run_command("sample")
     expect result.exit_code == 1 and result.stderr.contains(reason)
     expect read_file("sample/collection.json") == damaged
+    expect read_file("sample/pods.ics") is none
   })
 }
 

@@ -26,6 +26,21 @@ test "the day after its keeping time, a packet gives way to the next fresh polle
   expect screen.highlighted.trim() == "● Sep"
 }
 
+test "the list of pollen says that a packet is good on just the days that the table uses it" {
+  (date, state, cell) = each(
+    ("2026-10-09", "not yet collected", "● now"),
+    ("2027-04-08", "last day", "◆ now"),
+    ("2027-04-09", "expired", "● Sep"),
+  )
+
+  var screen = Driver.new()
+  screen.app.today = day(date)
+  screen.press("jjj]]")
+  expect screen.highlighted.trim() == cell
+  screen.press("3")
+  expect screen.shows("V. sanderiana 2026-10-10 180 days {state}")
+}
+
 test "deleting a packet withdraws the crosses that needed it" {
   var screen = Driver.new()
   screen.press("3{down}d\r")

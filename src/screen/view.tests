@@ -35,6 +35,9 @@ table Step       | keys: Str {
   stop_growing   | "e\t\t\t\t\t \r"
   delete         | "d\r"
   undo           | "u"
+  ask_to_delete  | "d"
+  open_form      | "e"
+  write          | "w"
 }
 
 type Steps = List<Step> where it.size <= 40
@@ -83,6 +86,17 @@ test "a calendar that can't be written stops no change, and every page says so u
   io.remove("sample/pods.ics")
   screen.press("w")
   expect not screen.shows("out of date") and is_calendar_current()
+}
+
+// A question holds a packet's position, and a form an id, which an undo could take away.
+test "the records can't change under an open question" {
+  var screen = Driver.new()
+  screen.press(each("s\t\t9\r3", "p\r4", "2aZed\r"))
+  recorded = saved_records()
+  screen.press("du")
+  expect screen.app.dialog is not none and saved_records() == recorded
+  screen.press("\r")
+  expect saved_records() == sample().records
 }
 
 test "an empty list has nothing to edit or delete" {
