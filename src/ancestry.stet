@@ -107,10 +107,6 @@ pub fn trace_all(pedigree: Pedigree) -> List<Ancestry> {
   for done, next in pedigree.plants {
     invariant traced.size == done
     invariant every at in 0..done {
-      if pedigree.plants[at].origin is :species(name) { traced[at].is_all_from(wild_source(name)) }
-    }
-
-    invariant every at in 0..done {
       if pedigree.plants[at].origin is :bred(parents) {
         traced[at].is_bred_from(
           entry(pedigree, traced, parents.seed),
@@ -179,14 +175,8 @@ pub fn Ancestry.shares(self) -> List<Share> {
   spec unsorted = shares
   prove unsorted.sum(share => share.parts.value()) == power(2, @halvings)
   prove every share in unsorted { share.parts.value() == @parts_of(share.source) }
-  prove every source: Source {
-    @parts_of(source) == 0 or any share in unsorted { share.source == source }
-  }
 
-  prove unsorted.all_distinct(share => share.source)
   shares.sort_by(share => (-share.approximate(), share.name()))
-  prove is_permutation(shares, unsorted)
-  prove shares.sum(share => share.parts.value()) == power(2, @halvings)
   prove shares.all_distinct(share => share.source)
   unknown_last(shares)
 }

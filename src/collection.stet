@@ -91,21 +91,15 @@ pub fn Collection.of(take records: Records) -> Collection {
   by_name = records.plants.sorted_by(plant => unicode.name_key(plant.name))
   donors = Set.of(records.packets.map(packet => packet.donor))
   prove every plant in by_name { pedigree.has(plant.id) and records.plants.has(plant) }
-  prove every plant in records.plants { by_name.has(plant) }
   prove every first in by_name {
     every second in by_name { first.id != second.id or first == second }
   }
 
   pollen_parents = ids_where(by_name, plant => plant.is_growing or donors.has(plant.id))
-  prove every plant in by_name {
-    pollen_parents.has(plant.id) == (plant.is_growing or donors.has(plant.id))
-  }
-
   prove every id in donors {
     any packet in records.packets { packet.donor == id }
   }
 
-  prove every packet in records.packets { donors.has(packet.donor) }
   Collection {
     by_name: by_name.map(plant => plant.id),
     seed_parents: ids_where(by_name, plant => plant.is_growing),

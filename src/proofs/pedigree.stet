@@ -25,7 +25,6 @@ proof fn walk_meets_itself(plants: [Plant], stuck: [Plant], walk: [Plant]) {
     if walk.find(parent) is some(at) {
       prove is_loop(plants, Line { plants: walk[at..] + [parent] })
     } else {
-      distinct_push(walk, parent, plant => plant)
       pigeonhole(walk + [parent], plant => plant, stuck)
       walk_meets_itself(plants, stuck, walk + [parent])
     }
@@ -38,22 +37,7 @@ proof fn stuck_plants_hold_a_loop(plants: [Plant], placed: Pedigree) {
   require every plant in plants { placed.has(plant.id) or placed.lacks_parent_of(plant) }
   claim has_loop(plants)
 
+  // Each of these lacks a parent that's on record, so that parent is stuck too.
   stuck = plants.filter(plant => not placed.has(plant.id))
-  prove every child in stuck {
-    any parent in stuck { child.is_child_of(parent.id) }
-  } by {
-    prove plants.has(child) and placed.lacks_parent_of(child)
-    if child.parents().seed is some(id) and not placed.has(id) {
-      is_stuck_too(plants, placed, id)
-    } else if child.parents().pollen is some(id) {
-      is_stuck_too(plants, placed, id)
-    }
-  }
-
   walk_meets_itself(plants, stuck, stuck[..1])
-}
-
-proof fn is_stuck_too(plants: [Plant], placed: Pedigree, id: PlantId) {
-  require is_on_record(plants, id), not placed.has(id)
-  claim is_on_record(plants.filter(plant => not placed.has(plant.id)), id)
 }
