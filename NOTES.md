@@ -9,6 +9,8 @@
   plant, once it has given seed, or after three failures. The reverse cross is judged by itself.
 - **Should the table know which genera can cross?** The spec doesn't ask it to, so it doesn't. It
   goes by timing and her own attempts, and shows close kinship without ruling it out.
+- **Should a change be refused if the calendar can't be written?** Taken as no, since her record
+  matters more. Rule 5 then lapses for pods.ics, and every page says so until it has been written.
 
 ## Rules that must always hold
 1. An orchid's ancestry adds up to exactly one, and half of it comes from each parent.

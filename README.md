@@ -55,25 +55,54 @@ out of date until it has been. A calendar app has its own copy, so import the fi
 
 ## What's proved
 
-- An ancestry's fractions add up to exactly one, however deep the pedigree. In a cross, each
-  species' share is the mean of the parents' shares, and so is the unknown share. Looking up the
-  right parents and printing the fractions are only tested.
-- No plant in an open collection is its own ancestor. A loop is checked for at each change and when
-  the file is read. That sound parentage is always accepted is only tested.
+The numbers are those of the rules in NOTES.md. A proof is about the calls that return, so none of
+them rules out a crash.
+
+**Ancestry (1, 2).** An ancestry's fractions add up to exactly one, however deep the pedigree. A wild
+plant is all one species. A bred plant, or a proposed cross, has half from each of its recorded
+parents, and a missing parent's half is the unknown share. A list of shares has each source once,
+with exactly its own fraction. A short list may pool species in one row, but never the unknown
+share. Matching two spellings of a species, the order of the species, the pooled row's name and
+printing the fractions are only tested.
+
+**Loops (3).** No plant in an open collection is its own ancestor. That's checked at each change and
+when the file is read, and the check is proved to refuse only a flaw that's really there: a loop, a
+repeated id or a parent that isn't on record. Records with none of those are accepted, unless two
+plants share a name, two pods share a number, or a pod or a packet names no plant.
+
+**Suggestions (4).** These hold of the advice that the screen asks for, on any two plants on record.
 - A cross is suggested only for a day on which the seed parent flowers, and either the pollen parent
-  does too, or a packet of its pollen is within its keeping time both today and on that day. It's
-  never suggested while its pod is on the plant, or once it has given seed.
-- An untried cross is always suggested if two plants that she grows flower together (before the year
-  9999), or the seed parent is in flower and a packet is good today. Suggesting a packet for a later
-  month, picking the earliest day, and putting the advice in the right cell are only tested.
-- The calendar's events include the ripening day of each pod that's on a plant, and nothing for a
-  finished pod. Writing them to the file is only tested.
-- The open records change only after a save has succeeded. That the file reads back the same is only
-  tested.
+  does too, or a packet of its pollen is within its keeping time both today and on that day.
+- If there's such a day, the cross is suggested for the earliest one, unless its pod is on the plant,
+  it has given seed or it has failed three times. Then it's never suggested.
+- The table's rows are the plants that she grows, and its columns are those and the plants whose
+  pollen is stored.
+
+The search for that day is also proved to prefer fresh pollen, and then the packet that runs out
+first. Putting the advice in the right cell, wording it and finding today's date are only tested.
+
+**The calendar (5).** Its events are just the checks that are left: the first check of each pod that
+isn't yet swelling, and the ripening day of each that's on a plant. On opening and after each change
+or undo, pods.ics has been written from the open records, or else a problem has been noted. Turning
+the events into the file's text, and showing the problem on the screen, are only tested.
+
+**Saving (6).**
+- The open records change only after those same records have been saved to collection.json in the
+  open folder. That the file reads back the same is only tested.
+- A change alters just the record that it names, and undo puts back the records from before it. A
+  change that fails leaves the open records as they were. The next id or number is one that isn't in
+  use. That a form asks for the change that she typed is only tested.
+- If collection.json can't be read, or its records are refused, no file is saved. Only a missing
+  file counts as an empty collection.
+
+**References.** Every pod, packet, row and column of an open collection names a plant on record.
+That the screens look up no other id, which would be a crash, is only tested.
 
 ## What's only tested
 
-Kinship, ancestry, loops and timing are compared with slow, plain versions on generated input. The
-screens, forms, labels and undo are tested by examples and random keys, and saving against a failing
-disk, a power cut and a second copy of the program. A script drives the built program on 3,000
-plants and 5,000 pods, and checks the fractions on every plant's label.
+Kinship and shared forebears are compared with a slow, plain version on generated input, as are
+ancestry, loops and timing. Generated records are saved and read back, and generated pods are found
+again in the calendar's text. The screens, forms and labels are tested by examples, and by random
+keys, after each of which the records and the calendar on disk are checked. Saving is tested against
+a failing disk, a power cut and a second copy of the program. A script drives the built program on
+3,000 plants and 5,000 pods, and checks the fractions on every plant's label.
