@@ -86,3 +86,19 @@ test "whichever step of a deletion fails, the files hold what she sees, or a pro
   expect saved_records() == book.collection.records
   expect book.calendar_problem is not none or is_calendar_current()
 }
+
+test "a change doesn't wipe out a plant that was put in the file while it was open" {
+  var book = Studbook.open("sample")
+  theirs = sample().records.after(:put_plant(wild(10, "A")))
+  io.save("sample/collection.json", json.encode(theirs))
+  expect book.apply(:remove_pod(PodNumber(4))) fails Refusal { .. }
+  expect saved_records() == theirs and book.collection.records == sample().records
+}
+
+test "a file that became unreadable while it was open is left alone" {
+  var book = Studbook.open("sample")
+  book.apply(:remove_pod(PodNumber(4)))
+  io.save("sample/collection.json", `{"plants": [ half edited`)
+  expect book.undo() fails Refusal { .. }
+  expect io.read_text("sample/collection.json") == `{"plants": [ half edited`
+}
