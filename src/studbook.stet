@@ -152,6 +152,13 @@ pub fn Studbook.undo(edit self) {
 }
 
 fn Studbook.adopt(edit self, records: Records) {
+  // No records that she hasn't seen are written over, and nor is a file that can't be read.
+  claim before save(to, _) {
+    last load(from) returned found
+      and from == to
+      and (found == old @collection.records or found == Records {})
+  }
+
   claim if succeeds {
     save(records: records) returned _ and @collection.records == records
   }
