@@ -48,5 +48,6 @@
 - A plant can't be deleted while a plant, a pod or a packet refers to it.
 - There's a label for each plant that she grows, and for each pod that hasn't failed.
 - Undo goes back as far as the start of the session.
-- Only one copy of the program can have a folder open. It reads collection.json once, so an edit
-  made by hand while it's open is overwritten at the next change.
+- Only one copy of the program can have a folder open. If collection.json comes to hold other
+  records while it's open, or can't be read, changes and undo are refused until she opens it again.
+  If the file is deleted, the next change writes hers back.

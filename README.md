@@ -94,6 +94,8 @@ the events into the file's text, and showing the problem on the screen, are only
   use. That a form asks for the change that she typed is only tested.
 - If collection.json can't be read, or its records are refused, no file is saved. Only a missing
   file counts as an empty collection.
+- The file is read again before each change or undo, and is saved over only if it still holds the
+  open records. What another program writes during the save itself can still be lost.
 
 **References.** Every pod, packet, row and column of an open collection names a plant on record.
 That the screens look up no other id, which would be a crash, is only tested.

@@ -63,7 +63,16 @@ pub fn Studbook.open(folder: Path) -> Studbook {
 fn load(folder: Path) -> Records {
   // Only a missing file counts as an empty collection.
   claim if succeeds {
-    (io.read failed io.Error { reason: :missing, .. } and result == Records {})
+    last read_records(from) returned found and from == folder and result == (found else Records {})
+  }
+
+  read_records(folder) else Records {}
+}
+
+// Returns none if there's no file.
+fn read_records(folder: Path) -> Records? {
+  claim if succeeds {
+    (io.read failed io.Error { reason: :missing, .. } and result is none)
       or any io.read(path, _) returned bytes {
         path == records_file(folder)
           and json.decode_saved<Records>(bytes) returns found
@@ -71,13 +80,27 @@ fn load(folder: Path) -> Records {
       }
   }
 
-  saved = io.read(records_file(folder)) catch io.Error { reason: :missing, .. } {
-    return Records {}
-  }
-
+  saved = io.read(records_file(folder)) catch io.Error { reason: :missing, .. } { return none }
   json.decode_saved<Records>(saved) catch e {
     // The error's own text hides a misspelled field's name, which she needs to mend the file.
     fail Refusal { reason: if e.path.is_empty() { "{e}" } else { "{e.path}: {e.reason}" } }
+  }
+}
+
+// The folder's lock doesn't keep out an editor, a restored backup or a sync from another computer.
+fn check_unchanged(folder: Path, shown: Records) {
+  claim read_records(folder) called
+  claim succeeds
+    == (last read_records(from) returned found
+      and from == folder
+      and (found is none or found == shown))
+
+  on_disk = read_records(folder) catch e {
+    fail Refusal { reason: "Not saved: collection.json can't be read any more: {e}" }
+  }
+
+  if on_disk is some(records) and records != shown {
+    fail Refusal { reason: "Not saved: collection.json has changed. Quit and open it again." }
   }
 }
 
@@ -123,7 +146,7 @@ spec fn Studbook.history(self) -> [Records] { @earlier.map(records => records.va
 
 pub fn Studbook.apply(edit self, change: Change) {
   claim if fails {
-    Records.after failed _ or Collection.of failed _ or io.save failed _
+    Records.after failed _ or Collection.of failed _ or check_unchanged failed _ or io.save failed _
   }
 
   claim if succeeds {
@@ -154,9 +177,9 @@ pub fn Studbook.undo(edit self) {
 fn Studbook.adopt(edit self, records: Records) {
   // No records that she hasn't seen are written over, and nor is a file that can't be read.
   claim before save(to, _) {
-    last load(from) returned found
+    last read_records(from) returned found
       and from == to
-      and (found == old @collection.records or found == Records {})
+      and (found is none or found == old @collection.records)
   }
 
   claim if succeeds {
@@ -167,6 +190,7 @@ fn Studbook.adopt(edit self, records: Records) {
   claim if fails and save called { save(records: old @collection.records) called }
 
   checked = Collection.of(records)
+  check_unchanged(@folder, @collection.records)
   save(@folder, records) catch e {
     // A save can fail after it has replaced the file, so put back what she still sees. If that
     // fails too, there's no more to do than to report the first failure.

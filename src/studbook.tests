@@ -102,3 +102,14 @@ test "a file that became unreadable while it was open is left alone" {
   expect book.undo() fails Refusal { .. }
   expect io.read_text("sample/collection.json") == `{"plants": [ half edited`
 }
+
+test "a file that was only laid out afresh, or was deleted, doesn't stop a change" {
+  var book = Studbook.open("sample")
+  io.remove("sample/collection.json")
+  if each(true, false) {
+    io.save("sample/collection.json", json.encode(sample().records))
+  }
+
+  book.apply(:put_plant(wild(10, "A")))
+  expect saved_records() == sample().records.after(:put_plant(wild(10, "A")))
+}
