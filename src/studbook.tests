@@ -1,3 +1,4 @@
+import file_details
 import sim
 import system { FakeDisk }
 import ./fixtures { attempt, bred, is_calendar_current, sample, sample_disk, saved_records, wild }
@@ -112,4 +113,13 @@ test "a file that was only laid out afresh, or was deleted, doesn't stop a chang
 
   book.apply(:put_plant(wild(10, "A")))
   expect saved_records() == sample().records.after(:put_plant(wild(10, "A")))
+}
+
+test "a calendar or labels file that's a link to the records doesn't overwrite them" {
+  link: Path = if each(true, false) { "sample/pods.ics" } else { "sample/labels.html" }
+  file_details.make_symlink("collection.json", link)
+  var book = Studbook.open("sample")
+  expect saved_records() == sample().records
+  expect book.write_exports(Clock.now()) fails Refusal { .. }
+  expect saved_records() == sample().records
 }
