@@ -39,6 +39,7 @@
   then too, the file holds the records from either before or after that change.
 - The records are saved before the calendar. If the program stops between the two, the calendar
   catches up when the collection is next opened. An edit made by hand to pods.ics is overwritten.
+- pods.ics and labels.html aren't written through a symbolic link.
 - Kinship is the coefficient of kinship, which is the seedlings' inbreeding coefficient. Wild plants,
   even of one species, and unknown parents count as unrelated.
 - Fractions are exact. Percentages are rounded, so they may not add up to 100.

@@ -31,8 +31,13 @@ pub type Studbook {
   }
 
 fn records_file(folder: Path) -> Path { "{folder}/collection.json" }
-fn calendar_file(folder: Path) -> Path { "{folder}/pods.ics" }
-fn labels_file(folder: Path) -> Path { "{folder}/labels.html" }
+fn calendar_file(folder: Path) -> Path { export_file(folder, "pods.ics") }
+fn labels_file(folder: Path) -> Path { export_file(folder, "labels.html") }
+
+// A save to such a path refuses a link, which might lead to the records.
+fn export_file(folder: Path, name: Str) -> Path {
+  folder.inside(name) else panic("the folder has a name, since it has been opened")
+}
 
 // The caller has to hold the folder's lock for as long as it uses the result.
 pub fn Studbook.open(folder: Path) -> Studbook {
