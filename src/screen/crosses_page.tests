@@ -147,3 +147,9 @@ test "a screenful each way leads back to the start" {
   screen.press("[\x1b[5~")
   expect selected(screen) == "Mandai Pink × Mandai Pink"
 }
+
+test "adding a plant doesn't change which cross is selected" {
+  var screen = Driver.new()
+  screen.press("jaAda\r")
+  expect selected(screen) == "Pda. Tan Chay Yan × Mandai Pink"
+}

@@ -94,3 +94,9 @@ test "a form can be sent again after a full disk" {
   screen.press("\r")
   expect open_page().shows("Zed")
 }
+
+test "a plant is still selected when its new name is undone" {
+  var screen = open_page()
+  screen.press("e\x15Zed\rud")
+  expect screen.shows("Delete Mandai Pink?")
+}

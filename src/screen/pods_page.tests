@@ -74,3 +74,9 @@ test "an outcome that can't be saved isn't shown as recorded" {
   screen.press("4g")
   expect screen.shows("Not saved") and screen.highlighted.contains("swelling")
 }
+
+test "a slip of the finger is undone, and the right outcome goes on the same pod" {
+  var screen = Driver.new()
+  screen.press("4guf")
+  expect screen.shows("Saved pod 3.") and screen.shows("Mandai Pink pollinated 2027-01-16")
+}
