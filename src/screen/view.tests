@@ -1,5 +1,6 @@
 import io
 import ../fixtures { is_calendar_current, sample, sample_disk, saved_records }
+import ./app { App }
 import ./driver { Driver }
 
 with Fs, Disk, FileInfo, FileControl = sample_disk()
@@ -41,6 +42,7 @@ table Step       | keys: Str {
 }
 
 type Steps = List<Step> where it.size <= 40
+type FewSteps = List<Step> where it.size <= 8
 
 test "after any keys, what's shown is what's saved, and undo leads back to the start" (
   steps: Steps,
@@ -104,4 +106,46 @@ test "an empty list has nothing to edit or delete" {
   var screen = Driver.new("new")
   screen.press("{each(2..=4)}edg\r")
   expect screen.app.dialog is none and screen.shows("a add")
+}
+
+// The records that the next key would be about, on the page that's open.
+fn selection(app: App) -> Text {
+  collection = app.collection()
+  match app.page {
+    :plants => "{collection.by_name.get(app.plant_row).map(id => "{id}") else ""}"
+    :pollen => "{collection.records.packets.get(app.pollen_row).map(packet => "{packet}") else ""}"
+    :pods => "{collection.pods_by_need.get(app.pod_row).map(pod => "{pod.number}") else ""}"
+    :crosses | :help => "{app.grid.selection(collection).map(cross => "{cross}") else ""}"
+  }
+}
+
+// Each of these corrects or deletes the selected record, or in the table adds a plant.
+table Slip      | keys: Str {
+  add_plant     | "1aAda\r"
+  rename_plant  | "2e\x15Zed\r"
+  delete_plant  | "2d\r"
+  change_pollen | "3e\t\t9\r"
+  delete_pollen | "3d\r"
+  set_pod       | "4s"
+  harvest_pod   | "4g"
+  fail_pod      | "4f"
+  delete_pod    | "4d\r"
+}
+
+test "undo goes back to the record that was selected, and a new plant leaves the cross alone" (
+  steps: FewSteps,
+  slip: Slip,
+  rows_down: u8,
+) {
+  var screen = Driver.new()
+  for step in steps { screen.press(step.keys) }
+  screen.press("\x1b\x1b{slip.keys[..1]}{Step.down.keys.repeat(Int(rows_down % 10))}")
+  (records, selected) = (saved_records(), selection(screen.app))
+
+  screen.press(slip.keys)
+  if slip is :add_plant { expect selection(screen.app) == selected }
+
+  // A slip that was refused leaves nothing of its own to undo.
+  if saved_records() != records { screen.press("u") }
+  expect selection(screen.app) == selected
 }
