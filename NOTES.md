@@ -48,7 +48,7 @@
   are one species.
 - A plant can't be deleted while a plant, a pod or a packet refers to it.
 - There's a label for each plant that she grows, and for each pod that hasn't failed.
-- Undo goes back as far as the start of the session.
+- Undo goes back as far as the start of the session, and selects the record that it puts back.
 - Only one copy of the program can have a folder open. If collection.json comes to hold other
   records while it's open, or can't be read, changes and undo are refused until she opens it again.
   If the file is deleted, the next change writes hers back.

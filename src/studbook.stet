@@ -6,11 +6,14 @@ import ./collection { Collection }
 import ./labels
 import ./records { Change, Records, Refusal, is_change }
 
+// A change that can be undone, and the records as they were before it.
+type Step { before: Records, change: Change }
+
 // The screen copies its state for each key, so the large values are shared.
 pub type Studbook {
   folder: Path,
   pub readonly collection: Frozen<Collection>,
-  earlier: List<Frozen<Records>> = [],
+  earlier: List<Frozen<Step>> = [],
   // Why pods.ics is behind the records, if it is.
   pub readonly calendar_problem: Refusal?,
 }
@@ -147,7 +150,7 @@ fn write(path: Path, contents: Str) {
 }
 
 // The records as they were before each change that can be undone.
-spec fn Studbook.history(self) -> [Records] { @earlier.map(records => records.value) }
+spec fn Studbook.history(self) -> [Records] { @earlier.map(step => step.before) }
 
 pub fn Studbook.apply(edit self, change: Change) {
   claim if fails {
@@ -165,18 +168,20 @@ pub fn Studbook.apply(edit self, change: Change) {
 
   before = copy @collection.records
   @adopt(before.after(change))
-  @earlier.push(Frozen.of(before))
+  @earlier.push(Frozen.of(Step { before, change }))
 }
 
-pub fn Studbook.undo(edit self) {
+// Returns the change that it undid.
+pub fn Studbook.undo(edit self) -> Change {
   claim if succeeds { @history() + [@collection.records] == old @history() }
   claim if fails {
     @collection.records == old @collection.records and @history() == old @history()
   }
 
-  before = @earlier.last() else fail Refusal { reason: "There's nothing to undo." }
-  @adopt(copy before.value)
+  step = @earlier.last() else fail Refusal { reason: "There's nothing to undo." }
+  @adopt(step.before)
   _ = @earlier.pop()
+  step.change
 }
 
 fn Studbook.adopt(edit self, records: Records) {

@@ -12,7 +12,7 @@ test "a change is saved, and so is undoing it" {
   var book = Studbook.open("sample")
   book.apply(:put_plant(wild(10, "A")))
   expect saved() == book.collection.records and saved().plants.size == 10
-  book.undo()
+  _ = book.undo()
   expect saved() == book.collection.records and saved() == sample().records
   expect book.undo() fails Refusal { reason: "There's nothing to undo." }
 }

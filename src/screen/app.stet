@@ -1,6 +1,8 @@
 // The state of the screen: what's open, and what's selected.
 import time { Date }
 import ../collection { Collection }
+import ../plant { Plant }
+import ../pod { Pod }
 import ../records { Change, Refusal }
 import ../studbook { Studbook }
 import ./dialogs { Dialog }
@@ -42,20 +44,24 @@ pub fn App.apply(edit self, change: Change) {
   @select_changed(change)
 }
 
-// The lists are sorted, so a record can move when it changes.
+// Selects the record that was just changed or put back, which may have moved in its sorted list. If
+// it has gone, a neighbor takes its row.
 fn App.select_changed(edit self, change: Change) {
+  collection = @book.collection
   match change {
-    :put_plant(plant) =>
-      @plant_row = @collection().by_name.find(plant.id) else panic("it was saved")
-    :add_packet(_) => @pollen_row = @collection().records.packets.size - 1
-    :put_pod(pod) => @pod_row = @collection().pods_by_need.find(pod) else panic("it was saved")
-    else => {}
+    :put_plant(Plant { id, .. }) | :remove_plant(id) =>
+      @plant_row = collection.by_name.find(id) else @plant_row
+    :add_packet(_) => @pollen_row = max(collection.records.packets.size - 1, 0)
+    :replace_packet(at, _) | :remove_packet(at) => @pollen_row = at
+    :put_pod(Pod { number, .. }) | :remove_pod(number) =>
+      @pod_row = collection.pods_by_need.find_where(pod => pod.number == number) else @pod_row
   }
 }
 
 pub fn App.undo(edit self) {
-  @book.undo() catch e { return @refuse(e) }
+  undone = @book.undo() catch e { return @refuse(e) }
   @notice = Notice { text: "Undid the last change." }
+  @select_changed(undone)
 }
 
 pub fn App.write_exports(edit self) {

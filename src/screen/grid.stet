@@ -32,6 +32,9 @@ fn Axis.move(edit self, plants: [PlantId], steps: Int) {
 
 fn Axis.scroll_to_selection(edit self, plants: [PlantId], room: Int) {
   at = @position(plants)
+
+  // Hold on to the plant that she sees selected, even if it's only there for being first.
+  @select(plants[at])
   @count_shown = room.clamp(1, plants.size)
   @first_shown = min(@first_shown, plants.size - @count_shown).clamp(at - @count_shown + 1, at)
 }
