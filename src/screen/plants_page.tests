@@ -100,3 +100,10 @@ test "a plant is still selected when its new name is undone" {
   screen.press("e\x15Zed\rud")
   expect screen.shows("Delete Mandai Pink?")
 }
+
+test "a parent that's typed as unknown, as the list shows it, is unknown" {
+  var screen = open_page()
+  if each(true, false) { screen.press("aUnknown collector's Vanda\tVanda tricolor\r") }
+  screen.press("aKid\t\tdearei\tunknown\r")
+  expect screen.shows("Ancestry: 1/2 Vanda dearei, 1/2 unknown parentage")
+}
