@@ -44,6 +44,8 @@
   even of one species, and unknown parents count as unrelated.
 - Fractions are exact. Percentages are rounded, so they may not add up to 100.
 - A plant is a wild species or has parents, but not both. With neither, it's wholly unknown.
+- In a form, part of a name stands for the one plant that has it. The word "unknown" counts as
+  blank, unless it's a plant's whole name.
 - No two plants share a name, whatever the case. Species names that differ only in case or spacing
   are one species.
 - A plant can't be deleted while a plant, a pod or a packet refers to it.

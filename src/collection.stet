@@ -163,8 +163,10 @@ fn check_breeding(records: Records, pedigree: Pedigree) {
 
 pub fn Collection.plant(self, id: PlantId) -> read Plant { @pedigree.plant(id) }
 
+pub const unknown_parent = "unknown"
+
 pub fn Collection.name(self, id: PlantId?) -> Str {
-  if id is some(known) { @plant(known).name } else { "unknown" }
+  if id is some(known) { @plant(known).name } else { unknown_parent }
 }
 
 // By custom, the seed parent is written first.

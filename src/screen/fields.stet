@@ -2,6 +2,7 @@
 import time { Date }
 import unicode
 import extra/term_ui as ui
+import ../collection { unknown_parent }
 import ../plant { Plant, PlantId }
 import ../records { Refusal }
 import ./styles
@@ -16,7 +17,7 @@ pub fn text_field(title: Str, edit value: Text, hint: Str) -> Bool {
 // Shows which plants match as she types, so that she sees what a part of a name will stand for.
 pub fn plant_field(title: Str, edit value: Text, hint: Str, plants: [Plant]) -> Bool {
   is_entered = text_field(title, edit value, hint)
-  if not value.is_blank() and not plants.any(plant => plant.name == value) {
+  if not names_no_plant(plants, value) and not plants.any(plant => plant.name == value) {
     names = matching(plants, value).map(plant => plant.name)
     found: Text = if names.is_empty() { "no such plant" } else { names.join(" or ") }
     field_row("", () => ui.label("→ {found}", style: styles.muted))
@@ -45,10 +46,16 @@ fn matching(plants: [Plant], typed: Str) -> List<Plant> {
   found
 }
 
-// Returns none if the field is blank.
+// The word that's shown for a missing parent counts as blank, unless it's a plant's whole name.
+fn names_no_plant(plants: [Plant], typed: Str) -> Bool {
+  key = unicode.name_key(typed)
+  key.is_empty()
+    or (key == unknown_parent and not plants.any(plant => unicode.name_key(plant.name) == key))
+}
+
 pub fn read_plant(plants: [Plant], typed: Str) -> PlantId? {
+  if names_no_plant(plants, typed) { return none }
   name = unicode.trim(typed)
-  if name.is_empty() { return none }
   match matching(plants, name) {
     [plant] => plant.id
     [] => fail Refusal {

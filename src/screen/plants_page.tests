@@ -107,3 +107,9 @@ test "a parent that's typed as unknown, as the list shows it, is unknown" {
   screen.press("aKid\t\tdearei\tunknown\r")
   expect screen.shows("Ancestry: 1/2 Vanda dearei, 1/2 unknown parentage")
 }
+
+test "a plant that's really called Unknown can still be a parent" {
+  var screen = open_page()
+  screen.press("aUnknown\tVanda tricolor\raKid\t\tdearei\tunknown\re\r")
+  expect screen.shows("Ancestry: 1/2 Vanda dearei, 1/2 Vanda tricolor")
+}
