@@ -173,6 +173,10 @@ pub fn Studbook.apply(edit self, change: Change) {
 
 // Returns the change that it undid.
 pub fn Studbook.undo(edit self) -> Change {
+  claim if fails and not (old @history()).is_empty() {
+    Collection.of failed _ or check_unchanged failed _ or io.save failed _
+  }
+
   claim if succeeds { @history() + [@collection.records] == old @history() }
   claim if fails {
     @collection.records == old @collection.records and @history() == old @history()

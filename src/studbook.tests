@@ -123,3 +123,19 @@ test "a calendar or labels file that's a link to the records doesn't overwrite t
   expect book.write_exports(Clock.now()) fails Refusal { .. }
   expect saved_records() == sample().records
 }
+
+test "if the write-back fails too, the file is whole, and isn't changed again unseen" {
+  var book = Studbook.open("sample")
+  change = Change.remove_pod(PodNumber(4))
+  Fs.failing_changes = [each(0..6), each(0..6)]
+  book.apply(change) catch Refusal(_) {}
+  Fs.failing_changes = []
+
+  found = saved_records()
+  expect found == sample().records or found == sample().records.after(change)
+  if found == book.collection.records {
+    book.apply(:remove_pod(PodNumber(3)))
+  } else {
+    expect book.apply(:remove_pod(PodNumber(3))) fails Refusal { .. }
+  }
+}
