@@ -11,6 +11,18 @@
   goes by timing and her own attempts, and shows close kinship without ruling it out.
 - **Should a change be refused if the calendar can't be written?** Taken as no, since her record
   matters more. Rule 5 then lapses for pods.ics, and every page says so until it has been written.
+- **Should the labels keep up by themselves, as the calendar does?** They're written only on `w`, so
+  after a correction labels.html has the old ancestry, with no warning.
+- **May a deleted pod's number be used again?** A new pod takes the number after the highest on
+  record, so it can match a tag or a label that's left from a deleted one.
+- **Should a calendar app be told of events that have gone?** pods.ics just leaves them out, and
+  correcting a pod's parent gives its events new ids. So an app may keep the old ones on import.
+- **Is a wild plant whose species is typed as "unknown" of unknown parentage?** It counts as a
+  species called Unknown, apart from the unknown share. A blank species gives the unknown share.
+- **Can a pod have an unknown pollen parent?** It needs one on record. If she uses one stand-in
+  plant for several pods, their seedlings are shown as related.
+- **Should a part of a name be confirmed?** If she types a parent that isn't on record, and just one
+  longer name contains it, that plant is taken. The form shows it as she types, but doesn't ask.
 
 ## Rules that must always hold
 1. An orchid's ancestry adds up to exactly one, and half of it comes from each parent.

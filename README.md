@@ -52,6 +52,7 @@ pollen and the pods. Add a forebear or a friend's plant like any other, with "Gr
 
 If pods.ics can't be written, the change is still saved, and every page says that the calendar is
 out of date until it has been. A calendar app has its own copy, so import the file again there.
+Nothing warns that labels.html is out of date, so press `w` before you print.
 
 ## What's proved
 
@@ -92,8 +93,8 @@ the events into the file's text, and showing the problem on the screen, are only
 - A change alters just the record that it names, and undo puts back the records from before it. A
   change that fails leaves the open records as they were. The next id or number is one that isn't in
   use. That a form asks for the change that she typed is only tested.
-- If collection.json can't be read, or its records are refused, no file is saved. Only a missing
-  file counts as an empty collection.
+- If collection.json can't be read on opening, or its records are refused, no file is saved. Only a
+  missing file counts as an empty collection.
 - The file is read again before each change or undo, and is saved over only if it still holds the
   open records. What another program writes during the save itself can still be lost.
 
@@ -106,5 +107,6 @@ Kinship and shared forebears are compared with a slow, plain version on generate
 ancestry, loops and timing. Generated records are saved and read back, and generated pods are found
 again in the calendar's text. The screens, forms and labels are tested by examples, and by random
 keys, after each of which the records and the calendar on disk are checked. Saving is tested against
-a failing disk, a power cut and a second copy of the program. A script drives the built program on
-3,000 plants and 5,000 pods, and checks the fractions on every plant's label.
+a failing disk, a power cut, a second copy of the program, and a link in place of the calendar or
+the labels. A script drives the built program on 3,000 plants and 5,000 pods, and checks the
+fractions on every plant's label.
