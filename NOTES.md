@@ -1,16 +1,6 @@
 # Notes
 
 ## Open questions
-- **Is the keeping time one figure, or one for each packet of pollen?** It differs between genera,
-  so she states it for each packet. The program never makes one up.
-- **Is pollen that's good today enough?** Taken as no: it also has to last until the seed parent
-  next flowers, or the suggestion couldn't be carried out.
-- **How do past attempts change what's practical?** A cross isn't suggested while its pod is on the
-  plant, once it has given seed, or after three failures. The reverse cross is judged by itself.
-- **Should the table know which genera can cross?** The spec doesn't ask it to, so it doesn't. It
-  goes by timing and her own attempts, and shows close kinship without ruling it out.
-- **Should a change be refused if the calendar can't be written?** Taken as no, since her record
-  matters more. Rule 5 then lapses for pods.ics, and every page says so until it has been written.
 - **Should the labels keep up by themselves, as the calendar does?** They're written only on `w`, so
   after a correction labels.html has the old ancestry, with no warning.
 - **May a deleted pod's number be used again?** A new pod takes the number after the highest on
@@ -19,10 +9,6 @@
   correcting a pod's parent gives its events new ids. So an app may keep the old ones on import.
 - **Is a wild plant whose species is typed as "unknown" of unknown parentage?** It counts as a
   species called Unknown, apart from the unknown share. A blank species gives the unknown share.
-- **Can a pod have an unknown pollen parent?** It needs one on record. If she uses one stand-in
-  plant for several pods, their seedlings are shown as related.
-- **Should a part of a name be confirmed?** If she types a parent that isn't on record, and just one
-  longer name contains it, that plant is taken. The form shows it as she types, but doesn't ask.
 
 ## Rules that must always hold
 1. An orchid's ancestry adds up to exactly one, and half of it comes from each parent.
@@ -40,15 +26,23 @@
   packet of pollen on record. A plant may be crossed with itself.
 - A suggestion is for the earliest day. Fresh pollen wins a tie, and then the packet that runs out
   first.
+- A cross isn't suggested while its pod is on the plant, once it has given seed, or after three
+  failures. The reverse cross is judged by itself.
+- The table doesn't know which genera can cross, and shows close kinship without ruling it out.
+- She states a keeping time for each packet, and it has to last until the day of use.
 - Pollen that keeps for N days is good from the day it's collected through the Nth day after.
   Pollinating doesn't use a packet up, so she deletes it when it's empty.
 - Any pollination can be recorded, suggested or not, and each counts as one attempt. Neither it nor
   a packet can be dated in the future.
+- A pod needs a pollen parent on record. If she uses one stand-in plant for several pods, their
+  seedlings are shown as related.
 - A pod is checked twice: for setting, and for ripeness. The form offers 14 days for the first, and
   for the second that seed parent's last figure, or 120. A check stays due until she records what
   she found.
 - If a change is reported as not saved, the earlier records are written back. Should the disk fail
   then too, the file holds the records from either before or after that change.
+- A change is saved even if the calendar can't be written. Rule 5 then lapses for pods.ics, and
+  every page says so until it has been written.
 - The records are saved before the calendar. If the program stops between the two, the calendar
   catches up when the collection is next opened. An edit made by hand to pods.ics is overwritten.
 - pods.ics and labels.html aren't written through a symbolic link.
@@ -56,8 +50,8 @@
   even of one species, and unknown parents count as unrelated.
 - Fractions are exact. Percentages are rounded, so they may not add up to 100.
 - A plant is a wild species or has parents, but not both. With neither, it's wholly unknown.
-- In a form, part of a name stands for the one plant that has it. The word "unknown" counts as
-  blank, unless it's a plant's whole name.
+- In a form, part of a name stands for the one plant that has it. The form shows which, and doesn't
+  ask her to confirm. The word "unknown" counts as blank, unless it's a plant's whole name.
 - No two plants share a name, whatever the case. Species names that differ only in case or spacing
   are one species.
 - A plant can't be deleted while a plant, a pod or a packet refers to it.
