@@ -100,3 +100,10 @@ pub fn lists_checks(calendar: Str, pods: [Pod]) -> Bool {
 pub fn is_calendar_current() -> Bool {
   lists_checks(io.read_text("sample/pods.ics"), saved_records().pods)
 }
+
+// Reads the ancestry on one label from a folder's labels.html.
+pub fn label_ancestry(title: Str, folder: Path = "sample") -> Text? {
+  page = io.read_text("{folder}/labels.html")
+  label = try page.cut_text("<h2>{title}</h2>").1
+  (try label.cut_text("'ancestry'>").1).cut_text("</p>").0
+}

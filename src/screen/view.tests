@@ -1,5 +1,5 @@
 import io
-import ../fixtures { is_calendar_current, sample, sample_disk, saved_records }
+import ../fixtures { is_calendar_current, label_ancestry, sample, sample_disk, saved_records }
 import ./app { App }
 import ./driver { Driver }
 
@@ -88,6 +88,51 @@ test "a calendar that can't be written stops no change, and every page says so u
   io.remove("sample/pods.ics")
   screen.press("w")
   expect not screen.shows("out of date") and is_calendar_current()
+}
+
+test "a correction reaches the labels at once, and undo takes it out" {
+  var screen = Driver.new()
+  if each(true, false) { screen.press("w") }
+  screen.press("2e")
+  screen.fill(["=", "=", "=", "V. sanderiana"])
+  expect label_ancestry("Mandai Pink")
+    == "1/2 Vanda sanderiana, 1/4 Papilionanthe hookeriana, 1/4 Papilionanthe teres"
+  expect label_ancestry("Pod 4")
+    == "5/8 Papilionanthe hookeriana, 1/4 Vanda sanderiana, 1/8 Papilionanthe teres"
+  screen.press("u")
+  expect label_ancestry("Mandai Pink")
+    == "1/4 Papilionanthe hookeriana, 1/4 Papilionanthe teres, 1/2 unknown parentage"
+}
+
+test "labels that can't be written stop no change, and every page says so until they can" {
+  io.make_folders("sample/labels.html")
+  var screen = Driver.new()
+  expect screen.shows("The labels are out of date")
+  screen.press("4g")
+  expect saved_records().pods[2].status is :gave_seed
+  calendar = io.read_text("sample/pods.ics")
+  expect calendar.count("BEGIN:VEVENT") == 2 and calendar.count("SUMMARY:Pod 4 ") == 2
+  screen.press(each("1", "2", "3", "4", "?"))
+  expect screen.shows("The labels are out of date") and not screen.shows("pods.ics is out of date")
+
+  io.remove("sample/labels.html")
+  screen.press("w")
+  expect label_ancestry("Pod 3") == "1/2 Vanda dearei, 1/2 Vanda sanderiana"
+  expect not screen.shows("out of date")
+}
+
+test "if both files are behind, she's told of both, until each has been written" {
+  io.make_folders("sample/labels.html")
+  io.make_folders("sample/pods.ics")
+  var screen = Driver.new()
+  screen.press(each("", "w", "p\r", "p", "\r", "2", "2e", "3", "4", "?"))
+  expect screen.shows("The labels are out of date") and screen.shows("pods.ics is out of date")
+
+  are_labels_mended = each(true, false)
+  io.remove(if are_labels_mended { "sample/labels.html" } else { "sample/pods.ics" })
+  screen.press("\x1b4s")
+  expect screen.shows("The labels are out of date") == not are_labels_mended
+  expect screen.shows("pods.ics is out of date") == are_labels_mended
 }
 
 // A question holds a packet's position, and a form an id, which an undo could take away.
