@@ -4,6 +4,7 @@ import json
 import system { FakeDisk }
 import time { Date }
 import ./collection { Collection }
+import ./labels
 import ./plant { Parents, Plant, PlantId }
 import ./pod { Pod, PodNumber, Status }
 import ./records { Records }
@@ -106,4 +107,8 @@ pub fn label_ancestry(title: Str, folder: Path = "sample") -> Text? {
   page = io.read_text("{folder}/labels.html")
   label = try page.cut_text("<h2>{title}</h2>").1
   (try label.cut_text("'ancestry'>").1).cut_text("</p>").0
+}
+
+pub fn are_labels_current() -> Bool {
+  io.read_text("sample/labels.html") == labels.render(Collection.of(saved_records())).text()
 }

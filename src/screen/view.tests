@@ -1,5 +1,7 @@
 import io
-import ../fixtures { is_calendar_current, label_ancestry, sample, sample_disk, saved_records }
+import ../fixtures {
+  are_labels_current, is_calendar_current, label_ancestry, sample, sample_disk, saved_records,
+}
 import ./app { App }
 import ./driver { Driver }
 
@@ -51,11 +53,34 @@ test "after any keys, what's shown is what's saved, and undo leads back to the s
   for step in steps {
     screen.press(step.keys)
     expect saved_records() == screen.app.collection().records
-    expect is_calendar_current()
+    expect is_calendar_current() and are_labels_current()
   }
 
   screen.press("\x1b" + "u".repeat(2 * steps.size))
   expect screen.app.collection().records == sample().records
+}
+
+type Happening = press(Step) | reopen | lock_labels | lock_calendar | unlock
+type Happenings = List<Happening> where it.size <= 20
+
+test "whatever happens, each file matches the records, or the screen says that it doesn't" (
+  happenings: Happenings,
+) {
+  var screen = Driver.new()
+  for happening in happenings {
+    match happening {
+      :press(step) => screen.press(step.keys)
+      :reopen => screen = Driver.new()
+      :lock_labels => Fs.denied.push("sample/labels.html")
+      :lock_calendar => Fs.denied.push("sample/pods.ics")
+      :unlock => Fs.denied = []
+    }
+
+    locked = replace(edit Fs.denied, [])
+    expect screen.shows("The labels are out of date") or are_labels_current()
+    expect screen.shows("pods.ics is out of date") or is_calendar_current()
+    Fs.denied = locked
+  }
 }
 
 test "w says so if the labels can't be written" {
