@@ -1,8 +1,6 @@
 # Notes
 
 ## Open questions
-- **Should the labels keep up by themselves, as the calendar does?** They're written only on `w`, so
-  after a correction labels.html has the old ancestry, with no warning.
 - **May a deleted pod's number be used again?** A new pod takes the number after the highest on
   record, so it can match a tag or a label that's left from a deleted one.
 - **Should a calendar app be told of events that have gone?** pods.ics just leaves them out, and
@@ -18,6 +16,7 @@
    within the keeping time I stated, both today and on the day I'd use it.
 5. Every pod that's still on a plant is in my calendar.
 6. What the screen shows as recorded has been saved, and a file that can't be read is left alone.
+7. The labels on disk match my records, or the screen says that they don't.
 
 ## Other rules
 - A plant is in flower for the whole of each month that's listed, every year. Today is the
@@ -41,10 +40,12 @@
   she found.
 - If a change is reported as not saved, the earlier records are written back. Should the disk fail
   then too, the file holds the records from either before or after that change.
-- A change is saved even if the calendar can't be written. Rule 5 then lapses for pods.ics, and
-  every page says so until it has been written.
-- The records are saved before the calendar. If the program stops between the two, the calendar
-  catches up when the collection is next opened. An edit made by hand to pods.ics is overwritten.
+- A change is saved even if the calendar or the labels can't be written. Rule 5 then lapses for
+  pods.ics, and every page names each file that's behind until it has been written.
+- The records are saved first, then the calendar, and then the labels. If the program stops in
+  between, those two catch up when the collection is next opened. An edit made by hand to either
+  isn't noticed, and is overwritten.
+- A change to 3,000 plants takes under a second.
 - pods.ics and labels.html aren't written through a symbolic link.
 - Kinship is the coefficient of kinship, which is the seedlings' inbreeding coefficient. Wild plants,
   even of one species, and unknown parents count as unrelated.

@@ -47,12 +47,13 @@ pollen and the pods. Add a forebear or a friend's plant like any other, with "Gr
 | File in the folder | What it is | When it's written |
 |-|-|-|
 | collection.json | the records | at each change |
-| labels.html | pedigree labels, to print from a browser | when you press `w` |
-| pods.ics | the pods to check, to import into a calendar | on opening, at each change and when you press `w` |
+| labels.html | pedigree labels, to print from a browser | on opening, at each change or undo, and on `w` |
+| pods.ics | the pods to check, to import into a calendar | the same |
 
-If pods.ics can't be written, the change is still saved, and every page says that the calendar is
-out of date until it has been. A calendar app has its own copy, so import the file again there.
-Nothing warns that labels.html is out of date, so press `w` before you print.
+If labels.html or pods.ics can't be written, the change is still saved and the other file is still
+written. Every page then says which is out of date, until it has been written.
+
+A calendar app has its own copy, so import pods.ics again there.
 
 ## What's proved
 
@@ -87,6 +88,10 @@ isn't yet swelling, and the ripening day of each that's on a plant. On opening a
 or undo, pods.ics has been written from the open records, or else a problem has been noted. Turning
 the events into the file's text, and showing the problem on the screen, are only tested.
 
+**The labels (7).** On opening and after each change or undo, labels.html has been written from the
+open records, or else a problem has been noted. `w` tries both files, and reports success only if
+both were written. What a label says, and showing the problem on the screen, are only tested.
+
 **Saving (6).**
 - The open records change only after those same records have been saved to collection.json in the
   open folder. That the file reads back the same is only tested.
@@ -106,7 +111,7 @@ That the screens look up no other id, which would be a crash, is only tested.
 Kinship and shared forebears are compared with a slow, plain version on generated input, as are
 ancestry, loops and timing. Generated records are saved and read back, and generated pods are found
 again in the calendar's text. The screens, forms and labels are tested by examples, and by random
-keys, after each of which the records and the calendar on disk are checked. Saving is tested against
+keys, after each of which all three files on disk are checked. Saving is tested against
 a failing disk, a power cut, a second copy of the program, and a link in place of the calendar or
 the labels. A script drives the built program on 3,000 plants and 5,000 pods, and checks the
 fractions on every plant's label.

@@ -29,7 +29,7 @@ claim never uses files except [files.read, io.make_folders, io.lock, studbook.wr
 claim never uses studbook.write except [
   studbook.save,
   studbook.write_calendar,
-  Studbook.write_exports,
+  studbook.write_labels,
 ]
 
 claim never uses studbook.save except [Studbook.adopt]

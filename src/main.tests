@@ -85,7 +85,7 @@ test "a file that's damaged, or has a loop in it, is left alone" with scenarios 
     result = run_command("sample")
     expect result.exit_code == 1 and result.stderr.contains(reason)
     expect read_file("sample/collection.json") == damaged
-    expect read_file("sample/pods.ics") is none
+    expect read_file("sample/pods.ics") is none and read_file("sample/labels.html") is none
   })
 }
 
@@ -100,7 +100,8 @@ test "the date is the local one, and moves on while the program is open" with sc
   })
 }
 
-test "a pollination and its calendar outlast a kill, and w puts it on a label" with scenarios {
+test "a pollination, its calendar and its label outlast a kill, and w writes them again"
+    with scenarios {
   with_sample(() => {
     first = open("sample --today 2027-01-08")
     first.type_text("p\r")
@@ -108,6 +109,7 @@ test "a pollination and its calendar outlast a kill, and w puts it on a label" w
     first.signal(:kill)
     _ = first.wait_for_exit(1s)
     expect read_file("sample/pods.ics") is some(at_once) and at_once.contains("Pod 5")
+    expect read_file("sample/labels.html") is some(label) and label.contains("Pod 5")
 
     second = open("sample")
     second.type_text("w")

@@ -14,8 +14,9 @@ pub type Studbook {
   folder: Path,
   pub readonly collection: Frozen<Collection>,
   earlier: List<Frozen<Step>> = [],
-  // Why pods.ics is behind the records, if it is.
+  // Why pods.ics and labels.html are behind the records, if they are.
   pub readonly calendar_problem: Refusal?,
+  pub readonly labels_problem: Refusal?,
 }
   // No method, now or later, shows her records that it didn't save in this folder.
   claim every method { @folder == old @folder }
@@ -24,13 +25,21 @@ pub type Studbook {
       or (last save(to, saved) returned _ and to == @folder and saved == @collection.records)
   }
 
-  // Nor does one leave the calendar behind the records without noting it.
+  // Nor does one leave the calendar or the labels behind the records without noting it.
   claim every method {
     (@collection.records == old @collection.records and @calendar_problem == old @calendar_problem)
       or (last write_calendar(to, shown, _) returned problem
         and to == @folder
         and shown.records == @collection.records
         and problem == @calendar_problem)
+  }
+
+  claim every method {
+    (@collection.records == old @collection.records and @labels_problem == old @labels_problem)
+      or (last write_labels(to, shown) returned problem
+        and to == @folder
+        and shown.records == @collection.records
+        and problem == @labels_problem)
   }
 
 fn records_file(folder: Path) -> Path { "{folder}/collection.json" }
@@ -57,15 +66,23 @@ pub fn Studbook.open(folder: Path) -> Studbook {
       and problem == result.calendar_problem
   }
 
-  // A file that can't be read is left alone, and so is the calendar that was made from it.
+  claim if succeeds {
+    last write_labels(to, shown) returned problem
+      and to == folder
+      and shown.records == result.collection.records
+      and problem == result.labels_problem
+  }
+
+  // A file that can't be read is left alone, and so are the files that were made from it.
   claim if fails { io.save never called }
   claim save never called
 
   collection = Collection.of(load(folder))
 
-  // The last run may have stopped between its two files, or she may have edited the records.
+  // The last run may have stopped between its files, or she may have edited the records.
   calendar_problem = write_calendar(folder, collection, Clock.now())
-  Studbook { folder, collection: Frozen.of(collection), calendar_problem }
+  labels_problem = write_labels(folder, collection)
+  Studbook { folder, collection: Frozen.of(collection), calendar_problem, labels_problem }
 }
 
 fn load(folder: Path) -> Records {
@@ -145,6 +162,19 @@ fn write_calendar(folder: Path, collection: Collection, now: Moment) -> Refusal?
   none
 }
 
+// Like `write_calendar`, this returns what went wrong.
+fn write_labels(folder: Path, collection: Collection) -> Refusal? {
+  claim before io.save(path, _, _) { path == labels_file(folder) }
+  claim if result is none {
+    any io.save(path, bytes, durable) returned _ {
+      path == labels_file(folder) and bytes == labels.render(collection).text().bytes and durable
+    }
+  }
+
+  write(labels_file(folder), labels.render(collection).text()) catch e { return e }
+  none
+}
+
 fn write(path: Path, contents: Str) {
   io.save(path, contents) catch e { fail Refusal { reason: "Not saved: {e.unquoted()}" } }
 }
@@ -213,6 +243,7 @@ fn Studbook.adopt(edit self, records: Records) {
   }
 
   @calendar_problem = write_calendar(@folder, checked, Clock.now())
+  @labels_problem = write_labels(@folder, checked)
   @collection = Frozen.of(checked)
 }
 
@@ -221,7 +252,11 @@ pub fn Studbook.write_exports(edit self, now: Moment) {
     path == calendar_file(old @folder) or path == labels_file(old @folder)
   }
 
+  claim write_calendar called and write_labels called
+  claim succeeds == (@calendar_problem is none and @labels_problem is none)
+
   @calendar_problem = write_calendar(@folder, @collection.value, now)
-  write(labels_file(@folder), labels.render(@collection.value).text())
-  if @calendar_problem is some(problem) { fail problem }
+  @labels_problem = write_labels(@folder, @collection.value)
+  reasons = [@labels_problem, @calendar_problem].filter_map(problem => problem?.reason)
+  if not reasons.is_empty() { fail Refusal { reason: reasons.join("\n") } }
 }

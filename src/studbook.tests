@@ -1,7 +1,9 @@
 import file_details
 import sim
 import system { FakeDisk }
-import ./fixtures { attempt, bred, is_calendar_current, sample, sample_disk, saved_records, wild }
+import ./fixtures {
+  are_labels_current, attempt, bred, is_calendar_current, sample, sample_disk, saved_records, wild,
+}
 import ./pod { PodNumber }
 
 with Fs, Disk, FileInfo, FileControl = sample_disk()
@@ -56,16 +58,16 @@ test "on a failing disk, a pod that was accepted is in the calendar unless a pro
     or fixtures.lists_checks(io.read_text("sample/pods.ics"), book.collection.records.pods)
 }
 
-test "after a power cut at any point in a change, opening mends the calendar" {
+test "after a power cut at any point in a change, opening mends the calendar and the labels" {
   var book = Studbook.open("sample")
   pod = attempt(5, 1, 2, :pollinated)
-  Disk.power_loss_after = each(0..16)
+  Disk.power_loss_after = each(0..24)
   book.apply(:put_pod(pod)) catch Refusal(_) {}
   Disk.restart(each(0..4))
 
   pods = Studbook.open("sample").collection.records.pods
   expect pods == sample().records.pods or pods == sample().records.pods + [pod]
-  expect is_calendar_current()
+  expect is_calendar_current() and are_labels_current()
 }
 
 test "any records read back from their file as they were" (records: Records) {
@@ -81,11 +83,12 @@ test "a file that she may not read isn't taken for an empty collection" {
 
 test "whichever step of a deletion fails, the files hold what she sees, or a problem is noted" {
   var book = Studbook.open("sample")
-  Fs.failing_changes = [each(0..12)]
+  Fs.failing_changes = [each(0..18)]
   book.apply(:remove_pod(PodNumber(4))) catch Refusal(_) {}
   Disk.restart(each(0..4))
   expect saved_records() == book.collection.records
   expect book.calendar_problem is not none or is_calendar_current()
+  expect book.labels_problem is not none or are_labels_current()
 }
 
 test "a change doesn't wipe out a plant that was put in the file while it was open" {

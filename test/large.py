@@ -76,6 +76,8 @@ try:
     press("/plant 3000\tplant 2999\r", "Plant 3000 × Plant 2999")
     press("jk" * 5 + "r", "Plant 2999 × Plant 3000")
     press("p\r", f"Saved pod {PODS + 1}.")
+    with open("nursery/labels.html", encoding="utf-8") as file:
+        assert f"<h2>Pod {PODS + 1}</h2>" in file.read()
     press("w", "pods.ics")
     press("q", "\x1b[?1049l")
     assert program.wait(10) == 0

@@ -23,7 +23,7 @@ const table_keys = """
 
 const other_keys = """
   1 2 3 4  open a page     u  undo     q  quit (each change is saved at once)
-  w  write the labels (labels.html); the calendar (pods.ics) keeps up by itself
+  w  write the labels (labels.html) and calendar (pods.ics), as each change does
   """
 
 pub fn show() {

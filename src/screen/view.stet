@@ -16,6 +16,10 @@ pub fn show(edit app: App) {
   })
 
   show_tabs(edit app)
+  if app.book.labels_problem is not none {
+    ui.label("The labels are out of date. Press w to write them again.", style: styles.bad)
+  }
+
   if app.book.calendar_problem is not none {
     ui.label("pods.ics is out of date. Press w to write it again.", style: styles.bad)
   }
