@@ -1,5 +1,7 @@
 import io
-import ../fixtures { sample, sample_disk }
+import json
+import ../fixtures { label_ancestry, sample, sample_disk, wild }
+import ../plant { Plant }
 import ./driver { Driver, down }
 
 with Fs, Disk, FileInfo, FileControl = sample_disk()
@@ -112,4 +114,38 @@ test "a plant that's really called Unknown can still be a parent" {
   var screen = open_page()
   screen.press("aUnknown\tVanda tricolor\raKid\t\tdearei\tunknown\re\r")
   expect screen.shows("Ancestry: 1/2 Vanda dearei, 1/2 Vanda tricolor")
+}
+
+test "a wild species of unknown counts as blank, whether it's typed or was saved" {
+  was_saved = each(false, true)
+  if was_saved {
+    plant = Plant { ..wild(10, "unknown"), name: "Market Vanda" }
+    io.save("sample/collection.json", json.encode(sample().records.after(:put_plant(plant))))
+  }
+
+  var screen = open_page()
+  screen.press(if was_saved { down } else { "aMarket Vanda\t Unknown \t\t\tJan\r" })
+  expect screen.shows("Ancestry: 1 unknown parentage │")
+  expect screen.highlighted.contains("unknown × unknown")
+  expect label_ancestry("Market Vanda") == "1 unknown parentage"
+  screen.press("e")
+  expect screen.app.dialog is some(:plant(form)) and form.species == ""
+
+  screen.press("\x1b1/mandai\tmarket\r\r")
+  expect screen.shows(
+    "1/8 12.5% Papilionanthe hookeriana 1/8 12.5% Papilionanthe teres 3/4 75% unknown parentage Kin"
+  )
+  expect screen.text.count("%") == 3 + 1
+}
+
+test "a wild species of unknown may have parents, and any other text is a species" {
+  (fields, ancestry) = each(
+    ("unknown\tPle. teres\tV. dearei", "1/2 Papilionanthe teres, 1/2 Vanda dearei"),
+    ("Vanda unknown", "1 Vanda unknown"),
+    ("unknown?", "1 Unknown?"),
+  )
+
+  var screen = open_page()
+  screen.press("aNew\t{fields}\r")
+  expect screen.shows("Ancestry: {ancestry} │")
 }
