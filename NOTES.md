@@ -5,8 +5,6 @@
   record, so it can match a tag or a label that's left from a deleted one.
 - **Should a calendar app be told of events that have gone?** pods.ics just leaves them out, and
   correcting a pod's parent gives its events new ids. So an app may keep the old ones on import.
-- **Is a wild plant whose species is typed as "unknown" of unknown parentage?** It counts as a
-  species called Unknown, apart from the unknown share. A blank species gives the unknown share.
 
 ## Rules that must always hold
 1. An orchid's ancestry adds up to exactly one, and half of it comes from each parent.
@@ -51,6 +49,8 @@
   even of one species, and unknown parents count as unrelated.
 - Fractions are exact. Percentages are rounded, so they may not add up to 100.
 - A plant is a wild species or has parents, but not both. With neither, it's wholly unknown.
+- A species that's just the word "unknown", in any case or spacing, counts as blank, whether it's
+  typed or already saved. Any other text is a species.
 - In a form, part of a name stands for the one plant that has it. The form shows which, and doesn't
   ask her to confirm. The word "unknown" counts as blank, unless it's a plant's whole name.
 - No two plants share a name, whatever the case. Species names that differ only in case or spacing

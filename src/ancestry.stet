@@ -3,7 +3,7 @@
 import big { Nat, power }
 import unicode
 import ./pedigree { Pedigree }
-import ./plant { Parents, PlantId }
+import ./plant { Parents, PlantId, is_blank_species }
 
 pub type Source = species(Text) | unknown
 
@@ -142,9 +142,9 @@ fn of_parent(pedigree: Pedigree, traced: [Ancestry], parent: PlantId?) -> Ancest
 }
 
 pub fn wild_source(species: Str) -> Source {
-  claim result is :species(_)
+  claim (result is :unknown) == is_blank_species(species)
 
-  :species(botanical_spelling(species))
+  if is_blank_species(species) { :unknown } else { :species(botanical_spelling(species)) }
 }
 
 // Only the genus takes a capital. This also keeps "vanda  Dearei" from being a second species.

@@ -14,8 +14,10 @@ test "a backcross is three quarters one species" {
 
 test "unknown parentage keeps its own share, even beside a species of that name" {
   expect "{of_last([bred(1, none, none)])}" == "1 unknown parentage"
-  expect "{of_last([wild(1, "unknown"), bred(2, 1, none), bred(3, none, 2)])}"
-    == "1/4 Unknown, 3/4 unknown parentage"
+  descendants = [bred(2, 1, none), bred(3, none, 2)]
+  expect "{of_last([wild(1, "unknown parentage")] + descendants)}"
+    == "1/4 Unknown parentage, 3/4 unknown parentage"
+  expect "{of_last([wild(1, "unknown")] + descendants)}" == "1 unknown parentage"
 }
 
 test "two spellings of a species are one share" {

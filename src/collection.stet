@@ -175,10 +175,8 @@ pub fn Collection.cross_name(self, seed: PlantId?, pollen: PlantId?) -> Text {
 }
 
 pub fn Collection.parentage(self, plant: Plant) -> Text {
-  match plant.origin {
-    :species(_) => "wild species"
-    :bred(parents) => @cross_name(parents.seed, parents.pollen)
-  }
+  if plant.species() is not none { return "wild species" }
+  @cross_name(plant.parents().seed, plant.parents().pollen)
 }
 
 // This is none for an unknown parent.
@@ -187,7 +185,7 @@ spec fn Collection.traced(self, id: PlantId?) -> Ancestry? { entry(@pedigree, @a
 pub fn Collection.ancestry(self, id: PlantId) -> read Ancestry {
   claim identical(@traced(id), some(result))
 
-  // A wild plant is all its own species.
+  // A wild plant is all its own species, or all unknown if that counts as blank.
   claim every plant in @records.plants {
     if plant.id == id and plant.origin is :species(name) { result.is_all_from(wild_source(name)) }
   }

@@ -1,4 +1,5 @@
 // What the collector records about one plant.
+import unicode
 import ./season { Season }
 
 pub type PlantId = distinct u32
@@ -16,6 +17,17 @@ pub data Plant {
   season: Season = Season {},
   // This is false for a plant that's only on record, such as a forebear or a friend's plant.
   is_growing: Bool = true,
+}
+
+// The word "unknown" counts as blank. A saved plant may have it as its species.
+pub fn is_blank_species(text: Str) -> Bool {
+  key = unicode.name_key(text)
+  key.is_empty() or key == "unknown"
+}
+
+// This is none for a bred plant, and for one that's wholly unknown.
+pub fn Plant.species(self) -> Str? {
+  if @origin is :species(name) and not is_blank_species(name) { name } else { none }
 }
 
 // A wild species has no parents on record.

@@ -2,7 +2,7 @@
 import unicode
 import extra/term_ui as ui
 import ../collection { Collection }
-import ../plant { Name, Origin, Parents, Plant, PlantId }
+import ../plant { Name, Origin, Parents, Plant, PlantId, is_blank_species }
 import ../records { Change, Records, Refusal }
 import ../season { Season }
 import ./fields { field_row, plant_field, read_plant, text_field }
@@ -22,7 +22,7 @@ pub fn PlantForm.of(plant: Plant, collection: Collection) -> PlantForm {
   PlantForm {
     id: plant.id,
     name: plant.name,
-    species: if plant.origin is :species(name) { name } else { "" },
+    species: plant.species() else "",
     seed: if plant.parents().seed is some(id) { collection.name(id) } else { "" },
     pollen: if plant.parents().pollen is some(id) { collection.name(id) } else { "" },
     months: "{plant.season}",
@@ -59,6 +59,7 @@ pub fn PlantForm.read(self, records: Records) -> Change {
 fn PlantForm.origin(self, plants: [Plant]) -> Origin {
   parents = Parents { seed: read_plant(plants, @seed), pollen: read_plant(plants, @pollen) }
   species = Name.of(unicode.trim(@species)) else return :bred(parents)
+  if is_blank_species(species) { return :bred(parents) }
   if parents != Parents {} {
     fail Refusal { reason: "Give a wild species or parents, but not both." }
   }
