@@ -112,3 +112,9 @@ pub fn label_ancestry(title: Str, folder: Path = "sample") -> Text? {
 pub fn are_labels_current() -> Bool {
   io.read_text("sample/labels.html") == labels.render(Collection.of(saved_records())).text()
 }
+
+// Makes the folder "new", with just these plants in it.
+pub fn save_plants(plants: List<Plant>) {
+  io.make_folders("new")
+  io.save("new/collection.json", json.encode(Records { plants }))
+}

@@ -1,6 +1,7 @@
 import io
 import time
-import ../fixtures { day, id, sample_disk }
+import ../fixtures { bred, day, id, sample_disk, save_plants, wild }
+import ../plant { Plant }
 import ./driver { Driver }
 
 with Fs, Disk, FileInfo, FileControl = sample_disk()
@@ -152,4 +153,13 @@ test "adding a plant doesn't change which cross is selected" {
   var screen = Driver.new()
   screen.press("jaAda\r")
   expect selected(screen) == "Pda. Tan Chay Yan × Mandai Pink"
+}
+
+test "a long fraction doesn't push the unknown share's name out of the summary" {
+  var plants: List<Plant> = [wild(100, "A"), bred(0, none, none)]
+  for generation in 1..=60 { plants.push(bred(generation, generation - 1, 100)) }
+  plants[61].name = "Deep"
+  save_plants(plants)
+  screen = Driver.new("new")
+  expect screen.shows("1/1152921504606846976 <0.1% unknown") and screen.shows("parentage")
 }

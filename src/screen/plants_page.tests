@@ -1,6 +1,6 @@
 import io
 import json
-import ../fixtures { label_ancestry, sample, sample_disk, wild }
+import ../fixtures { bred, label_ancestry, sample, sample_disk, save_plants, wild }
 import ../plant { Plant }
 import ./driver { Driver, down }
 
@@ -148,4 +148,20 @@ test "a wild species of unknown may have parents, and any other text is a specie
   var screen = open_page()
   screen.press("aNew\t{fields}\r")
   expect screen.shows("Ancestry: {ancestry} │")
+}
+
+test "an ancestry that doesn't fit pools its smallest species, and its label doesn't" {
+  names = "amabilis aphrodite equestris sanderiana schilleriana stuartiana violacea".words().list()
+  var plants = List.filled_by(7, at => wild(at + 1, "Phalaenopsis {names[at]}"))
+  plants += [bred(8, 1, 2), bred(9, 3, 4), bred(10, 5, 6), bred(11, 7, none)]
+  plants += [bred(12, 8, 9), bred(13, 10, 11), Plant { ..bred(14, 12, 13), name: "Moth" }]
+  save_plants(plants)
+
+  expect open_page("new").shows(
+    "Ancestry: 1/8 Phalaenopsis amabilis, 1/8 Phalaenopsis aphrodite, 1/8 │ "
+      + "│ Phalaenopsis equestris, 1/8 Phalaenopsis sanderiana, 1/8 Phalaenopsis │ "
+      + "│ schilleriana, 1/4 from 2 other species, 1/8 unknown parentage │"
+  )
+  expect label_ancestry("Moth", "new")
+    == names.map(name => "1/8 Phalaenopsis {name}, ").join("") + "1/8 unknown parentage"
 }
