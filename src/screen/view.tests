@@ -1,9 +1,11 @@
 import io
 import ../fixtures {
-  are_labels_current, is_calendar_current, label_ancestry, sample, sample_disk, saved_records,
+  are_labels_current, is_calendar_current, bred, label_ancestry, save_plants, wild, sample,
+  sample_disk, saved_records,
 }
 import ./app { App }
 import ./driver { Driver }
+import ./wording
 
 with Fs, Disk, FileInfo, FileControl = sample_disk()
 
@@ -218,4 +220,53 @@ test "undo goes back to the record that was selected, and a new plant leaves the
   // A slip that was refused leaves nothing of its own to undo.
   if saved_records() != records { screen.press("u") }
   expect selection(screen.app) == selected
+}
+
+// Each generation's pollen parent is one of a dozen species, or is unknown.
+type Line = List<u8?> where 1 <= it.size <= 40
+type Columns = Int where 60 <= it <= 160
+type NameSize = Int where 0 <= it <= 60
+
+// The text in the last panel's first so many columns, with no spaces, since a row may end anywhere.
+fn panel_text(screen: Driver, columns: Int) -> Text {
+  rows = (screen.text.cut_text("╭").1 else "").lines().filter(row => row.starts_with("│"))
+  rows
+    .map(row => row.char_list()[2..2 + columns].map(char => "{char}").join(""))
+    .join("")
+    .replace(" ", "")
+}
+
+// The value of the fraction that a share begins with. A float is exact for so few generations.
+fn fraction_in(share: Str) -> F64? {
+  (above, below) = share[..share.skip(0, ascii_set("0123456789/"))].cut('/')
+  (try above.to_float()) / (try (below else "1").to_float())
+}
+
+test "both pages show the unknown share, and the fractions on the Plants page add up to one" (
+  line: Line,
+  columns: Columns,
+  name_size: NameSize,
+) {
+  padding = " x".repeat(name_size / 2)
+  var plants = List.filled_by(12, at => wild(100 + at, "Species {at}{padding}")), unknown = 1.0
+  plants.push(bred(0, none, none))
+  for at, pollen in line {
+    plants.push(bred(at + 1, at, pollen.map(species => 100 + Int(species) % 12)))
+    unknown = (unknown + if pollen is none { 1.0 } else { 0.0 }) / 2.0
+  }
+
+  for edit plant in plants { plant.name += padding }
+  plants[plants.size - 1].name = "Last"
+  save_plants(plants)
+
+  var screen = Driver.new("new", (columns, 24))
+  summary = panel_text(screen, columns - 36)
+  screen.press("2")
+  shares = (panel_text(screen, columns - 4).cut_text("Ancestry:").1 else "").split(',').list()
+  expect shares.last()?.ends_with("unknownparentage") == true
+  expect fraction_in(shares[shares.size - 1]) == unknown
+  expect shares.filter_map(share => fraction_in(share)).sum() == 1.0
+
+  fraction = shares[shares.size - 1].trim_suffix("unknownparentage")
+  expect summary.contains("{fraction}{wording.percent(unknown)}unknownparentage")
 }
