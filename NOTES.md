@@ -8,7 +8,8 @@
 
 ## Rules that must always hold
 1. An orchid's ancestry adds up to exactly one, and half of it comes from each parent.
-2. Parentage that I don't know stays a share of its own, and is never spread among the species.
+2. Parentage that I don't know is one share of its own, wherever an ancestry is shown, and is never
+   spread among the species.
 3. No plant becomes its own ancestor, however I correct my records.
 4. A cross is suggested only when both plants flower in the same month, or I have pollen that's
    within the keeping time I stated, both today and on the day I'd use it.
@@ -48,6 +49,9 @@
 - Kinship is the coefficient of kinship, which is the seedlings' inbreeding coefficient. Wild plants,
   even of one species, and unknown parents count as unrelated.
 - Fractions are exact. Percentages are rounded, so they may not add up to 100.
+- Where an ancestry doesn't fit, the smallest species are pooled in one share. If that isn't enough,
+  the Plants page's panel takes rows from the list. In the table's summary, the unknown share's line
+  wraps to at most four rows. A label and the full report list every share.
 - A plant is a wild species or has parents, but not both. With neither, it's wholly unknown.
 - A species that's just the word "unknown", in any case or spacing, counts as blank, whether it's
   typed or already saved. Any other text is a species.

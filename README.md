@@ -65,8 +65,8 @@ plant is all one species, or all unknown if its species counts as blank. A bred 
 cross, has half from each of its recorded parents, and a missing parent's half is the unknown share.
 A list of shares has each source once, with exactly its own fraction. A short list may pool species
 in one row, but never the unknown share. Counting the word "unknown" as blank, matching two
-spellings of a species, the order of the species, the pooled row's name and printing the fractions
-are only tested.
+spellings of a species, the order of the species, the pooled row's name, printing the fractions and
+fitting them on the screen are only tested.
 
 **Loops (3).** No plant in an open collection is its own ancestor. That's checked at each change and
 when the file is read, and the check is proved to refuse only a flaw that's really there: a loop, a

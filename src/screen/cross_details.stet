@@ -2,7 +2,7 @@
 import time { Date }
 import extra/term_ui as ui
 import extra/tui { Run, Style }
-import ../ancestry { Share }
+import ../ancestry { Ancestry, Share }
 import ../collection { Collection }
 import ../plant { Plant }
 import ./styles
@@ -15,8 +15,8 @@ pub fn show_summary(collection: Collection, seed: Plant, donor: Plant, today: Da
     show_advice(collection, seed, donor, today)
     ui.spacer()
     ui.row(height: :fixed(summary_share_rows), gap: 2, () => {
-      shares = collection.cross_ancestry(seed.id, donor.id).summary(summary_share_rows)
-      ui.column(width: :fill, () => show_shares(shares, wraps: false))
+      ancestry = collection.cross_ancestry(seed.id, donor.id)
+      ui.with_size((width, _) => show_main_shares(ancestry, width))
       ui.column(width: :fixed(30), () => show_seasons(seed, donor, today))
     })
 
@@ -31,7 +31,8 @@ pub fn show_report(collection: Collection, seed: Plant, donor: Plant, today: Dat
   ui.column(gap: 1, () => {
     ui.text(collection.cross_name(seed.id, donor.id), style: styles.heading)
     show_advice(collection, seed, donor, today)
-    ui.column(() => show_shares(collection.cross_ancestry(seed.id, donor.id).shares(), wraps: true))
+    shares = collection.cross_ancestry(seed.id, donor.id).shares()
+    ui.column(() => for share in shares { ui.text(share_line(share)) })
     (closeness, forebears) = wording.of_kinship(collection, seed, donor)
     ui.text("{closeness}\n{forebears}\n{wording.of_attempts(collection, seed, donor)}")
   })
@@ -43,11 +44,19 @@ fn show_advice(collection: Collection, seed: Plant, donor: Plant, today: Date) {
   ui.text(sentence, style: if verdict is :suggested(_, _) { styles.good } else { styles.plain })
 }
 
-fn show_shares(shares: [Share], wraps: Bool) {
-  for share in shares {
-    line = "{share.fraction().pad_start(6)} {wording.percent(share.approximate()).pad_start(6)}  {share.name()}"
-    ui.styled_text([Run { text: line }], wraps: wraps)
+// A species' line may be cut short. The unknown share's wraps, and takes its rows from the species.
+fn show_main_shares(ancestry: Ancestry, width: Size) {
+  shares = ancestry.shares()
+  unknown = shares.first_where(share => share.source is :unknown)
+  extra_rows = unknown.map(share => wording.rows_needed(share_line(share), width) - 1) else 0
+  for share in ancestry.summary(max(summary_share_rows - extra_rows, 2)) {
+    ui.styled_text([Run { text: share_line(share) }], wraps: share.source is :unknown)
   }
+}
+
+fn share_line(share: Share) -> Text {
+  percent = wording.percent(share.approximate())
+  "{share.fraction().pad_start(6)} {percent.pad_start(6)}  {share.name()}"
 }
 
 fn show_seasons(seed: Plant, donor: Plant, today: Date) {

@@ -1,14 +1,18 @@
 // The list of plants, including the forebears that she doesn't grow.
 import extra/term_ui as ui
+import ../ancestry { Ancestry, Share }
 import ./app { App }
 import ./plant_form { PlantForm }
 import ./styles
+import ./wording { rows_needed }
 
 const columns = [
   ui.TableColumn { title: "Plant", width: :weighted(2) },
   ui.TableColumn { title: "Parentage", width: :weighted(3) },
   ui.TableColumn { title: "Flowers", width: :fixed(16) },
 ]
+
+const detail_rows = 4
 
 pub fn show(edit app: App) {
   collection = app.book.collection
@@ -40,8 +44,35 @@ pub fn show(edit app: App) {
     app.dialog = :delete(collection.name(id), :remove_plant(id))
   }
 
-  ui.panel(collection.name(id), height: :fixed(6), padding: (1, 0), () => {
-    ui.text(collection.parentage(collection.plant(id)))
-    ui.text("Ancestry: {collection.ancestry(id)}")
+  parentage = collection.parentage(collection.plant(id))
+  show_details(collection.name(id), parentage, collection.ancestry(id))
+}
+
+// The panel grows only if pooling the species isn't enough.
+fn show_details(name: Str, parentage: Str, ancestry: Ancestry) {
+  ui.with_size(height: :fit, (outer_width, _) => {
+    width = max(outer_width - 4, 1)  // inside the border and the padding
+    details = fit_details(parentage, ancestry, width)
+    rows = max(rows_needed(details, width), detail_rows)
+    ui.panel(name, height: :fixed(rows + 2), padding: (1, 0), () => ui.text(details))
   })
+}
+
+fn fit_details(parentage: Str, ancestry: Ancestry, width: Size) -> Text {
+  shares = ancestry.shares()
+  whole = describe(parentage, shares)
+  if rows_needed(whole, width) <= detail_rows { return whole }
+
+  var details = describe(parentage, ancestry.summary(2))
+  for count in 3..shares.size {
+    longer = describe(parentage, ancestry.summary(count))
+    if rows_needed(longer, width) > detail_rows { break }
+    details = longer
+  }
+
+  details
+}
+
+fn describe(parentage: Str, shares: [Share]) -> Text {
+  "{parentage}\nAncestry: {shares.map(share => "{share}").join(", ")}"
 }
