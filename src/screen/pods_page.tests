@@ -80,3 +80,20 @@ test "a slip of the finger is undone, and the right outcome goes on the same pod
   screen.press("4guf")
   expect screen.shows("Saved pod 3.") and screen.shows("Mandai Pink pollinated 2027-01-16")
 }
+
+test "a deleted pod's number isn't used again, but an undone pollination's is" {
+  var screen = Driver.new()
+  screen.press("4{down}d")
+  expect screen.shows("Delete the record of pod 4?")
+  screen.press("\r")
+
+  screen = Driver.new()
+  screen.press("4amandai\tjoaquim\r")
+  expect screen.shows("Saved pod 5.")
+  screen.press("uamandai\tjoaquim\r")
+  expect screen.shows("Saved pod 5.")
+  screen.press("d\r".repeat(4))
+  expect screen.app.collection().records.pods.is_empty()
+  screen.press("amandai\tjoaquim\r")
+  expect screen.shows("Saved pod 6.")
+}
