@@ -86,6 +86,15 @@ pub fn Records.after(take self, change: Change) -> Records {
     }
   }
 
+  // The next pod's number moves only to pass a new pod's, so no deletion frees one.
+  claim if succeeds and result.next_pod_number() returns next {
+    (old self).next_pod_number() returns earlier
+      and Int(u32(next)) == match change {
+        :put_pod(pod) => max(Int(u32(earlier)), Int(u32(pod.number)) + 1)
+        else => Int(u32(earlier))
+      }
+  }
+
   match change {
     :put_plant(plant) => match @plants.find_where(each => each.id == plant.id) {
       some(at) => @plants[at] = plant
@@ -135,7 +144,7 @@ pub fn Records.next_plant_id(self) -> PlantId {
 pub fn Records.next_pod_number(self) -> PodNumber {
   // So a new pollination never overwrites an earlier one.
   claim if succeeds {
-    every pod in @pods { pod.number != result }
+    every pod in @pods { u32(pod.number) < u32(result) }
   }
 
   PodNumber(next_number(@pods.map(pod => u32(pod.number))))

@@ -97,3 +97,34 @@ test "a deleted pod's number isn't used again, but an undone pollination's is" {
   screen.press("amandai\tjoaquim\r")
   expect screen.shows("Saved pod 6.")
 }
+
+type Act = pollinate | delete(u8) | mark_failed(u8) | undo | reopen
+type Acts = List<Act> where it.size <= 20
+
+test "a new pod comes after every pod that there has been, unless that one was undone" (
+  acts: Acts,
+) {
+  // This has the highest number so far, after each change that can still be undone.
+  var highest: List<Int> = [4], screen = Driver.new()
+  for act in acts {
+    so_far = highest[highest.size - 1]
+    match act {
+      :pollinate => {
+        screen.press("1p\r")
+        expect screen.shows("Saved pod {so_far + 1}.")
+        highest.push(so_far + 1)
+      }
+      :delete(row) | :mark_failed(row) => {
+        if screen.app.collection().records.pods.is_empty() { continue }
+        key = if act is :delete(_) { "d\r" } else { "f" }
+        screen.press("4\x1b[H{down.repeat(Int(row % 6))}{key}")
+        highest.push(so_far)
+      }
+      :undo => {
+        screen.press("u")
+        if highest.size > 1 { _ = highest.pop() }
+      }
+      :reopen => (highest, screen) = ([so_far], Driver.new())
+    }
+  }
+}
