@@ -1,8 +1,6 @@
 # Notes
 
 ## Open questions
-- **May a deleted pod's number be used again?** A new pod takes the number after the highest on
-  record, so it can match a tag or a label that's left from a deleted one.
 - **Should a calendar app be told of events that have gone?** pods.ics just leaves them out, and
   correcting a pod's parent gives its events new ids. So an app may keep the old ones on import.
 
@@ -16,6 +14,7 @@
 5. Every pod that's still on a plant is in my calendar.
 6. What the screen shows as recorded has been saved, and a file that can't be read is left alone.
 7. The labels on disk match my records, or the screen says that they don't.
+8. A pod's number never comes to mean another pod, unless I undo that pollination.
 
 ## Other rules
 - A plant is in flower for the whole of each month that's listed, every year. Today is the
@@ -34,6 +33,8 @@
   a packet can be dated in the future.
 - A pod needs a pollen parent on record. If she uses one stand-in plant for several pods, their
   seedlings are shown as related.
+- A new pod takes the number after the highest that any pod has had. That's kept in collection.json,
+  so restoring a backup puts it back too. A file that doesn't give it goes on from its highest pod.
 - A pod is checked twice: for setting, and for ripeness. The form offers 14 days for the first, and
   for the second that seed parent's last figure, or 120. A check stays due until she records what
   she found.

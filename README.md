@@ -104,6 +104,10 @@ both were written. What a label says, and showing the problem on the screen, are
 - The file is read again before each change or undo, and is saved over only if it still holds the
   open records. What another program writes during the save itself can still be lost.
 
+**Pod numbers (8).** The next number is above that of every pod on record. No deletion or other change
+lowers it, and it rises only to the one after a new pod's. Undo puts it back with the records. That
+the form uses it, and that it's the same after reopening, are only tested.
+
 **References.** Every pod, packet, row and column of an open collection names a plant on record.
 That the screens look up no other id, which would be a crash, is only tested.
 

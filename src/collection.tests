@@ -1,4 +1,5 @@
 import ./fixtures { attempt, bred, id, packet, sample, wild }
+import ./pod { PodNumber }
 import ./records { Change }
 
 fn refusal(change: Change) -> Text? {
@@ -50,4 +51,13 @@ test "new records are numbered after the highest in use" {
   expect Records {}.next_plant_id() == id(1)
   expect Records { plants: [wild(7, "A"), wild(2, "B")] }.next_plant_id() == id(8)
   expect Records { plants: [wild(0xffff_ffff, "A")] }.next_plant_id() fails Refusal { .. }
+}
+
+test "a pod's number stays used, even if the pod is added to the file or taken out by hand" {
+  added = sample().records.after(:put_pod(attempt(5, 1, 2, :failed)))
+  expect Records { ..added, pods: [] }.next_pod_number() == PodNumber(6)
+  by_hand = Records { ..added, pods: [attempt(9, 1, 2, :failed)] }
+  expect by_hand.after(:remove_pod(PodNumber(9))).next_pod_number() == PodNumber(10)
+  expect Records {}.next_pod_number() == PodNumber(1)
+  expect Records { highest_pod_number: 0xffff_ffff }.next_pod_number() fails Refusal { .. }
 }

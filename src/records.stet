@@ -4,7 +4,14 @@ import ./plant { Plant, PlantId }
 import ./pod { Pod, PodNumber }
 import ./timing { Packet }
 
-pub data Records { plants: List<Plant> = [], packets: List<Packet> = [], pods: List<Pod> = [] }
+pub data Records {
+  plants: List<Plant> = [],
+  packets: List<Packet> = [],
+  pods: List<Pod> = [],
+  // The highest that any pod had when one was last added or deleted. An older file has none, and a
+  // pod that was added by hand may be above it.
+  highest_pod_number: u32 = 0,
+}
 
 pub Records is Json { is_saved = true }
 
@@ -112,9 +119,15 @@ pub fn Records.after(take self, change: Change) -> Records {
     :remove_packet(at) => _ = @packets.remove(at)
     :put_pod(pod) => match @pods.find_where(each => each.number == pod.number) {
       some(at) => @pods[at] = pod
-      none => @pods.push(pod)
+      none => {
+        @pods.push(pod)
+        @highest_pod_number = @last_used_pod_number()
+      }
     }
-    :remove_pod(number) => @pods.retain(pod => pod.number != number)
+    :remove_pod(number) => {
+      @highest_pod_number = @last_used_pod_number()
+      @pods.retain(pod => pod.number != number)
+    }
   }
 
   self
@@ -138,7 +151,7 @@ pub fn Records.next_plant_id(self) -> PlantId {
     every plant in @plants { plant.id != result }
   }
 
-  PlantId(next_number(@plants.map(plant => u32(plant.id))))
+  PlantId(number_after(@plants.map(plant => u32(plant.id)).max() else 0))
 }
 
 pub fn Records.next_pod_number(self) -> PodNumber {
@@ -147,10 +160,13 @@ pub fn Records.next_pod_number(self) -> PodNumber {
     every pod in @pods { u32(pod.number) < u32(result) }
   }
 
-  PodNumber(next_number(@pods.map(pod => u32(pod.number))))
+  PodNumber(number_after(@last_used_pod_number()))
 }
 
-fn next_number(used: [u32]) -> u32 {
-  highest = used.max() else return 1
+fn Records.last_used_pod_number(self) -> u32 {
+  max(@highest_pod_number, @pods.map(pod => u32(pod.number)).max() else 0)
+}
+
+fn number_after(highest: u32) -> u32 {
   highest.checked_add(1) else fail Refusal { reason: "There's no number left after {highest}." }
 }

@@ -3,6 +3,7 @@ import ../fixtures {
   are_labels_current, is_calendar_current, bred, label_ancestry, save_plants, wild, sample,
   sample_disk, saved_records,
 }
+import ../records { Records }
 import ./app { App }
 import ./driver { Driver }
 import ./wording
@@ -165,12 +166,13 @@ test "if both files are behind, she's told of both, until each has been written"
 // A question holds a packet's position, and a form an id, which an undo could take away.
 test "the records can't change under an open question" {
   var screen = Driver.new()
-  screen.press(each("s\t\t9\r3", "p\r4", "2aZed\r"))
+  (keys, highest_pod_number) = each(("s\t\t9\r3", u32(0)), ("p\r4", u32(5)), ("2aZed\r", u32(0)))
+  screen.press(keys)
   recorded = saved_records()
   screen.press("du")
   expect screen.app.dialog is not none and saved_records() == recorded
   screen.press("\r")
-  expect saved_records() == sample().records
+  expect saved_records() == Records { ..sample().records, highest_pod_number }
 }
 
 test "an empty list has nothing to edit or delete" {
