@@ -1,3 +1,4 @@
+import io
 import ../fixtures { sample, sample_disk }
 import ./driver { Driver, down }
 
@@ -127,4 +128,23 @@ test "a new pod comes after every pod that there has been, unless that one was u
       :reopen => (highest, screen) = ([so_far], Driver.new())
     }
   }
+}
+
+// The values of one property, for each event in pods.ics.
+fn calendar_values(prefix: Str) -> List<Text> {
+  io.read_text("sample/pods.ics")
+    .lines()
+    .filter_map(line => line.strip_prefix(prefix).map(value => "{value}"))
+}
+
+test "a corrected pod's events move, and keep their ids" {
+  var screen = Driver.new()
+  ids = calendar_values("UID:")
+  screen.press("4{down}e")
+  screen.fill(["Ple. teres", "Ple. Miss Joaquim", "2027-01-03"])
+  expect screen.shows("Saved pod 4.") and calendar_values("UID:") == ids
+  expect calendar_values("DTSTART;VALUE=DATE:") == ["20270104", "20270117", "20270503"]
+  screen.press("u")
+  expect calendar_values("UID:") == ids
+  expect calendar_values("DTSTART;VALUE=DATE:") == ["20270104", "20270116", "20270502"]
 }
