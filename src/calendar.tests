@@ -35,6 +35,34 @@ test "the file has each check of any pods, whatever their plant is called" (
   expect Set.of(ids).size == file.lines().count(line => line == "BEGIN:VEVENT")
 }
 
+// Each event's UID, and which pod and check it's for.
+fn identities(pod: Pod) -> List<(Text, Text)> {
+  plants = Set.of([pod.seed_parent, pod.pollen_parent]).keys().map(id => wild(Int(u32(id)), "A"))
+  file = render(Collection.of(Records { plants, pods: [pod] }), Moment.epoch())
+  var found = List<(Text, Text)>(), uid = ""
+  for line in file.lines() {
+    if line.starts_with("UID:") { uid = line }
+    if line.starts_with("SUMMARY:") {
+      found.push((uid, "{pod.number}{line.cut_last(':').1 else ""}"))
+    }
+  }
+
+  found
+}
+
+test "two events have the same id just if they're the same check of the same pod" (
+  pod: Pod,
+  other: Pod,
+  is_correction: Bool,
+) {
+  later = if is_correction { Pod { ..other, number: pod.number } } else { other }
+  for (uid, check) in identities(Pod { ..pod, status: :pollinated }) {
+    for (later_uid, later_check) in identities(later) {
+      expect (uid == later_uid) == (check == later_check)
+    }
+  }
+}
+
 test "a name can't break out of its line" {
   expect escape("a;b,c\\\nEND") == `a\;b\,c\\` + "\u{fffd}END"
 }
