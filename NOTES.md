@@ -1,8 +1,8 @@
 # Notes
 
 ## Open questions
-- **Should a calendar app be told of events that have gone?** pods.ics just leaves them out, and
-  correcting a pod's parent gives its events new ids. So an app may keep the old ones on import.
+- **Will two collections share one calendar?** Taken as no. An event's UID comes from its pod's
+  number and its check, so another folder's pod 4 has the same UIDs.
 
 ## Rules that must always hold
 1. An orchid's ancestry adds up to exactly one, and half of it comes from each parent.

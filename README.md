@@ -53,7 +53,10 @@ pollen and the pods. Add a forebear or a friend's plant like any other, with "Gr
 If labels.html or pods.ics can't be written, the change is still saved and the other file is still
 written. Every page then says which is out of date, until it has been written.
 
-A calendar app has its own copy, so import pods.ics again there.
+A calendar app has its own copy, so import pods.ics again there. Each of a pod's two events keeps its
+UID through any correction or undo, so an import can replace it. Finished checks are just left out
+of the file, and an import won't remove them. So import each collection into a calendar of its own,
+which you can empty first.
 
 ## What's proved
 
@@ -87,7 +90,7 @@ first. Putting the advice in the right cell, wording it and finding today's date
 **The calendar (5).** Its events are just the checks that are left: the first check of each pod that
 isn't yet swelling, and the ripening day of each that's on a plant. On opening and after each change
 or undo, pods.ics has been written from the open records, or else a problem has been noted. Turning
-the events into the file's text, and showing the problem on the screen, are only tested.
+the events into the file's text, their UIDs and showing the problem on the screen are only tested.
 
 **The labels (7).** On opening and after each change or undo, labels.html has been written from the
 open records, or else a problem has been noted. `w` tries both files, and reports success only if

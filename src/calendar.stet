@@ -44,8 +44,8 @@ fn event_lines(pod: Pod, check: Check, collection: Collection, now: Moment) -> L
   cross = collection.cross_name(pod.seed_parent, pod.pollen_parent)
   [
     "BEGIN:VEVENT",
-    // This has no date in it, so that importing again moves an event instead of adding a second.
-    "UID:orchid-pod-{pod.number}-{pod.seed_parent}x{pod.pollen_parent}-{check.purpose.name}",
+    // Nothing in this can be corrected, so importing again replaces an event and doesn't add one.
+    "UID:orchid-pod-{pod.number}-{check.purpose.name}",
     "DTSTAMP:{zone.Zone.new_utc().format("%Y%m%dT%H%M%SZ", now)}",
     "DTSTART;VALUE=DATE:{"{check.date}".replace("-", "")}",
     "SUMMARY:{escape(summary)}",

@@ -7,7 +7,7 @@ test "the calendar has the checks that are left on each pod, by date" {
   lines = render(sample(), day("2027-01-08").start_of_day() + 1500ms).lines()
   expect lines[3..10].join("\n") == """
     BEGIN:VEVENT
-    UID:orchid-pod-3-6x8-ripeness
+    UID:orchid-pod-3-ripeness
     DTSTAMP:20270108T000001Z
     DTSTART;VALUE=DATE:20270104
     SUMMARY:Pod 3 on V. dearei: is it ripe?
