@@ -163,3 +163,14 @@ test "a long fraction doesn't push the unknown share's name out of the summary" 
   screen = Driver.new("new")
   expect screen.shows("1/1152921504606846976 <0.1% unknown") and screen.shows("parentage")
 }
+
+test "a parent with no flowering months is given as the reason, the seed parent first" {
+  var screen = Driver.new()
+  screen.press("aNewcomer\tVanda coerulea\r/mandai\tnewcomer\r")
+  expect screen.shows(
+    "Not suggested: the pollen parent has no flowering months on record, and no │ "
+      + "│ pollen is stored."
+  )
+  screen.press("/newcomer\tnewcomer\r")
+  expect screen.shows("Not suggested: the seed parent has no flowering months on record.")
+}
