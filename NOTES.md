@@ -25,6 +25,9 @@
   first.
 - A cross isn't suggested while its pod is on the plant, once it has given seed, or after three
   failures. The reverse cross is judged by itself.
+- Flowering is said not to overlap only if both parents have months on record. Otherwise the reason
+  names the parent that has none, the seed parent first, unless the pollen parent has a packet or
+  isn't grown.
 - The table doesn't know which genera can cross, and shows close kinship without ruling it out.
 - She states a keeping time for each packet, and it has to last until the day of use.
 - Pollen that keeps for N days is good from the day it's collected through the Nth day after.

@@ -47,6 +47,10 @@ fn obstacle(seed: Plant, donor: Plant, packets: [Packet], today: Date) -> Text {
     return "you don't grow the pollen parent, and have none of its pollen"
   }
 
+  if donor.season.is_empty() {
+    return "the pollen parent has no flowering months on record, and no pollen is stored"
+  }
+
   "their flowering doesn't overlap, and no pollen is stored"
 }
 
