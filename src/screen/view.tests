@@ -3,6 +3,7 @@ import ../fixtures {
   are_labels_current, is_calendar_current, bred, label_ancestry, save_plants, wild, sample,
   sample_disk, saved_records,
 }
+import ../plant { Plant }
 import ../records { Records }
 import ./app { App }
 import ./driver { Driver }
@@ -271,4 +272,17 @@ test "both pages show the unknown share, and the fractions on the Plants page ad
 
   fraction = shares[shares.size - 1].trim_suffix("unknownparentage")
   expect summary.contains("{fraction}{wording.percent(unknown)}unknownparentage")
+}
+
+test "an unknown share whose fraction is too long for either page is shown as a percentage" {
+  var plants: List<Plant> = [wild(9000, "A"), bred(0, none, none)]
+  for generation in 1..=2000 { plants.push(bred(generation, generation - 1, 9000)) }
+  for edit plant in plants { plant.is_growing = false }
+  plants.push(Plant { ..bred(2001, 2000, none), name: "Deep" })
+  save_plants(plants)
+
+  var screen = Driver.new("new")
+  expect screen.shows("50% unknown parentage")
+  screen.press("2")
+  expect screen.shows("Ancestry: 50% A, 50% unknown parentage") and screen.shows("Plant 100 ")
 }
