@@ -54,8 +54,9 @@
   even of one species, and unknown parents count as unrelated.
 - Fractions are exact. Percentages are rounded, so they may not add up to 100.
 - Where an ancestry doesn't fit, the smallest species are pooled in one share. If that isn't enough,
-  the Plants page's panel takes rows from the list. In the table's summary, the unknown share's line
-  wraps to at most four rows. A label and the full report list every share.
+  the Plants page's panel grows, up to twelve rows, and the unknown share's line in the table's
+  summary wraps, up to four. Past that, a percentage takes the fraction's place. A label and the
+  full report list every share exactly.
 - A plant is a wild species or has parents, but not both. With neither, it's wholly unknown.
 - A species that's just the word "unknown", in any case or spacing, counts as blank, whether it's
   typed or already saved. Any other text is a species.

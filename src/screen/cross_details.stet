@@ -6,7 +6,7 @@ import ../ancestry { Ancestry, Share }
 import ../collection { Collection }
 import ../plant { Plant }
 import ./styles
-import ./wording
+import ./wording { rows_needed }
 
 const summary_share_rows = 5
 
@@ -48,15 +48,24 @@ fn show_advice(collection: Collection, seed: Plant, donor: Plant, today: Date) {
 fn show_main_shares(ancestry: Ancestry, width: Size) {
   shares = ancestry.shares()
   unknown = shares.first_where(share => share.source is :unknown)
-  extra_rows = unknown.map(share => wording.rows_needed(share_line(share), width) - 1) else 0
+  extra_rows = unknown.map(share => rows_needed(unknown_line(share, width), width) - 1) else 0
   for share in ancestry.summary(max(summary_share_rows - extra_rows, 2)) {
-    ui.styled_text([Run { text: share_line(share) }], wraps: share.source is :unknown)
+    if share.source is :unknown {
+      ui.text(unknown_line(share, width))
+    } else {
+      ui.label(share_line(share))
+    }
   }
 }
 
-fn share_line(share: Share) -> Text {
-  percent = wording.percent(share.approximate())
-  "{share.fraction().pad_start(6)} {percent.pad_start(6)}  {share.name()}"
+// The fraction is left out if it would leave no row for the species.
+fn unknown_line(share: Share, width: Size) -> Text {
+  share_line(share, is_exact: rows_needed(share_line(share), width) < summary_share_rows)
+}
+
+fn share_line(share: Share, is_exact: Bool = true) -> Text {
+  fraction: Text = if is_exact { share.fraction() } else { "" }
+  "{fraction.pad_start(6)} {wording.percent(share.approximate()).pad_start(6)}  {share.name()}"
 }
 
 fn show_seasons(seed: Plant, donor: Plant, today: Date) {

@@ -4,7 +4,7 @@ import ../ancestry { Ancestry, Share }
 import ./app { App }
 import ./plant_form { PlantForm }
 import ./styles
-import ./wording { rows_needed }
+import ./wording { percent, rows_needed }
 
 const columns = [
   ui.TableColumn { title: "Plant", width: :weighted(2) },
@@ -13,6 +13,7 @@ const columns = [
 ]
 
 const detail_rows = 4
+const max_detail_rows = 12
 
 pub fn show(edit app: App) {
   collection = app.book.collection
@@ -63,7 +64,12 @@ fn fit_details(parentage: Str, ancestry: Ancestry, width: Size) -> Text {
   whole = describe(parentage, shares)
   if rows_needed(whole, width) <= detail_rows { return whole }
 
-  var details = describe(parentage, ancestry.summary(2))
+  fewest = ancestry.summary(2)
+  var details = describe(parentage, fewest)
+  if rows_needed(details, width) > max_detail_rows {
+    return describe(parentage, fewest, is_exact: false)
+  }
+
   for count in 3..shares.size {
     longer = describe(parentage, ancestry.summary(count))
     if rows_needed(longer, width) > detail_rows { break }
@@ -73,6 +79,10 @@ fn fit_details(parentage: Str, ancestry: Ancestry, width: Size) -> Text {
   details
 }
 
-fn describe(parentage: Str, shares: [Share]) -> Text {
-  "{parentage}\nAncestry: {shares.map(share => "{share}").join(", ")}"
+fn describe(parentage: Str, shares: [Share], is_exact: Bool = true) -> Text {
+  parts = shares.map(share => {
+    "{if is_exact { share.fraction() } else { percent(share.approximate()) }} {share.name()}"
+  })
+
+  "{parentage}\nAncestry: {parts.join(", ")}"
 }
