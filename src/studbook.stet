@@ -253,6 +253,7 @@ pub fn Studbook.write_exports(edit self, now: Moment) {
   }
 
   claim write_calendar called and write_labels called
+  claim succeeds == (last write_calendar returned none and last write_labels returned none)
   claim succeeds == (@calendar_problem is none and @labels_problem is none)
 
   @calendar_problem = write_calendar(@folder, @collection.value, now)
