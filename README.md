@@ -122,4 +122,4 @@ again in the calendar's text. The screens, forms and labels are tested by exampl
 keys, after each of which all three files on disk are checked. Saving is tested against
 a failing disk, a power cut, a second copy of the program, and a link in place of the calendar or
 the labels. A script drives the built program on 3,000 plants and 5,000 pods, and checks the
-fractions on every plant's label.
+fractions on every plant's label, and that a change takes under a second.

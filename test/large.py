@@ -68,14 +68,22 @@ def press(keys, expected):
     while expected.encode() not in output:
         assert select.select([terminal], [], [], 60)[0], f"it didn't show {expected!r}"
         output += os.read(terminal, 65536)
-    print(f"{time.monotonic() - start:.2f} s for {keys!r}")
+    seconds = time.monotonic() - start
+    print(f"{seconds:.2f} s for {keys!r}")
+    return seconds
 
 
 try:
     press("", "quit")
     press("/plant 3000\tplant 2999\r", "Plant 3000 × Plant 2999")
     press("jk" * 5 + "r", "Plant 2999 × Plant 3000")
-    press("p\r", f"Saved pod {PODS + 1}.")
+    times = [
+        press("p\r", f"Saved pod {PODS + 1}."),
+        press("u", "change."),
+        press("p\r", f"{PODS + 1}."),
+    ]
+    # The quickest counts, since the machine may be busy.
+    assert min(times) < 1, "a change should take under a second"
     with open("nursery/labels.html", encoding="utf-8") as file:
         assert f"<h2>Pod {PODS + 1}</h2>" in file.read()
     press("w", "pods.ics")
