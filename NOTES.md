@@ -69,4 +69,5 @@
 - Undo goes back as far as the start of the session, and selects the record that it puts back.
 - Only one copy of the program can have a folder open. If collection.json comes to hold other
   records while it's open, or can't be read, changes and undo are refused until she opens it again.
-  If the file is deleted, the next change writes hers back.
+  Until then, the labels and the calendar go by the records on the screen. If the file is deleted,
+  the next change writes hers back.

@@ -53,10 +53,10 @@ pollen and the pods. Add a forebear or a friend's plant like any other, with "Gr
 If labels.html or pods.ics can't be written, the change is still saved and the other file is still
 written. Every page then says which is out of date, until it has been written.
 
-A calendar app has its own copy, so import pods.ics again there. Each of a pod's two events keeps its
-UID through any correction or undo, so an import can replace it. Finished checks are just left out
-of the file, and an import won't remove them. So import each collection into a calendar of its own,
-which you can empty first.
+A calendar app has its own copy, so import pods.ics again there. Each of a pod's two events keeps
+its UID through any correction or undo, so an import can replace it. Finished checks are just left
+out of the file, and an import won't remove them. So import each collection into a calendar of its
+own, which you can empty first.
 
 ## What's proved
 
@@ -107,9 +107,9 @@ both were written. What a label says, and showing the problem on the screen, are
 - The file is read again before each change or undo, and is saved over only if it still holds the
   open records. What another program writes during the save itself can still be lost.
 
-**Pod numbers (8).** The next number is above that of every pod on record. No deletion or other change
-lowers it, and it rises only to the one after a new pod's. Undo puts it back with the records. That
-the form uses it, and that it's the same after reopening, are only tested.
+**Pod numbers (8).** The next number is above that of every pod on record. No deletion or other
+change lowers it, and it rises only to the one after a new pod's. Undo puts it back with the
+records. That the form uses it, and that it's the same after reopening, are only tested.
 
 **References.** Every pod, packet, row and column of an open collection names a plant on record.
 That the screens look up no other id, which would be a crash, is only tested.
@@ -119,7 +119,7 @@ That the screens look up no other id, which would be a crash, is only tested.
 Kinship and shared forebears are compared with a slow, plain version on generated input, as are
 ancestry, loops and timing. Generated records are saved and read back, and generated pods are found
 again in the calendar's text. The screens, forms and labels are tested by examples, and by random
-keys, after each of which all three files on disk are checked. Saving is tested against
-a failing disk, a power cut, a second copy of the program, and a link in place of the calendar or
-the labels. A script drives the built program on 3,000 plants and 5,000 pods, and checks the
-fractions on every plant's label, and that a change takes under a second.
+keys, after each of which all three files on disk are checked. Saving is tested against a failing
+disk, a power cut, a second copy of the program, and a link in place of the calendar or the labels.
+A script drives the built program on 3,000 plants and 5,000 pods, and checks the fractions on every
+plant's label, and that a change takes under a second.
