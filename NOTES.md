@@ -1,8 +1,7 @@
 # Notes
 
 ## Open questions
-- **Will two collections share one calendar?** Taken as no. An event's UID comes from its pod's
-  number and its check, so another folder's pod 4 has the same UIDs.
+None.
 
 ## Rules that must always hold
 1. An orchid's ancestry adds up to exactly one, and half of it comes from each parent.
@@ -15,6 +14,9 @@
 6. What the screen shows as recorded has been saved, and a file that can't be read is left alone.
 7. The labels on disk match my records, or the screen says that they don't.
 8. A pod's number never comes to mean another pod, unless I undo that pollination.
+9. If I store pollen on any day of a window, with its plant's figure, the table then suggests that
+   cross by the promised day.
+10. Pollen that I haven't collected never makes a cross suggested.
 
 ## Other rules
 - A plant is in flower for the whole of each month that's listed, every year. Today is the
@@ -32,6 +34,33 @@
 - She states a keeping time for each packet, and it has to last until the day of use.
 - Pollen that keeps for N days is good from the day it's collected through the Nth day after.
   Pollinating doesn't use a packet up, so she deletes it when it's empty.
+- A plant's *figure* is how many days its pollen keeps. It may be blank, and the plan never guesses
+  it. The pollen form offers it, or else that plant's last packet's. Changing it alters no packet.
+- Any cross can be marked as wanted, and its reverse is a separate one. A mark is saved and undone
+  like any change, and stays until she removes it. An old file has no marks and no figures.
+- A cross's next step is the first of these that applies:
+  1. None, if its pod is on the plant, it has given seed or failed three times, or she doesn't grow
+     the seed parent. The first of those is given as the reason.
+  2. Collect, if pollen that's collected today or later, from a grown plant in flower, would last by
+     its figure until a day of use that's sooner than the table suggests, or the table suggests
+     nothing. The day of use is the earliest. The window is those days of the pollen parent's last
+     flowering month before it that aren't past, and whose pollen would last.
+  3. Pollinate, on the day and with the pollen that the table suggests.
+  4. None, with the table's reason, and the fewest days that would do if only the figure is missing
+     or too short.
+- A leap day counts. Where it makes the figure a day too short, the window is a year later, and the
+  fewest days are those of a year without one.
+- A cell with no chance shows `○` and the month of use if its step is to collect, but isn't a
+  suggestion. Any cross's summary and full report give its window, or its fewest days.
+- The plan is in order of the step's first day, the seed parent's name and the pollen parent's.
+  Crosses with no step come last. The selection stays with its cross when the order changes.
+- Enter in the plan opens the step's form dated today, even before the step's first day. `d` unmarks
+  without asking.
+- The calendar has an all-day event on the first day of each wanted cross's step, as of the day that
+  it's written. It isn't written again just because the date has changed.
+- A cross's event keeps one UID through any step or renaming, and no other event has it. So the id
+  of a plant that has been in a wanted cross isn't used again, unless she undoes the marking.
+- Two collections can't share a calendar, since they may have the same UIDs.
 - Any pollination can be recorded, suggested or not, and each counts as one attempt. Neither it nor
   a packet can be dated in the future.
 - A pod needs a pollen parent on record. If she uses one stand-in plant for several pods, their
@@ -48,7 +77,7 @@
 - The records are saved first, then the calendar, and then the labels. If the program stops in
   between, those two catch up when the collection is next opened. An edit made by hand to either
   isn't noticed, and is overwritten.
-- A change to 3,000 plants takes under a second.
+- A change to 3,000 plants with 500 marks takes under a second.
 - pods.ics and labels.html aren't written through a symbolic link.
 - Kinship is the coefficient of kinship, which is the seedlings' inbreeding coefficient. Wild plants,
   even of one species, and unknown parents count as unrelated.
@@ -64,7 +93,7 @@
   ask her to confirm. The word "unknown" counts as blank, unless it's a plant's whole name.
 - No two plants share a name, whatever the case. Species names that differ only in case or spacing
   are one species.
-- A plant can't be deleted while a plant, a pod or a packet refers to it.
+- A plant can't be deleted while a plant, a pod, a packet or a wanted cross refers to it.
 - There's a label for each plant that she grows, and for each pod that hasn't failed.
 - Undo goes back as far as the start of the session, and selects the record that it puts back.
 - Only one copy of the program can have a folder open. If collection.json comes to hold other
