@@ -17,6 +17,8 @@ pub data Plant {
   season: Season = Season {},
   // This is false for a plant that's only on record, such as a forebear or a friend's plant.
   is_growing: Bool = true,
+  // Her figure for how long its pollen keeps, if she has given one. A packet has its own.
+  keeping_days: Size? = none,
 }
 
 // The word "unknown" counts as blank. A saved plant may have it as its species.

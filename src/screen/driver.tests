@@ -32,3 +32,16 @@ pub fn Driver.shows(self, words: Str) -> Bool { @text.words().list().join(" ").c
 pub fn Driver.fill(edit self, fields: [Str]) {
   @press(fields.map(field => if field == "=" { Text() } else { "\x15{field}" }).join("\t") + "\r")
 }
+
+// Types over a plant's keeping time, and goes back to the page that was open.
+pub fn Driver.set_figure(edit self, name: Str, days: Str) {
+  page = @app.page
+  collection = @app.book.collection
+  row = collection.by_name.find_where(id => collection.name(id) == name) else panic("no such plant")
+  @press("2\x1b[H{down.repeat(row)}e")
+  @fill(["=", "=", "=", "=", "=", "=", days])
+  @press("{page.key}")
+}
+
+// Opens the table at this cross.
+pub fn Driver.go_to(edit self, seed: Str, donor: Str) { @press("1/{seed}\t{donor}\r") }

@@ -1,6 +1,6 @@
 import io
 import json
-import ../fixtures { bred, label_ancestry, sample, sample_disk, save_plants, wild }
+import ../fixtures { bred, label_ancestry, sample, sample_disk, save_plants, saved_records, wild }
 import ../plant { Plant }
 import ./driver { Driver, down }
 
@@ -164,4 +164,22 @@ test "an ancestry that doesn't fit pools its smallest species, and its label doe
   )
   expect label_ancestry("Moth", "new")
     == names.map(name => "1/8 Phalaenopsis {name}, ").join("") + "1/8 unknown parentage"
+}
+
+test "a plant's keeping time is the form's last field, and is a number of days or blank" {
+  (typed, days) = each(("", none), ("  ", none), ("0", some(0)), (" 90 ", some(90)))
+  var screen = open_page()
+  screen.press("aNewcomer\tVanda coerulea\t\t\tJan\t\t{each("-1", "soon")}\r")
+  expect screen.shows("Give the keeping time") and saved_records() == sample().records
+  screen.fill([typed])
+  expect screen.app.dialog is none and saved_records().plants[9].keeping_days == days
+
+  // Another correction leaves it alone.
+  screen.press("e\x15Zed\r")
+  expect saved_records().plants[9] is Plant { name: "Zed", .. }
+  expect saved_records().plants[9].keeping_days == days
+}
+
+test "a file from before there were keeping times opens with none" {
+  expect sample().records.plants.all(plant => plant.keeping_days is none)
 }

@@ -9,13 +9,14 @@ import ./fields { plant_field, read_days, read_past_date, read_required_plant, t
 // `at` is the packet's position in the records, or none for a new packet.
 pub data PollenForm { at: Size? = none, donor: Text = "", collected: Text, keeping_days: Text = "" }
 
-// The keeping time starts as the last that she stated for this plant, or else blank.
+// The keeping time starts as the plant's figure, or else its last packet's, or else blank.
 pub fn PollenForm.from_plant(donor: PlantId, collection: Collection, today: Date) -> PollenForm {
   last = collection.records.packets.last_where(packet => packet.donor == donor)
+  offered = collection.plant(donor).keeping_days else last?.keeping_days
   PollenForm {
     donor: collection.name(donor),
     collected: "{today}",
-    keeping_days: if last is some(packet) { "{packet.keeping_days}" } else { "" },
+    keeping_days: if offered is some(days) { "{days}" } else { "" },
   }
 }
 

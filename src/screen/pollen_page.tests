@@ -69,3 +69,24 @@ test "the keeping time that she last stated for a plant is offered again" {
   screen.press("]s")
   expect screen.shows("From plant V. dearei") and screen.shows("Keeps for (days) 120")
 }
+
+test "a plant's figure is offered before its last packet's, and alters no packet" {
+  var screen = Driver.new()
+  screen.set_figure("V. sanderiana", "30")
+  expect screen.app.collection().records.packets == sample().records.packets
+  screen.go_to("Ple. teres", "V. sanderiana")
+  expect screen.highlighted.trim() == "◆ Mar"
+  screen.press("s")
+  expect screen.shows("Keeps for (days) 30")
+
+  screen.press("\x1b")
+  screen.go_to("Mandai Pink", "V. dearei")
+  screen.press("s")
+  expect screen.shows("Keeps for (days) 120")
+
+  screen.press("\x1b")
+  screen.set_figure("V. sanderiana", "")
+  screen.go_to("Ple. teres", "V. sanderiana")
+  screen.press("s")
+  expect screen.shows("Keeps for (days) 180")
+}
