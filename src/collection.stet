@@ -6,7 +6,7 @@ import ./advice { Advice }
 import ./ancestry { Ancestry, entry, wild_source }
 import ./kinship { Kinship }
 import ./pedigree { Pedigree, has_every_parent, has_loop, is_on_record }
-import ./plant { Plant, PlantId }
+import ./plant { Cross, Plant, PlantId }
 import ./pod { Pod }
 import ./records { Records, Refusal }
 
@@ -48,6 +48,7 @@ pub type Collection {
     @pedigree.has(pod.seed_parent) and @pedigree.has(pod.pollen_parent)
   }
 
+  claim every cross in @records.wanted { @pedigree.has(cross.seed) and @pedigree.has(cross.pollen) }
   claim every id in @by_name { @pedigree.has(id) }
   claim is_permutation(@pods_by_need, @records.pods)
 
@@ -63,6 +64,9 @@ pub type Collection {
   // So a change to one pod can't touch another.
   claim @records.pods.all_distinct(pod => pod.number)
 
+  // So no cross is planned twice.
+  claim @records.wanted.all_distinct(cross => cross)
+
 spec fn has_sound_parentage(plants: [Plant]) -> Bool {
   plants.all_distinct(plant => plant.id) and has_every_parent(plants) and not has_loop(plants)
 }
@@ -76,17 +80,26 @@ spec fn has_sound_breeding(records: Records) -> Bool {
     and records.pods.all_distinct(pod => pod.number)
 }
 
+spec fn has_sound_marks(records: Records) -> Bool {
+  (every cross in records.wanted {
+    is_on_record(records.plants, cross.seed) and is_on_record(records.plants, cross.pollen)
+  }) and records.wanted.all_distinct(cross => cross)
+}
+
 pub fn Collection.of(take records: Records) -> Collection {
   claim if succeeds { result.records == old records }
 
   // Sound records are always accepted.
-  claim if has_sound_parentage(old records.plants) and has_sound_breeding(old records) {
+  claim if has_sound_parentage(old records.plants)
+      and has_sound_breeding(old records)
+      and has_sound_marks(old records) {
     succeeds or check_names failed _
   }
 
   pedigree = Pedigree.of(records.plants) catch flaw { fail Refusal { reason: explain(flaw) } }
   check_names(records.plants)
   check_breeding(records, pedigree)
+  check_marks(records.wanted, pedigree)
 
   by_name = records.plants.sorted_by(plant => unicode.name_key(plant.name))
   donors = Set.of(records.packets.map(packet => packet.donor))
@@ -160,6 +173,20 @@ fn check_breeding(records: Records, pedigree: Pedigree) {
     fail Refusal { reason: "Two pods have the same number." }
   }
 }
+
+fn check_marks(wanted: [Cross], pedigree: Pedigree) {
+  claim succeeds
+    == ((every cross in wanted { pedigree.has(cross.seed) and pedigree.has(cross.pollen) })
+      and wanted.all_distinct(cross => cross))
+
+  if not wanted.all(cross => pedigree.has(cross.seed) and pedigree.has(cross.pollen)) {
+    fail Refusal { reason: "A wanted cross has a parent that isn't on record." }
+  }
+
+  if Set.of(wanted).size < wanted.size { fail Refusal { reason: "A cross is marked twice." } }
+}
+
+pub fn Collection.is_wanted(self, cross: Cross) -> Bool { @records.wanted.has(cross) }
 
 pub fn Collection.plant(self, id: PlantId) -> read Plant { @pedigree.plant(id) }
 

@@ -1,4 +1,4 @@
-import ./fixtures { attempt, bred, id, packet, sample, wild }
+import ./fixtures { attempt, bred, cross, id, packet, sample, wild }
 import ./pod { PodNumber }
 import ./records { Change }
 
@@ -60,4 +60,23 @@ test "a pod's number stays used, even if the pod is added to the file or taken o
   expect by_hand.after(:remove_pod(PodNumber(9))).next_pod_number() == PodNumber(10)
   expect Records {}.next_pod_number() == PodNumber(1)
   expect Records { highest_pod_number: 0xffff_ffff }.next_pod_number() fails Refusal { .. }
+}
+
+test "neither plant of a wanted cross can be deleted until it's unmarked" {
+  marked = Records { plants: [wild(1, "A"), wild(2, "B")] }.after(:mark(cross(1, 2)))
+  deletion = Change.remove_plant(id(each(1, 2)))
+  expect marked.after(deletion) fails Refusal {
+    reason: "This plant can't be deleted: it's a parent of the wanted cross Plant 1 × Plant 2.",
+  }
+
+  expect marked.after(:unmark(cross(1, 2))).after(deletion).plants.size == 1
+}
+
+test "a wanted cross has to name plants that are on record, and is marked once" {
+  expect refusal(:mark(each(cross(1, 99), cross(99, 1))))
+    == "A wanted cross has a parent that isn't on record."
+  expect Collection.of(Records {
+    ..sample().records,
+    wanted: [cross(1, 2), cross(1, 2)],
+  }) fails Refusal { reason: "A cross is marked twice." }
 }

@@ -5,13 +5,15 @@ import system { FakeDisk }
 import time { Date }
 import ./collection { Collection }
 import ./labels
-import ./plant { Parents, Plant, PlantId }
+import ./plant { Cross, Parents, Plant, PlantId }
 import ./pod { Pod, PodNumber, Status }
 import ./records { Records }
 import ./season { Season }
 import ./timing { Packet }
 
 pub fn id(number: Int) -> PlantId { PlantId(u32(number)) }
+
+pub fn cross(seed: Int, pollen: Int) -> Cross { Cross { seed: id(seed), pollen: id(pollen) } }
 
 pub fn wild(number: Int, species: Str) -> Plant {
   Plant { id: id(number), name: "Plant {number}", origin: :species(species) }

@@ -1,6 +1,6 @@
 // The collector's records as they're saved, and the changes that she can make to them.
 import json { Json }
-import ./plant { Plant, PlantId }
+import ./plant { Cross, Plant, PlantId }
 import ./pod { Pod, PodNumber }
 import ./timing { Packet }
 
@@ -11,6 +11,7 @@ pub data Records {
   // The highest that any pod had when one was last added or deleted. An older file has none, and a
   // pod that was added by hand may be above it.
   highest_pod_number: u32 = 0,
+  wanted: List<Cross> = [],
 }
 
 pub Records is Json { is_saved = true }
@@ -32,6 +33,8 @@ pub type Change =
   | remove_packet(Size)
   | put_pod(Pod)
   | remove_pod(PodNumber)
+  | mark(Cross)
+  | unmark(Cross)
 
 // The change was made, and every other record is as it was, in the same order.
 pub spec fn is_change(before: Records, change: Change, after: Records) -> Bool {
@@ -55,7 +58,13 @@ pub spec fn is_change(before: Records, change: Change, after: Records) -> Bool {
     else => after.pods == before.pods
   }
 
-  plants_are_right and packets_are_right and pods_are_right
+  marks_are_right = match change {
+    :mark(cross) => after.wanted == before.wanted + [cross]
+    :unmark(cross) => after.wanted == before.wanted.filter(each => each != cross)
+    else => after.wanted == before.wanted
+  }
+
+  plants_are_right and packets_are_right and pods_are_right and marks_are_right
 }
 
 spec fn is_put<T: Exact>(before: [T], item: T, after: [T], is_same: fn(T) -> Bool) -> Bool {
@@ -69,6 +78,7 @@ spec fn Records.refers_to(self, id: PlantId) -> Bool {
   (any plant in @plants { plant.is_child_of(id) })
     or (any pod in @pods { pod.seed_parent == id or pod.pollen_parent == id })
     or (any packet in @packets { packet.donor == id })
+    or (any cross in @wanted { cross.seed == id or cross.pollen == id })
 }
 
 pub fn Records.after(take self, change: Change) -> Records {
@@ -91,6 +101,10 @@ pub fn Records.after(take self, change: Change) -> Records {
         or (change is :put_pod(put) and put.number == pod.number)
         or (change is :remove_pod(number) and number == pod.number)
     }
+  }
+
+  claim if succeeds {
+    every cross in old @wanted { result.wanted.has(cross) or change == :unmark(cross) }
   }
 
   // The next pod's number moves only to pass a new pod's, so no deletion frees one.
@@ -128,12 +142,18 @@ pub fn Records.after(take self, change: Change) -> Records {
       @highest_pod_number = @last_used_pod_number()
       @pods.retain(pod => pod.number != number)
     }
+    :mark(cross) => @wanted.push(cross)
+    :unmark(cross) => @wanted.retain(each => each != cross)
   }
 
   self
 }
 
 fn Records.use_of(self, id: PlantId) -> Text? {
+  if @wanted.first_where(each => each.seed == id or each.pollen == id) is some(cross) {
+    return "it's a parent of the wanted cross {@name(cross.seed)} × {@name(cross.pollen)}"
+  }
+
   if @plants.first_where(plant => plant.is_child_of(id)) is some(child) {
     return "it's a parent of {child.name}"
   }
@@ -143,6 +163,10 @@ fn Records.use_of(self, id: PlantId) -> Text? {
   }
 
   if @packets.any(packet => packet.donor == id) { "its pollen is in store" } else { none }
+}
+
+fn Records.name(self, id: PlantId) -> Str {
+  @plants.first_where(plant => plant.id == id)?.name else panic("a wanted cross's plants are kept")
 }
 
 pub fn Records.next_plant_id(self) -> PlantId {

@@ -1,7 +1,7 @@
 // The state of the screen: what's open, and what's selected.
 import time { Date }
 import ../collection { Collection }
-import ../plant { Plant }
+import ../plant { Cross, Plant }
 import ../pod { Pod }
 import ../records { Change, Refusal }
 import ../studbook { Studbook }
@@ -55,7 +55,15 @@ fn App.select_changed(edit self, change: Change) {
     :replace_packet(at, _) | :remove_packet(at) => @pollen_row = at
     :put_pod(Pod { number, .. }) | :remove_pod(number) =>
       @pod_row = collection.pods_by_need.find_where(pod => pod.number == number) else @pod_row
+    :mark(cross) | :unmark(cross) => if @page is :crosses {
+      @grid.select_if_shown(cross, collection.value)
+    }
   }
+}
+
+pub fn App.toggle_mark(edit self, cross: Cross) {
+  change: Change = if @collection().is_wanted(cross) { :unmark(cross) } else { :mark(cross) }
+  @apply(change) catch e { @refuse(e) }
 }
 
 pub fn App.undo(edit self) {

@@ -1,6 +1,6 @@
 // The crossing table, and what can be done with the selected cross.
 import extra/term_ui as ui
-import ../plant { PlantId }
+import ../plant { Cross, PlantId }
 import ../records { Refusal }
 import ./app { App }
 import ./cross_details
@@ -43,6 +43,7 @@ pub fn show(edit app: App) {
   if ui.is_pressed(:enter, help: "more") { app.is_report_open = true }
   if ui.is_pressed(:char('n'), help: "next") { select_next_suggestion(edit app, seed) }
   if ui.is_pressed(:char('/'), help: "find") { app.dialog = :find(FindForm {}) }
+  if ui.is_pressed(:char('m')) { app.toggle_mark(Cross { seed, pollen: donor }) }
   if ui.is_pressed(:char('r')) { select_reverse(edit app, seed, donor) }
   if ui.is_pressed(:char('a')) { app.dialog = :plant(PlantForm {}) }
 }

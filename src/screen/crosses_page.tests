@@ -1,6 +1,6 @@
 import io
 import time
-import ../fixtures { bred, day, id, sample_disk, save_plants, wild }
+import ../fixtures { bred, cross, day, id, sample_disk, save_plants, saved_records, wild }
 import ../plant { Plant }
 import ./driver { Driver }
 
@@ -173,4 +173,35 @@ test "a parent with no flowering months is given as the reason, the seed parent 
   )
   screen.press("/newcomer\tnewcomer\r")
   expect screen.shows("Not suggested: the seed parent has no flowering months on record.")
+}
+
+test "m marks a cross or unmarks it, apart from its reverse, and that's saved and undone" {
+  var screen = Driver.new()
+  expect saved_records().wanted.is_empty()
+  screen.press("lm")
+  expect screen.highlighted == "● now★ 3%" and saved_records().wanted == [cross(9, 7)]
+  expect Driver.new().shows("Mandai Pink ● now 50% ● now★ 3% ● now 13%")
+  screen.press("r")
+  expect screen.highlighted == "● now  3%"
+  screen.press("mrm")
+  expect screen.highlighted == "● now  3%" and saved_records().wanted == [cross(7, 9)]
+
+  screen.press("jjju")
+  expect selected(screen) == "Mandai Pink × Pda. Tan Chay Yan" and screen.highlighted.contains("★")
+  screen.press("uu")
+  expect saved_records().wanted.is_empty()
+}
+
+test "any cross can be marked, whatever its cell says" {
+  (keys, cell) = each(("jj", "pod★13%"), ("jjj]", "✓seed★"), ("]", "·    ★"))
+  var screen = Driver.new()
+  screen.press("{keys}m")
+  expect screen.highlighted.trim() == cell
+}
+
+test "a mark that can't be saved isn't shown" {
+  var screen = Driver.new()
+  Fs.free_bytes = 0
+  screen.press("m")
+  expect screen.shows("Not saved") and screen.highlighted == "● now 50%"
 }

@@ -4,7 +4,7 @@ import extra/term_ui as ui
 import extra/tui { Frame, Style }
 import ../advice { Advice }
 import ../collection { Collection }
-import ../plant { PlantId }
+import ../plant { Cross, PlantId }
 import ../season
 import ./styles
 
@@ -12,7 +12,7 @@ const header_rows = 2
 const cell_width = 10
 const column_width = cell_width + 1
 
-pub const legend = "● fresh pollen  ◆ stored pollen  ! failed before  · no chance  % kinship"
+pub const legend = "● fresh  ◆ stored  ! failed  · no chance  ★ wanted (m)  % kinship"
 
 // One direction of the table. The selection is an id, so that it stays put as plants come and go.
 pub type Axis { selected: PlantId? = none, first_shown: Int = 0, count_shown: Int = 1 }
@@ -43,6 +43,13 @@ fn Axis.scroll_to_selection(edit self, plants: [PlantId], room: Int) {
 pub fn Grid.selection(self, collection: Collection) -> (PlantId, PlantId)? {
   seed = try collection.seed_parents.get(@rows.position(collection.seed_parents))
   (seed, collection.pollen_parents[@columns.position(collection.pollen_parents)])
+}
+
+pub fn Grid.select_if_shown(edit self, cross: Cross, collection: Collection) {
+  if collection.seed_parents.has(cross.seed) and collection.pollen_parents.has(cross.pollen) {
+    @rows.select(cross.seed)
+    @columns.select(cross.pollen)
+  }
 }
 
 pub fn Grid.show(edit self, collection: Collection, today: Date) {
@@ -107,10 +114,11 @@ fn Grid.draw_cells(self, edit frame: Frame, collection: Collection, name_width: 
     for column, donor in @columns.shown(collection.pollen_parents) {
       (word, style) = summarize(collection.advise(seed, donor, today), today)
       kinship = short_percent(kinships[collection.pedigree.position(donor)])
+      star = if collection.is_wanted(Cross { seed, pollen: donor }) { "★" } else { "" }
       frame.put(
         name_width + column * column_width,
         header_rows + row,
-        word + kinship.pad_start(4),
+        word + star + kinship.pad_start(4 - star.char_count()),
         Style { ..style, reverse: selection == (seed, donor) },
       )
     }

@@ -7,6 +7,7 @@ const marks = """
   ◆ Mar   suggested, with stored pollen  ✓seed   it has given seed
   ●!now   suggested, but it has failed   ✗fail   it has failed three times
   ·       no pollen when it's needed       25%   the parents' kinship
+  ★       a cross that you want
   """
 
 const kinship = """
@@ -18,6 +19,7 @@ const table_keys = """
   arrows or h j k l  move      PgUp PgDn [ ]  move by a screenful
   n  the row's next suggestion     r  the reverse cross     /  find by name
   p  enter a pollination           s  store the pollen parent's pollen
+  m  mark the cross as wanted, or unmark it
   a  add a plant               Enter  every share, forebear and attempt
   """
 

@@ -34,6 +34,7 @@ table Step       | keys: Str {
   enter          | "\r"
   reverse_cross  | "r"
   next           | "n"
+  mark           | "m"
   pollinate      | "p\r"
   store          | "s\t\t9\r"
   fail_pod       | "f"
