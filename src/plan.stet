@@ -1,0 +1,35 @@
+// What to do next about a cross.
+import time { Date }
+import ./advice { Advice }
+import ./collecting { Window }
+import ./plant { Plant }
+import ./timing { Chance }
+
+pub type Action = collect(Window) | pollinate(Chance)
+
+// `fewest_days` is given if only the pollen parent's figure is missing or too short.
+pub type NextStep =
+  | act(Action)
+  | pod_on_plant
+  | already_made
+  | keeps_failing
+  | seed_not_grown
+  | no_chance(fewest_days: Int?)
+
+// `verdict` is the table's advice on the same cross.
+pub fn next_step(verdict: Advice, seed: Plant, donor: Plant, today: Date) -> NextStep {
+  match verdict {
+    :pod_on_plant => :pod_on_plant
+    :already_made => :already_made
+    :keeps_failing => :keeps_failing
+    :suggested(chance, _) => match collecting.next_window(seed, donor, today) {
+      some(window) if window.use_on < chance.date => :act(:collect(window))
+      else => :act(:pollinate(chance))
+    }
+    :no_chance if not seed.is_growing => :seed_not_grown
+    :no_chance => match collecting.next_window(seed, donor, today) {
+      some(window) => :act(:collect(window))
+      none => :no_chance(collecting.fewest_days(seed, donor, today))
+    }
+  }
+}
