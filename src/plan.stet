@@ -7,6 +7,19 @@ import ./timing { Chance }
 
 pub type Action = collect(Window) | pollinate(Chance)
 
+pub Action is Shown {
+  fn text(self) -> Text {
+    match self {
+      :collect(Window { first, last, use_on }) => {
+        days: Text = if first == last { "on {first}" } else { "from {first} to {last}" }
+        "Collect pollen {days}, for use on {use_on}"
+      }
+      :pollinate(Chance { date, pollen }) =>
+        "Pollinate on {date}, with {if pollen is :fresh { "fresh" } else { "stored" }} pollen"
+    }
+  }
+}
+
 // `fewest_days` is given if only the pollen parent's figure is missing or too short.
 pub type NextStep =
   | act(Action)

@@ -4,15 +4,20 @@ import extra/term_ui as ui
 import extra/tui { Run, Style }
 import ../ancestry { Ancestry, Share }
 import ../collection { Collection }
+import ../plan
 import ../plant { Plant }
 import ./styles
 import ./wording { rows_needed }
 
 const summary_share_rows = 5
 
-pub fn show_summary(collection: Collection, seed: Plant, donor: Plant, today: Date) {
-  ui.panel(collection.cross_name(seed.id, donor.id), height: :fixed(12), padding: (1, 0), () => {
-    show_advice(collection, seed, donor, today)
+// The panel grows if the advice needs more than two rows, so that it can't crowd out the shares.
+pub fn show_summary(collection: Collection, seed: Plant, donor: Plant, today: Date, columns: Size) {
+  advice = advice_runs(collection, seed, donor, today)
+  advice_rows = max(tui.wrap(advice, max(columns - 4, 1)).size, 2)
+  title = collection.cross_name(seed.id, donor.id)
+  ui.panel(title, height: :fixed(10 + advice_rows), padding: (1, 0), () => {
+    ui.styled_text(advice)
     ui.spacer()
     ui.row(height: :fixed(summary_share_rows), gap: 2, () => {
       ancestry = collection.cross_ancestry(seed.id, donor.id)
@@ -30,7 +35,7 @@ pub fn show_summary(collection: Collection, seed: Plant, donor: Plant, today: Da
 pub fn show_report(collection: Collection, seed: Plant, donor: Plant, today: Date) {
   ui.column(gap: 1, () => {
     ui.text(collection.cross_name(seed.id, donor.id), style: styles.heading)
-    show_advice(collection, seed, donor, today)
+    ui.styled_text(advice_runs(collection, seed, donor, today))
     shares = collection.cross_ancestry(seed.id, donor.id).shares()
     ui.column(() => for share in shares { ui.text(share_line(share)) })
     (closeness, forebears) = wording.of_kinship(collection, seed, donor)
@@ -38,10 +43,16 @@ pub fn show_report(collection: Collection, seed: Plant, donor: Plant, today: Dat
   })
 }
 
-fn show_advice(collection: Collection, seed: Plant, donor: Plant, today: Date) {
+fn advice_runs(collection: Collection, seed: Plant, donor: Plant, today: Date) -> List<Run> {
   verdict = collection.advise(seed.id, donor.id, today)
   sentence = wording.of_advice(verdict, seed, donor, collection.records.packets, today)
-  ui.text(sentence, style: if verdict is :suggested(_, _) { styles.good } else { styles.plain })
+  style = if verdict is :suggested(_, _) { styles.good } else { styles.plain }
+  var runs: List<Run> = [Run { text: sentence, style }]
+  if wording.of_collecting(plan.next_step(verdict, seed, donor, today)) is some(line) {
+    runs.push(Run { text: "\n{line}" })
+  }
+
+  runs
 }
 
 // A species' line may be cut short. The unknown share's wraps, and takes its rows from the species.

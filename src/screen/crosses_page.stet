@@ -19,7 +19,7 @@ pub fn show(edit app: App) {
   (seed, donor) = app.grid.selection(collection.value) else return show_welcome(edit app)
   if app.is_report_open { return show_report(edit app, seed, donor) }
 
-  ui.with_size((_, rows) => {
+  ui.with_size((columns, rows) => {
     app.grid.show(collection.value, app.today)
     ui.label(grid.legend, style: styles.muted)
     if rows >= min_rows_for_summary {
@@ -28,6 +28,7 @@ pub fn show(edit app: App) {
         collection.plant(seed),
         collection.plant(donor),
         app.today,
+        columns,
       )
     }
   })

@@ -205,3 +205,55 @@ test "a mark that can't be saved isn't shown" {
   screen.press("m")
   expect screen.shows("Not saved") and screen.highlighted == "● now 50%"
 }
+
+test "a cell with no chance shows when collected pollen could be used, but isn't suggested" {
+  var screen = Driver.new()
+  screen.go_to("V. dearei", "Ple. hookeriana")
+  screen.set_figure("Ple. hookeriana", "61")
+  expect screen.highlighted.trim() == "·" and screen.shows("Pollen that keeps 62 days would do.")
+
+  screen.set_figure("Ple. hookeriana", "90")
+  window = "Collect pollen from 2027-04-02 to 2027-04-30, for use on 2027-07-01."
+  expect screen.highlighted.trim() == "○ Jul" and not screen.shows("would do")
+  expect screen.shows("Not suggested") and screen.shows(window) and screen.shows("Attempts: none")
+  screen.press("\r")
+  expect screen.shows("Not suggested") and screen.shows(window)
+
+  screen.press("\x1b")
+  for _ in 0..7 {
+    screen.press("n")
+    expect selected(screen) != "V. dearei × Ple. hookeriana" and screen.shows("Suggested")
+  }
+}
+
+test "a suggested cross keeps its cell, and its summary says if collecting would be sooner" {
+  (figure, window) = each(
+    ("", none),
+    ("28", none),
+    ("29", some("on 2027-01-31")),
+    ("90", some("from 2027-01-08 to 2027-01-31")),
+  )
+
+  var screen = Driver.new()
+  screen.go_to("Ple. teres", "Mandai Pink")
+  screen.set_figure("Mandai Pink", figure)
+  expect screen.highlighted == "● May 13%" and screen.shows("Suggested from 1 May, with fresh")
+  expect not screen.shows("would do")
+  expect match window {
+    some(days) => screen.shows("Collect pollen {days}, for use on 2027-03-01.")
+    none => not screen.shows("Collect")
+  }
+}
+
+test "a plant's figure isn't guessed from its old packet" {
+  var screen = Driver.new()
+  screen.go_to("Mandai Pink", "V. dearei")
+  expect screen.highlighted.trim() == "·" and screen.shows("Pollen that keeps 32 days would do.")
+}
+
+test "on a narrow screen, the window crowds nothing out of the summary" {
+  var screen = Driver.new(size: (60, 24))
+  screen.go_to("V. dearei", "Mandai Pink")
+  screen.set_figure("Mandai Pink", "31")
+  expect screen.shows(each("Not suggested", "2027-07-01.", "25% unknown", "Attempts: none"))
+}

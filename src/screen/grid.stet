@@ -4,7 +4,8 @@ import extra/term_ui as ui
 import extra/tui { Frame, Style }
 import ../advice { Advice }
 import ../collection { Collection }
-import ../plant { Cross, PlantId }
+import ../plan
+import ../plant { Cross, Plant, PlantId }
 import ../season
 import ./styles
 
@@ -12,7 +13,7 @@ const header_rows = 2
 const cell_width = 10
 const column_width = cell_width + 1
 
-pub const legend = "● fresh  ◆ stored  ! failed  · no chance  ★ wanted (m)  % kinship"
+pub const legend = "● fresh  ◆ stored  ○ collect  ! failed  · no chance  ★ wanted (m)  % kinship"
 
 // One direction of the table. The selection is an id, so that it stays put as plants come and go.
 pub type Axis { selected: PlantId? = none, first_shown: Int = 0, count_shown: Int = 1 }
@@ -112,7 +113,8 @@ fn Grid.draw_cells(self, edit frame: Frame, collection: Collection, name_width: 
   for row, seed in @rows.shown(collection.seed_parents) {
     kinships = collection.kinship.with_all(collection.pedigree.position(seed))
     for column, donor in @columns.shown(collection.pollen_parents) {
-      (word, style) = summarize(collection.advise(seed, donor, today), today)
+      advice = collection.advise(seed, donor, today)
+      (word, style) = summarize(advice, collection.plant(seed), collection.plant(donor), today)
       kinship = short_percent(kinships[collection.pedigree.position(donor)])
       star = if collection.is_wanted(Cross { seed, pollen: donor }) { "★" } else { "" }
       frame.put(
@@ -126,7 +128,7 @@ fn Grid.draw_cells(self, edit frame: Frame, collection: Collection, name_width: 
 }
 
 // Each summary is five columns wide.
-fn summarize(advice: Advice, today: Date) -> (Text, Style) {
+fn summarize(advice: Advice, seed: Plant, donor: Plant, today: Date) -> (Text, Style) {
   match advice {
     :suggested(chance, failures) => {
       mark = if chance.pollen is :fresh { "●" } else { "◆" }
@@ -137,7 +139,10 @@ fn summarize(advice: Advice, today: Date) -> (Text, Style) {
     :pod_on_plant => ("  pod", styles.under_way)
     :already_made => ("✓seed", styles.under_way)
     :keeps_failing => ("✗fail", styles.bad)
-    :no_chance => ("·    ", styles.muted)
+    :no_chance => match plan.next_step(advice, seed, donor, today) {
+      :act(:collect(window)) => ("○ {season.short_name(window.use_on.month)}", styles.plain)
+      else => ("·    ", styles.muted)
+    }
   }
 }
 

@@ -7,7 +7,7 @@ const marks = """
   ◆ Mar   suggested, with stored pollen  ✓seed   it has given seed
   ●!now   suggested, but it has failed   ✗fail   it has failed three times
   ·       no pollen when it's needed       25%   the parents' kinship
-  ★       a cross that you want
+  ○ Mar   possible if you collect pollen     ★   a cross that you want
   """
 
 const kinship = """

@@ -4,6 +4,7 @@ import extra/tui
 import ../advice { Advice }
 import ../collection { Collection }
 import ../kinship
+import ../plan { NextStep }
 import ../plant { Plant }
 import ../timing { Chance, Packet }
 
@@ -23,6 +24,15 @@ pub fn of_advice(
     :already_made => "Already made: this cross has given seed."
     :keeps_failing => "Not suggested: this cross keeps failing."
     :no_chance => "Not suggested: {obstacle(seed, donor, packets, today)}."
+  }
+}
+
+// What collecting pollen could do for a cross, as a line to follow the advice.
+pub fn of_collecting(step: NextStep) -> Text? {
+  match step {
+    :act(action) if action is :collect(_) => "{action}."
+    :no_chance(some(days)) => "Pollen that keeps {days.with_noun("day", "days")} would do."
+    else => none
   }
 }
 
