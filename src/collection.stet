@@ -6,6 +6,7 @@ import ./advice { Advice }
 import ./ancestry { Ancestry, entry, wild_source }
 import ./kinship { Kinship }
 import ./pedigree { Pedigree, has_every_parent, has_loop, is_on_record }
+import ./plan { Entry, NextStep }
 import ./plant { Cross, Plant, PlantId }
 import ./pod { Pod }
 import ./records { Records, Refusal }
@@ -256,4 +257,22 @@ pub fn Collection.advise(self, seed: PlantId, pollen: PlantId, today: Date) -> A
   }
 
   advice.advise(@plant(seed), @plant(pollen), @records.packets, @records.pods, today)
+}
+
+fn Collection.next_step(self, cross: Cross, today: Date) -> NextStep {
+  verdict = @advise(cross.seed, cross.pollen, today)
+  plan.next_step(verdict, @plant(cross.seed), @plant(cross.pollen), today)
+}
+
+// Returns the wanted crosses by their steps' first days, and then those that have no step.
+pub fn Collection.plan(self, today: Date) -> List<Entry> {
+  @records.wanted
+    .map(cross => Entry { cross, step: @next_step(cross, today) })
+    .sorted_by(
+      each => (
+        each.step.first_day().map(day => Int(day.day_number())) else Int.max_value(),
+        unicode.name_key(@name(each.cross.seed)),
+        unicode.name_key(@name(each.cross.pollen)),
+      )
+    )
 }

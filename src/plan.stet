@@ -2,7 +2,7 @@
 import time { Date }
 import ./advice { Advice }
 import ./collecting { Window }
-import ./plant { Plant }
+import ./plant { Cross, Plant }
 import ./timing { Chance }
 
 pub type Action = collect(Window) | pollinate(Chance)
@@ -28,6 +28,20 @@ pub type NextStep =
   | keeps_failing
   | seed_not_grown
   | no_chance(fewest_days: Int?)
+
+// A wanted cross, as it stands on some day.
+pub data Entry { cross: Cross, step: NextStep }
+
+pub fn Action.first_day(self) -> Date {
+  match self {
+    :collect(window) => window.first
+    :pollinate(chance) => chance.date
+  }
+}
+
+pub fn NextStep.first_day(self) -> Date? {
+  if self is :act(action) { action.first_day() } else { none }
+}
 
 // `verdict` is the table's advice on the same cross.
 pub fn next_step(verdict: Advice, seed: Plant, donor: Plant, today: Date) -> NextStep {

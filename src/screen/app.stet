@@ -13,6 +13,7 @@ pub table Page | key: Char | title: Str {
   plants       | '2'       | "Plants"
   pollen       | '3'       | "Pollen"
   pods         | '4'       | "Pods"
+  plan         | '5'       | "Plan"
   help         | '?'       | "Help"
 }
 
@@ -28,6 +29,8 @@ pub data App {
   plant_row: Size = 0,
   pollen_row: Size = 0,
   pod_row: Size = 0,
+  plan_row: Size = 0,
+  plan_cross: Cross? = none,
   dialog: Dialog? = none,
   notice: Notice? = none,
 }
@@ -55,8 +58,9 @@ fn App.select_changed(edit self, change: Change) {
     :replace_packet(at, _) | :remove_packet(at) => @pollen_row = at
     :put_pod(Pod { number, .. }) | :remove_pod(number) =>
       @pod_row = collection.pods_by_need.find_where(pod => pod.number == number) else @pod_row
-    :mark(cross) | :unmark(cross) => if @page is :crosses {
-      @grid.select_if_shown(cross, collection.value)
+    :mark(cross) | :unmark(cross) => {
+      @plan_cross = cross
+      if @page is :crosses { @grid.select_if_shown(cross, collection.value) }
     }
   }
 }

@@ -1,4 +1,4 @@
-// Runs the screen with no terminal, on 8 January 2027.
+// Runs the screen with no terminal, on 8 January 2027 unless another day is given.
 import extra/term_ui as ui
 import ../fixtures { day }
 import ../studbook { Studbook }
@@ -10,8 +10,12 @@ pub const down = "\x1b[B"
 // `text` and `highlighted` are from the last frame.
 pub data Driver { app: App, session: ui.Session, text: Text = "", highlighted: Text = "" }
 
-pub fn Driver.new(folder: Path = "sample", size: (Int, Int) = (80, 24)) -> Driver {
-  app = App { book: Studbook.open(folder), today: day("2027-01-08") }
+pub fn Driver.new(
+  folder: Path = "sample",
+  size: (Int, Int) = (80, 24),
+  today: Str = "2027-01-08",
+) -> Driver {
+  app = App { book: Studbook.open(folder), today: day(today) }
   var driver = Driver { app, session: ui.Session.new(size) }
   driver.press("")
   driver

@@ -19,12 +19,13 @@ const table_keys = """
   arrows or h j k l  move      PgUp PgDn [ ]  move by a screenful
   n  the row's next suggestion     r  the reverse cross     /  find by name
   p  enter a pollination           s  store the pollen parent's pollen
-  m  mark the cross as wanted, or unmark it
+  m  mark or unmark a wanted cross. The plan (5) lists each one's next step:
+     there, Enter records the step and d unmarks the cross.
   a  add a plant               Enter  every share, forebear and attempt
   """
 
 const other_keys = """
-  1 2 3 4  open a page     u  undo     q  quit (each change is saved at once)
+  1 2 3 4 5  open a page   u  undo     q  quit (each change is saved at once)
   w  write the labels (labels.html) and calendar (pods.ics), as each change does
   """
 

@@ -4,6 +4,7 @@ import ./app { App, Page }
 import ./crosses_page
 import ./dialogs
 import ./help_page
+import ./plan_page
 import ./plants_page
 import ./pods_page
 import ./pollen_page
@@ -29,6 +30,7 @@ pub fn show(edit app: App) {
     :plants => plants_page.show(edit app)
     :pollen => pollen_page.show(edit app)
     :pods => pods_page.show(edit app)
+    :plan => plan_page.show(edit app)
     :help => help_page.show()
   }
 
@@ -45,7 +47,7 @@ pub fn show(edit app: App) {
 }
 
 fn show_tabs(edit app: App) {
-  ui.row(gap: 2, () => {
+  ui.row(gap: 1, () => {
     for page in Page.all {
       style = if page == app.page { styles.open_tab } else { styles.muted }
       ui.label("{page.key} {page.title}", style: style)
@@ -58,6 +60,6 @@ fn show_tabs(edit app: App) {
       ui.label("{due.with_noun("pod", "pods")} to check", style: styles.due)
     }
 
-    ui.label("{app.today}")
+    ui.label(" {app.today}")
   })
 }

@@ -15,11 +15,19 @@ test "the help fits on one screen" {
   var screen = Driver.new()
   screen.press("?")
   expect screen.shows("suggested, with fresh pollen") and screen.shows("(pods.ics)")
+  expect screen.shows("○ Mar") and screen.shows("m mark or unmark") and screen.shows("d unmarks")
+}
+
+test "every page's name, the pods to check and the date fit on the top row" {
+  expect Driver.new().shows("4 Pods 5 Plan ? Help 1 pod to check 2027-01-08")
 }
 
 test "every page and form can be drawn at any size" (columns: u8, rows: u8) {
   var screen = Driver.new(size: (Int(columns), Int(rows) / 4))
-  for keys in ["]", "\x1b[6~", "\r", "\rp", "\x1b2", "e", "\x1b3", "4", "?"] { screen.press(keys) }
+  for keys in ["5", "1]m", "\x1b[6~", "\r", "\rp", "\x1b2", "e", "\x1b3", "4", "5", "?"] {
+    screen.press(keys)
+  }
+
   expect screen.app.page is :help
 }
 
@@ -29,6 +37,7 @@ table Step       | keys: Str {
   plants         | "\x1b2"
   pollen         | "\x1b3"
   pods           | "\x1b4"
+  plan           | "\x1b5"
   down           | "\x1b[B"
   right          | "]"
   enter          | "\r"
@@ -41,6 +50,7 @@ table Step       | keys: Str {
   raise_seedling | "grSeedling\r"
   reparent       | "e\t\x15\t\x15mandai\r"
   stop_growing   | "e\t\t\t\t\t \r"
+  set_figure     | "\x1b2e\t\t\t\t\t\t\x1590\r"
   delete         | "d\r"
   undo           | "u"
   ask_to_delete  | "d"
@@ -109,7 +119,7 @@ test "a calendar that can't be written stops no change, and every page says so u
   io.make_folders("sample/pods.ics")
   screen.press("p\r")
   expect screen.shows("Saved pod 5.") and screen.shows("pods.ics is out of date")
-  screen.press(each("1", "2", "3", "4", "?"))
+  screen.press(each("1", "2", "3", "4", "5", "?"))
   expect screen.shows("pods.ics is out of date") and Driver.new().shows("pods.ics is out of date")
   screen.press("w")
   expect screen.shows("Not saved") and screen.shows("pods.ics is out of date")
@@ -142,7 +152,7 @@ test "labels that can't be written stop no change, and every page says so until 
   expect saved_records().pods[2].status is :gave_seed
   calendar = io.read_text("sample/pods.ics")
   expect calendar.count("BEGIN:VEVENT") == 2 and calendar.count("SUMMARY:Pod 4 ") == 2
-  screen.press(each("1", "2", "3", "4", "?"))
+  screen.press(each("1", "2", "3", "4", "5", "?"))
   expect screen.shows("The labels are out of date") and not screen.shows("pods.ics is out of date")
 
   io.remove("sample/labels.html")
@@ -191,6 +201,7 @@ fn selection(app: App) -> Text {
     :plants => "{collection.by_name.get(app.plant_row).map(id => "{id}") else ""}"
     :pollen => "{collection.records.packets.get(app.pollen_row).map(packet => "{packet}") else ""}"
     :pods => "{collection.pods_by_need.get(app.pod_row).map(pod => "{pod.number}") else ""}"
+    :plan => "{collection.plan(app.today).get(app.plan_row).map(entry => "{entry.cross}") else ""}"
     :crosses | :help => "{app.grid.selection(collection).map(cross => "{cross}") else ""}"
   }
 }
@@ -206,6 +217,8 @@ table Slip      | keys: Str {
   harvest_pod   | "4g"
   fail_pod      | "4f"
   delete_pod    | "4d\r"
+  mark          | "1m"
+  unmark        | "5d"
 }
 
 test "undo goes back to the record that was selected, and a new plant leaves the cross alone" (

@@ -27,6 +27,20 @@ pub fn of_advice(
   }
 }
 
+pub fn of_step(step: NextStep, seed: Plant, donor: Plant, packets: [Packet], today: Date) -> Text {
+  reason: Text = match step {
+    :act(action) => return "{action}."
+    :pod_on_plant => "its pod is on the plant"
+    :already_made => "it has given seed"
+    :keeps_failing => "it has failed three times"
+    :seed_not_grown => "you don't grow the seed parent"
+    :no_chance(_) => obstacle(seed, donor, packets, today)
+  }
+
+  sentence = "No step: {reason}."
+  if of_collecting(step) is some(line) { "{sentence}\n{line}" } else { sentence }
+}
+
 // What collecting pollen could do for a cross, as a line to follow the advice.
 pub fn of_collecting(step: NextStep) -> Text? {
   match step {
