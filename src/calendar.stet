@@ -1,7 +1,11 @@
-// The pods to check, as an iCalendar file (RFC 5545) that a phone's calendar can import.
+// The pods to check and the plan's steps, as an iCalendar file (RFC 5545) that a phone's calendar
+// can import.
 import printf
+import time { Date }
 import zone
 import ./collection { Collection }
+import ./plan { Action }
+import ./plant { Cross }
 import ./pod { Check, Pod }
 
 const max_line_bytes = 75
@@ -28,28 +32,48 @@ fn events(pods: [Pod]) -> List<Event> {
     .sorted_by(event => event.check.date)
 }
 
-pub fn render(collection: Collection, now: Moment) -> Text {
+pub fn render(collection: Collection, today: Date, now: Moment) -> Text {
   var lines: List<Text> = ["BEGIN:VCALENDAR", "VERSION:2.0", "PRODID:-//Orchid Crossing Table//EN"]
   for event in events(collection.records.pods) {
-    lines += event_lines(event.pod, event.check, collection, now)
+    lines += check_lines(event.pod, event.check, collection, now)
+  }
+
+  for entry in collection.plan(today) {
+    if entry.step is :act(action) { lines += step_lines(entry.cross, action, collection, now) }
   }
 
   lines.push("END:VCALENDAR")
   lines.map(line => fold(line)).join("")
 }
 
-// An event with a date and no end lasts all that day.
-fn event_lines(pod: Pod, check: Check, collection: Collection, now: Moment) -> List<Text> {
+fn check_lines(pod: Pod, check: Check, collection: Collection, now: Moment) -> List<Text> {
   summary = "Pod {pod.number} on {collection.name(pod.seed_parent)}: {check.purpose.question}"
   cross = collection.cross_name(pod.seed_parent, pod.pollen_parent)
+  uid = "orchid-pod-{pod.number}-{check.purpose.name}"
+  event_lines(uid, check.date, summary, "{cross}, pollinated on {pod.pollinated}", now)
+}
+
+fn step_lines(cross: Cross, action: Action, collection: Collection, now: Moment) -> List<Text> {
+  name = collection.cross_name(cross.seed, cross.pollen)
+  summary = match action {
+    :collect(_) => "Collect pollen for {name}"
+    :pollinate(_) => "Pollinate {name}"
+  }
+
+  uid = "orchid-cross-{cross.seed}-{cross.pollen}"
+  event_lines(uid, action.first_day(), summary, "{name}: {action}", now)
+}
+
+// An event with a date and no end lasts all that day. Nothing in `uid` may be open to correction,
+// so that importing again replaces an event and doesn't add one.
+fn event_lines(uid: Str, date: Date, summary: Str, description: Str, now: Moment) -> List<Text> {
   [
     "BEGIN:VEVENT",
-    // Nothing in this can be corrected, so importing again replaces an event and doesn't add one.
-    "UID:orchid-pod-{pod.number}-{check.purpose.name}",
+    "UID:{uid}",
     "DTSTAMP:{zone.Zone.new_utc().format("%Y%m%dT%H%M%SZ", now)}",
-    "DTSTART;VALUE=DATE:{"{check.date}".replace("-", "")}",
+    "DTSTART;VALUE=DATE:{"{date}".replace("-", "")}",
     "SUMMARY:{escape(summary)}",
-    "DESCRIPTION:{escape("{cross}, pollinated on {pod.pollinated}")}",
+    "DESCRIPTION:{escape(description)}",
     "END:VEVENT",
   ]
 }

@@ -1,10 +1,12 @@
-import ./fixtures { day, id, lists_checks, sample, wild }
+import ./fixtures { cross, day, flowering, id, lists_checks, sample, wild }
 import ./plant { Name, Plant }
 import ./pod { PodNumber }
 import ./records { Records }
 
+const today = Date { year: 2027, month: 1, day: 8 }
+
 test "the calendar has the checks that are left on each pod, by date" {
-  lines = render(sample(), day("2027-01-08").start_of_day() + 1500ms).lines()
+  lines = render(sample(), today, today.start_of_day() + 1500ms).lines()
   expect lines[3..10].join("\n") == """
     BEGIN:VEVENT
     UID:orchid-pod-3-ripeness
@@ -27,7 +29,7 @@ test "the file has each check of any pods, whatever their plant is called" (
   })
 
   plant = Plant { ..wild(1, "A"), name }
-  file = render(Collection.of(Records { plants: [plant], pods }), Moment.epoch())
+  file = render(Collection.of(Records { plants: [plant], pods }), today, Moment.epoch())
   expect lists_checks(file, pods)
 
   // A calendar app keeps only one of the events that share an id.
@@ -38,7 +40,7 @@ test "the file has each check of any pods, whatever their plant is called" (
 // Each event's UID, and which pod and check it's for.
 fn identities(pod: Pod) -> List<(Text, Text)> {
   plants = Set.of([pod.seed_parent, pod.pollen_parent]).keys().map(id => wild(Int(u32(id)), "A"))
-  file = render(Collection.of(Records { plants, pods: [pod] }), Moment.epoch())
+  file = render(Collection.of(Records { plants, pods: [pod] }), today, Moment.epoch())
   var found = List<(Text, Text)>(), uid = ""
   for line in file.lines() {
     if line.starts_with("UID:") { uid = line }
@@ -61,6 +63,44 @@ test "two events have the same id just if they're the same check of the same pod
       expect (uid == later_uid) == (check == later_check)
     }
   }
+}
+
+test "a wanted cross's event names both plants and the step, with its dates" {
+  plants = [flowering(1, "Mar"), Plant { ..flowering(2, "Feb"), keeping_days: 10 }]
+  records = Records { plants, wanted: [cross(1, 1), cross(1, 2), cross(2, 1)] }
+  lines = render(Collection.of(records), today, Moment.epoch()).replace("\r\n ", "").lines()
+  expect lines[3..].join("\n") == """
+    BEGIN:VEVENT
+    UID:orchid-cross-1-2
+    DTSTAMP:19700101T000000Z
+    DTSTART;VALUE=DATE:20270219
+    SUMMARY:Collect pollen for Plant 1 × Plant 2
+    DESCRIPTION:Plant 1 × Plant 2: Collect pollen from 2027-02-19 to 2027-02-28\\, for use on 2027-03-01
+    END:VEVENT
+    BEGIN:VEVENT
+    UID:orchid-cross-1-1
+    DTSTAMP:19700101T000000Z
+    DTSTART;VALUE=DATE:20270301
+    SUMMARY:Pollinate Plant 1 × Plant 1
+    DESCRIPTION:Plant 1 × Plant 1: Pollinate on 2027-03-01\\, with fresh pollen
+    END:VEVENT
+    END:VCALENDAR
+    """
+}
+
+test "marks leave the pods' events alone, and no two events share an id" {
+  var records = sample().records
+  records.plants += [flowering(11, "all year"), flowering(12, "all year")]
+  for edit plant in records.plants { plant.keeping_days = 365 }
+  ids = records.plants.map(plant => plant.id)
+  records.wanted = ids.flat_map(seed => ids.map(pollen => Cross { seed, pollen }))
+
+  file = render(Collection.of(records), today, Moment.epoch())
+  expect file.starts_with(render(sample(), today, Moment.epoch()).trim_suffix("END:VCALENDAR\r\n"))
+
+  // Nine plants are grown. Two of their crosses have a pod on the plant, and one has given seed.
+  expect file.count("BEGIN:VEVENT") == 3 + 9 * 9 - 3
+  expect Set.of(file.lines().filter(line => line.starts_with("UID:"))).size == 3 + 9 * 9 - 3
 }
 
 test "a name can't break out of its line" {

@@ -100,8 +100,27 @@ pub fn lists_checks(calendar: Str, pods: [Pod]) -> Bool {
   found.sorted() == expected.sorted()
 }
 
+// The UID and the day of each event in the sample folder's calendar that isn't a pod's.
+pub fn planned_events() -> List<Text> {
+  var found = List<Text>(), uid = ""
+  for line in io.read_text("sample/pods.ics").lines() {
+    if line.strip_prefix("UID:") is some(text) { uid = text }
+    if line.strip_prefix("DTSTART;VALUE=DATE:") is some(date) and not uid.contains("pod") {
+      found.push("{uid} {date}")
+    }
+  }
+
+  found
+}
+
+// This takes today to be 8 January 2027.
 pub fn is_calendar_current() -> Bool {
-  lists_checks(io.read_text("sample/pods.ics"), saved_records().pods)
+  steps = Collection.of(saved_records()).plan(day("2027-01-08")).filter_map(entry => {
+    date = "{try entry.step.first_day()}".replace("-", "")
+    "orchid-cross-{entry.cross.seed}-{entry.cross.pollen} {date}"
+  })
+
+  lists_checks(io.read_text("sample/pods.ics"), saved_records().pods) and planned_events() == steps
 }
 
 // Reads the ancestry on one label from a folder's labels.html.

@@ -39,14 +39,18 @@ const time_to_stop = 5s
 
 type Failure { message: LogLine }
 
+fn today(local: zone.Zone, fixed_day: Date?) -> Date {
+  fixed_day else local.to_local(Clock.now()).date
+}
+
 fn run_on_screen(take book: Studbook, local: zone.Zone, fixed_day: Date?) -> ui.Ending {
-  var app = App { book, today: fixed_day else local.to_local(Clock.now()).date }
+  var app = App { book, today: today(local, fixed_day) }
   (ending, received) = terminal.full_screen(time_to_stop, screen => with ScreenIo = screen.io() {
     options = ui.Options { uses_alt: false, uses_mouse: false }
     ui.run(edit app, options, (edit draft, edit provider) => with ui.View = edit provider {
       // Pollen goes on aging while the program is left open.
       _ = ui.every("new day", 1m)
-      draft.today = fixed_day else local.to_local(Clock.now()).date
+      draft.today = today(local, fixed_day)
       view.show(edit draft)
     })
   })
@@ -70,7 +74,7 @@ fn run(folder: Path, fixed_day: Date?) -> ui.Ending {
     fail Failure { message: "can't lock the folder: {e}" }
   }
 
-  book = Studbook.open(folder) catch e {
+  book = Studbook.open(folder, today(local, fixed_day)) catch e {
     reason: Text = "{e}"
     fail Failure { message: "can't read collection.json: {system.unquoted_line(reason)}" }
   }

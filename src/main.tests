@@ -119,3 +119,17 @@ test "a pollination, its calendar and its label outlast a kill, and w writes the
       and calendar.contains("20270508\r\nSUMMARY:Pod 5 on Mandai Pink: is it ripe?")
   })
 }
+
+test "a mark outlasts a kill, and opening writes its event as of that day" with scenarios {
+  with_sample(() => {
+    first = open("sample --today 2027-01-08")
+    first.type_text("m")
+    expect comes_to_show(first, "Saved.")
+    first.signal(:kill)
+    _ = first.wait_for_exit(1s)
+
+    _ = open("sample --today 2027-02-10")
+    expect read_file("sample/pods.ics") is some(calendar)
+      and calendar.contains("20270501\r\nSUMMARY:Pollinate Mandai Pink × Mandai Pink")
+  })
+}

@@ -1,6 +1,7 @@
 // The collection, and the folder that it's kept in. A change takes effect only once it's saved.
 import io
 import json
+import time { Date }
 import ./calendar
 import ./collection { Collection }
 import ./labels
@@ -28,7 +29,7 @@ pub type Studbook {
   // Nor does one leave the calendar or the labels behind the records without noting it.
   claim every method {
     (@collection.records == old @collection.records and @calendar_problem == old @calendar_problem)
-      or (last write_calendar(to, shown, _) returned problem
+      or (last write_calendar(to, shown, _, _) returned problem
         and to == @folder
         and shown.records == @collection.records
         and problem == @calendar_problem)
@@ -52,7 +53,7 @@ fn export_file(folder: Path, name: Str) -> Path {
 }
 
 // The caller has to hold the folder's lock for as long as it uses the result.
-pub fn Studbook.open(folder: Path) -> Studbook {
+pub fn Studbook.open(folder: Path, today: Date) -> Studbook {
   claim if succeeds {
     result.folder == folder and any load(from) returned records {
       from == folder and records == result.collection.records
@@ -60,8 +61,9 @@ pub fn Studbook.open(folder: Path) -> Studbook {
   }
 
   claim if succeeds {
-    last write_calendar(to, shown, _) returned problem
+    last write_calendar(to, shown, as_of, _) returned problem
       and to == folder
+      and as_of == today
       and shown.records == result.collection.records
       and problem == result.calendar_problem
   }
@@ -80,7 +82,7 @@ pub fn Studbook.open(folder: Path) -> Studbook {
   collection = Collection.of(load(folder))
 
   // The last run may have stopped between its files, or she may have edited the records.
-  calendar_problem = write_calendar(folder, collection, Clock.now())
+  calendar_problem = write_calendar(folder, collection, today, Clock.now())
   labels_problem = write_labels(folder, collection)
   Studbook { folder, collection: Frozen.of(collection), calendar_problem, labels_problem }
 }
@@ -150,15 +152,17 @@ fn file_text(records: Records) -> Text {
 
 // Returns what went wrong, if anything. It doesn't fail, since a calendar that can't be written
 // mustn't keep her from her records.
-fn write_calendar(folder: Path, collection: Collection, now: Moment) -> Refusal? {
+fn write_calendar(folder: Path, collection: Collection, today: Date, now: Moment) -> Refusal? {
   claim before io.save(path, _, _) { path == calendar_file(folder) }
   claim if result is none {
     any io.save(path, bytes, durable) returned _ {
-      path == calendar_file(folder) and bytes == calendar.render(collection, now).bytes and durable
+      path == calendar_file(folder)
+        and bytes == calendar.render(collection, today, now).bytes
+        and durable
     }
   }
 
-  write(calendar_file(folder), calendar.render(collection, now)) catch e { return e }
+  write(calendar_file(folder), calendar.render(collection, today, now)) catch e { return e }
   none
 }
 
@@ -182,7 +186,7 @@ fn write(path: Path, contents: Str) {
 // The records as they were before each change that can be undone.
 spec fn Studbook.history(self) -> [Records] { @earlier.map(step => step.before) }
 
-pub fn Studbook.apply(edit self, change: Change) {
+pub fn Studbook.apply(edit self, change: Change, today: Date) {
   claim if fails {
     Records.after failed _ or Collection.of failed _ or check_unchanged failed _ or io.save failed _
   }
@@ -197,12 +201,12 @@ pub fn Studbook.apply(edit self, change: Change) {
   }
 
   before = copy @collection.records
-  @adopt(before.after(change))
+  @adopt(before.after(change), today)
   @earlier.push(Frozen.of(Step { before, change }))
 }
 
 // Returns the change that it undid.
-pub fn Studbook.undo(edit self) -> Change {
+pub fn Studbook.undo(edit self, today: Date) -> Change {
   claim if fails and not (old @history()).is_empty() {
     Collection.of failed _ or check_unchanged failed _ or io.save failed _
   }
@@ -213,12 +217,12 @@ pub fn Studbook.undo(edit self) -> Change {
   }
 
   step = @earlier.last() else fail Refusal { reason: "There's nothing to undo." }
-  @adopt(step.before)
+  @adopt(step.before, today)
   _ = @earlier.pop()
   step.change
 }
 
-fn Studbook.adopt(edit self, records: Records) {
+fn Studbook.adopt(edit self, records: Records, today: Date) {
   // No records that she hasn't seen are written over, and nor is a file that can't be read.
   claim before save(to, _) {
     last read_records(from) returned found
@@ -242,12 +246,12 @@ fn Studbook.adopt(edit self, records: Records) {
     fail e
   }
 
-  @calendar_problem = write_calendar(@folder, checked, Clock.now())
+  @calendar_problem = write_calendar(@folder, checked, today, Clock.now())
   @labels_problem = write_labels(@folder, checked)
   @collection = Frozen.of(checked)
 }
 
-pub fn Studbook.write_exports(edit self, now: Moment) {
+pub fn Studbook.write_exports(edit self, today: Date, now: Moment) {
   claim before io.save(path, _, _) {
     path == calendar_file(old @folder) or path == labels_file(old @folder)
   }
@@ -256,7 +260,7 @@ pub fn Studbook.write_exports(edit self, now: Moment) {
   claim succeeds == (last write_calendar returned none and last write_labels returned none)
   claim succeeds == (@calendar_problem is none and @labels_problem is none)
 
-  @calendar_problem = write_calendar(@folder, @collection.value, now)
+  @calendar_problem = write_calendar(@folder, @collection.value, today, now)
   @labels_problem = write_labels(@folder, @collection.value)
   reasons = [@labels_problem, @calendar_problem].filter_map(problem => problem?.reason)
   if not reasons.is_empty() { fail Refusal { reason: reasons.join("\n") } }

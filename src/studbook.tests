@@ -8,30 +8,32 @@ import ./pod { PodNumber }
 
 with Fs, Disk, FileInfo, FileControl = sample_disk()
 
-fn saved() -> Records { Studbook.open("sample").collection.records }
+const today = Date { year: 2027, month: 1, day: 8 }
+
+fn saved() -> Records { Studbook.open("sample", today).collection.records }
 
 test "a change is saved, and so is undoing it" {
-  var book = Studbook.open("sample")
-  book.apply(:put_plant(wild(10, "A")))
+  var book = Studbook.open("sample", today)
+  book.apply(:put_plant(wild(10, "A")), today)
   expect saved() == book.collection.records and saved().plants.size == 10
-  _ = book.undo()
+  _ = book.undo(today)
   expect saved() == book.collection.records and saved() == sample().records
-  expect book.undo() fails Refusal { reason: "There's nothing to undo." }
+  expect book.undo(today) fails Refusal { reason: "There's nothing to undo." }
 }
 
 test "a change that's refused, or can't be saved, changes nothing" {
-  var book = Studbook.open("sample")
-  expect book.apply(:put_plant(bred(1, 3, none))) fails Refusal { .. }
+  var book = Studbook.open("sample", today)
+  expect book.apply(:put_plant(bred(1, 3, none)), today) fails Refusal { .. }
   Fs.free_bytes = 0
-  expect book.apply(:put_plant(wild(10, "A"))) fails Refusal { .. }
+  expect book.apply(:put_plant(wild(10, "A")), today) fails Refusal { .. }
   expect saved() == book.collection.records and saved() == sample().records
 }
 
 test "every plant that was accepted outlasts a failing disk and a power cut" {
-  var book = Studbook.open("sample")
+  var book = Studbook.open("sample", today)
   simulate(
     () => for number in 10..13 {
-      book.apply(:put_plant(wild(number, "A"))) catch Refusal(_) {}
+      book.apply(:put_plant(wild(number, "A")), today) catch Refusal(_) {}
     }
   )
 
@@ -42,14 +44,14 @@ test "every plant that was accepted outlasts a failing disk and a power cut" {
 
 test "opening brings the calendar up to date with the records" {
   Fs.files["sample/pods.ics"] = copy "from before an edit by hand".bytes
-  expect Studbook.open("sample").calendar_problem is none and is_calendar_current()
+  expect Studbook.open("sample", today).calendar_problem is none and is_calendar_current()
 }
 
 test "on a failing disk, a pod that was accepted is in the calendar unless a problem is noted" {
-  var book = Studbook.open("sample")
+  var book = Studbook.open("sample", today)
   simulate(
     () => for number in 5..8 {
-      book.apply(:put_pod(attempt(number, 1, 2, :pollinated))) catch Refusal(_) {}
+      book.apply(:put_pod(attempt(number, 1, 2, :pollinated)), today) catch Refusal(_) {}
     }
   )
 
@@ -59,13 +61,13 @@ test "on a failing disk, a pod that was accepted is in the calendar unless a pro
 }
 
 test "after a power cut at any point in a change, opening mends the calendar and the labels" {
-  var book = Studbook.open("sample")
+  var book = Studbook.open("sample", today)
   pod = attempt(5, 1, 2, :pollinated)
   Disk.power_loss_after = each(0..24)
-  book.apply(:put_pod(pod)) catch Refusal(_) {}
+  book.apply(:put_pod(pod), today) catch Refusal(_) {}
   Disk.restart(each(0..4))
 
-  pods = Studbook.open("sample").collection.records.pods
+  pods = Studbook.open("sample", today).collection.records.pods
   expect pods == sample().records.pods or pods == sample().records.pods + [pod]
   expect is_calendar_current() and are_labels_current()
 }
@@ -77,14 +79,14 @@ test "any records read back from their file as they were" (records: Records) {
 
 test "a file that she may not read isn't taken for an empty collection" {
   Fs.denied = ["sample/collection.json"]
-  expect Studbook.open("sample") fails io.Error { reason: :denied, .. }
+  expect Studbook.open("sample", today) fails io.Error { reason: :denied, .. }
   expect Fs.files.keys() == ["sample/collection.json"]
 }
 
 test "whichever step of a deletion fails, the files hold what she sees, or a problem is noted" {
-  var book = Studbook.open("sample")
+  var book = Studbook.open("sample", today)
   Fs.failing_changes = [each(0..18)]
-  book.apply(:remove_pod(PodNumber(4))) catch Refusal(_) {}
+  book.apply(:remove_pod(PodNumber(4)), today) catch Refusal(_) {}
   Disk.restart(each(0..4))
   expect saved_records() == book.collection.records
   expect book.calendar_problem is not none or is_calendar_current()
@@ -92,53 +94,53 @@ test "whichever step of a deletion fails, the files hold what she sees, or a pro
 }
 
 test "a change doesn't wipe out a plant that was put in the file while it was open" {
-  var book = Studbook.open("sample")
+  var book = Studbook.open("sample", today)
   theirs = sample().records.after(:put_plant(wild(10, "A")))
   io.save("sample/collection.json", json.encode(theirs))
-  expect book.apply(:remove_pod(PodNumber(4))) fails Refusal { .. }
+  expect book.apply(:remove_pod(PodNumber(4)), today) fails Refusal { .. }
   expect saved_records() == theirs and book.collection.records == sample().records
 }
 
 test "a file that became unreadable while it was open is left alone" {
-  var book = Studbook.open("sample")
-  book.apply(:remove_pod(PodNumber(4)))
+  var book = Studbook.open("sample", today)
+  book.apply(:remove_pod(PodNumber(4)), today)
   io.save("sample/collection.json", `{"plants": [ half edited`)
-  expect book.undo() fails Refusal { .. }
+  expect book.undo(today) fails Refusal { .. }
   expect io.read_text("sample/collection.json") == `{"plants": [ half edited`
 }
 
 test "a file that was only laid out afresh, or was deleted, doesn't stop a change" {
-  var book = Studbook.open("sample")
+  var book = Studbook.open("sample", today)
   io.remove("sample/collection.json")
   if each(true, false) {
     io.save("sample/collection.json", json.encode(sample().records))
   }
 
-  book.apply(:put_plant(wild(10, "A")))
+  book.apply(:put_plant(wild(10, "A")), today)
   expect saved_records() == sample().records.after(:put_plant(wild(10, "A")))
 }
 
 test "a calendar or labels file that's a link to the records doesn't overwrite them" {
   link: Path = if each(true, false) { "sample/pods.ics" } else { "sample/labels.html" }
   file_details.make_symlink("collection.json", link)
-  var book = Studbook.open("sample")
+  var book = Studbook.open("sample", today)
   expect saved_records() == sample().records
-  expect book.write_exports(Clock.now()) fails Refusal { .. }
+  expect book.write_exports(today, Clock.now()) fails Refusal { .. }
   expect saved_records() == sample().records
 }
 
 test "if the write-back fails too, the file is whole, and isn't changed again unseen" {
-  var book = Studbook.open("sample")
+  var book = Studbook.open("sample", today)
   change = Change.remove_pod(PodNumber(4))
   Fs.failing_changes = [each(0..6), each(0..6)]
-  book.apply(change) catch Refusal(_) {}
+  book.apply(change, today) catch Refusal(_) {}
   Fs.failing_changes = []
 
   found = saved_records()
   expect found == sample().records or found == sample().records.after(change)
   if found == book.collection.records {
-    book.apply(:remove_pod(PodNumber(3)))
+    book.apply(:remove_pod(PodNumber(3)), today)
   } else {
-    expect book.apply(:remove_pod(PodNumber(3))) fails Refusal { .. }
+    expect book.apply(:remove_pod(PodNumber(3)), today) fails Refusal { .. }
   }
 }

@@ -38,7 +38,7 @@ pub data App {
 pub fn App.collection(self) -> read Collection { @book.collection.value }
 
 pub fn App.apply(edit self, change: Change) {
-  @book.apply(change)
+  @book.apply(change, @today)
   @dialog = none
   @notice = Notice {
     text: if change is :put_pod(pod) { "Saved pod {pod.number}." } else { "Saved." },
@@ -71,13 +71,13 @@ pub fn App.toggle_mark(edit self, cross: Cross) {
 }
 
 pub fn App.undo(edit self) {
-  undone = @book.undo() catch e { return @refuse(e) }
+  undone = @book.undo(@today) catch e { return @refuse(e) }
   @notice = Notice { text: "Undid the last change." }
   @select_changed(undone)
 }
 
 pub fn App.write_exports(edit self) {
-  @book.write_exports(Clock.now()) catch e { return @refuse(e) }
+  @book.write_exports(@today, Clock.now()) catch e { return @refuse(e) }
   @notice = Notice { text: "Wrote labels.html and pods.ics in the collection's folder." }
 }
 

@@ -15,7 +15,7 @@ pub fn Driver.new(
   size: (Int, Int) = (80, 24),
   today: Str = "2027-01-08",
 ) -> Driver {
-  app = App { book: Studbook.open(folder), today: day(today) }
+  app = App { book: Studbook.open(folder, day(today)), today: day(today) }
   var driver = Driver { app, session: ui.Session.new(size) }
   driver.press("")
   driver

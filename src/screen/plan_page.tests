@@ -1,4 +1,7 @@
-import ../fixtures { cross, day, flowering, sample, sample_disk, save_plants, saved_records }
+import io
+import ../fixtures {
+  cross, day, flowering, planned_events, sample, sample_disk, save_plants, saved_records,
+}
 import ../plant { Plant }
 import ./driver { Driver, down }
 
@@ -8,6 +11,8 @@ fn Driver.mark(edit self, seed: Str, donor: Str) {
   @go_to(seed, donor)
   @press("m5")
 }
+
+fn event_count() -> Int { io.read_text("sample/pods.ics").count("BEGIN:VEVENT") }
 
 fn reopen_on(date: Str) -> Driver {
   var screen = Driver.new(today: date)
@@ -31,10 +36,11 @@ test "a wanted cross has a step once its pollen parent's figure is long enough" 
     + "overlap, and no pollen is stored. Pollen that keeps 1 day would do."
   expect screen.shows(no_step) and not screen.shows("Pda. Tan Chay Yan × Ple. teres")
   screen.press("\r")
-  expect screen.app.dialog is none
+  expect screen.app.dialog is none and event_count() == 3
 
   screen.set_figure("Pda. Tan Chay Yan", "90")
   expect screen.shows("Collect pollen from 2027-02-01 to 2027-02-28, for use on 2027-03-01.")
+  expect event_count() == 4 and planned_events() == ["orchid-cross-1-7 20270201"]
   screen.press("1")
   expect screen.highlighted == "○ Mar★13%" and screen.shows("Not suggested")
   screen.press("5")
@@ -50,11 +56,12 @@ test "Enter stores the pollen, and the step moves on only if that packet will la
   screen.set_figure("Pda. Tan Chay Yan", "90")
   screen = reopen_on("2027-02-10")
   collect = "Collect pollen from 2027-02-10 to 2027-02-28, for use on 2027-03-01."
-  expect screen.shows(collect)
+  expect screen.shows(collect) and planned_events() == ["orchid-cross-1-7 20270210"]
   screen.press("\r")
   expect screen.shows(each("From plant Pda. Tan Chay Yan", "on 2027-02-10", "(days) 90"))
   screen.press("\r")
   expect screen.shows("Pollinate on 2027-03-01, with stored pollen.")
+  expect planned_events() == ["orchid-cross-1-7 20270301"]
   screen.press("1/Ple. teres\ttan chay\r")
   expect screen.highlighted == "◆ Mar★13%"
 
@@ -105,6 +112,7 @@ test "the plan is in order of first day and then of name, and those with no step
   expect screen.shows(
     plan.map(((seed, donor, rest)) => "{seed} × {donor} Kinship {rest}").join(" ")
   )
+  expect event_count() == 7
 }
 
 test "a seed parent's crosses on one day are in order of the pollen parent's name, in any case" {
@@ -119,12 +127,16 @@ test "Enter records a pollination, and the cross stays in the plan and stays sel
   var screen = Driver.new()
   screen.mark("Ple. teres", "Ple. teres")
   screen.mark("Mandai Pink", "Ple. Miss Joaquim")
+  events: List<Text> = ["orchid-cross-9-3 20270108", "orchid-cross-1-1 20270301"]
+  expect planned_events() == events
   screen.press("\r\r")
+  expect planned_events() == events[1..] and event_count() == 3 + 2 + 1
   expect screen.shows("Saved pod 5.") and saved_records().pods[4].pollinated == day("2027-01-08")
   expect screen.highlighted.contains("Mandai Pink × Ple. Miss Joaquim")
   expect screen.highlighted.contains("No step: its pod is on the plant.")
   screen.press("4f5")
   expect screen.highlighted.contains("Pollinate on 2027-01-08, with fresh pollen.")
+  expect planned_events() == events
   screen.press("\r\r4f5\r\r4f5")
   expect screen.highlighted.contains("No step: it has failed three times.")
 }
@@ -178,4 +190,22 @@ test "the selected cross is shown in full, however long its names or the plan" {
     expect shown.ends_with("would do.")
     screen.press(down)
   }
+}
+
+test "a mark leaves the labels alone, and its event keeps its UID when its plants are renamed" {
+  var screen = Driver.new()
+  labels = io.read_text("sample/labels.html")
+  screen.press("m")
+  expect io.read_text("sample/labels.html") == labels
+  screen.press("2e\x15Zed\r")
+  expect planned_events() == ["orchid-cross-9-9 20270108"]
+  expect io.read_text("sample/pods.ics").contains("SUMMARY:Pollinate Zed × Zed")
+}
+
+test "the calendar is as of the day that it's written, and not of the day that it was opened" {
+  var screen = Driver.new()
+  screen.press("m2aZed\r")
+  screen.app.today = day("2027-01-20")
+  screen.press(each("w", "u", "aAda\r"))
+  expect planned_events() == ["orchid-cross-9-9 20270120"]
 }
