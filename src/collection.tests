@@ -80,3 +80,11 @@ test "a wanted cross has to name plants that are on record, and is marked once" 
     wanted: [cross(1, 2), cross(1, 2)],
   }) fails Refusal { reason: "A cross is marked twice." }
 }
+
+test "a wanted plant's id stays used, even if the mark is added to the file or taken out by hand" {
+  (plants, wanted) = ([wild(1, "A"), wild(2, "B")], each(cross(1, 2), cross(2, 1)))
+  marked = Records { plants }.after(:mark(wanted))
+  expect Records { ..marked, plants: [], wanted: [] }.next_plant_id() == id(3)
+  by_hand = Records { plants, wanted: [wanted] }
+  expect by_hand.after(:unmark(wanted)).after(:remove_plant(id(2))).next_plant_id() == id(3)
+}

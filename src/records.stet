@@ -12,6 +12,9 @@ pub data Records {
   // pod that was added by hand may be above it.
   highest_pod_number: u32 = 0,
   wanted: List<Cross> = [],
+  // The highest id of a plant in any cross that has been marked or unmarked. A cross's UID is made
+  // from its plants' ids, so those aren't used again.
+  highest_wanted_id: u32 = 0,
 }
 
 pub Records is Json { is_saved = true }
@@ -107,6 +110,14 @@ pub fn Records.after(take self, change: Change) -> Records {
     every cross in old @wanted { result.wanted.has(cross) or change == :unmark(cross) }
   }
 
+  // A cross that loses its mark leaves its plants' ids used, and no change frees them.
+  claim if succeeds {
+    result.highest_wanted_id >= old @highest_wanted_id and every cross in old @wanted {
+      result.wanted.has(cross)
+        or max(u32(cross.seed), u32(cross.pollen)) <= result.highest_wanted_id
+    }
+  }
+
   // The next pod's number moves only to pass a new pod's, so no deletion frees one.
   claim if succeeds and result.next_pod_number() returns next {
     (old self).next_pod_number() returns earlier
@@ -142,11 +153,21 @@ pub fn Records.after(take self, change: Change) -> Records {
       @highest_pod_number = @last_used_pod_number()
       @pods.retain(pod => pod.number != number)
     }
-    :mark(cross) => @wanted.push(cross)
-    :unmark(cross) => @wanted.retain(each => each != cross)
+    :mark(cross) => {
+      @reserve_ids(cross)
+      @wanted.push(cross)
+    }
+    :unmark(cross) => {
+      @reserve_ids(cross)
+      @wanted.retain(each => each != cross)
+    }
   }
 
   self
+}
+
+fn Records.reserve_ids(edit self, cross: Cross) {
+  @highest_wanted_id = max(@highest_wanted_id, max(u32(cross.seed), u32(cross.pollen)))
 }
 
 fn Records.use_of(self, id: PlantId) -> Text? {
@@ -175,7 +196,10 @@ pub fn Records.next_plant_id(self) -> PlantId {
     every plant in @plants { plant.id != result }
   }
 
-  PlantId(number_after(@plants.map(plant => u32(plant.id)).max() else 0))
+  // Nor does a new plant's cross take over the UID of a deleted one's.
+  claim if succeeds { u32(result) > @highest_wanted_id }
+
+  PlantId(number_after(max(@highest_wanted_id, @plants.map(plant => u32(plant.id)).max() else 0)))
 }
 
 pub fn Records.next_pod_number(self) -> PodNumber {

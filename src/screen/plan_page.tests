@@ -209,3 +209,17 @@ test "the calendar is as of the day that it's written, and not of the day that i
   screen.press(each("w", "u", "aAda\r"))
   expect planned_events() == ["orchid-cross-9-9 20270120"]
 }
+
+test "a new plant's cross doesn't take over the UID of a deleted plant's" {
+  var screen = Driver.new()
+  screen.press("aFirst\t\t\t\tJan\r")
+  screen.mark("First", "Mandai Pink")
+  expect planned_events() == ["orchid-cross-10-9 20270108"]
+  screen.press("d2d\r")
+  expect saved_records().plants == sample().records.plants
+
+  screen = Driver.new()
+  screen.press("aSecond\t\t\t\tJan\r")
+  screen.mark("Second", "Mandai Pink")
+  expect planned_events() == ["orchid-cross-11-9 20270108"]
+}
