@@ -14,7 +14,7 @@ import time
 from collections import Counter
 from fractions import Fraction
 
-PLANTS, SPECIES, PACKETS, PODS = 3000, 40, 1000, 5000
+PLANTS, SPECIES, PACKETS, PODS, MARKS = 3000, 40, 1000, 5000, 500
 
 rng = random.Random(1)
 plants = []
@@ -51,10 +51,17 @@ pods = [
     for number in range(1, PODS + 1)
 ]
 
+# A year is long enough for any two plants, so each wanted cross that's untried has a step.
+for plant in plants:
+    plant["keeping_days"] = 366
+tried = {(pod["seed_parent"], pod["pollen_parent"]) for pod in pods}
+pairs = ((seed, rng.randint(1, PLANTS)) for seed in rng.sample(range(1, PLANTS), 2 * MARKS))
+wanted = [{"seed": a, "pollen": b} for a, b in pairs if (a, b) not in tried][:MARKS]
+
 os.mkdir("nursery")
 with open("nursery/collection.json", "w") as file:
     # Children come before their parents, which is the slowest order to load.
-    json.dump({"plants": plants[::-1], "packets": packets, "pods": pods}, file)
+    json.dump({"plants": plants[::-1], "packets": packets, "pods": pods, "wanted": wanted}, file)
 
 terminal, far_end = pty.openpty()
 fcntl.ioctl(terminal, termios.TIOCSWINSZ, struct.pack("HHHH", 50, 200, 0, 0))
@@ -86,6 +93,10 @@ try:
     assert min(times) < 1, "a change should take under a second"
     with open("nursery/labels.html", encoding="utf-8") as file:
         assert f"<h2>Pod {PODS + 1}</h2>" in file.read()
+    press("5", "unmark")
+    # Only the cells that change are sent, and "Saved" ends as "Undid" does.
+    times = [press(key, notice) for key, notice in [("d", "Save"), ("u", "change.")] * 2]
+    assert min(times) < 1, "a change in the plan should take under a second"
     press("w", "pods.ics")
     press("q", "\x1b[?1049l")
     assert program.wait(10) == 0
@@ -101,4 +112,7 @@ for number, text in labels:
     assert printed == ancestry[int(number)] and sum(printed.values()) == 1, number
 
 with open("nursery/pods.ics", encoding="utf-8") as file:
-    assert file.read().count("is it ripe?") == PODS // 10 + 1
+    calendar = file.read()
+assert calendar.count("is it ripe?") == PODS // 10 + 1
+planned = re.findall(r"UID:orchid-cross-(\d+)-(\d+)", calendar)
+assert sorted(planned) == sorted((str(cross["seed"]), str(cross["pollen"])) for cross in wanted)
