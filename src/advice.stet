@@ -61,6 +61,13 @@ pub fn advise(seed: Plant, donor: Plant, packets: [Packet], pods: [Pod], today: 
     }
   }
 
+  // Whatever the plant's figure, pollen that she hasn't collected never makes a cross suggested.
+  claim if result is :suggested(chance, _) {
+    (donor.is_growing and donor.season.has(chance.date.month)) or any packet in packets {
+      packet.donor == donor.id and time.days_between(packet.collected, today) >= 0
+    }
+  }
+
   tried = attempts(pods, seed.id, donor.id)
   if tried.any(pod => pod.status.is_on_plant) { return :pod_on_plant }
   if tried.any(pod => pod.status is :gave_seed) { return :already_made }

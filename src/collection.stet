@@ -259,13 +259,36 @@ pub fn Collection.advise(self, seed: PlantId, pollen: PlantId, today: Date) -> A
   advice.advise(@plant(seed), @plant(pollen), @records.packets, @records.pods, today)
 }
 
+// The step follows from the right advice on this cross.
+spec fn Collection.is_next_step(self, step: NextStep, cross: Cross, today: Date) -> Bool {
+  every bearer in @records.plants {
+    every donor in @records.plants {
+      if bearer.id == cross.seed and donor.id == cross.pollen {
+        any verdict: Advice {
+          advice.is_right(verdict, bearer, donor, @records.packets, @records.pods, today)
+            and plan.is_right(step, verdict, bearer, donor, today)
+        }
+      }
+    }
+  }
+}
+
 fn Collection.next_step(self, cross: Cross, today: Date) -> NextStep {
+  claim @is_next_step(result, cross, today)
+
   verdict = @advise(cross.seed, cross.pollen, today)
   plan.next_step(verdict, @plant(cross.seed), @plant(cross.pollen), today)
 }
 
 // Returns the wanted crosses by their steps' first days, and then those that have no step.
 pub fn Collection.plan(self, today: Date) -> List<Entry> {
+  claim result.size == @records.wanted.size
+  claim every cross in @records.wanted {
+    any each in result { each.cross == cross }
+  }
+
+  claim every each in result { @is_next_step(each.step, each.cross, today) }
+
   @records.wanted
     .map(cross => Entry { cross, step: @next_step(cross, today) })
     .sorted_by(

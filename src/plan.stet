@@ -1,9 +1,10 @@
 // What to do next about a cross.
 import time { Date }
 import ./advice { Advice }
-import ./collecting { Window }
+import ./collecting { Window, is_window, would_do }
 import ./plant { Cross, Plant }
-import ./timing { Chance }
+import ./pod { Pod }
+import ./timing { Chance, Packet }
 
 pub type Action = collect(Window) | pollinate(Chance)
 
@@ -43,8 +44,64 @@ pub fn NextStep.first_day(self) -> Date? {
   if self is :act(action) { action.first_day() } else { none }
 }
 
+// Pollen that keeps so long, and is collected today or later, could be used on that day.
+spec fn can_reach(used: Date, days: Int?, seed: Plant, donor: Plant, today: Date) -> Bool {
+  keeping_days = days else return false
+  any collected: Date { would_do(collected, used, keeping_days, seed, donor, today) }
+}
+
+// The whole rule for the next step, from NOTES.md.
+pub spec fn is_right(
+  step: NextStep,
+  verdict: Advice,
+  seed: Plant,
+  donor: Plant,
+  today: Date,
+) -> Bool {
+  figure: Int? = donor.keeping_days
+  match step {
+    :pod_on_plant => verdict is :pod_on_plant
+    :already_made => verdict is :already_made
+    :keeps_failing => verdict is :keeps_failing
+    :seed_not_grown => verdict is :no_chance and not seed.is_growing
+    :act(:collect(window)) => is_window(window, seed, donor, today)
+      and (verdict is :no_chance
+        or (verdict is :suggested(chance, _) and window.use_on < chance.date))
+      and every used: Date {
+        if can_reach(used, figure, seed, donor, today) { window.use_on <= used }
+      }
+    :act(:pollinate(chance)) => verdict is :suggested(suggested, _)
+      and chance == suggested
+      and every used: Date {
+        if can_reach(used, figure, seed, donor, today) { chance.date <= used }
+      }
+    :no_chance(fewest) => verdict is :no_chance
+      and seed.is_growing
+      and (every used: Date { not can_reach(used, figure, seed, donor, today) })
+      and (fewest is none or any used: Date { can_reach(used, fewest, seed, donor, today) })
+      and every used: Date {
+        every days: Int {
+          if can_reach(used, days, seed, donor, today) { fewest is some(least) and least <= days }
+        }
+      }
+  }
+}
+
+// The table's advice passes over no day on which both plants flower.
+pub spec fn heeds_fresh_pollen(verdict: Advice, seed: Plant, donor: Plant, today: Date) -> Bool {
+  every date: Date {
+    if timing.is_workable(Chance { date, pollen: :fresh }, seed, donor, [], today) {
+      verdict is not :no_chance and (if verdict is :suggested(chance, _) { chance.date <= date })
+    }
+  }
+}
+
 // `verdict` is the table's advice on the same cross.
 pub fn next_step(verdict: Advice, seed: Plant, donor: Plant, today: Date) -> NextStep {
+  claim if heeds_fresh_pollen(verdict, seed, donor, today) {
+    is_right(result, verdict, seed, donor, today)
+  }
+
   match verdict {
     :pod_on_plant => :pod_on_plant
     :already_made => :already_made
@@ -57,6 +114,45 @@ pub fn next_step(verdict: Advice, seed: Plant, donor: Plant, today: Date) -> Nex
     :no_chance => match collecting.next_window(seed, donor, today) {
       some(window) => :act(:collect(window))
       none => :no_chance(collecting.fewest_days(seed, donor, today))
+    }
+  }
+}
+
+// If she stores pollen on a day of the window, with the plant's figure, then from that day through
+// the promised one the table suggests the cross, for no later than it promised.
+pub proof fn a_window_keeps_its_promise(
+  seed: Plant,
+  donor: Plant,
+  packets: [Packet],
+  pods: [Pod],
+  today: Date,
+  stored: Packet,
+  later_packets: [Packet],
+  later: Date,
+) {
+  require stored.donor == donor.id, stored.keeping_days == donor.keeping_days
+  require later_packets.has(stored)
+  claim if next_step(advice.advise(seed, donor, packets, pods, today), seed, donor, today)
+        is :act(:collect(window))
+      and window.first <= stored.collected <= window.last
+      and stored.collected <= later <= window.use_on {
+    advice.advise(seed, donor, later_packets, pods, later) is :suggested(chance, _)
+      and chance.date <= window.use_on
+  } by {
+    if next_step(advice.advise(seed, donor, packets, pods, today), seed, donor, today)
+        is :act(:collect(window)) {
+      time.epoch_day_is_monotonic(later, stored.collected)
+      time.epoch_day_is_monotonic(window.use_on, later)
+      prove if window.first <= stored.collected <= window.last
+          and stored.collected <= later <= window.use_on {
+        timing.is_workable(
+          Chance { date: window.use_on, pollen: :stored(stored) },
+          seed,
+          donor,
+          later_packets,
+          later,
+        )
+      }
     }
   }
 }

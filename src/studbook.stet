@@ -187,6 +187,7 @@ fn write(path: Path, contents: Str) {
 spec fn Studbook.history(self) -> [Records] { @earlier.map(step => step.before) }
 
 pub fn Studbook.apply(edit self, change: Change, today: Date) {
+  claim before write_calendar(_, _, as_of, _) { as_of == today }
   claim if fails {
     Records.after failed _ or Collection.of failed _ or check_unchanged failed _ or io.save failed _
   }
@@ -207,6 +208,7 @@ pub fn Studbook.apply(edit self, change: Change, today: Date) {
 
 // Returns the change that it undid.
 pub fn Studbook.undo(edit self, today: Date) -> Change {
+  claim before write_calendar(_, _, as_of, _) { as_of == today }
   claim if fails and not (old @history()).is_empty() {
     Collection.of failed _ or check_unchanged failed _ or io.save failed _
   }
@@ -252,6 +254,7 @@ fn Studbook.adopt(edit self, records: Records, today: Date) {
 }
 
 pub fn Studbook.write_exports(edit self, today: Date, now: Moment) {
+  claim before write_calendar(_, _, as_of, _) { as_of == today }
   claim before io.save(path, _, _) {
     path == calendar_file(old @folder) or path == labels_file(old @folder)
   }
