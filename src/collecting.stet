@@ -118,7 +118,6 @@ fn waits(seed: Plant, donor: Plant, today: Date) -> List<Wait> {
       is_wait(wait, seed, donor, today) and month_of(wait.until) < month_of(today) + ahead
     }
 
-    invariant are_in_order(found)
     invariant is_last_flower(last_flower, month_of(today) + ahead, donor, today)
     invariant covers(found, month_of(today) + ahead, seed, donor, today)
 

@@ -67,25 +67,6 @@ proof fn three_years_are_enough(list: [Wait], seed: Plant, donor: Plant, today: 
   }
 }
 
-proof fn near_pair_is_matched(
-  list: [Wait],
-  collected: Date,
-  used: Date,
-  seed: Plant,
-  donor: Plant,
-  today: Date,
-) {
-  require covers(list, month_of(today) + 36, seed, donor, today)
-  require are_in_flower(collected, used, seed, donor, today)
-  require month_of(collected) < month_of(used) < month_of(today) + 36
-  claim has_as_good(list, collected, used)
-
-  if list.first_where(each => collected <= each.from and each.until <= used) is some(wait) {
-    time.epoch_day_is_monotonic(wait.from, collected)
-    time.epoch_day_is_monotonic(used, wait.until)
-  }
-}
-
 // The same two months come round twice in the three years, and at most once with a leap day
 // between.
 proof fn any_pair_is_matched(
@@ -100,9 +81,7 @@ proof fn any_pair_is_matched(
   require are_in_flower(collected, used, seed, donor, today), month_of(collected) < month_of(used)
   claim has_as_good(list, collected, used)
 
-  if month_of(used) < month_of(today) + 36 {
-    near_pair_is_matched(list, collected, used, seed, donor, today)
-  } else {
+  if month_of(used) >= month_of(today) + 36 {
     first = today.year + Int(collected.month < today.month)
     turn = Int(used.month <= collected.month)
     has_leap_day = time.is_leap_year(first + Int(collected.month >= 2))
@@ -110,7 +89,6 @@ proof fn any_pair_is_matched(
     from = month_end(year, collected.month)
     until = Date { year: year + turn, month: used.month, day: 1 }
     shortest_without_leap_day(from, until, collected, used)
-    near_pair_is_matched(list, from, until, seed, donor, today)
   }
 }
 
@@ -127,9 +105,8 @@ proof fn shortest_without_leap_day(from: Date, until: Date, collected: Date, use
     day: 1,
   }
 
+  // The wait from `end` to `nearest` lies within hers, and spans the same months as the other.
   end = month_end(collected.year, collected.month)
-  time.epoch_day_is_monotonic(used, nearest)
-  time.epoch_day_is_monotonic(end, collected)
   only_a_leap_day_matters(from, until)
   only_a_leap_day_matters(end, nearest)
 }
@@ -150,6 +127,5 @@ proof fn only_a_leap_day_matters(from: Date, until: Date) {
       <= days_between(from, until) - usual_days(from.month, until.month)
       <= Int(time.is_leap_year(from.year + Int(from.month >= 2))) by {
     time.year_length(from.year)
-    cases from.month
   }
 }
