@@ -2,10 +2,11 @@
 
 A full-screen terminal program for an orchid collector. It sets her seed parents against her pollen
 parents, and shows when each cross can be made, what fraction of it would come from each wild
-species, and how closely the two plants are related.
+species, and how closely the two plants are related. It also plans the crosses that she wants, and
+says when to collect their pollen.
 
 ```text
-1 Crosses  2 Plants  3 Pollen  4 Pods  ? Help         1 pod to check  2027-01-08
+1 Crosses 2 Plants 3 Pollen 4 Pods 5 Plan ? Help      1 pod to check  2027-01-08
 pollen parent → 1/7     Mandai     Pda.       Ple.       Ple.       Ple.
 seed parent ↓ 2/7       Pink       Tan Chay … hookeriana Miss Joaq… teres
 Mandai Pink             ● now 50%  ● now  3%  ● now 13%  ● now 25%  ● May 13%
@@ -15,7 +16,7 @@ Ple. Miss Joaquim       ● now 25%  ● now  6%  ● now 25%  ● now 50%  ● 
 Ple. teres              ● May 13%  ·     13%  ● Mar      ● Mar 25%  ● Mar 50%
 V. dearei               ·          ● Jul 25%  ·          ● Jul      ·
 V. sanderiana           ·          ·          ·          ● Sep      ·
-● fresh pollen  ◆ stored pollen  ! failed before  · no chance  % kinship
+● fresh  ◆ stored  ○ collect  ! failed  · no chance  ★ wanted (m)  % kinship
 ╭ Pda. Tan Chay Yan × Mandai Pink ─────────────────────────────────────────────╮
 │ Suggested now, with fresh pollen.                                            │
 │                                                                              │
@@ -44,41 +45,50 @@ That starts an empty collection in a new folder. To try the sample that's shown 
 Move with the arrows, and press `?` for the keys and marks. Pages 2 to 4 list the plants, the stored
 pollen and the pods. Add a forebear or a friend's plant like any other, with "Grown" turned off.
 
+Press `m` in the table to mark a cross as wanted. Page 5 lists those crosses with their next steps:
+to collect pollen within a window of days, or to pollinate. Enter there opens the step's form, and
+`d` unmarks. For a window, the pollen parent needs a *figure*, which is the last field of its form:
+how many days its pollen keeps. A cell that shows `○` isn't suggested, but collecting pollen would
+make it possible in that month.
+
 | File in the folder | What it is | When it's written |
 |-|-|-|
 | collection.json | the records | at each change |
 | labels.html | pedigree labels, to print from a browser | on opening, at each change or undo, and on `w` |
-| pods.ics | the pods to check, to import into a calendar | the same |
+| pods.ics | the pods to check and the plan's steps, to import into a calendar | the same |
 
 If labels.html or pods.ics can't be written, the change is still saved and the other file is still
 written. Every page then says which is out of date, until it has been written.
 
 A calendar app has its own copy, so import pods.ics again there. Each of a pod's two events keeps
-its UID through any correction or undo, so an import can replace it. Finished checks are just left
-out of the file, and an import won't remove them. So import each collection into a calendar of its
-own, which you can empty first.
+its UID through any correction or undo, and a wanted cross's event through any step or renaming, so
+an import can replace it. The steps are as of the day that the file was written. Finished checks and
+crosses with no step are just left out of the file, and an import won't remove them. So import each
+collection into a calendar of its own, which you can empty first.
 
 ## What's proved
 
 The numbers are those of the rules in NOTES.md. A proof is about the calls that return, so none of
 them rules out a crash.
 
-**Ancestry (1, 2).** An ancestry's fractions add up to exactly one, however deep the pedigree. A wild
-plant is all one species, or all unknown if its species counts as blank. A bred plant, or a proposed
-cross, has half from each of its recorded parents, and a missing parent's half is the unknown share.
-A list of shares has each source once, with exactly its own fraction. A short list may pool species
-in one row, but never the unknown share. Counting the word "unknown" as blank, matching two
-spellings of a species, the order of the species, the pooled row's name, printing the fractions and
-fitting them on the screen are only tested.
+**Ancestry (1, 2).** An ancestry's fractions add up to exactly one, however deep the pedigree. A
+wild plant is all one species, or all unknown if its species counts as blank. A bred plant, or a
+proposed cross, has half from each of its recorded parents, and a missing parent's half is the
+unknown share. A list of shares has each source once, with exactly its own fraction. A short list
+may pool species in one row, but never the unknown share. Counting the word "unknown" as blank,
+matching two spellings of a species, the order of the species, the pooled row's name, printing the
+fractions and fitting them on the screen are only tested.
 
 **Loops (3).** No plant in an open collection is its own ancestor. That's checked at each change and
 when the file is read, and the check is proved to refuse only a flaw that's really there: a loop, a
 repeated id or a parent that isn't on record. Records with none of those are accepted, unless two
-plants share a name, two pods share a number, or a pod or a packet names no plant.
+plants share a name, two pods share a number, a cross is marked twice, or a pod, a packet or a mark
+names no plant.
 
-**Suggestions (4).** These hold of the advice that the screen asks for, on any two plants on record.
+**Suggestions (4, 10).** These hold of the advice that the screen asks for, on any two plants on record.
 - A cross is suggested only for a day on which the seed parent flowers, and either the pollen parent
-  does too, or a packet of its pollen is within its keeping time both today and on that day.
+  does too, or a packet of its pollen is within its keeping time both today and on that day. So
+  a plant's figure, or pollen that she has yet to collect, never makes one suggested.
 - If there's such a day, the cross is suggested for the earliest one, unless its pod is on the plant,
   it has given seed or it has failed three times. Then it's never suggested.
 - The table's rows are the plants that she grows, and its columns are those and the plants whose
@@ -87,10 +97,25 @@ plants share a name, two pods share a number, or a pod or a packet names no plan
 The search for that day is also proved to prefer fresh pollen, and then the packet that runs out
 first. Putting the advice in the right cell, wording it and finding today's date are only tested.
 
-**The calendar (5).** Its events are just the checks that are left: the first check of each pod that
-isn't yet swelling, and the ripening day of each that's on a plant. On opening and after each change
-or undo, pods.ics has been written from the open records, or else a problem has been noted. Turning
-the events into the file's text, their UIDs and showing the problem on the screen are only tested.
+**The plan (9).** It lists each wanted cross once, with the step that NOTES.md gives it.
+- The step is to collect just when that's sooner than the table suggests, or the table finds no
+  chance. No earlier day of use is missed, however far off it is.
+- A window is exactly the days that aren't past, and whose pollen would last, in the pollen parent's
+  last flowering month before the day of use.
+- If she stores pollen on any of those days with the plant's figure, and the plants and pods stay as
+  they are, then from that day through the promised one the table suggests the cross, for no later
+  than it promised.
+- Where the table finds no chance and the figure gives no window, the fewest days are given if any
+  figure would do, and are the least that would.
+
+The plan's order, its wording, filling in its forms, and the table's `○` and summary are only
+tested.
+
+**The calendar (5).** The pods' events are just the checks that are left: the first check of each
+pod that isn't yet swelling, and the ripening day of each that's on a plant. On opening and after
+each change or undo, pods.ics has been written from the open records, or else a problem has been
+noted. Turning the checks and the plan's steps into the file's text, their UIDs and showing the
+problem on the screen are only tested.
 
 **The labels (7).** On opening and after each change or undo, labels.html has been written from the
 open records, or else a problem has been noted. `w` tries both files, and reports success only if
@@ -99,9 +124,10 @@ both were written. What a label says, and showing the problem on the screen, are
 **Saving (6).**
 - The open records change only after those same records have been saved to collection.json in the
   open folder. That the file reads back the same is only tested.
-- A change alters just the record that it names, and undo puts back the records from before it. A
-  change that fails leaves the open records as they were. The next id or number is one that isn't in
-  use. That a form asks for the change that she typed is only tested.
+- A change alters just the record or mark that it names, and undo puts back the records from before
+  it. A change that fails leaves the open records as they were. The next id or number is one that
+  isn't in use, and a plant's id isn't freed once its cross has been unmarked. That a form or a key
+  asks for the change that she meant is only tested.
 - If collection.json can't be read on opening, or its records are refused, no file is saved. Only a
   missing file counts as an empty collection.
 - The file is read again before each change or undo, and is saved over only if it still holds the
@@ -111,15 +137,15 @@ both were written. What a label says, and showing the problem on the screen, are
 change lowers it, and it rises only to the one after a new pod's. Undo puts it back with the
 records. That the form uses it, and that it's the same after reopening, are only tested.
 
-**References.** Every pod, packet, row and column of an open collection names a plant on record.
-That the screens look up no other id, which would be a crash, is only tested.
+**References.** Every pod, packet, mark, row and column of an open collection names a plant on
+record. That the screens look up no other id, which would be a crash, is only tested.
 
 ## What's only tested
 
 Kinship and shared forebears are compared with a slow, plain version on generated input, as are
-ancestry, loops and timing. Generated records are saved and read back, and generated pods are found
-again in the calendar's text. The screens, forms and labels are tested by examples, and by random
-keys, after each of which all three files on disk are checked. Saving is tested against a failing
-disk, a power cut, a second copy of the program, and a link in place of the calendar or the labels.
-A script drives the built program on 3,000 plants and 5,000 pods, and checks the fractions on every
-plant's label, and that a change takes under a second.
+ancestry, loops, timing and next steps. Generated records are saved and read back, and generated
+pods are found again in the calendar's text. The screens, forms and labels are tested by examples,
+and by random keys, after each of which all three files on disk are checked. Saving is tested
+against a failing disk, a power cut, a second copy of the program, and a link in place of the
+calendar or the labels. A script drives the built program on 3,000 plants, 5,000 pods and 500 marks,
+and checks the fractions on every plant's label, and that a change takes under a second.
