@@ -85,7 +85,8 @@ repeated id or a parent that isn't on record. Records with none of those are acc
 plants share a name, two pods share a number, a cross is marked twice, or a pod, a packet or a mark
 names no plant.
 
-**Suggestions (4, 10).** These hold of the advice that the screen asks for, on any two plants on record.
+**Suggestions (4, 10).** These hold of the advice that the screen asks for, on any two plants on
+record.
 - A cross is suggested only for a day on which the seed parent flowers, and either the pollen parent
   does too, or a packet of its pollen is within its keeping time both today and on that day. So
   a plant's figure, or pollen that she has yet to collect, never makes one suggested.
