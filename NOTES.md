@@ -1,7 +1,9 @@
 # Notes
 
 ## Open questions
-None.
+- May she type a deleted pod's number for a new pod? The ticket on tag numbers only refuses one that
+  another pod has, but rule 8 forbids this too, and the new pod would take over the old one's
+  reminders. So it's refused, even if she deleted the pod to free its number.
 
 ## Rules that must always hold
 1. An orchid's ancestry adds up to exactly one, and half of it comes from each parent.
@@ -17,6 +19,8 @@ None.
 9. If I store pollen on any day of a window, with its plant's figure, the table then suggests that
    cross by the promised day.
 10. Pollen that I haven't collected never makes a cross suggested.
+11. Entering a new pollination never changes or replaces another pod's record.
+12. A new pod is saved under the number that I gave, or isn't saved at all.
 
 ## Other rules
 - A plant is in flower for the whole of each month that's listed, every year. Today is the
@@ -65,8 +69,15 @@ None.
   a packet can be dated in the future.
 - A pod needs a pollen parent on record. If she uses one stand-in plant for several pods, their
   seedlings are shown as related.
-- A new pod takes the number after the highest that any pod has had. That's kept in collection.json,
-  so restoring a backup puts it back too. A file that doesn't give it goes on from its highest pod.
+- A new pod is offered the number after the highest that any pod has had, and blank means that one.
+  That's kept in collection.json, so restoring a backup puts it back too. A file that doesn't give
+  it goes on from its highest pod.
+- She may type another number, from 1 to 999999, in digits alone. Leading zeros and spaces around it
+  don't count. The offered one is accepted whatever its size. Editing a pod can't change its number.
+- A number that another pod has is refused, whatever its outcome, and the refusal names its cross.
+- Below the highest number, only those that she skipped in the form are free, and collection.json
+  lists them. Any other gap counts as a deleted pod's, as in an old file, whose pods were numbered
+  in turn, or below a pod that was added by hand.
 - A pod is checked twice: for setting, and for ripeness. The form offers 14 days for the first, and
   for the second that seed parent's last figure, or 120. A check stays due until she records what
   she found.
