@@ -33,11 +33,23 @@ test "a plant can be deleted only if nothing refers to it" {
 test "pollen and pods have to name plants that are on record, and a pod's number is its own" {
   expect refusal(:add_packet(packet(99, "2027-01-01", 9)))
     == "Some pollen comes from a plant that isn't on record."
-  expect refusal(:put_pod(each(attempt(5, 1, 99, :failed), attempt(5, 99, 1, :failed))))
+  expect refusal(:add_pod(each(attempt(5, 1, 99, :failed), attempt(5, 99, 1, :failed))))
     == "A pod has a parent that isn't on record."
 
   pod = attempt(1, 1, 1, :failed)
   expect Collection.of(Records { plants: [wild(1, "A")], pods: [pod, pod] }) fails Refusal { .. }
+}
+
+test "a new pod can't take another's number, whatever became of that one" {
+  (number, name) = each(
+    (1, "Pda. Tan Chay Yan × Ple. Miss Joaquim"),
+    (2, "Ple. Miss Joaquim × V. dearei"),
+    (3, "V. dearei × V. sanderiana"),
+    (4, "Ple. hookeriana × Mandai Pink"),
+  )
+
+  expect refusal(:add_pod(attempt(number, 9, 3, :pollinated)))
+    == "Pod {number} is already on record: {name}."
 }
 
 test "a plant that she doesn't grow is a pollen parent once its pollen is stored" {
@@ -54,7 +66,7 @@ test "new records are numbered after the highest in use" {
 }
 
 test "a pod's number stays used, even if the pod is added to the file or taken out by hand" {
-  added = sample().records.after(:put_pod(attempt(5, 1, 2, :failed)))
+  added = sample().records.after(:add_pod(attempt(5, 1, 2, :failed)))
   expect Records { ..added, pods: [] }.next_pod_number() == PodNumber(6)
   by_hand = Records { ..added, pods: [attempt(9, 1, 2, :failed)] }
   expect by_hand.after(:remove_pod(PodNumber(9))).next_pod_number() == PodNumber(10)

@@ -26,15 +26,16 @@ pub Refusal is Shown {
   fn text(self) -> Text { @reason }
 }
 
-// A `put` replaces the record that has the same id or number, or else adds one. A packet has no
-// number, and is known by its position.
+// A `put` replaces the plant that has the same id, or else adds one. A pod is known by its number,
+// and a packet by its position.
 pub type Change =
   | put_plant(Plant)
   | remove_plant(PlantId)
   | add_packet(Packet)
   | replace_packet(at: Size, packet: Packet)
   | remove_packet(Size)
-  | put_pod(Pod)
+  | add_pod(Pod)
+  | replace_pod(Pod)
   | remove_pod(PodNumber)
   | mark(Cross)
   | unmark(Cross)
@@ -56,7 +57,9 @@ pub spec fn is_change(before: Records, change: Change, after: Records) -> Bool {
   }
 
   pods_are_right = match change {
-    :put_pod(pod) => is_put(before.pods, pod, after.pods, each => each.number == pod.number)
+    :add_pod(pod) => after.pods == before.pods + [pod]
+    :replace_pod(pod) => before.pods.find_where(each => each.number == pod.number) is some(at)
+      and after.pods == before.pods.with_item_at(at, pod)
     :remove_pod(number) => after.pods == before.pods.filter(pod => pod.number != number)
     else => after.pods == before.pods
   }
@@ -85,8 +88,13 @@ spec fn Records.refers_to(self, id: PlantId) -> Bool {
 }
 
 pub fn Records.after(take self, change: Change) -> Records {
-  // Only the deletion of a plant that's in use is refused.
-  claim fails == (change is :remove_plant(id) and (old self).refers_to(id))
+  // Only the deletion of a plant that's in use is refused, or a new pod whose number is.
+  claim fails == match change {
+    :remove_plant(id) => (old self).refers_to(id)
+    :add_pod(pod) => (old @pods).any(each => each.number == pod.number)
+    else => false
+  }
+
   claim if succeeds { is_change(old self, change, result) }
 
   // No record is lost, apart from the one that she corrected or deleted.
@@ -101,7 +109,7 @@ pub fn Records.after(take self, change: Change) -> Records {
   claim if succeeds {
     every pod in old @pods {
       result.pods.has(pod)
-        or (change is :put_pod(put) and put.number == pod.number)
+        or (change is :replace_pod(corrected) and corrected.number == pod.number)
         or (change is :remove_pod(number) and number == pod.number)
     }
   }
@@ -122,7 +130,7 @@ pub fn Records.after(take self, change: Change) -> Records {
   claim if succeeds and result.next_pod_number() returns next {
     (old self).next_pod_number() returns earlier
       and Int(u32(next)) == match change {
-        :put_pod(pod) => max(Int(u32(earlier)), Int(u32(pod.number)) + 1)
+        :add_pod(pod) => max(Int(u32(earlier)), Int(u32(pod.number)) + 1)
         else => Int(u32(earlier))
       }
   }
@@ -142,12 +150,14 @@ pub fn Records.after(take self, change: Change) -> Records {
     :add_packet(packet) => @packets.push(packet)
     :replace_packet(at, packet) => @packets[at] = packet
     :remove_packet(at) => _ = @packets.remove(at)
-    :put_pod(pod) => match @pods.find_where(each => each.number == pod.number) {
-      some(at) => @pods[at] = pod
-      none => {
-        @pods.push(pod)
-        @highest_pod_number = @last_used_pod_number()
-      }
+    :add_pod(pod) => {
+      @check_new_number(pod.number)
+      @pods.push(pod)
+      @highest_pod_number = @last_used_pod_number()
+    }
+    :replace_pod(pod) => {
+      at = @pods.find_where(each => each.number == pod.number) else panic("the pod is on record")
+      @pods[at] = pod
     }
     :remove_pod(number) => {
       @highest_pod_number = @last_used_pod_number()
@@ -166,13 +176,20 @@ pub fn Records.after(take self, change: Change) -> Records {
   self
 }
 
+fn Records.check_new_number(self, number: PodNumber) {
+  if @pods.first_where(pod => pod.number == number) is some(other) {
+    cross = @cross_name(other.seed_parent, other.pollen_parent)
+    fail Refusal { reason: "Pod {number} is already on record: {cross}." }
+  }
+}
+
 fn Records.reserve_ids(edit self, cross: Cross) {
   @highest_wanted_id = max(@highest_wanted_id, max(u32(cross.seed), u32(cross.pollen)))
 }
 
 fn Records.use_of(self, id: PlantId) -> Text? {
   if @wanted.first_where(each => each.seed == id or each.pollen == id) is some(cross) {
-    return "it's a parent of the wanted cross {@name(cross.seed)} × {@name(cross.pollen)}"
+    return "it's a parent of the wanted cross {@cross_name(cross.seed, cross.pollen)}"
   }
 
   if @plants.first_where(plant => plant.is_child_of(id)) is some(child) {
@@ -186,8 +203,12 @@ fn Records.use_of(self, id: PlantId) -> Text? {
   if @packets.any(packet => packet.donor == id) { "its pollen is in store" } else { none }
 }
 
+fn Records.cross_name(self, seed: PlantId, pollen: PlantId) -> Text {
+  "{@name(seed)} × {@name(pollen)}"
+}
+
 fn Records.name(self, id: PlantId) -> Str {
-  @plants.first_where(plant => plant.id == id)?.name else panic("a wanted cross's plants are kept")
+  @plants.first_where(plant => plant.id == id)?.name else panic("a cross's plants are kept")
 }
 
 pub fn Records.next_plant_id(self) -> PlantId {

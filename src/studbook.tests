@@ -51,7 +51,7 @@ test "on a failing disk, a pod that was accepted is in the calendar unless a pro
   var book = Studbook.open("sample", today)
   simulate(
     () => for number in 5..8 {
-      book.apply(:put_pod(attempt(number, 1, 2, :pollinated)), today) catch Refusal(_) {}
+      book.apply(:add_pod(attempt(number, 1, 2, :pollinated)), today) catch Refusal(_) {}
     }
   )
 
@@ -64,7 +64,7 @@ test "after a power cut at any point in a change, opening mends the calendar and
   var book = Studbook.open("sample", today)
   pod = attempt(5, 1, 2, :pollinated)
   Disk.power_loss_after = each(0..24)
-  book.apply(:put_pod(pod), today) catch Refusal(_) {}
+  book.apply(:add_pod(pod), today) catch Refusal(_) {}
   Disk.restart(each(0..4))
 
   pods = Studbook.open("sample", today).collection.records.pods

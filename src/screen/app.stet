@@ -41,7 +41,11 @@ pub fn App.apply(edit self, change: Change) {
   @book.apply(change, @today)
   @dialog = none
   @notice = Notice {
-    text: if change is :put_pod(pod) { "Saved pod {pod.number}." } else { "Saved." },
+    text: if change is :add_pod(pod) | :replace_pod(pod) {
+      "Saved pod {pod.number}."
+    } else {
+      "Saved."
+    },
   }
 
   @select_changed(change)
@@ -56,7 +60,7 @@ fn App.select_changed(edit self, change: Change) {
       @plant_row = collection.by_name.find(id) else @plant_row
     :add_packet(_) => @pollen_row = max(collection.records.packets.size - 1, 0)
     :replace_packet(at, _) | :remove_packet(at) => @pollen_row = at
-    :put_pod(Pod { number, .. }) | :remove_pod(number) =>
+    :add_pod(Pod { number, .. }) | :replace_pod(Pod { number, .. }) | :remove_pod(number) =>
       @pod_row = collection.pods_by_need.find_where(pod => pod.number == number) else @pod_row
     :mark(cross) | :unmark(cross) => {
       @plan_cross = cross

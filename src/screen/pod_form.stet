@@ -77,7 +77,8 @@ pub fn PodForm.read(self, records: Records, today: Date) -> Change {
 
   number = @number else records.next_pod_number()
   status = Status.all[@status]
-  :put_pod(Pod { number, seed_parent, pollen_parent, pollinated, first_check, ripe, status })
+  pod = Pod { number, seed_parent, pollen_parent, pollinated, first_check, ripe, status }
+  if @number is none { :add_pod(pod) } else { :replace_pod(pod) }
 }
 
 fn days_after(date: Date, days: Size) -> Date {

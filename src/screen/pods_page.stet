@@ -71,7 +71,7 @@ fn handle_keys(edit app: App, pod: Pod) {
 }
 
 fn record_outcome(edit app: App, pod: Pod, status: Status) {
-  app.apply(:put_pod(Pod { ..pod, status })) catch e { app.refuse(e) }
+  app.apply(:replace_pod(Pod { ..pod, status })) catch e { app.refuse(e) }
 }
 
 fn raise_seedling(edit app: App, pod: Pod) {
