@@ -1,7 +1,7 @@
 // The collector's records as they're saved, and the changes that she can make to them.
 import json { Json }
 import ./plant { Cross, Plant, PlantId }
-import ./pod { Pod, PodNumber }
+import ./pod { NumberRange, Pod, PodNumber }
 import ./timing { Packet }
 
 pub data Records {
@@ -11,6 +11,9 @@ pub data Records {
   // The highest that any pod had when one was last added or deleted. An older file has none, and a
   // pod that was added by hand may be above it.
   highest_pod_number: u32 = 0,
+  // The numbers below the highest that she passed over, and may still give. An older file has none,
+  // since its pods were numbered in turn, and its gaps are those of deleted pods.
+  skipped_pod_numbers: List<NumberRange> = [],
   wanted: List<Cross> = [],
   // The highest id of a plant in any cross that has been marked or unmarked. A cross's UID is made
   // from its plants' ids, so those aren't used again.
@@ -87,11 +90,18 @@ spec fn Records.refers_to(self, id: PlantId) -> Bool {
     or (any cross in @wanted { cross.seed == id or cross.pollen == id })
 }
 
+// Whether a pod has this number, or may once have had it.
+spec fn Records.has_used(self, number: u32) -> Bool {
+  (any pod in @pods { u32(pod.number) == number })
+    or (number <= @last_used_pod_number()
+      and not any range in @skipped_pod_numbers { range.first <= number <= range.last })
+}
+
 pub fn Records.after(take self, change: Change) -> Records {
-  // Only the deletion of a plant that's in use is refused, or a new pod whose number is.
+  // Only the deletion of a plant that's in use is refused, or a new pod whose number has been.
   claim fails == match change {
     :remove_plant(id) => (old self).refers_to(id)
-    :add_pod(pod) => (old @pods).any(each => each.number == pod.number)
+    :add_pod(pod) => (old self).has_used(u32(pod.number))
     else => false
   }
 
@@ -152,6 +162,8 @@ pub fn Records.after(take self, change: Change) -> Records {
     :remove_packet(at) => _ = @packets.remove(at)
     :add_pod(pod) => {
       @check_new_number(pod.number)
+      @skip_to(u32(pod.number))
+      @stop_skipping(u32(pod.number))
       @pods.push(pod)
       @highest_pod_number = @last_used_pod_number()
     }
@@ -161,6 +173,7 @@ pub fn Records.after(take self, change: Change) -> Records {
     }
     :remove_pod(number) => {
       @highest_pod_number = @last_used_pod_number()
+      @stop_skipping(u32(number))  // The pod may have been put in the file by hand.
       @pods.retain(pod => pod.number != number)
     }
     :mark(cross) => {
@@ -181,6 +194,22 @@ fn Records.check_new_number(self, number: PodNumber) {
     cross = @cross_name(other.seed_parent, other.pollen_parent)
     fail Refusal { reason: "Pod {number} is already on record: {cross}." }
   }
+
+  is_skipped = @skipped_pod_numbers.any(range => range.has(u32(number)))
+  if u32(number) <= @last_used_pod_number() and not is_skipped {
+    fail Refusal { reason: "Pod {number} was deleted, and its number can't be used again." }
+  }
+}
+
+fn Records.skip_to(edit self, number: u32) {
+  last_used = @last_used_pod_number()
+  if Int(number) > Int(last_used) + 1 {
+    @skipped_pod_numbers.push(NumberRange { first: last_used + 1, last: number - 1 })
+  }
+}
+
+fn Records.stop_skipping(edit self, number: u32) {
+  @skipped_pod_numbers = @skipped_pod_numbers.flat_map(range => range.without(number))
 }
 
 fn Records.reserve_ids(edit self, cross: Cross) {
