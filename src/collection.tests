@@ -49,7 +49,7 @@ test "a new pod can't take another's number, whatever became of that one" {
   )
 
   expect refusal(:add_pod(attempt(number, 9, 3, :pollinated)))
-    == "Pod {number} is already on record: {name}."
+    == "Pod {number} is already on record:\n{name}"
 }
 
 test "a plant that she doesn't grow is a pollen parent once its pollen is stored" {

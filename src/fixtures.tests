@@ -100,6 +100,13 @@ pub fn lists_checks(calendar: Str, pods: [Pod]) -> Bool {
   found.sorted() == expected.sorted()
 }
 
+// The values of one property, for each event in the sample folder's calendar.
+pub fn calendar_values(prefix: Str) -> List<Text> {
+  io.read_text("sample/pods.ics")
+    .lines()
+    .filter_map(line => line.strip_prefix(prefix).map(value => "{value}"))
+}
+
 // The UID and the day of each event in the sample folder's calendar that isn't a pod's.
 pub fn planned_events() -> List<Text> {
   var found = List<Text>(), uid = ""

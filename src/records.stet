@@ -29,6 +29,12 @@ pub Refusal is Shown {
   fn text(self) -> Text { @reason }
 }
 
+const max_typed_pod_number = 999_999
+
+pub fn invalid_pod_number() -> Refusal {
+  Refusal { reason: "Give the pod number as a whole number from 1 to {max_typed_pod_number}." }
+}
+
 // A `put` replaces the plant that has the same id, or else adds one. A pod is known by its number,
 // and a packet by its position.
 pub type Change =
@@ -97,11 +103,17 @@ spec fn Records.has_used(self, number: u32) -> Bool {
       and not any range in @skipped_pod_numbers { range.first <= number <= range.last })
 }
 
+// This has its own limit, from NOTES.md. The number that's offered may be above it.
+spec fn Records.can_give(self, number: u32) -> Bool {
+  (1 <= number <= 999_999 or Int(number) == Int(@last_used_pod_number()) + 1)
+    and not @has_used(number)
+}
+
 pub fn Records.after(take self, change: Change) -> Records {
-  // Only the deletion of a plant that's in use is refused, or a new pod whose number has been.
+  // Only the deletion of a plant that's in use is refused, or a number that a new pod can't have.
   claim fails == match change {
     :remove_plant(id) => (old self).refers_to(id)
-    :add_pod(pod) => (old self).has_used(u32(pod.number))
+    :add_pod(pod) => not (old self).can_give(u32(pod.number))
     else => false
   }
 
@@ -192,11 +204,13 @@ pub fn Records.after(take self, change: Change) -> Records {
 fn Records.check_new_number(self, number: PodNumber) {
   if @pods.first_where(pod => pod.number == number) is some(other) {
     cross = @cross_name(other.seed_parent, other.pollen_parent)
-    fail Refusal { reason: "Pod {number} is already on record: {cross}." }
+    fail Refusal { reason: "Pod {number} is already on record:\n{cross}" }
   }
 
-  is_skipped = @skipped_pod_numbers.any(range => range.has(u32(number)))
-  if u32(number) <= @last_used_pod_number() and not is_skipped {
+  (given, last_used) = (u32(number), @last_used_pod_number())
+  is_offered = Int(given) == Int(last_used) + 1
+  if not (is_offered or 1 <= given <= max_typed_pod_number) { fail invalid_pod_number() }
+  if given <= last_used and not @skipped_pod_numbers.any(range => range.has(given)) {
     fail Refusal { reason: "Pod {number} was deleted, and its number can't be used again." }
   }
 }

@@ -1,23 +1,33 @@
 // The form for a pollination, whether it's today's or an attempt from years ago.
 import time { Date, days_between }
+import unicode
 import extra/term_ui as ui
 import ../collection { Collection }
 import ../plant { Plant, PlantId }
 import ../pod { Pod, PodNumber, Status }
-import ../records { Change, Records, Refusal }
+import ../records { Change, Records, Refusal, invalid_pod_number }
 import ./fields {
   field_row, plant_field, read_days, read_past_date, read_required_plant, text_field,
 }
 
-// `number` is none for a new pollination, and `status` is a position in `Status.all`.
+// She types a new pod's number, but can't change that of a pod on record.
+pub type NumberField = typed(Text) | recorded(PodNumber)
+
+// `status` is a position in `Status.all`.
 pub data PodForm {
-  number: PodNumber? = none,
+  number: NumberField,
   seed: Text = "",
   pollen: Text = "",
   pollinated: Text,
   check_days: Text = "14",
   ripening_days: Text = "120",
   status: Size = 0,
+}
+
+pub fn PodForm.new(records: Records, today: Date) -> PodForm {
+  // If there's no next number, she's told so when she leaves the field blank.
+  offered: Text = "{records.next_pod_number()}" catch Refusal(_) { "" }
+  PodForm { number: :typed(offered), pollinated: "{today}" }
 }
 
 // Ripening time goes by the seed parent, so it starts as it was for that plant's last pod.
@@ -28,9 +38,9 @@ pub fn PodForm.for_cross(
   today: Date,
 ) -> PodForm {
   form = PodForm {
+    ..PodForm(collection.records, today),
     seed: collection.name(seed),
     pollen: collection.name(pollen),
-    pollinated: "{today}",
   }
 
   last = collection.records.pods.last_where(pod => pod.seed_parent == seed) else return form
@@ -39,7 +49,7 @@ pub fn PodForm.for_cross(
 
 pub fn PodForm.of(pod: Pod, collection: Collection) -> PodForm {
   PodForm {
-    number: pod.number,
+    number: :recorded(pod.number),
     seed: collection.name(pod.seed_parent),
     pollen: collection.name(pod.pollen_parent),
     pollinated: "{pod.pollinated}",
@@ -51,7 +61,7 @@ pub fn PodForm.of(pod: Pod, collection: Collection) -> PodForm {
 
 // Returns true when the form is submitted.
 pub fn PodForm.show(edit self, plants: [Plant]) -> Bool {
-  entered = [
+  var entered: List<Bool> = [
     plant_field("Seed parent", edit @seed, "part of its name", plants),
     plant_field("Pollen parent", edit @pollen, "part of its name", plants),
     text_field("Pollinated on", edit @pollinated, "year-month-day"),
@@ -61,6 +71,10 @@ pub fn PodForm.show(edit self, plants: [Plant]) -> Bool {
 
   outcome = "Outcome (← →)"
   field_row(outcome, () => ui.tabs(outcome, Status.all.map(status => status.words), edit @status))
+  if edit @number is :typed(text) {
+    entered.push(text_field("Pod number", edit text, "blank for the next one"))
+  }
+
   entered.has(true)
 }
 
@@ -75,10 +89,22 @@ pub fn PodForm.read(self, records: Records, today: Date) -> Change {
     fail Refusal { reason: "The first check can't be after the pod is ripe." }
   }
 
-  number = @number else records.next_pod_number()
+  number = match @number {
+    :typed(text) => read_number(text, records)
+    :recorded(kept) => kept
+  }
+
   status = Status.all[@status]
   pod = Pod { number, seed_parent, pollen_parent, pollinated, first_check, ripe, status }
-  if @number is none { :add_pod(pod) } else { :replace_pod(pod) }
+  if @number is :typed(_) { :add_pod(pod) } else { :replace_pod(pod) }
+}
+
+// Whether a new pod may have the number is decided when it's added.
+fn read_number(typed: Str, records: Records) -> PodNumber {
+  digits = unicode.trim(typed)
+  if digits.is_empty() { return records.next_pod_number() }
+  if digits.to_u64() is some(value) and u32.of(value) is some(number) { return PodNumber(number) }
+  fail invalid_pod_number()
 }
 
 fn days_after(date: Date, days: Size) -> Date {

@@ -24,7 +24,7 @@ pub fn show(edit app: App) {
   })
 
   if ui.is_pressed(:char('a'), help: "add") {
-    app.dialog = :pod(PodForm { pollinated: "{app.today}" })
+    app.dialog = :pod(PodForm(collection.records, app.today))
   }
 
   pod = pods.get(app.pod_row) else return

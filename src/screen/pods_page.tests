@@ -1,5 +1,4 @@
-import io
-import ../fixtures { sample, sample_disk }
+import ../fixtures { calendar_values, sample, sample_disk }
 import ./driver { Driver, down }
 
 with Fs, Disk, FileInfo, FileControl = sample_disk()
@@ -128,13 +127,6 @@ test "a new pod comes after every pod that there has been, unless that one was u
       :reopen => (highest, screen) = ([so_far], Driver.new())
     }
   }
-}
-
-// The values of one property, for each event in pods.ics.
-fn calendar_values(prefix: Str) -> List<Text> {
-  io.read_text("sample/pods.ics")
-    .lines()
-    .filter_map(line => line.strip_prefix(prefix).map(value => "{value}"))
 }
 
 test "a corrected pod's events move, and keep their ids" {

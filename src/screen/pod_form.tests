@@ -1,0 +1,194 @@
+import io
+import json
+import ../fixtures { attempt, calendar_values, label_ancestry, sample, sample_disk, saved_records }
+import ./driver { Driver }
+
+with Fs, Disk, FileInfo, FileControl = sample_disk()
+
+const right = "\x1b[C"
+const back_tab = "\x1b[Z"
+
+fn Driver.open_form(edit self) {
+  @go_to("Mandai Pink", "Ple. Miss Joaquim")
+  @press("p")
+}
+
+// This leaves the focus in the number's field, if the form stays open.
+fn Driver.pollinate(edit self, number: Str) {
+  @open_form()
+  @fill(["=", "=", "=", "=", "=", "=", number])
+}
+
+fn Driver.copy_in_seed_pod(edit self, number: Str) {
+  @press("4aPle. teres\tPle. hookeriana\t\x152025-03-10\t\t\t{right.repeat(2)}\t\x15{number}\r")
+}
+
+// Reads the number in the form, which it opens and closes.
+fn Driver.offer(edit self) -> Text {
+  @open_form()
+  line: Text = (@text.cut_text("Pod number").1 else "").cut_text("│").0
+  @press("\x1b")
+  line.trim()
+}
+
+fn files() -> List<Text> {
+  ["collection.json", "labels.html", "pods.ics"].map(name => io.read_text("sample/{name}"))
+}
+
+test "each page's form offers the next number, and blank means that one too" {
+  var screen = Driver.new()
+  screen.go_to("Mandai Pink", "Ple. Miss Joaquim")
+  screen.press(each("p", "4amandai\tjoaquim{back_tab}", "m5\r"))
+  expect screen.shows("Pod number 5 ")
+  screen.press("\r")
+  expect screen.shows("Saved pod 5.")
+  screen.press("u")
+  screen.pollinate(each("", "  "))
+  expect screen.shows("Saved pod 5.") and saved_records().pods[4].number == PodNumber(5)
+}
+
+test "a pod goes by its tag's number everywhere, and the next goes on from it" {
+  var screen = Driver.new()
+  screen.pollinate("120")
+  expect screen.shows("Saved pod 120.") and label_ancestry("Pod 120") is not none
+  screen.press("4")
+  expect screen.shows("120 Mandai Pink × Ple. Miss Joaquim") and screen.shows("Pod 120, pollinated")
+  expect calendar_values("DTSTART;VALUE=DATE:")
+    == ["20270104", "20270116", "20270122", "20270502", "20270508"]
+  summaries = calendar_values("SUMMARY:")
+  expect summaries[2] == "Pod 120 on Mandai Pink: has it set?"
+  expect summaries[4] == "Pod 120 on Mandai Pink: is it ripe?"
+  expect screen.offer() == "121"
+  screen = Driver.new()
+  expect screen.offer() == "121"
+}
+
+test "old attempts are copied in under lower numbers, also after reopening" {
+  var screen = Driver.new()
+  screen.pollinate("120")
+  screen.copy_in_seed_pod("57")
+  screen.go_to("Ple. teres", "Ple. hookeriana")
+  expect screen.highlighted.contains("✓seed") and label_ancestry("Pod 57") is not none
+  expect calendar_values("UID:").size == 5 and screen.offer() == "121"
+  screen = Driver.new()
+  screen.copy_in_seed_pod("58")
+  expect screen.shows("Saved pod 58.") and screen.offer() == "121"
+}
+
+test "another pod's number is refused with its cross, and just the number has to be changed" {
+  (typed, name) = each(
+    ("3", "V. dearei × V. sanderiana"),
+    ("003", "V. dearei × V. sanderiana"),
+    ("1", "Pda. Tan Chay Yan × Ple. Miss Joaquim"),
+  )
+
+  var screen = Driver.new()
+  before = files()
+  screen.pollinate(typed)
+  expect screen.shows(name) and screen.shows("Pod number {typed} ") and files() == before
+  screen.fill([" 007 "])
+  expect screen.shows("Saved pod 7.")
+  screen.press("4")
+  expect screen.shows("7 Mandai Pink × Ple. Miss Joaquim") and screen.offer() == "8"
+}
+
+test "anything but a whole number from 1 to 999999 is refused" {
+  typed = each(
+    "0",
+    "-4",
+    "5.5",
+    "12a",
+    "1000000",
+    "000",
+    "+7",
+    "1 2",
+    "1,200",
+    "1e3",
+    "４２",
+    "4294967303",
+    "18446744073709551623",
+  )
+
+  var screen = Driver.new()
+  before = files()
+  screen.pollinate(typed)
+  expect screen.shows("a whole number from 1 to 999999.") and screen.shows("Pod number {typed} ")
+  expect files() == before
+}
+
+test "no amount of leading zeros counts, and nor does any kind of space" {
+  var screen = Driver.new()
+  screen.pollinate(each("0000000000000000000000000042", "\u{a0}42\u{3000}"))
+  expect screen.shows("Saved pod 42.")
+}
+
+test "the largest number is shown in full, and the one that's offered after it is accepted" {
+  var screen = Driver.new()
+  screen.press("4")
+  screen.pollinate("999999")
+  screen.press("4")
+  expect screen.shows("999999 Mandai Pink × Ple. Miss Joaquim") and screen.offer() == "1000000"
+  screen.pollinate("1000001")
+  expect screen.shows("from 1 to 999999.")
+  screen.fill([each("1000000", " 01000000", "")])
+  expect screen.shows("Saved pod 1000000.")
+  screen.pollinate("1000000")
+  expect screen.shows("Pod 1000000 is already on record:")
+  expect screen.shows("│ Mandai Pink × Ple. Miss Joaquim │")
+}
+
+test "a long number is shown in full as soon as it's added on the Pods page" {
+  var screen = Driver.new()
+  screen.copy_in_seed_pod("999999")
+  expect screen.shows("999999 Ple. teres × Ple. hookeriana gave seed")
+}
+
+test "undo takes a numbered pollination back, and the offer with it" {
+  var screen = Driver.new()
+  screen.pollinate("1200")
+  screen.press("u4")
+  expect not screen.shows("1200") and label_ancestry("Pod 1200") is none
+  expect calendar_values("SUMMARY:Pod 1200").is_empty() and saved_records() == sample().records
+  expect screen.offer() == "5"
+  screen.pollinate("120")
+  expect screen.offer() == "121"
+}
+
+test "editing a pod leaves its number and its events' UIDs alone" {
+  var screen = Driver.new()
+  screen.pollinate("120")
+  ids = calendar_values("UID:")
+  screen.press("4e")
+  expect screen.shows("Pollinated on 2027-01-08") and not screen.shows("Pod number")
+  screen.fill(["=", "=", "2027-01-05"])
+  expect screen.shows("Saved pod 120.") and calendar_values("UID:") == ids
+  expect calendar_values("DTSTART;VALUE=DATE:")
+    == ["20270104", "20270116", "20270119", "20270502", "20270505"]
+}
+
+test "a deleted pod's number is refused, also after reopening" {
+  number = each("120", "57")
+  var screen = Driver.new()
+  screen.pollinate("120")
+  if number == "57" { screen.pollinate(number) }
+  screen.press("4d\r")
+  screen = Driver.new()
+  before = files()
+  screen.pollinate(number)
+  expect screen.shows("Pod {number} was deleted") and files() == before
+}
+
+test "if there's no next number, she can still give one that she skipped" {
+  records = sample().records.after(:add_pod(attempt(9, 1, 2, :failed)))
+  io.save("sample/collection.json", json.encode(Records {
+    ..records,
+    highest_pod_number: 0xffff_ffff,
+  }))
+
+  var screen = Driver.new()
+  screen.open_form()
+  screen.fill(["=", "=", "=", "=", "=", "=", "="])
+  expect screen.shows("There's no number left")
+  screen.fill(["7"])
+  expect screen.shows("Saved pod 7.")
+}
