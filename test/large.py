@@ -15,6 +15,7 @@ from collections import Counter
 from fractions import Fraction
 
 PLANTS, SPECIES, PACKETS, PODS, MARKS = 3000, 40, 1000, 5000, 500
+TAGS = [999999, 7000, 6000]
 
 rng = random.Random(1)
 plants = []
@@ -93,6 +94,12 @@ try:
     assert min(times) < 1, "a change should take under a second"
     with open("nursery/labels.html", encoding="utf-8") as file:
         assert f"<h2>Pod {PODS + 1}</h2>" in file.read()
+    # A number far above the rest, and then two of those that it skipped.
+    times = []
+    for number in TAGS:
+        press("p", "Pod number")
+        times.append(press("\t" * 6 + f"\x15{number}\r", f"Saved pod {number}."))
+    assert min(times) < 1, "a pod with its own number should take under a second"
     press("5", "unmark")
     # Only the cells that change are sent, and "Saved" ends as "Undid" does.
     times = [press(key, notice) for key, notice in [("d", "Save"), ("u", "change.")] * 2]
@@ -113,6 +120,7 @@ for number, text in labels:
 
 with open("nursery/pods.ics", encoding="utf-8") as file:
     calendar = file.read()
-assert calendar.count("is it ripe?") == PODS // 10 + 1
+assert calendar.count("is it ripe?") == PODS // 10 + 1 + len(TAGS)
+assert all(f"UID:orchid-pod-{number}-ripeness" in calendar for number in TAGS)
 planned = re.findall(r"UID:orchid-cross-(\d+)-(\d+)", calendar)
 assert sorted(planned) == sorted((str(cross["seed"]), str(cross["pollen"])) for cross in wanted)

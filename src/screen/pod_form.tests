@@ -1,7 +1,7 @@
 import io
 import json
 import ../fixtures { attempt, calendar_values, label_ancestry, sample, sample_disk, saved_records }
-import ./driver { Driver }
+import ./driver { Driver, down }
 
 with Fs, Disk, FileInfo, FileControl = sample_disk()
 
@@ -143,6 +143,22 @@ test "a long number is shown in full as soon as it's added on the Pods page" {
   expect screen.shows("999999 Ple. teres × Ple. hookeriana gave seed")
 }
 
+test "a long number is shown in full as soon as it's scrolled into sight" {
+  var records = sample().records
+  for number in 5..40 {
+    records = records.after(:add_pod(attempt(number, 1, 2, :failed)))
+  }
+
+  io.save("sample/collection.json", json.encode(records))
+  var screen = Driver.new()
+  screen.copy_in_seed_pod("999999")
+  screen = Driver.new()
+  screen.press("4")
+  expect not screen.shows("999999")
+  screen.press("\x1b[F")
+  expect screen.shows("999999 Ple. teres × Ple. hookeriana gave seed")
+}
+
 test "undo takes a numbered pollination back, and the offer with it" {
   var screen = Driver.new()
   screen.pollinate("1200")
@@ -191,4 +207,46 @@ test "if there's no next number, she can still give one that she skipped" {
   expect screen.shows("There's no number left")
   screen.fill(["7"])
   expect screen.shows("Saved pod 7.")
+}
+
+// The numbers are small, so that they often clash.
+type Tag = Int where 0 <= it <= 12
+type Act = give(Tag) | leave_blank | delete(u8) | undo | reopen
+type Acts = List<Act> where it.size <= 16
+
+test "a number is accepted just if no pod has had it, and no other pod's record changes" (
+  acts: Acts,
+) {
+  // This has every number that a pod has had, after each change that can still be undone.
+  var history: List<List<Int>> = [[1, 2, 3, 4]], screen = Driver.new()
+  for act in acts {
+    (used, before) = (copy history[history.size - 1], saved_records())
+    match act {
+      :give(_) | :leave_blank => {
+        number = if act is :give(tag) { tag } else { (used.max() else 0) + 1 }
+        screen.press("1p")
+        screen.fill(["=", "=", "=", "=", "=", "=", if act is :give(_) { "{number}" } else { "" }])
+        if number == 0 or used.has(number) {
+          expect screen.app.dialog is not none and saved_records() == before
+          screen.press("\x1b")
+          continue
+        }
+
+        pods = saved_records().pods
+        expect pods[..pods.size - 1] == before.pods
+        expect pods[pods.size - 1].number == PodNumber(u32(number))
+        history.push(used + [number])
+      }
+      :delete(row) => {
+        if before.pods.is_empty() { continue }
+        screen.press("4\x1b[H{down.repeat(Int(row % 6))}d\r")
+        history.push(used)
+      }
+      :undo => {
+        screen.press("u")
+        if history.size > 1 { _ = history.pop() }
+      }
+      :reopen => (history, screen) = ([used], Driver.new())
+    }
+  }
 }
