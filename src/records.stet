@@ -136,6 +136,23 @@ pub fn Records.after(take self, change: Change) -> Records {
     }
   }
 
+  // No change frees a number that a pod has had, or uses up any but its own pod's.
+  claim if succeeds {
+    every number: u32 {
+      if (old self).has_used(number) { result.has_used(number) }
+    }
+  }
+
+  claim if succeeds {
+    every number: u32 {
+      if result.has_used(number) {
+        (old self).has_used(number)
+          or (change is :add_pod(pod) and u32(pod.number) == number)
+          or change == :remove_pod(PodNumber(number))
+      }
+    }
+  }
+
   claim if succeeds {
     every cross in old @wanted { result.wanted.has(cross) or change == :unmark(cross) }
   }
@@ -271,6 +288,9 @@ pub fn Records.next_pod_number(self) -> PodNumber {
   claim if succeeds {
     every pod in @pods { u32(pod.number) < u32(result) }
   }
+
+  // The number that she's offered is never refused.
+  claim if succeeds { @can_give(u32(result)) }
 
   PodNumber(number_after(@last_used_pod_number()))
 }

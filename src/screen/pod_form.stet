@@ -78,8 +78,26 @@ pub fn PodForm.show(edit self, plants: [Plant]) -> Bool {
   entered.has(true)
 }
 
+spec fn stands_for(typed: Str, number: PodNumber, records: Records) -> Bool {
+  digits = unicode.trim(typed)
+  if digits.is_empty() {
+    records.next_pod_number() returns next and number == next
+  } else {
+    digits.bytes.all(byte => byte.is_digit()) and Int(u32(number)) == value_of_digits(digits, 10)
+  }
+}
+
 // A pollination is recorded even if the table didn't suggest it, since plants flower out of season.
 pub fn PodForm.read(self, records: Records, today: Date) -> Change {
+  // A new pollination can only add a pod, under the number that she gave, and an edit keeps its
+  // own.
+  claim if succeeds {
+    match @number {
+      :typed(text) => result is :add_pod(pod) and stands_for(text, pod.number, records)
+      :recorded(kept) => result is :replace_pod(pod) and pod.number == kept
+    }
+  }
+
   seed_parent = read_required_plant(records.plants, @seed, "seed parent")
   pollen_parent = read_required_plant(records.plants, @pollen, "pollen parent")
   pollinated = read_past_date(@pollinated, today)
