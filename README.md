@@ -45,6 +45,11 @@ That starts an empty collection in a new folder. To try the sample that's shown 
 Move with the arrows, and press `?` for the keys and marks. Pages 2 to 4 list the plants, the stored
 pollen and the pods. Add a forebear or a friend's plant like any other, with "Grown" turned off.
 
+The last field of a new pollination's form is its pod number. It offers the next one, and you can
+type the number on the flower's tag instead, from 1 to 999999, in any order. A number is refused if
+another pod has it, or had it and was deleted. So take back a mistyped number with `u`, which frees
+it, and not with `d`.
+
 Press `m` in the table to mark a cross as wanted. Page 5 lists those crosses with their next steps:
 to collect pollen within a window of days, or to pollinate. Enter there opens the step's form, and
 `d` unmarks. For a window, the pollen parent needs a *figure*, which is the last field of its form:
@@ -134,9 +139,20 @@ both were written. What a label says, and showing the problem on the screen, are
 - The file is read again before each change or undo, and is saved over only if it still holds the
   open records. What another program writes during the save itself can still be lost.
 
-**Pod numbers (8).** The next number is above that of every pod on record. No deletion or other
-change lowers it, and it rises only to the one after a new pod's. Undo puts it back with the
-records. That the form uses it, and that it's the same after reopening, are only tested.
+**Pod numbers (8, 11, 12).**
+- If the form for a new pollination is accepted, it asks to add a pod under the number that's typed
+  in it, or the next number if that's blank. Adding a pod leaves every other pod's record as it was.
+  The form for an edit keeps its pod's number.
+- The records refuse a new pod's number just when it has been used, or is neither from 1 to 999999
+  nor the next number. No deletion or other change frees a used number, and none uses up a number
+  that it doesn't name, so those that she skips stay free.
+- The next number is above that of every pod on record. No deletion or other change lowers it, and
+  it rises only to the one after a new pod's. Undo puts it back with the records, and the skipped
+  numbers too.
+
+That each page opens the right form with the next number in it, that the form lets every valid
+number through and passes its change on, the refusals' wording, showing the number, and that all
+this is the same after reopening are only tested.
 
 **References.** Every pod, packet, mark, row and column of an open collection names a plant on
 record. That the screens look up no other id, which would be a crash, is only tested.
@@ -144,9 +160,9 @@ record. That the screens look up no other id, which would be a crash, is only te
 ## What's only tested
 
 Kinship and shared forebears are compared with a slow, plain version on generated input, as are
-ancestry, loops, timing and next steps. Generated records are saved and read back, and generated
-pods are found again in the calendar's text. The screens, forms and labels are tested by examples,
-and by random keys, after each of which all three files on disk are checked. Saving is tested
-against a failing disk, a power cut, a second copy of the program, and a link in place of the
+ancestry, loops, timing, next steps and pod numbers. Generated records are saved and read back, and
+generated pods are found again in the calendar's text. The screens, forms and labels are tested by
+examples, and by random keys, after each of which all three files on disk are checked. Saving is
+tested against a failing disk, a power cut, a second copy of the program, and a link in place of the
 calendar or the labels. A script drives the built program on 3,000 plants, 5,000 pods and 500 marks,
 and checks the fractions on every plant's label, and that a change takes under a second.
