@@ -90,8 +90,8 @@ repeated id or a parent that isn't on record. Records with none of those are acc
 plants share a name, two pods share a number, a cross is marked twice, or a pod, a packet or a mark
 names no plant.
 
-**Suggestions (4, 10).** These hold of the advice that the screen asks for, on any two plants on
-record.
+**Suggestions (4, 10).** These hold for any two plants on record. Only a plant that she grows counts
+as flowering.
 - A cross is suggested only for a day on which the seed parent flowers, and either the pollen parent
   does too, or a packet of its pollen is within its keeping time both today and on that day. So
   a plant's figure, or pollen that she has yet to collect, never makes one suggested.
@@ -101,58 +101,63 @@ record.
   pollen is stored.
 
 The search for that day is also proved to prefer fresh pollen, and then the packet that runs out
-first. Putting the advice in the right cell, wording it and finding today's date are only tested.
+first. Passing that choice of pollen on to the screen, putting the advice in the right cell, wording
+it and finding today's date are only tested.
 
 **The plan (9).** It lists each wanted cross once, with the step that NOTES.md gives it.
-- The step is to collect just when that's sooner than the table suggests, or the table finds no
-  chance. No earlier day of use is missed, however far off it is.
+- The step is to collect just when pollen that keeps for the plant's figure would allow the cross
+  sooner than the table suggests, or where the table finds no chance. No earlier day of use is
+  missed, however far off it is.
 - A window is exactly the days that aren't past, and whose pollen would last, in the pollen parent's
   last flowering month before the day of use.
 - If she stores pollen on any of those days with the plant's figure, and the plants and pods stay as
   they are, then from that day through the promised one the table suggests the cross, for no later
   than it promised.
-- Where the table finds no chance and the figure gives no window, the fewest days are given if any
-  figure would do, and are the least that would.
+- Where the table finds no chance and the figure gives no window, the plan gives the shortest
+  keeping time that would do, if any would.
 
 The plan's order, its wording, filling in its forms, and the table's `○` and summary are only
 tested.
 
-**The calendar (5).** The pods' events are just the checks that are left: the first check of each
-pod that isn't yet swelling, and the ripening day of each that's on a plant. On opening and after
-each change or undo, pods.ics has been written from the open records, or else a problem has been
-noted. Turning the checks and the plan's steps into the file's text, their UIDs and showing the
-problem on the screen are only tested.
+**The calendar and the labels (5, 7).**
+- On opening and after each change or undo, pods.ics and labels.html have each been written from the
+  open records, or else a problem has been noted. `w` tries both files, and reports success only if
+  both were written.
+- The checks that are listed for the calendar are just those that are left: the first check of each
+  pod whose outcome is still "pollinated", and the ripening day of each that's on a plant.
 
-**The labels (7).** On opening and after each change or undo, labels.html has been written from the
-open records, or else a problem has been noted. `w` tries both files, and reports success only if
-both were written. What a label says, and showing the problem on the screen, are only tested.
+What's in the two files is only tested: that every check and step gets its event, the UIDs, which
+plants and pods get a label, and what it says. So is showing a problem on the screen.
 
 **Saving (6).**
 - The open records change only after those same records have been saved to collection.json in the
   open folder. That the file reads back the same is only tested.
 - A change alters just the record or mark that it names, and undo puts back the records from before
-  it. A change that fails leaves the open records as they were. The next id or number is one that
-  isn't in use, and a plant's id isn't freed once its cross has been unmarked. That a form or a key
-  asks for the change that she meant is only tested.
+  it. A change that fails leaves the open records as they were. That a form or a key asks for the
+  change that she meant, and the figures that a form offers, are only tested.
+- The next plant's id is one that isn't in use, and wasn't in a cross that has been unmarked.
 - If collection.json can't be read on opening, or its records are refused, no file is saved. Only a
   missing file counts as an empty collection.
 - The file is read again before each change or undo, and is saved over only if it still holds the
-  open records. What another program writes during the save itself can still be lost.
+  open records, or has gone. What another program writes during the save itself can still be lost.
 
-**Pod numbers (8, 11, 12).**
+**Pod numbers (8, 11, 12).** A number counts as *used* if a pod has it, or had it and was deleted. So
+does any other below the next number that she didn't skip in the form, such as a gap in an old file
+or below a pod that was added by hand, even if no pod ever had it.
 - If the form for a new pollination is accepted, it asks to add a pod under the number that's typed
-  in it, or the next number if that's blank. Adding a pod leaves every other pod's record as it was.
-  The form for an edit keeps its pod's number.
-- The records refuse a new pod's number just when it has been used, or is neither from 1 to 999999
-  nor the next number. No deletion or other change frees a used number, and none uses up a number
-  that it doesn't name, so those that she skips stay free.
+  in it, or the next number if that's blank. Adding a pod leaves every other pod's record as it was,
+  and no two pods share a number. The form for an edit keeps its pod's number.
+- A new pod may have the next number, or any from 1 to 999999 that isn't used, and no other.
+- No deletion or other change frees a used number, and those that she skips stay free.
 - The next number is above that of every pod on record. No deletion or other change lowers it, and
-  it rises only to the one after a new pod's. Undo puts it back with the records, and the skipped
-  numbers too.
+  it rises only to the one after a new pod's.
+- Undo puts back the next number and the used ones as they were.
 
-That each page opens the right form with the next number in it, that the form lets every valid
-number through and passes its change on, the refusals' wording, showing the number, and that all
-this is the same after reopening are only tested.
+The rules on used numbers, the next number and plants' ids are proved of the code that works out a
+change. That they're then saved as it left them, and are the same after reopening, is only tested.
+So is the form's part: that each page opens it with the next number, and that it lets every valid
+number through and passes its change on. The refusals' wording and showing the number are only
+tested too.
 
 **References.** Every pod, packet, mark, row and column of an open collection names a plant on
 record. That the screens look up no other id, which would be a crash, is only tested.
