@@ -59,3 +59,54 @@ I saw each of these. NOTES.md or README.md allows them, but they could hurt.
    for that plant. The form shows it, but doesn't ask.
 7. **Should more words count as unknown?** A wild species of "unknown parentage", the program's own
    term, becomes a species. Its label reads "1/2 Unknown parentage", apart from the unknown share.
+
+## 2027-01-08, at 4b1c813
+
+A second review of the same code, looking where the first didn't. I drove the built program, and
+tried:
+- The table and the calendar against a day-by-day model with exact kinship, on 60 random collections,
+  many of them at a month's end or a leap day. All 9,475 cells and 1,312 steps' dates agreed.
+- Page keys inside forms and the delete box, Alt and Ctrl keys, pastes in and out of a form, ways of
+  writing months and dates, raising a seedling, and no color.
+- A collection.json with a byte-order mark, CRLF, Latin-1, a repeated, misspelled or extra field, or
+  a second copy after it or around it. Each was read rightly, or refused and left alone.
+- The folder moved away and back while open, no terminal, a closed terminal, midnight with a form
+  open, and 20 kills during a burst of saves.
+- 100 keys in a row on each page with 3,000 plants (at most 1.4 s), and 100 changes (19 s, 170 MB).
+
+I found one bug, and saw no crash. I didn't try the first review's two bugs again.
+
+### Bug
+**Alt and a letter, pressed in a form, throws the form away and changes a record behind it.** Alt-F
+and Alt-D are a terminal's usual keys for moving past a word and deleting one, and the fields do take
+Ctrl-W and Ctrl-U. Each input starts from the sample, with `--today 2027-01-08`. Send Alt-F as the
+bytes `ESC f`, or by `tmux send-keys M-f`.
+- Input: on the Pods page press `a`, type Mandai Pink, and press Home and then Alt-F.
+- Right: the cursor moves or nothing happens, and no record changes. She's typing in a form that she
+  hasn't accepted, and it isn't about pod 3. That pod is still on its plant, so it belongs in the
+  calendar (rule 5).
+- Seen: the form closes, and pod 3, which was swelling and due, is saved as **failed**. Its label and
+  its reminder are gone. The message is "Saved pod 3."
+- The same happens while editing pod 3 with `e`. There her edit is lost too, and the message is the
+  one that she'd get had it been saved.
+- On the Pollen page press `e`, Home and Alt-D, type V. teres, and press Enter. The form gives way
+  to the delete box, which ignores her typing and takes the Enter. V. dearei's packet is deleted,
+  with the message "Saved."
+- Mark a cross, press Enter on it in the plan, and press Alt-D. It's unmarked, with "Saved."
+- Alt-B and Alt-Backspace close a form too, and lose what she has typed.
+- `u` puts the record back, but only if she notices before she quits.
+
+### For the owner to decide
+I saw each of these. NOTES.md allows them, but they could hurt.
+
+1. **Should quitting warn that collection.json has gone?** Delete it while the program is open. `w`
+   reports success and `q` quits without a word, though the records on the screen were the last
+   copy. The next opening is empty, and empties the labels as well. Only a change writes them back.
+2. **Should undo say what it took back?** Press `g` on pod 3, go to the table, and press `u`. It says
+   only "Undid the last change.", doesn't open the Pods page, and there's no redo. So one `u` too
+   many can drop a record that she never sees go.
+3. **Should spacing tell two plants apart?** It doesn't for species. But "V. dearei" with two spaces,
+   or with a no-break space as pasted from a web page, is saved as a second plant. The latter looks
+   just like the first in the list.
+4. **Should a date centuries ago be refused?** A pollination on 1026-12-01, a slip for 2026, is saved,
+   and its reminders go in the calendar for 1026 and 1027. The program does show it as due.
