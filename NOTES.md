@@ -1,9 +1,7 @@
 # Notes
 
 ## Open questions
-- May she type a deleted pod's number for a new pod? The ticket on tag numbers only refuses one that
-  another pod has, but rule 8 forbids this too, and the new pod would take over the old one's
-  reminders. So it's refused, even if she deleted the pod to free its number.
+None.
 
 ## Rules that must always hold
 1. An orchid's ancestry adds up to exactly one, and half of it comes from each parent.
@@ -74,7 +72,8 @@
   it goes on from its highest pod.
 - She may type another number, from 1 to 999999, in digits alone. Leading zeros and spaces around it
   don't count. The offered one is accepted whatever its size. Editing a pod can't change its number.
-- A number that another pod has is refused, whatever its outcome, and the refusal names its cross.
+- A number that another pod has is refused, whatever its outcome, and the refusal names its cross. A
+  deleted pod's is refused too, even if she deleted the pod to free it.
 - Below the highest number, only those that she skipped in the form are free, and collection.json
   lists them. Any other gap counts as a deleted pod's, as in an old file, whose pods were numbered
   in turn, or below a pod that was added by hand.
