@@ -133,3 +133,21 @@ test "a mark outlasts a kill, and opening writes its event as of that day" with 
       and calendar.contains("20270501\r\nSUMMARY:Pollinate Mandai Pink × Mandai Pink")
   })
 }
+
+test "Alt and a key in a form leaves it open, and the pod behind it alone" with scenarios {
+  with_sample(() => {
+    program = open("sample --today 2027-01-08")
+    program.type_text("4aMandai Pink\x1b[H")
+
+    // A terminal sends Alt as an Esc before the key, even if that key is Esc.
+    program.type_text(each("\x1bf", "\x1b\x1b"))
+    scenarios.wait(1s)
+    expect read_file("sample/collection.json") == sample_json.utf8_lossy()
+    expect comes_to_show(program, "Seed parent         Mandai Pink")
+
+    program.type_text("\x1b")
+    scenarios.wait(1s)
+    program.type_text("q")
+    expect program.wait_for_exit(1s) == 0
+  })
+}
