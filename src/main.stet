@@ -10,6 +10,7 @@ import time { Date }
 import zone
 import extra/term_ui as ui
 import ./screen/app { App }
+import ./screen/keyboard
 import ./screen/view
 import ./studbook { Studbook }
 
@@ -46,8 +47,7 @@ fn today(local: zone.Zone, fixed_day: Date?) -> Date {
 fn run_on_screen(take book: Studbook, local: zone.Zone, fixed_day: Date?) -> ui.Ending {
   var app = App { book, today: today(local, fixed_day) }
   (ending, received) = terminal.full_screen(time_to_stop, screen => with ScreenIo = screen.io() {
-    options = ui.Options { uses_alt: false, uses_mouse: false }
-    ui.run(edit app, options, (edit draft, edit provider) => with ui.View = edit provider {
+    ui.run(edit app, keyboard.options, (edit draft, edit provider) => with ui.View = edit provider {
       // Pollen goes on aging while the program is left open.
       _ = ui.every("new day", 1m)
       draft.today = today(local, fixed_day)

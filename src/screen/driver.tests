@@ -3,9 +3,13 @@ import extra/term_ui as ui
 import ../fixtures { day }
 import ../studbook { Studbook }
 import ./app { App }
+import ./keyboard
 import ./view
 
 pub const down = "\x1b[B"
+
+// Esc, in a form that other keys can follow at once. After a bare "\x1b", a key counts as Alt.
+pub const escape = "\x1b[27u"
 
 // `text` and `highlighted` are from the last frame.
 pub data Driver { app: App, session: ui.Session, text: Text = "", highlighted: Text = "" }
@@ -22,7 +26,7 @@ pub fn Driver.new(
 }
 
 pub fn Driver.press(edit self, keys: Str) {
-  @session.send_keys(keys, uses_alt: false)
+  @session.send_keys(keys, uses_alt: keyboard.options.uses_alt)
   frame = @session.render((edit provider) => with ui.View = edit provider { view.show(edit @app) })
   @text = frame.text()
   @highlighted = ui.highlighted_text(frame)

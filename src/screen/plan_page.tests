@@ -3,7 +3,7 @@ import ../fixtures {
   cross, day, flowering, planned_events, sample, sample_disk, save_plants, saved_records,
 }
 import ../plant { Plant }
-import ./driver { Driver, down }
+import ./driver { Driver, down, escape }
 
 with Fs, Disk, FileInfo, FileControl = sample_disk()
 
@@ -148,7 +148,7 @@ test "a wanted cross keeps its plants on record, and can be unmarked after it ha
   screen.press("2d\r")
   expect screen.shows("can't be deleted") and screen.shows("Newcomer × Mandai Pink.")
 
-  screen.press("\x1be\t\t\t\t\t \r5")
+  screen.press("{escape}e\t\t\t\t\t \r5")
   marked = saved_records()
   expect screen.shows("Newcomer × Mandai Pink Kinship 0% No step: you don't grow the seed parent.")
   screen.press("d2d\r")

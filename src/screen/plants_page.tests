@@ -2,7 +2,7 @@ import io
 import json
 import ../fixtures { bred, label_ancestry, sample, sample_disk, save_plants, saved_records, wild }
 import ../plant { Plant }
-import ./driver { Driver, down }
+import ./driver { Driver, down, escape }
 
 with Fs, Disk, FileInfo, FileControl = sample_disk()
 
@@ -131,7 +131,7 @@ test "a wild species of unknown counts as blank, whether it's typed or was saved
   screen.press("e")
   expect screen.app.dialog is some(:plant(form)) and form.species == ""
 
-  screen.press("\x1b1/mandai\tmarket\r\r")
+  screen.press("{escape}1/mandai\tmarket\r\r")
   expect screen.shows(
     "1/8 12.5% Papilionanthe hookeriana 1/8 12.5% Papilionanthe teres 3/4 75% unknown parentage Kin"
   )

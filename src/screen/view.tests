@@ -6,7 +6,7 @@ import ../fixtures {
 import ../plant { Plant }
 import ../records { Records }
 import ./app { App }
-import ./driver { Driver }
+import ./driver { Driver, escape }
 import ./wording
 
 with Fs, Disk, FileInfo, FileControl = sample_disk()
@@ -24,7 +24,7 @@ test "every page's name, the pods to check and the date fit on the top row" {
 
 test "every page and form can be drawn at any size" (columns: u8, rows: u8) {
   var screen = Driver.new(size: (Int(columns), Int(rows) / 4))
-  for keys in ["5", "1]m", "\x1b[6~", "\r", "\rp", "\x1b2", "e", "\x1b3", "4", "5", "?"] {
+  for keys in ["5", "1]m", "\x1b[6~", "\r", "\rp", "{escape}2", "e", "{escape}3", "4", "5", "?"] {
     screen.press(keys)
   }
 
@@ -33,11 +33,11 @@ test "every page and form can be drawn at any size" (columns: u8, rows: u8) {
 
 // Random keys would seldom fill in a form, so some steps are whole phrases.
 table Step       | keys: Str {
-  crosses        | "\x1b1"
-  plants         | "\x1b2"
-  pollen         | "\x1b3"
-  pods           | "\x1b4"
-  plan           | "\x1b5"
+  crosses        | "{escape}1"
+  plants         | "{escape}2"
+  pollen         | "{escape}3"
+  pods           | "{escape}4"
+  plan           | "{escape}5"
   down           | "\x1b[B"
   right          | "]"
   enter          | "\r"
@@ -50,7 +50,7 @@ table Step       | keys: Str {
   raise_seedling | "grSeedling\r"
   reparent       | "e\t\x15\t\x15mandai\r"
   stop_growing   | "e\t\t\t\t\t \r"
-  set_figure     | "\x1b2e\t\t\t\t\t\t\x1590\r"
+  set_figure     | "{escape}2e\t\t\t\t\t\t\x1590\r"
   delete         | "d\r"
   undo           | "u"
   ask_to_delete  | "d"
@@ -71,7 +71,7 @@ test "after any keys, what's shown is what's saved, and undo leads back to the s
     expect is_calendar_current() and are_labels_current()
   }
 
-  screen.press("\x1b" + "u".repeat(2 * steps.size))
+  screen.press(escape + "u".repeat(2 * steps.size))
   expect screen.app.collection().records == sample().records
 }
 
@@ -170,7 +170,7 @@ test "if both files are behind, she's told of both, until each has been written"
 
   are_labels_mended = each(true, false)
   io.remove(if are_labels_mended { "sample/labels.html" } else { "sample/pods.ics" })
-  screen.press("\x1b4s")
+  screen.press("{escape}4s")
   expect screen.shows("The labels are out of date") == not are_labels_mended
   expect screen.shows("pods.ics is out of date") == are_labels_mended
 }
@@ -228,7 +228,7 @@ test "undo goes back to the record that was selected, and a new plant leaves the
 ) {
   var screen = Driver.new()
   for step in steps { screen.press(step.keys) }
-  screen.press("\x1b\x1b{slip.keys[..1]}{Step.down.keys.repeat(Int(rows_down % 10))}")
+  screen.press("{escape}{escape}{slip.keys[..1]}{Step.down.keys.repeat(Int(rows_down % 10))}")
   (records, selected) = (saved_records(), selection(screen.app))
 
   screen.press(slip.keys)

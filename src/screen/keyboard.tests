@@ -1,0 +1,84 @@
+import ../fixtures { sample_disk, saved_records }
+import ./driver { Driver }
+
+with Fs, Disk, FileInfo, FileControl = sample_disk()
+
+// Every page, form and box. Each has a record that a stray key could change.
+table Place     | keys: Str {
+  crosses       | "1"
+  report        | "1\r"
+  plants        | "2"
+  pollen        | "3"
+  pods          | "4"
+  plan          | "5"
+  help          | "?"
+  find          | "1/"
+  pollinate     | "1p"
+  store         | "1s"
+  add_plant     | "2a"
+  edit_plant    | "2e"
+  delete_plant  | "2d"
+  add_packet    | "3a"
+  edit_packet   | "3e"
+  delete_packet | "3d"
+  add_pod       | "4a"
+  edit_pod      | "4e"
+  delete_pod    | "4d"
+  plan_step     | "5\r"
+}
+
+fn open(place: Place) -> Driver {
+  var screen = Driver.new()
+  screen.press("m{place.keys}")
+  screen
+}
+
+// What a terminal sends for each key, with and without Shift or Ctrl.
+fn every_key() -> List<Text> {
+  named = ["A", "B", "C", "D", "H", "F", "Z", "2~", "3~", "5~", "6~", "15~", "1;5C", "1;5D"]
+  List.filled_by(128, code => "{Char(u8(code))}")
+    + named.map(code => "\x1b[{code}")
+    + ["é", "兰", "\x1bOP", "\x1bOM"]
+}
+
+fn Driver.whereabouts(self) -> Text {
+  "{@app.page} {@app.is_report_open} {@app.dialog is none} {@session.has_quit()}"
+}
+
+test "Alt with any key, anywhere, changes no record, closes nothing and doesn't quit" {
+  var screen = open(each(Place.all))
+  screen.press("\t".repeat(each(0, 4, 5)))
+  (records, whereabouts) = (saved_records(), screen.whereabouts())
+  for key in every_key() {
+    screen.press("\x1b{key}")
+    expect (key, screen.whereabouts()) == (key, whereabouts)
+    expect saved_records() == records
+  }
+}
+
+type Strokes = List<(u8, Bool)> where it.size <= 30
+
+test "whatever she presses in a form or a box, no record changes until she accepts it" (
+  place: Place,
+  strokes: Strokes,
+) {
+  var screen = open(place)
+  if screen.app.dialog is none { return }
+
+  (records, keys) = (saved_records(), every_key())
+  for (choice, has_alt) in strokes {
+    key = keys[Int(choice) % keys.size]
+
+    // These are Enter, the keypad's Enter and Esc.
+    if key is "\r" | "\x1bOM" | "\x1b" and not has_alt { break }
+    screen.press(if has_alt { "\x1b{key}" } else { key })
+    expect screen.app.dialog is not none and saved_records() == records
+  }
+}
+
+test "Esc alone closes each form and box, and changes no record" {
+  var screen = open(each(Place.all))
+  records = saved_records()
+  screen.press("\x1b")
+  expect screen.app.dialog is none and not screen.app.is_report_open and saved_records() == records
+}
