@@ -19,6 +19,7 @@ None.
 10. Pollen that I haven't collected never makes a cross suggested.
 11. Entering a new pollination never changes or replaces another pod's record.
 12. A new pod is saved under the number that I gave, or isn't saved at all.
+13. No key that I press in a form changes a record, until I accept the form.
 
 ## Other rules
 - A plant is in flower for the whole of each month that's listed, every year. Today is the
@@ -101,6 +102,8 @@ None.
   typed or already saved. Any other text is a species.
 - In a form, part of a name stands for the one plant that has it. The form shows which, and doesn't
   ask her to confirm. The word "unknown" counts as blank, unless it's a plant's whole name.
+- Alt with a key never changes a record, closes a form or a box, or quits. In a field it may move or
+  delete by words.
 - No two plants share a name, whatever the case. Species names that differ only in case or spacing
   are one species.
 - A plant can't be deleted while a plant, a pod, a packet or a wanted cross refers to it.

@@ -45,6 +45,11 @@ That starts an empty collection in a new folder. To try the sample that's shown 
 Move with the arrows, and press `?` for the keys and marks. Pages 2 to 4 list the plants, the stored
 pollen and the pods. Add a forebear or a friend's plant like any other, with "Grown" turned off.
 
+Esc closes a form. In a field, Alt-B and Alt-F move by words, and Alt-D and Alt-Backspace delete
+them. A terminal sends Alt as an Esc before the key, so Esc and a second key count as Alt with that
+key if they come within 50 ms, or are both typed while the program is busy. The form then stays
+open.
+
 The last field of a new pollination's form is its pod number. It offers the next one, and you can
 type the number on the flower's tag instead, from 1 to 999999, in any order. A number is refused if
 another pod has it, or had it and was deleted. So take back a mistyped number with `u`, which frees

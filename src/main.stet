@@ -44,15 +44,19 @@ fn today(local: zone.Zone, fixed_day: Date?) -> Date {
   fixed_day else local.to_local(Clock.now()).date
 }
 
+fn run_view(edit app: App, local: zone.Zone, fixed_day: Date?) -> ui.Ending {
+  ui.run(edit app, keyboard.options, (edit draft, edit provider) => with ui.View = edit provider {
+    // Pollen goes on aging while the program is left open.
+    _ = ui.every("new day", 1m)
+    draft.today = today(local, fixed_day)
+    view.show(edit draft)
+  })
+}
+
 fn run_on_screen(take book: Studbook, local: zone.Zone, fixed_day: Date?) -> ui.Ending {
   var app = App { book, today: today(local, fixed_day) }
   (ending, received) = terminal.full_screen(time_to_stop, screen => with ScreenIo = screen.io() {
-    ui.run(edit app, keyboard.options, (edit draft, edit provider) => with ui.View = edit provider {
-      // Pollen goes on aging while the program is left open.
-      _ = ui.every("new day", 1m)
-      draft.today = today(local, fixed_day)
-      view.show(edit draft)
-    })
+    with ScreenIo = keyboard.AltEscape {} { run_view(edit app, local, fixed_day) }
   })
 
   // If a signal stopped the program, it exits by that signal once main has returned.

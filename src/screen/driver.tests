@@ -26,7 +26,8 @@ pub fn Driver.new(
 }
 
 pub fn Driver.press(edit self, keys: Str) {
-  @session.send_keys(keys, uses_alt: keyboard.options.uses_alt)
+  input = keyboard.join_escapes(keys.bytes).utf8_lossy()
+  @session.send_keys(input, uses_alt: keyboard.options.uses_alt)
   frame = @session.render((edit provider) => with ui.View = edit provider { view.show(edit @app) })
   @text = frame.text()
   @highlighted = ui.highlighted_text(frame)

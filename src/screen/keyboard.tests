@@ -1,4 +1,4 @@
-import ../fixtures { sample_disk, saved_records }
+import ../fixtures { calendar_values, cross, label_ancestry, sample, sample_disk, saved_records }
 import ./driver { Driver }
 
 with Fs, Disk, FileInfo, FileControl = sample_disk()
@@ -81,4 +81,33 @@ test "Esc alone closes each form and box, and changes no record" {
   records = saved_records()
   screen.press("\x1b")
   expect screen.app.dialog is none and not screen.app.is_report_open and saved_records() == records
+}
+
+test "Alt keys leave a pod's form, its page and its delete box as they are" {
+  var screen = Driver.new()
+  screen.press("4aMandai Pink\x1b[H")
+  for key in ["f", "b", "q", "u", "\x7f", "\x1b", "\x1bf", "\x1b\x1b"] {
+    screen.press("\x1b{key}")
+    expect screen.shows("Seed parent Mandai Pink")
+  }
+
+  screen.press("\x1b")
+  expect screen.app.dialog is none
+  screen.press("\x1bf")
+  screen.press("d\x1bf")
+  expect screen.shows("Delete the record of pod 3?") and saved_records() == sample().records
+  expect label_ancestry("Pod 3") is not none
+  expect calendar_values("DTSTART;VALUE=DATE:")[0] == "20270104"
+}
+
+test "Alt-D in a form neither deletes a packet nor unmarks a cross" {
+  var screen = Driver.new()
+  screen.press("3e\x1b[H\x1bd")
+  expect screen.app.dialog is some(:pollen(_)) and not screen.shows("Delete")
+  screen.press("\x1b")
+  expect saved_records() == sample().records
+
+  screen.go_to("Mandai Pink", "Ple. Miss Joaquim")
+  screen.press("m5\r\x1bd")
+  expect screen.app.dialog is some(:pod(_)) and saved_records().wanted == [cross(9, 3)]
 }
