@@ -11,6 +11,8 @@ pub const down = "\x1b[B"
 // Esc, in a form that other keys can follow at once. After a bare "\x1b", a key counts as Alt.
 pub const escape = "\x1b[27u"
 
+pub fn paste(text: Str) -> Text { "\x1b[200~{text}\x1b[201~" }
+
 // `text` and `highlighted` are from the last frame.
 pub data Driver { app: App, session: ui.Session, text: Text = "", highlighted: Text = "" }
 
@@ -35,6 +37,12 @@ pub fn Driver.press(edit self, keys: Str) {
 
 // Runs of spaces don't matter.
 pub fn Driver.shows(self, words: Str) -> Bool { @text.words().list().join(" ").contains(words) }
+
+// What the open form shows in this field, which is its hint if it's blank.
+pub fn Driver.field(self, title: Str) -> Str {
+  rows = @text.split_text("│").filter_map(row => row.trim().strip_prefix(title))
+  (rows.first() else panic("no such field in\n{@text}")).trim()
+}
 
 // Types over the open form's fields, from the one that has the focus, and then presses Enter. A
 // field that's given as "=" is left as it is.

@@ -1,7 +1,7 @@
 import io
 import json
 import ../fixtures { attempt, calendar_values, label_ancestry, sample, sample_disk, saved_records }
-import ./driver { Driver, down }
+import ./driver { Driver, down, paste }
 
 with Fs, Disk, FileInfo, FileControl = sample_disk()
 
@@ -26,9 +26,9 @@ fn Driver.copy_in_seed_pod(edit self, number: Str) {
 // Reads the number in the form, which it opens and closes.
 fn Driver.offer(edit self) -> Text {
   @open_form()
-  line: Text = (@text.cut_text("Pod number").1 else "").cut_text("│").0
+  number: Text = @field("Pod number")
   @press("\x1b")
-  line.trim()
+  number
 }
 
 fn files() -> List<Text> {
@@ -249,4 +249,27 @@ test "a number is accepted just if no pod has had it, and no other pod's record 
       :reopen => (history, screen) = ([used], Driver.new())
     }
   }
+}
+
+test "what she types or pastes replaces the date or the number that's there" {
+  var screen = Driver.new()
+  screen.open_form()
+  screen.press("\t\t2027-01-05\t10\t60\t\t120\r")
+  expect screen.shows("Saved pod 120.") and screen.offer() == "121"
+  expect calendar_values("DTSTART;VALUE=DATE:")
+    == ["20270104", "20270115", "20270116", "20270306", "20270502"]
+
+  screen.press("4\x1b[He\t\t\t\t{paste("150")}\r")
+  expect screen.shows("Saved pod 3.")
+  expect calendar_values("DTSTART;VALUE=DATE:")
+    == ["20270115", "20270116", "20270203", "20270306", "20270502"]
+}
+
+test "after a key that moves or deletes, she edits the date or the number that's there" {
+  var screen = Driver.new()
+  screen.open_form()
+  screen.press("\t\t\x7f5\t\t\x7f\x7f35\t\t\x1b[D1\r")
+  expect screen.shows("Saved pod 15.") and "{saved_records().pods[4].pollinated}" == "2027-01-05"
+  expect calendar_values("DTSTART;VALUE=DATE:")
+    == ["20270104", "20270116", "20270119", "20270502", "20270520"]
 }
