@@ -104,6 +104,8 @@ None.
   ask her to confirm. The word "unknown" counts as blank, unless it's a plant's whole name.
 - Alt with a key never changes a record, closes a form or a box, or quits. In a field it may move or
   delete by words.
+- Typing replaces a number or a date each time that she comes to its field, even one that she typed.
+  A key that the field ignores doesn't start an edit. Flowering months count as words.
 - No two plants share a name, whatever the case. Species names that differ only in case or spacing
   are one species.
 - A plant can't be deleted while a plant, a pod, a packet or a wanted cross refers to it.

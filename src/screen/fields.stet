@@ -2,6 +2,7 @@
 import time { Date }
 import unicode
 import extra/term_ui as ui
+import extra/tui
 import ../collection { unknown_parent }
 import ../plant { Plant, PlantId }
 import ../records { Refusal }
@@ -12,6 +13,44 @@ pub fn text_field(title: Str, edit value: Text, hint: Str) -> Bool {
   var is_entered = false
   field_row(title, () => is_entered = ui.text_input(title, edit value, placeholder: hint))
   is_entered
+}
+
+// A number or a date in a form. `is_editing` is false until she has typed, deleted or moved the
+// cursor since she came to the field.
+pub type Numeric { pub readonly text: Text, is_editing: Bool = false }
+
+pub fn Numeric.new(take text: Text = "") -> Numeric { Numeric { text } }
+
+// Like `text_field`, but the first thing that she types or pastes replaces what's there.
+pub fn numeric_field(title: Str, edit value: Numeric, hint: Str) -> Bool {
+  has_focus = ui.has_focus(title)
+  if not has_focus { value.is_editing = false }
+  ui.intercept_keys(event => {
+    if has_focus { value.prepare_for(event) }
+    false
+  })
+
+  text_field(title, edit value.text, hint)
+}
+
+fn Numeric.prepare_for(edit self, event: tui.Event) {
+  if event is :key(:char(_), :plain) | :paste(_) {
+    if not @is_editing { @text.clear() }
+    @is_editing = true
+  } else if event is :key(key, mods) and moves_or_deletes(key, mods) {
+    @is_editing = true
+  }
+}
+
+// These are `ui.text_input`'s keys. One that it ignores mustn't count, or what she types next would
+// be joined to what's there.
+table moves_or_deletes(key: tui.Key, mods: tui.Mods) -> Bool {
+  :home or :end or :delete | :plain                            => true
+  :left or :right          | :plain or :alt or :ctrl           => true
+  :backspace               | :plain or :alt or :ctrl or :shift => true
+  :char('b' | 'd' | 'f')   | :alt                              => true
+  :char('a' | 'b' | 'e' | 'f' | 'h' | 'k' | 'u' | 'w') | :ctrl => true
+  _                        | _                                 => false
 }
 
 // Shows which plants match as she types, so that she sees what a part of a name will stand for.
@@ -70,13 +109,13 @@ pub fn read_required_plant(plants: [Plant], typed: Str, role: Str) -> PlantId {
 }
 
 // Only what has happened can be recorded.
-pub fn read_past_date(typed: Str, today: Date) -> Date {
-  date = Date.read(typed.trim()) else fail Refusal { reason: "Write the date like {today}." }
+pub fn read_past_date(field: Numeric, today: Date) -> Date {
+  date = Date.read(field.text.trim()) else fail Refusal { reason: "Write the date like {today}." }
   if date > today { fail Refusal { reason: "{date} hasn't come yet." } }
   date
 }
 
-pub fn read_days(typed: Str, what: Str) -> Size {
-  if typed.trim().to_int() is some(number) and Size.of(number) is some(days) { return days }
+pub fn read_days(field: Numeric, what: Str) -> Size {
+  if field.text.trim().to_int() is some(number) and Size.of(number) is some(days) { return days }
   fail Refusal { reason: "Give {what} as a number of days." }
 }

@@ -32,7 +32,7 @@ table Stroke     | keys: Str {
   end            | "\x1b[F"
   backspace      | "\x7f"
   delete         | "\x1b[3~"
-  unused_keys    | "\x1bq\x1b[15~\x14"
+  unused_keys    | "\x1bq\x1b[15~\x14\x1b[1;2D"
   tab_and_back   | "\t\x1b[Z"
   arrow_and_back | "\x1b[A\x1b[B"
 }

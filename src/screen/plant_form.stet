@@ -5,7 +5,9 @@ import ../collection { Collection }
 import ../plant { Name, Origin, Parents, Plant, PlantId, is_blank_species }
 import ../records { Change, Records, Refusal }
 import ../season { Season }
-import ./fields { field_row, plant_field, read_days, read_plant, text_field }
+import ./fields {
+  Numeric, field_row, numeric_field, plant_field, read_days, read_plant, text_field,
+}
 
 // `id` is none for a new plant.
 pub data PlantForm {
@@ -16,7 +18,7 @@ pub data PlantForm {
   pollen: Text = "",
   months: Text = "",
   is_growing: Bool = true,
-  keeping_days: Text = "",
+  keeping_days: Numeric = Numeric(),
 }
 
 pub fn PlantForm.of(plant: Plant, collection: Collection) -> PlantForm {
@@ -28,7 +30,7 @@ pub fn PlantForm.of(plant: Plant, collection: Collection) -> PlantForm {
     pollen: if plant.parents().pollen is some(id) { collection.name(id) } else { "" },
     months: "{plant.season}",
     is_growing: plant.is_growing,
-    keeping_days: if plant.keeping_days is some(days) { "{days}" } else { "" },
+    keeping_days: Numeric(if plant.keeping_days is some(days) { "{days}" } else { "" }),
   }
 }
 
@@ -48,7 +50,7 @@ pub fn PlantForm.show(edit self, plants: [Plant]) -> Bool {
     () => ui.checkbox("Grown", "in my collection (Space changes this)", edit @is_growing),
   )
   is_last_entered =
-    text_field("Pollen keeps (days)", edit @keeping_days, "how long you trust it, or blank")
+    numeric_field("Pollen keeps (days)", edit @keeping_days, "how long you trust it, or blank")
   entered.has(true) or is_last_entered
 }
 
@@ -56,7 +58,7 @@ pub fn PlantForm.read(self, records: Records) -> Change {
   name = Name.of(unicode.trim(@name)) else fail Refusal { reason: "A plant needs a name." }
   origin = @origin(records.plants)
   season = Season.read(@months) else fail Refusal { reason: "Write months like Nov-Feb, Jun." }
-  keeping_days: Size? = if @keeping_days.is_blank() {
+  keeping_days: Size? = if @keeping_days.text.is_blank() {
     none
   } else {
     read_days(@keeping_days, "the keeping time")

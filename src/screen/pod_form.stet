@@ -7,27 +7,27 @@ import ../plant { Plant, PlantId }
 import ../pod { Pod, PodNumber, Status }
 import ../records { Change, Records, Refusal, invalid_pod_number }
 import ./fields {
-  field_row, plant_field, read_days, read_past_date, read_required_plant, text_field,
+  Numeric, field_row, numeric_field, plant_field, read_days, read_past_date, read_required_plant,
 }
 
 // She types a new pod's number, but can't change that of a pod on record.
-pub type NumberField = typed(Text) | recorded(PodNumber)
+pub type NumberField = typed(Numeric) | recorded(PodNumber)
 
 // `status` is a position in `Status.all`.
 pub data PodForm {
   number: NumberField,
   seed: Text = "",
   pollen: Text = "",
-  pollinated: Text,
-  check_days: Text = "14",
-  ripening_days: Text = "120",
+  pollinated: Numeric,
+  check_days: Numeric = Numeric("14"),
+  ripening_days: Numeric = Numeric("120"),
   status: Size = 0,
 }
 
 pub fn PodForm.new(records: Records, today: Date) -> PodForm {
   // If there's no next number, she's told so when she leaves the field blank.
   offered: Text = "{records.next_pod_number()}" catch Refusal(_) { "" }
-  PodForm { number: :typed(offered), pollinated: "{today}" }
+  PodForm { number: :typed(Numeric(offered)), pollinated: Numeric("{today}") }
 }
 
 // Ripening time goes by the seed parent, so it starts as it was for that plant's last pod.
@@ -44,7 +44,7 @@ pub fn PodForm.for_cross(
   }
 
   last = collection.records.pods.last_where(pod => pod.seed_parent == seed) else return form
-  PodForm { ..form, ripening_days: "{days_between(last.pollinated, last.ripe)}" }
+  PodForm { ..form, ripening_days: Numeric("{days_between(last.pollinated, last.ripe)}") }
 }
 
 pub fn PodForm.of(pod: Pod, collection: Collection) -> PodForm {
@@ -52,9 +52,9 @@ pub fn PodForm.of(pod: Pod, collection: Collection) -> PodForm {
     number: :recorded(pod.number),
     seed: collection.name(pod.seed_parent),
     pollen: collection.name(pod.pollen_parent),
-    pollinated: "{pod.pollinated}",
-    check_days: "{days_between(pod.pollinated, pod.first_check)}",
-    ripening_days: "{days_between(pod.pollinated, pod.ripe)}",
+    pollinated: Numeric("{pod.pollinated}"),
+    check_days: Numeric("{days_between(pod.pollinated, pod.first_check)}"),
+    ripening_days: Numeric("{days_between(pod.pollinated, pod.ripe)}"),
     status: Int(pod.status),
   }
 }
@@ -64,15 +64,15 @@ pub fn PodForm.show(edit self, plants: [Plant]) -> Bool {
   var entered: List<Bool> = [
     plant_field("Seed parent", edit @seed, "part of its name", plants),
     plant_field("Pollen parent", edit @pollen, "part of its name", plants),
-    text_field("Pollinated on", edit @pollinated, "year-month-day"),
-    text_field("First check (days)", edit @check_days, "days after pollination"),
-    text_field("Ripe after (days)", edit @ripening_days, "days after pollination"),
+    numeric_field("Pollinated on", edit @pollinated, "year-month-day"),
+    numeric_field("First check (days)", edit @check_days, "days after pollination"),
+    numeric_field("Ripe after (days)", edit @ripening_days, "days after pollination"),
   ]
 
   outcome = "Outcome (← →)"
   field_row(outcome, () => ui.tabs(outcome, Status.all.map(status => status.words), edit @status))
-  if edit @number is :typed(text) {
-    entered.push(text_field("Pod number", edit text, "blank for the next one"))
+  if edit @number is :typed(field) {
+    entered.push(numeric_field("Pod number", edit field, "blank for the next one"))
   }
 
   entered.has(true)
@@ -93,7 +93,7 @@ pub fn PodForm.read(self, records: Records, today: Date) -> Change {
   // own.
   claim if succeeds {
     match @number {
-      :typed(text) => result is :add_pod(pod) and stands_for(text, pod.number, records)
+      :typed(field) => result is :add_pod(pod) and stands_for(field.text, pod.number, records)
       :recorded(kept) => result is :replace_pod(pod) and pod.number == kept
     }
   }
@@ -108,7 +108,7 @@ pub fn PodForm.read(self, records: Records, today: Date) -> Change {
   }
 
   number = match @number {
-    :typed(text) => read_number(text, records)
+    :typed(field) => read_number(field.text, records)
     :recorded(kept) => kept
   }
 

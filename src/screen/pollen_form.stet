@@ -4,10 +4,19 @@ import ../collection { Collection }
 import ../plant { Plant, PlantId }
 import ../records { Change }
 import ../timing { Packet }
-import ./fields { plant_field, read_days, read_past_date, read_required_plant, text_field }
+import ./fields {
+  Numeric, numeric_field, plant_field, read_days, read_past_date, read_required_plant,
+}
 
 // `at` is the packet's position in the records, or none for a new packet.
-pub data PollenForm { at: Size? = none, donor: Text = "", collected: Text, keeping_days: Text = "" }
+pub data PollenForm {
+  at: Size? = none,
+  donor: Text = "",
+  collected: Numeric,
+  keeping_days: Numeric = Numeric(),
+}
+
+pub fn PollenForm.new(today: Date) -> PollenForm { PollenForm { collected: Numeric("{today}") } }
 
 // The keeping time starts as the plant's figure, or else its last packet's, or else blank.
 pub fn PollenForm.from_plant(donor: PlantId, collection: Collection, today: Date) -> PollenForm {
@@ -15,8 +24,8 @@ pub fn PollenForm.from_plant(donor: PlantId, collection: Collection, today: Date
   offered = collection.plant(donor).keeping_days else last?.keeping_days
   PollenForm {
     donor: collection.name(donor),
-    collected: "{today}",
-    keeping_days: if offered is some(days) { "{days}" } else { "" },
+    collected: Numeric("{today}"),
+    keeping_days: Numeric(if offered is some(days) { "{days}" } else { "" }),
   }
 }
 
@@ -25,8 +34,8 @@ pub fn PollenForm.of(at: Size, collection: Collection) -> PollenForm {
   PollenForm {
     at,
     donor: collection.name(packet.donor),
-    collected: "{packet.collected}",
-    keeping_days: "{packet.keeping_days}",
+    collected: Numeric("{packet.collected}"),
+    keeping_days: Numeric("{packet.keeping_days}"),
   }
 }
 
@@ -34,8 +43,8 @@ pub fn PollenForm.of(at: Size, collection: Collection) -> PollenForm {
 pub fn PollenForm.show(edit self, plants: [Plant]) -> Bool {
   entered = [
     plant_field("From plant", edit @donor, "part of its name", plants),
-    text_field("Collected on", edit @collected, "year-month-day"),
-    text_field("Keeps for (days)", edit @keeping_days, "how long you trust it"),
+    numeric_field("Collected on", edit @collected, "year-month-day"),
+    numeric_field("Keeps for (days)", edit @keeping_days, "how long you trust it"),
   ]
 
   entered.has(true)

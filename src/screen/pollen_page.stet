@@ -28,9 +28,7 @@ pub fn show(edit app: App) {
     ui.label(text, style: if packet.is_good_on(app.today) { styles.plain } else { styles.muted })
   })
 
-  if ui.is_pressed(:char('a'), help: "add") {
-    app.dialog = :pollen(PollenForm { collected: "{app.today}" })
-  }
+  if ui.is_pressed(:char('a'), help: "add") { app.dialog = :pollen(PollenForm(app.today)) }
 
   selected = packets.get(app.pollen_row) else return
   if ui.is_pressed(:char('e'), help: "edit") or ui.is_pressed(:enter) {
