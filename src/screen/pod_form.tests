@@ -273,3 +273,35 @@ test "after a key that moves or deletes, she edits the date or the number that's
   expect calendar_values("DTSTART;VALUE=DATE:")
     == ["20270104", "20270116", "20270119", "20270502", "20270520"]
 }
+
+fn ripening_day(number: u32) -> Text {
+  pod = saved_records().pods.first_where(pod => pod.number == PodNumber(number))
+  "{pod?.ripe else panic("no such pod")}"
+}
+
+test "a new pod's ripening time follows its seed parent, unless she has typed it" {
+  ripening = "Ripe after (days)"
+  var screen = Driver.new()
+  screen.open_form()
+  screen.press("\t\t\t\t60\r4a")
+  expect screen.field(ripening) == "120"
+  screen.press("mandai")
+  expect screen.field(ripening) == "60"
+  screen.press("\tPle. teres\r")
+  expect ripening_day(6) == "2027-03-09"
+
+  screen.go_to("Mandai Pink", "Ple. hookeriana")
+  screen.press("p")
+  expect screen.field(ripening) == "60"
+  screen.press("\x15V. sanderiana")
+  expect screen.field(ripening) == "120"
+  screen.press("\r")
+  expect ripening_day(7) == "2027-05-08"
+
+  screen.press("4a\t\t\t\t45{back_tab.repeat(4)}Mandai Pink\tV. dearei\r")
+  expect ripening_day(8) == "2027-02-22"
+  screen.press("\x1b[Ae")
+  screen.fill(["Mandai Pink"])
+  expect screen.shows("Saved pod 7.") and screen.shows("7 Mandai Pink × Ple. hookeriana")
+  expect ripening_day(7) == "2027-05-08"
+}

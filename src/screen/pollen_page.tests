@@ -90,3 +90,23 @@ test "a plant's figure is offered before its last packet's, and alters no packet
   screen.press("s")
   expect screen.shows("Keeps for (days) 180")
 }
+
+test "a new packet's keeping time follows its plant" {
+  keeping = "Keeps for (days)"
+  var screen = Driver.new()
+  screen.go_to("Mandai Pink", "V. sanderiana")
+  screen.press("s")
+  expect screen.field(keeping) == "180"
+  screen.press("\x15V. dearei")
+  expect screen.field(keeping) == "120"
+  screen.fill(["Ple. teres"])
+  expect screen.field(keeping) == "how long you trust it" and screen.shows("Give the keeping time")
+  expect screen.app.collection().records == sample().records
+
+  screen.press("\x1b")
+  screen.set_figure("V. dearei", "30")
+  screen.press("3adearei\r")
+  expect screen.shows("V. dearei 2027-01-08 30 days")
+  screen.go_to("Mandai Pink", "V. dearei")
+  expect screen.shows("Suggested now") and screen.shows("30 days to spare")
+}
