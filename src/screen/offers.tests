@@ -1,0 +1,133 @@
+// The days that the pod and pollen forms show and save, against a plain model.
+import io
+import json
+import time { days_between }
+import ../fixtures { attempt, day, id, packet, sample, sample_disk, saved_records }
+import ../pod { Pod }
+import ../records { Records }
+import ./driver { Driver }
+
+with Fs, Disk, FileInfo, FileControl = sample_disk()
+
+// What she may type for a plant, and the one plant of the sample's that it stands for.
+table Typed | text: Str       | plant: Int? {
+  whole     | "Mandai Pink"   | 9
+  part      | "mandai"        | 9
+  padded    | " DEAREI "      | 6
+  another   | "V. sanderiana" | 8
+  several   | "V."            | none
+  no_such   | "Mandai Pinks"  | none
+  unknown   | "unknown"       | none
+  blank     | ""              | none
+}
+
+type Days = Int where 14 <= it <= 400
+type Entry = pod(Typed, Days) | packet(Typed, Days) | figure(Typed, Days)
+type Entries = List<Entry> where it.size <= 8
+
+// Adds these to the sample. Each is dated earlier than the last, and each pod's number is lower, so
+// that only the order of entry says which is the last.
+fn save_sample_with(entries: [Entry]) -> Records {
+  var records = sample().records
+  for at, entry in entries {
+    date = "2025-01-{20 - at}"
+    match entry {
+      :pod(typed, days) if typed.plant is some(plant) => records.pods.push(Pod {
+        ..attempt(20 - at, plant, 1, :failed),
+        pollinated: day(date),
+        first_check: day(date),
+        ripe: day(date).plus_days(days) else panic("it's on the calendar"),
+      })
+      :packet(typed, days) if typed.plant is some(plant) =>
+        records.packets.push(packet(plant, date, days))
+      :figure(typed, days) if typed.plant is some(plant) =>
+        records.plants[plant - 1].keeping_days = days
+      else => {}
+    }
+  }
+
+  io.save("sample/collection.json", json.encode(records))
+  records
+}
+
+// Each way to open either form, the plant that it then names, and a saved record's days.
+table Form    | is_pod: Bool | plant: Int? | saved: Str? | keys: Str {
+  pollinate   | true         | 9           | none        | "p"
+  add_pod     | true         | none        | none        | "4a\tteres\x1b[Z"
+  plan_pod    | true         | 9           | none        | "m5\r"
+  edit_pod    | true         | 6           | "120"       | "4e"
+  store       | false        | 8           | none        | "/\tsanderiana\rs"
+  add_packet  | false        | none        | none        | "3a"
+  edit_packet | false        | 6           | "120"       | "3e"
+}
+
+fn offer(records: Records, is_pod: Bool, plant: Int?) -> Text {
+  var days: Text = if is_pod { "120" } else { "" }
+  number = plant else return days
+  if is_pod {
+    for pod in records.pods {
+      if pod.seed_parent == id(number) { days = "{days_between(pod.pollinated, pod.ripe)}" }
+    }
+  } else {
+    for stored in records.packets {
+      if stored.donor == id(number) { days = "{stored.keeping_days}" }
+    }
+
+    if records.plants[number - 1].keeping_days is some(figure) { days = "{figure}" }
+  }
+
+  days
+}
+
+type Edit = name(Typed) | type_days(Days) | type_the_same | delete_a_digit | move_the_cursor
+type Edits = List<Edit> where it.size <= 5
+
+test "a form shows and saves its plant's offer, unless the days are hers or are on record" (
+  entries: Entries,
+  edits: Edits,
+) {
+  (form, records) = (each(Form.all), save_sample_with(entries))
+  (title, tabs) = if form.is_pod { ("Ripe after (days)", 4) } else { ("Keeps for (days)", 2) }
+  var screen = Driver.new(), plant = form.plant
+  var hers: Text? = form.saved.map(days => "{days}")
+  screen.press(form.keys)
+
+  // So that any ripening time comes after the first check.
+  if form.is_pod { screen.press("\t\t\t0\x1b[Z\x1b[Z\x1b[Z") }
+
+  for step in edits {
+    shown = hers else offer(records, form.is_pod, plant)
+    var keys = ""
+    match step {
+      :name(typed) => {
+        screen.press("\x15{typed.text}")
+        plant = typed.plant
+      }
+      :type_days(days) => (keys, hers) = ("{days}", "{days}")
+      :type_the_same | :delete_a_digit if shown.is_empty() => {}
+      :type_the_same => (keys, hers) = (shown, shown)
+      :delete_a_digit => (keys, hers) = ("\x1b[F\x7f", shown[..shown.size - 1])
+      :move_the_cursor => keys = "\x1b[D\x1b[F"
+    }
+
+    if not keys.is_empty() {
+      screen.press("\t".repeat(tabs) + keys + "\x1b[Z".repeat(tabs))
+    }
+
+    expect screen.field(title).to_int() == (hers else offer(records, form.is_pod, plant)).to_int()
+  }
+
+  days = (hers else offer(records, form.is_pod, plant)).to_int()
+  before = saved_records()
+  screen.press("\r")
+  after = saved_records()
+  if plant is not some(number) or days is none {
+    expect screen.app.dialog is not none and after == before
+  } else if form.is_pod {
+    pod = after.pods[if form.saved is none { before.pods.size } else { 2 }]
+    expect pod.seed_parent == id(number) and days_between(pod.pollinated, pod.ripe) == days
+  } else {
+    stored = after.packets[if form.saved is none { before.packets.size } else { 0 }]
+    expect stored.donor == id(number) and stored.keeping_days == days
+  }
+}
