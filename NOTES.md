@@ -20,6 +20,7 @@ None.
 11. Entering a new pollination never changes or replaces another pod's record.
 12. A new pod is saved under the number that I gave, or isn't saved at all.
 13. No key that I press in a form changes a record, until I accept the form.
+14. A new pod or packet never gets another plant's days by itself.
 
 ## Other rules
 - A plant is in flower for the whole of each month that's listed, every year. Today is the
@@ -38,7 +39,7 @@ None.
 - Pollen that keeps for N days is good from the day it's collected through the Nth day after.
   Pollinating doesn't use a packet up, so she deletes it when it's empty.
 - A plant's *figure* is how many days its pollen keeps. It may be blank, and the plan never guesses
-  it. The pollen form offers it, or else that plant's last packet's. Changing it alters no packet.
+  it. Changing it alters no packet.
 - Any cross can be marked as wanted, and its reverse is a separate one. A mark is saved and undone
   like any change, and stays until she removes it. An old file has no marks and no figures.
 - A cross's next step is the first of these that applies:
@@ -78,9 +79,14 @@ None.
 - Below the highest number, only those that she skipped in the form are free, and collection.json
   lists them. Any other gap counts as a deleted pod's, as in an old file, whose pods were numbered
   in turn, or below a pod that was added by hand.
-- A pod is checked twice: for setting, and for ripeness. The form offers 14 days for the first, and
-  for the second that seed parent's last figure, or 120. A check stays due until she records what
-  she found.
+- A pod is checked twice: for setting, and for ripeness. The form offers 14 days for the first. A
+  check stays due until she records what she found.
+- A new pod's form shows and saves the ripening time of the last entered pod of the seed parent that
+  it names at that moment, or else 120. A new packet's has its plant's figure, or else that plant's
+  last packet's days, or else a blank. While a form names no single plant, it has 120 or a blank.
+- Once she has typed or deleted something in those days, they're hers, even if they come out the
+  same, and changing the plant leaves them alone. Moving the cursor doesn't count. A saved pod or
+  packet keeps its days when its plant is changed.
 - If a change is reported as not saved, the earlier records are written back. Should the disk fail
   then too, the file holds the records from either before or after that change.
 - A change is saved even if the calendar or the labels can't be written. Rule 5 then lapses for

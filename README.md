@@ -46,7 +46,9 @@ Move with the arrows, and press `?` for the keys and marks. Pages 2 to 4 list th
 pollen and the pods. Add a forebear or a friend's plant like any other, with "Grown" turned off.
 
 When you move to a field for a number or a date, the first thing that you type or paste replaces
-what's there. To edit it instead, first press a key that moves the cursor or deletes.
+what's there. To edit it instead, first press a key that moves the cursor or deletes. A new pod's
+ripening time and a new packet's keeping time follow the plant that the form names, until you type
+or delete in them.
 
 Esc closes a form. In a field, Alt-B and Alt-F move by words, and Alt-D and Alt-Backspace delete
 them. A terminal sends Alt as an Esc before the key, so Esc and a second key count as Alt with that

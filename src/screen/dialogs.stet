@@ -48,8 +48,8 @@ pub fn show(edit app: App) {
 fn Dialog.show_fields(edit self, records: Records) -> Bool {
   match edit self {
     :plant(form) => form.show(records.plants)
-    :pollen(form) => form.show(records.plants)
-    :pod(form) => form.show(records.plants)
+    :pollen(form) => form.show(records)
+    :pod(form) => form.show(records)
     :find(form) => form.show(records.plants)
     :delete(what, _) => {
       ui.text("Delete {what}?")
@@ -62,7 +62,7 @@ fn submit(edit app: App, dialog: Dialog) {
   collection = app.book.collection
   match dialog {
     :plant(form) => app.apply(form.read(collection.records))
-    :pollen(form) => app.apply(form.read(collection.records.plants, app.today))
+    :pollen(form) => app.apply(form.read(collection.records, app.today))
     :pod(form) => app.apply(form.read(collection.records, app.today))
     :delete(_, change) => app.apply(change)
     :find(form) => {

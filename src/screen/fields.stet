@@ -15,11 +15,24 @@ pub fn text_field(title: Str, edit value: Text, hint: Str) -> Bool {
   is_entered
 }
 
-// A number or a date in a form. `is_editing` is false until she has typed, deleted or moved the
-// cursor since she came to the field.
-pub type Numeric { pub readonly text: Text, is_editing: Bool = false }
+// A number or a date in a form.
+pub type Numeric {
+  pub readonly text: Text,
+  // An offer follows the rest of the form, until she types or deletes in it.
+  pub readonly is_offer: Bool = false,
+  // Whether she has typed, deleted or moved the cursor since she last came to the field.
+  is_editing: Bool = false,
+}
 
 pub fn Numeric.new(take text: Text = "") -> Numeric { Numeric { text } }
+
+pub fn Numeric.offered() -> Numeric { Numeric { text: "", is_offer: true } }
+
+pub fn Numeric.update_offer(edit self, days: Int?) {
+  if @is_offer {
+    @text = if days is some(number) { "{number}" } else { "" }
+  }
+}
 
 // Like `text_field`, but the first thing that she types or pastes replaces what's there.
 pub fn numeric_field(title: Str, edit value: Numeric, hint: Str) -> Bool {
@@ -30,13 +43,16 @@ pub fn numeric_field(title: Str, edit value: Numeric, hint: Str) -> Bool {
     false
   })
 
-  text_field(title, edit value.text, hint)
+  before = copy value.text
+  is_entered = text_field(title, edit value.text, hint)
+  if value.text != before { value.is_offer = false }
+  is_entered
 }
 
 fn Numeric.prepare_for(edit self, event: tui.Event) {
   if event is :key(:char(_), :plain) | :paste(_) {
     if not @is_editing { @text.clear() }
-    @is_editing = true
+    (@is_editing, @is_offer) = (true, false)
   } else if event is :key(key, mods) and moves_or_deletes(key, mods) {
     @is_editing = true
   }
@@ -104,6 +120,11 @@ pub fn read_plant(plants: [Plant], typed: Str) -> PlantId? {
   }
 }
 
+// Returns none while what she has typed stands for no plant, or for several.
+pub fn named_plant(plants: [Plant], typed: Str) -> PlantId? {
+  read_plant(plants, typed) catch Refusal(_) { none }
+}
+
 pub fn read_required_plant(plants: [Plant], typed: Str, role: Str) -> PlantId {
   read_plant(plants, typed) else fail Refusal { reason: "Name the {role}." }
 }
@@ -117,5 +138,7 @@ pub fn read_past_date(field: Numeric, today: Date) -> Date {
 
 pub fn read_days(field: Numeric, what: Str) -> Size {
   if field.text.trim().to_int() is some(number) and Size.of(number) is some(days) { return days }
-  fail Refusal { reason: "Give {what} as a number of days." }
+  fail missing_days(what)
 }
+
+pub fn missing_days(what: Str) -> Refusal { Refusal { reason: "Give {what} as a number of days." } }

@@ -3,12 +3,15 @@ import time { Date, days_between }
 import unicode
 import extra/term_ui as ui
 import ../collection { Collection }
-import ../plant { Plant, PlantId }
+import ../plant { PlantId }
 import ../pod { Pod, PodNumber, Status }
 import ../records { Change, Records, Refusal, invalid_pod_number }
 import ./fields {
-  Numeric, field_row, numeric_field, plant_field, read_days, read_past_date, read_required_plant,
+  Numeric, field_row, named_plant, numeric_field, plant_field, read_days, read_past_date,
+  read_required_plant,
 }
+
+const usual_ripening_days = 120
 
 // She types a new pod's number, but can't change that of a pod on record.
 pub type NumberField = typed(Numeric) | recorded(PodNumber)
@@ -20,7 +23,7 @@ pub data PodForm {
   pollen: Text = "",
   pollinated: Numeric,
   check_days: Numeric = Numeric("14"),
-  ripening_days: Numeric = Numeric("120"),
+  ripening_days: Numeric = Numeric.offered(),
   status: Size = 0,
 }
 
@@ -30,21 +33,17 @@ pub fn PodForm.new(records: Records, today: Date) -> PodForm {
   PodForm { number: :typed(Numeric(offered)), pollinated: Numeric("{today}") }
 }
 
-// Ripening time goes by the seed parent, so it starts as it was for that plant's last pod.
 pub fn PodForm.for_cross(
   seed: PlantId,
   pollen: PlantId,
   collection: Collection,
   today: Date,
 ) -> PodForm {
-  form = PodForm {
+  PodForm {
     ..PodForm(collection.records, today),
     seed: collection.name(seed),
     pollen: collection.name(pollen),
   }
-
-  last = collection.records.pods.last_where(pod => pod.seed_parent == seed) else return form
-  PodForm { ..form, ripening_days: Numeric("{days_between(last.pollinated, last.ripe)}") }
 }
 
 pub fn PodForm.of(pod: Pod, collection: Collection) -> PodForm {
@@ -59,8 +58,16 @@ pub fn PodForm.of(pod: Pod, collection: Collection) -> PodForm {
   }
 }
 
+// Ripening time goes by the seed parent, so she's offered that of the plant's last entered pod.
+fn offered_ripening(seed: PlantId?, pods: [Pod]) -> Int {
+  last = pods.last_where(pod => pod.seed_parent == seed) else return usual_ripening_days
+  days_between(last.pollinated, last.ripe)
+}
+
 // Returns true when the form is submitted.
-pub fn PodForm.show(edit self, plants: [Plant]) -> Bool {
+pub fn PodForm.show(edit self, records: Records) -> Bool {
+  plants = records.plants
+  @ripening_days.update_offer(offered_ripening(named_plant(plants, @seed), records.pods))
   var entered: List<Bool> = [
     plant_field("Seed parent", edit @seed, "part of its name", plants),
     plant_field("Pollen parent", edit @pollen, "part of its name", plants),
@@ -102,7 +109,13 @@ pub fn PodForm.read(self, records: Records, today: Date) -> Change {
   pollen_parent = read_required_plant(records.plants, @pollen, "pollen parent")
   pollinated = read_past_date(@pollinated, today)
   first_check = days_after(pollinated, read_days(@check_days, "the first check"))
-  ripe = days_after(pollinated, read_days(@ripening_days, "the ripening time"))
+  ripening_days = if @ripening_days.is_offer {
+    offered_ripening(seed_parent, records.pods)
+  } else {
+    read_days(@ripening_days, "the ripening time")
+  }
+
+  ripe = days_after(pollinated, ripening_days)
   if ripe < first_check {
     fail Refusal { reason: "The first check can't be after the pod is ripe." }
   }
@@ -125,6 +138,6 @@ fn read_number(typed: Str, records: Records) -> PodNumber {
   fail invalid_pod_number()
 }
 
-fn days_after(date: Date, days: Size) -> Date {
+fn days_after(date: Date, days: Int) -> Date {
   date.plus_days(days) else fail Refusal { reason: "{days} days is past the end of the calendar." }
 }

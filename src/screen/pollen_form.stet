@@ -1,11 +1,12 @@
 // The form for a packet of stored pollen.
 import time { Date }
 import ../collection { Collection }
-import ../plant { Plant, PlantId }
-import ../records { Change }
+import ../plant { PlantId }
+import ../records { Change, Records }
 import ../timing { Packet }
 import ./fields {
-  Numeric, numeric_field, plant_field, read_days, read_past_date, read_required_plant,
+  Numeric, missing_days, named_plant, numeric_field, plant_field, read_days, read_past_date,
+  read_required_plant,
 }
 
 // `at` is the packet's position in the records, or none for a new packet.
@@ -13,20 +14,13 @@ pub data PollenForm {
   at: Size? = none,
   donor: Text = "",
   collected: Numeric,
-  keeping_days: Numeric = Numeric(),
+  keeping_days: Numeric = Numeric.offered(),
 }
 
 pub fn PollenForm.new(today: Date) -> PollenForm { PollenForm { collected: Numeric("{today}") } }
 
-// The keeping time starts as the plant's figure, or else its last packet's, or else blank.
 pub fn PollenForm.from_plant(donor: PlantId, collection: Collection, today: Date) -> PollenForm {
-  last = collection.records.packets.last_where(packet => packet.donor == donor)
-  offered = collection.plant(donor).keeping_days else last?.keeping_days
-  PollenForm {
-    donor: collection.name(donor),
-    collected: Numeric("{today}"),
-    keeping_days: Numeric(if offered is some(days) { "{days}" } else { "" }),
-  }
+  PollenForm { ..PollenForm(today), donor: collection.name(donor) }
 }
 
 pub fn PollenForm.of(at: Size, collection: Collection) -> PollenForm {
@@ -39,8 +33,16 @@ pub fn PollenForm.of(at: Size, collection: Collection) -> PollenForm {
   }
 }
 
+// She's offered the plant's figure, or else its last packet's.
+fn offered_keeping(donor: PlantId?, records: Records) -> Size? {
+  figure = records.plants.first_where(plant => plant.id == donor)?.keeping_days
+  figure else records.packets.last_where(packet => packet.donor == donor)?.keeping_days
+}
+
 // Returns true when the form is submitted.
-pub fn PollenForm.show(edit self, plants: [Plant]) -> Bool {
+pub fn PollenForm.show(edit self, records: Records) -> Bool {
+  plants = records.plants
+  @keeping_days.update_offer(offered_keeping(named_plant(plants, @donor), records))
   entered = [
     plant_field("From plant", edit @donor, "part of its name", plants),
     numeric_field("Collected on", edit @collected, "year-month-day"),
@@ -50,12 +52,15 @@ pub fn PollenForm.show(edit self, plants: [Plant]) -> Bool {
   entered.has(true)
 }
 
-pub fn PollenForm.read(self, plants: [Plant], today: Date) -> Change {
-  packet = Packet {
-    donor: read_required_plant(plants, @donor, "plant that the pollen came from"),
-    collected: read_past_date(@collected, today),
-    keeping_days: read_days(@keeping_days, "the keeping time"),
+pub fn PollenForm.read(self, records: Records, today: Date) -> Change {
+  donor = read_required_plant(records.plants, @donor, "plant that the pollen came from")
+  collected = read_past_date(@collected, today)
+  keeping_days = if @keeping_days.is_offer {
+    offered_keeping(donor, records) else fail missing_days("the keeping time")
+  } else {
+    read_days(@keeping_days, "the keeping time")
   }
 
+  packet = Packet { donor, collected, keeping_days }
   if @at is some(at) { :replace_packet(at, packet) } else { :add_packet(packet) }
 }
