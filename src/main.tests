@@ -89,6 +89,43 @@ test "a file that's damaged, or has a loop in it, is left alone" with scenarios 
   })
 }
 
+fn files() -> List<Text?> {
+  ["collection.json", "labels.html", "pods.ics"].map(name => read_file("sample/{name}"))
+}
+
+fn move_away(name: Str) {
+  scenarios.main_host().edit_disk(disk => _ = disk.files.swap_remove("sample/{name}"))
+}
+
+fn open_and_quit(expected: Str) {
+  program = open("sample --today 2027-01-08")
+  expect comes_to_show(program, expected)
+  program.type_text("q")
+  expect program.wait_for_exit(1s) == 0
+}
+
+test "a folder whose records have gone is refused, until they're back or it's cleared"
+    with scenarios {
+  with_sample(() => {
+    open_and_quit("Mandai Pink")
+    move_away("collection.json")
+    if each(none, some("labels.html"), some("pods.ics")) is some(name) { move_away(name) }
+    before = files()
+    result = run_command("sample")
+    expect files() == before and result.exit_code == 1
+    expect ["collection.json", "missing", "Put it back", "labels.html and pods.ics", "afresh"].all(
+      words => result.stderr.contains(words)
+    )
+
+    write_file("sample/collection.json", sample_json)
+    open_and_quit("Mandai Pink")
+    expect read_file("sample/collection.json") == sample_json.utf8_lossy()
+
+    for name in ["collection.json", "labels.html", "pods.ics"] { move_away(name) }
+    for _ in 0..2 { open_and_quit("Press a to add one") }
+  })
+}
+
 test "the date is the local one, and moves on while the program is open" with scenarios {
   with_sample(() => {
     program = open("sample")
