@@ -1,4 +1,5 @@
 // The collection, and the folder that it's kept in. A change takes effect only once it's saved.
+import file_details
 import io
 import json
 import time { Date }
@@ -78,6 +79,13 @@ pub fn Studbook.open(folder: Path, today: Date) -> Studbook {
   // A file that can't be read is left alone, and so are the files that were made from it.
   claim if fails { io.save never called }
   claim save never called
+
+  // Without the records, nothing is saved over a file unless it holds those very bytes.
+  claim before io.save(path, bytes, _) {
+    (any read_records(from) returned found { from == folder and found is not none })
+      or (any io.read(from, _) returned held { from == path and held == bytes })
+      or (any file_details.metadata(of, _) returned found { of == path and found?.kind != :file })
+  }
 
   collection = Collection.of(load(folder))
 

@@ -144,3 +144,52 @@ test "if the write-back fails too, the file is whole, and isn't changed again un
     expect book.apply(:remove_pod(PodNumber(3)), today) fails Refusal { .. }
   }
 }
+
+table Leftover | is_at_risk: Bool {
+  nothing      | false
+  of_no_plants | false
+  folder       | false
+  link         | false
+  of_sample    | true
+  annotated    | true
+  cut_short    | true
+  not_text     | true
+  unreadable   | true
+}
+
+// Puts this in the folder "left", given what the sample and an empty collection have written.
+fn leave(leftover: Leftover, name: Str) {
+  (path, of_sample, of_no_plants) = ("left/{name}", io.read("sample/{name}"), io.read("new/{name}"))
+  match leftover {
+    :nothing => {}
+    :of_no_plants => Fs.files[path] = of_no_plants
+    :folder => io.make_folders("left/{name}")
+    :link => {
+      io.save("left/elsewhere", "her own")
+      file_details.make_symlink("elsewhere", "left/{name}")
+    }
+    :of_sample | :unreadable => Fs.files[path] = of_sample
+    :annotated => Fs.files[path] = concat([of_no_plants, "water on Fridays"])
+    :cut_short => Fs.files[path] = of_sample[..40]
+    :not_text => Fs.files[path] = [0xff, 0xfe]
+  }
+
+  if leftover is :unreadable { Fs.denied.push(path) }
+}
+
+test "without its records, a folder opens just if that loses nothing, and keeps all it held" {
+  for folder in ["new", "left"] { io.make_folders("./{folder}") }
+  _ = (Studbook.open("sample", today), Studbook.open("new", today))
+  (labels, calendar) = (each(Leftover.all), each(Leftover.all))
+  leave(labels, "labels.html")
+  leave(calendar, "pods.ics")
+
+  before = copy Fs.files
+  if labels.is_at_risk or calendar.is_at_risk {
+    expect Studbook.open("left", today) fails Refusal { .. }
+    expect Fs.files == before
+  } else {
+    expect Studbook.open("left", today).collection.records == Records {}
+    expect before.all((path, bytes) => Fs.files.get(path) == bytes)
+  }
+}
