@@ -21,6 +21,7 @@ None.
 12. A new pod is saved under the number that I gave, or isn't saved at all.
 13. No key that I press in a form changes a record, until I accept the form.
 14. A new pod or packet never gets another plant's days by itself.
+15. Opening a folder without its records destroys nothing in it.
 
 ## Other rules
 - A plant is in flower for the whole of each month that's listed, every year. Today is the
@@ -117,6 +118,9 @@ None.
 - A plant can't be deleted while a plant, a pod, a packet or a wanted cross refers to it.
 - There's a label for each plant that she grows, and for each pod that hasn't failed.
 - Undo goes back as far as the start of the session, and selects the record that it puts back.
+- Without collection.json, opening is refused if labels.html or pods.ics is a file that can't be read,
+  or that differs at all from an empty collection's. A folder or a link there doesn't count, since
+  it's never written over.
 - Only one copy of the program can have a folder open. If collection.json comes to hold other
   records while it's open, or can't be read, changes and undo are refused until she opens it again.
   Until then, the labels and the calendar go by the records on the screen. If the file is deleted,

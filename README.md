@@ -75,6 +75,10 @@ make it possible in that month.
 If labels.html or pods.ics can't be written, the change is still saved and the other file is still
 written. Every page then says which is out of date, until it has been written.
 
+If collection.json is missing, and either of the other two differs from an empty collection's, the
+program changes no file and exits with status 1. Put the records back, or move those two away to
+start afresh.
+
 A calendar app has its own copy, so import pods.ics again there. Each of a pod's two events keeps
 its UID through any correction or undo, and a wanted cross's event through any step or renaming, so
 an import can replace it. The steps are as of the day that the file was written. Finished checks and

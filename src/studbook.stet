@@ -87,21 +87,42 @@ pub fn Studbook.open(folder: Path, today: Date) -> Studbook {
       or (any file_details.metadata(of, _) returned found { of == path and found?.kind != :file })
   }
 
-  collection = Collection.of(load(folder))
+  now = Clock.now()
+  collection = Collection.of(load(folder, today, now))
 
   // The last run may have stopped between its files, or she may have edited the records.
-  calendar_problem = write_calendar(folder, collection, today, Clock.now())
+  calendar_problem = write_calendar(folder, collection, today, now)
   labels_problem = write_labels(folder, collection)
   Studbook { folder, collection: Frozen.of(collection), calendar_problem, labels_problem }
 }
 
-fn load(folder: Path) -> Records {
+fn load(folder: Path, today: Date, now: Moment) -> Records {
   // Only a missing file counts as an empty collection.
   claim if succeeds {
     last read_records(from) returned found and from == folder and result == (found else Records {})
   }
 
-  read_records(folder) else Records {}
+  if read_records(folder) is some(records) { return records }
+
+  // A collection has no records file until its first change, but it does have the other two.
+  empty = Collection.of(Records {})
+  if would_lose(calendar_file(folder), calendar.render(empty, today, now))
+      or would_lose(labels_file(folder), labels.render(empty).text()) {
+    fail Refusal {
+      reason: "it's missing. Put it back, or move labels.html and pods.ics away to start afresh.",
+    }
+  }
+
+  Records {}
+}
+
+// Whether saving this might destroy what's there. A save refuses anything but a plain file.
+fn would_lose(path: Path, contents: Str) -> Bool {
+  {
+    file_details.metadata(path, follow: false)?.kind == :file and io.read(path) != contents.bytes
+  } catch io.Error(_) {
+    true
+  }
 }
 
 // Returns none if there's no file.

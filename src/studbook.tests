@@ -74,7 +74,7 @@ test "after a power cut at any point in a change, opening mends the calendar and
 
 test "any records read back from their file as they were" (records: Records) {
   save("sample", records)
-  expect load("sample") == records
+  expect load("sample", today, Clock.now()) == records
 }
 
 test "a file that she may not read isn't taken for an empty collection" {
