@@ -105,6 +105,17 @@ pub fn PodForm.read(self, records: Records, today: Date) -> Change {
     }
   }
 
+  // Days that she didn't give are never another plant's.
+  claim if succeeds and @ripening_days.is_offer and result is :add_pod(pod) {
+    days = days_between(pod.pollinated, pod.ripe)
+    own = records.pods.filter(earlier => earlier.seed_parent == pod.seed_parent)
+    if own.is_empty() {
+      days == 120
+    } else {
+      own.any(each => days_between(each.pollinated, each.ripe) == days)
+    }
+  }
+
   seed_parent = read_required_plant(records.plants, @seed, "seed parent")
   pollen_parent = read_required_plant(records.plants, @pollen, "pollen parent")
   pollinated = read_past_date(@pollinated, today)

@@ -53,6 +53,16 @@ pub fn PollenForm.show(edit self, records: Records) -> Bool {
 }
 
 pub fn PollenForm.read(self, records: Records, today: Date) -> Change {
+  // Days that she didn't give here are ones that she has stated for that same plant.
+  claim if succeeds and @keeping_days.is_offer and result is :add_packet(packet) {
+    records.plants.any(
+      plant => plant.id == packet.donor and plant.keeping_days == packet.keeping_days
+    )
+      or records.packets.any(
+        each => each.donor == packet.donor and each.keeping_days == packet.keeping_days
+      )
+  }
+
   donor = read_required_plant(records.plants, @donor, "plant that the pollen came from")
   collected = read_past_date(@collected, today)
   keeping_days = if @keeping_days.is_offer {
