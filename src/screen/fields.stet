@@ -36,12 +36,15 @@ pub fn Numeric.update_offer(edit self, days: Int?) {
 
 // Like `text_field`, but the first thing that she types or pastes replaces what's there.
 pub fn numeric_field(title: Str, edit value: Numeric, hint: Str) -> Bool {
-  has_focus = ui.has_focus(title)
-  if not has_focus { value.is_editing = false }
-  ui.intercept_keys(event => {
-    if has_focus { value.prepare_for(event) }
-    false
-  })
+  // Each handler makes a key cost another pass over the screen, so only the focused field has one.
+  if ui.has_focus(title) {
+    ui.intercept_keys(event => {
+      value.prepare_for(event)
+      false
+    })
+  } else {
+    value.is_editing = false
+  }
 
   before = copy value.text
   is_entered = text_field(title, edit value.text, hint)
