@@ -67,7 +67,7 @@ test "typing replaces a number or a date that she has just moved to, and otherwi
     }
 
     has_just_come = stroke is :tab_and_back | :arrow_and_back
-    if not text.is_empty() { expect screen.field(field.title) == text }
+    if not text.is_empty() { expect screen.field(field.title) == text.trim() }
   }
 }
 
