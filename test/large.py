@@ -100,6 +100,15 @@ try:
         press("p", "Pod number")
         times.append(press("\t" * 6 + f"\x15{number}\r", f"Saved pod {number}."))
     assert min(times) < 1, "a pod with its own number should take under a second"
+    # A seed parent that's typed gets its own 121 days, and Alt-F and Alt-Esc leave its form open.
+    seed = pods[0]["seed_parent"]
+    press("4a", "Pod number")
+    press(f"plant {seed}\x1bf\x1b\x1b", "121")
+    press("\tplant 1" + "\t" * 5 + "8000\r", "Saved pod 8000.")
+    with open("nursery/collection.json", encoding="utf-8") as file:
+        pod = json.load(file)["pods"][-1]
+    assert (pod["seed_parent"], pod["ripe"]) == (seed, "2027-05-09")
+    press("u", "change.")
     press("5", "unmark")
     # Only the cells that change are sent, and "Saved" ends as "Undid" does.
     times = [press(key, notice) for key, notice in [("d", "Save"), ("u", "change.")] * 2]
@@ -109,6 +118,11 @@ try:
     assert program.wait(10) == 0
 finally:
     program.kill()
+
+# Opening it without its records has to leave the two files that are checked below.
+os.remove("nursery/collection.json")
+refused = subprocess.run(command, capture_output=True, text=True, timeout=60)
+assert refused.returncode == 1 and "collection.json: it's missing" in refused.stderr
 
 with open("nursery/labels.html", encoding="utf-8") as file:
     labels = re.findall(r"<h2>Plant (\d+)</h2>.*'ancestry'>(.*?)</p>", file.read())
