@@ -118,9 +118,9 @@ None.
 - A plant can't be deleted while a plant, a pod, a packet or a wanted cross refers to it.
 - There's a label for each plant that she grows, and for each pod that hasn't failed.
 - Undo goes back as far as the start of the session, and selects the record that it puts back.
-- Without collection.json, opening is refused if labels.html or pods.ics is a file that can't be read,
-  or that differs at all from an empty collection's. A folder or a link there doesn't count, since
-  it's never written over.
+- Without collection.json, opening is refused if labels.html or pods.ics is a file that can't be
+  read, or that differs at all from an empty collection's. A folder or a link there doesn't count,
+  since it's never written over.
 - Only one copy of the program can have a folder open. If collection.json comes to hold other
   records while it's open, or can't be read, changes and undo are refused until she opens it again.
   Until then, the labels and the calendar go by the records on the screen. If the file is deleted,

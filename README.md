@@ -143,15 +143,17 @@ tested.
 What's in the two files is only tested: that every check and step gets its event, the UIDs, which
 plants and pods get a label, and what it says. So is showing a problem on the screen.
 
-**Saving (6).**
+**Saving (6, 15).**
 - The open records change only after those same records have been saved to collection.json in the
   open folder. That the file reads back the same is only tested.
 - A change alters just the record or mark that it names, and undo puts back the records from before
   it. A change that fails leaves the open records as they were. That a form or a key asks for the
-  change that she meant, and the figures that a form offers, are only tested.
+  change that she meant is only tested.
 - The next plant's id is one that isn't in use, and wasn't in a cross that has been unmarked.
 - If collection.json can't be read on opening, or its records are refused, no file is saved. Only a
   missing file counts as an empty collection.
+- If it's missing, opening saves over no plain file unless it has just read those same bytes from
+  it. That an empty collection does open, and the refusal's message and status, are only tested.
 - The file is read again before each change or undo, and is saved over only if it still holds the
   open records, or has gone. What another program writes during the save itself can still be lost.
 
@@ -173,6 +175,11 @@ So is the form's part: that each page opens it with the next number, and that it
 number through and passes its change on. The refusals' wording and showing the number are only
 tested too.
 
+**Offered days (14).** If a form is accepted while its days are still the offer, a new pod gets the
+ripening time of an earlier pod of its own seed parent, or 120 if there's none. A new packet gets
+its own plant's figure, or the days of one of that plant's packets. Which of those is chosen, that
+the form shows it, and when the days stop being the offer are only tested.
+
 **References.** Every pod, packet, mark, row and column of an open collection names a plant on
 record. That the screens look up no other id, which would be a crash, is only tested.
 
@@ -181,7 +188,10 @@ record. That the screens look up no other id, which would be a crash, is only te
 Kinship and shared forebears are compared with a slow, plain version on generated input, as are
 ancestry, loops, timing, next steps and pod numbers. Generated records are saved and read back, and
 generated pods are found again in the calendar's text. The screens, forms and labels are tested by
-examples, and by random keys, after each of which all three files on disk are checked. Saving is
-tested against a failing disk, a power cut, a second copy of the program, and a link in place of the
-calendar or the labels. A script drives the built program on 3,000 plants, 5,000 pods and 500 marks,
-and checks the fractions on every plant's label, and that a change takes under a second.
+examples, and by random keys, after each of which all three files on disk are checked. That no key
+in a form changes a record (13) is tested by random keys too, and every ASCII key and the usual
+others are tried with Alt in each page, form and box. Typing in a field and the days on offer are
+compared with plain models. Saving is tested against a failing disk, a power cut, a second copy of
+the program, and a link in place of the calendar or the labels. A script drives the built program on
+3,000 plants, 5,000 pods and 500 marks, and checks the fractions on every plant's label, and that a
+change takes under a second.
