@@ -103,7 +103,7 @@ try:
     # A seed parent that's typed gets its own 121 days, and Alt-F and Alt-Esc leave its form open.
     seed = pods[0]["seed_parent"]
     press("4a", "Pod number")
-    press(f"plant {seed}\x1bf\x1b\x1b", "121")
+    press(f"plant {seed}\x1bf\x1b\x1b", f"→ Plant {seed}")
     press("\tplant 1" + "\t" * 5 + "8000\r", "Saved pod 8000.")
     with open("nursery/collection.json", encoding="utf-8") as file:
         pod = json.load(file)["pods"][-1]
