@@ -90,7 +90,7 @@ collection into a calendar of its own, which you can empty first.
 The numbers are those of the rules in NOTES.md. A proof is about the calls that return, so none of
 them rules out a crash.
 
-**Ancestry (1, 2).** An ancestry's fractions add up to exactly one, however deep the pedigree. A
+**Ancestry (1).** An ancestry's fractions add up to exactly one, however deep the pedigree. A
 wild plant is all one species, or all unknown if its species counts as blank. A bred plant, or a
 proposed cross, has half from each of its recorded parents, and a missing parent's half is the
 unknown share. A list of shares has each source once, with exactly its own fraction. A short list
@@ -98,13 +98,13 @@ may pool species in one row, but never the unknown share. Counting the word "unk
 matching two spellings of a species, the order of the species, the pooled row's name, printing the
 fractions and fitting them on the screen are only tested.
 
-**Loops (3).** No plant in an open collection is its own ancestor. That's checked at each change and
+**Loops (2).** No plant in an open collection is its own ancestor. That's checked at each change and
 when the file is read, and the check is proved to refuse only a flaw that's really there: a loop, a
 repeated id or a parent that isn't on record. Records with none of those are accepted, unless two
 plants share a name, two pods share a number, a cross is marked twice, or a pod, a packet or a mark
 names no plant.
 
-**Suggestions (4, 10).** These hold for any two plants on record. Only a plant that she grows counts
+**Suggestions (3).** These hold for any two plants on record. Only a plant that she grows counts
 as flowering.
 - A cross is suggested only for a day on which the seed parent flowers, and either the pollen parent
   does too, or a packet of its pollen is within its keeping time both today and on that day. So
@@ -118,7 +118,7 @@ The search for that day is also proved to prefer fresh pollen, and then the pack
 first. Passing that choice of pollen on to the screen, putting the advice in the right cell, wording
 it and finding today's date are only tested.
 
-**The plan (9).** It lists each wanted cross once, with the step that NOTES.md gives it.
+**The plan (4).** It lists each wanted cross once, with the step that NOTES.md gives it.
 - The step is to collect just when pollen that keeps for the plant's figure would allow the cross
   sooner than the table suggests, or where the table finds no chance. No earlier day of use is
   missed, however far off it is.
@@ -133,7 +133,7 @@ it and finding today's date are only tested.
 The plan's order, its wording, filling in its forms, and the table's `○` and summary are only
 tested.
 
-**The calendar and the labels (5, 7).**
+**The calendar and the labels (5).**
 - On opening and after each change or undo, pods.ics and labels.html have each been written from the
   open records, or else a problem has been noted. `w` tries both files, and reports success only if
   both were written.
@@ -143,7 +143,7 @@ tested.
 What's in the two files is only tested: that every check and step gets its event, the UIDs, which
 plants and pods get a label, and what it says. So is showing a problem on the screen.
 
-**Saving (6, 15).**
+**Saving (6).**
 - The open records change only after those same records have been saved to collection.json in the
   open folder. That the file reads back the same is only tested.
 - A change alters just the record or mark that it names, and undo puts back the records from before
@@ -157,7 +157,7 @@ plants and pods get a label, and what it says. So is showing a problem on the sc
 - The file is read again before each change or undo, and is saved over only if it still holds the
   open records, or has gone. What another program writes during the save itself can still be lost.
 
-**Pod numbers (8, 11, 12).** A number counts as *used* if a pod has it, or had it and was deleted. So
+**Pod numbers (7).** A number counts as *used* if a pod has it, or had it and was deleted. So
 does any other below the next number that she didn't skip in the form, such as a gap in an old file
 or below a pod that was added by hand, even if no pod ever had it.
 - If the form for a new pollination is accepted, it asks to add a pod under the number that's typed
@@ -175,7 +175,7 @@ So is the form's part: that each page opens it with the next number, and that it
 number through and passes its change on. The refusals' wording and showing the number are only
 tested too.
 
-**Offered days (14).** If a form is accepted while its days are still the offer, a new pod gets the
+**Offered days (9).** If a form is accepted while its days are still the offer, a new pod gets the
 ripening time of an earlier pod of its own seed parent, or 120 if there's none. A new packet gets
 its own plant's figure, or the days of one of that plant's packets. Which of those is chosen, that
 the form shows it, and when the days stop being the offer are only tested.
@@ -189,7 +189,7 @@ Kinship and shared forebears are compared with a slow, plain version on generate
 ancestry, loops, timing, next steps and pod numbers. Generated records are saved and read back, and
 generated pods are found again in the calendar's text. The screens, forms and labels are tested by
 examples, and by random keys, after each of which all three files on disk are checked. That no key
-in a form changes a record (13) is tested by random keys too, and every ASCII key and the usual
+in a form changes a record (8) is tested by random keys too, and every ASCII key and the usual
 others are tried with Alt in each page, form and box. Typing in a field and the days on offer are
 compared with plain models. Saving is tested against a failing disk, a power cut, a second copy of
 the program, and a link in place of the calendar or the labels. A script drives the built program on
