@@ -1,5 +1,6 @@
 import ./fixtures { Births, bred, family, wild }
 import ./plant { Plant }
+import ./readers { read_fraction }
 
 fn of_last(plants: [Plant]) -> Ancestry {
   pedigree = Pedigree.of(plants)
@@ -44,16 +45,11 @@ fn plain_share(plants: [Plant], id: PlantId?, source: Source) -> F64 {
   }
 }
 
-fn value_of(fraction: Str) -> F64? {
-  (above, below) = fraction.cut('/')
-  (try above.to_float()) / (try (below else "1").to_float())
-}
-
 test "the printed fractions match a plain model, and add up to one" (births: Births) {
   plants = family(births)
   var sum = 0.0
   for share in of_last(plants).shares() {
-    printed = value_of(share.fraction()) else panic("it isn't a fraction")
+    printed = read_fraction(share.fraction()) else panic("it isn't a fraction")
     expect printed > 0.0 and printed == plain_share(plants, plants.last()?.id, share.source)
     sum += printed
   }

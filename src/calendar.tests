@@ -1,13 +1,14 @@
-import ./fixtures { cross, day, flowering, id, lists_checks, sample, wild }
+import ./fixtures { cross, day, flowering, id, sample, wild }
 import ./plant { Name, Plant }
 import ./pod { PodNumber }
+import ./readers { CalendarEvent, lists_checks, read_events }
 import ./records { Records }
 
 const today = Date { year: 2027, month: 1, day: 8 }
 
 test "the calendar has the checks that are left on each pod, by date" {
-  lines = render(sample(), today, today.start_of_day() + 1500ms).lines()
-  expect lines[3..10].join("\n") == """
+  file = render(sample(), today, today.start_of_day() + 1500ms)
+  expect file.lines()[3..10].join("\n") == """
     BEGIN:VEVENT
     UID:orchid-pod-3-ripeness
     DTSTAMP:20270108T000001Z
@@ -16,8 +17,7 @@ test "the calendar has the checks that are left on each pod, by date" {
     DESCRIPTION:V. dearei × V. sanderiana\\, pollinated on 2026-09-06
     END:VEVENT
     """
-  expect lines.filter_map(line => line.strip_prefix("DTSTART;VALUE=DATE:")).join(" ")
-    == "20270104 20270116 20270502"
+  expect read_events(file).map(event => event.day) == ["20270104", "20270116", "20270502"]
 }
 
 test "the file has each check of any pods, whatever their plant is called" (
@@ -30,26 +30,16 @@ test "the file has each check of any pods, whatever their plant is called" (
 
   plant = Plant { ..wild(1, "A"), name }
   file = render(Collection.of(Records { plants: [plant], pods }), today, Moment.epoch())
-  expect lists_checks(file, pods)
+  found = read_events(file)
+  expect lists_checks(found, pods)
 
   // A calendar app keeps only one of the events that share an id.
-  ids = file.lines().filter(line => line.starts_with("UID:"))
-  expect Set.of(ids).size == file.lines().count(line => line == "BEGIN:VEVENT")
+  expect Set.of(found.map(event => event.uid)).size == found.size
 }
 
-// Each event's UID, and which pod and check it's for.
-fn identities(pod: Pod) -> List<(Text, Text)> {
+fn events_of_pod(pod: Pod) -> List<CalendarEvent> {
   plants = Set.of([pod.seed_parent, pod.pollen_parent]).keys().map(id => wild(Int(u32(id)), "A"))
-  file = render(Collection.of(Records { plants, pods: [pod] }), today, Moment.epoch())
-  var found = List<(Text, Text)>(), uid = ""
-  for line in file.lines() {
-    if line.starts_with("UID:") { uid = line }
-    if line.starts_with("SUMMARY:") {
-      found.push((uid, "{pod.number}{line.cut_last(':').1 else ""}"))
-    }
-  }
-
-  found
+  read_events(render(Collection.of(Records { plants, pods: [pod] }), today, Moment.epoch()))
 }
 
 test "two events have the same id just if they're the same check of the same pod" (
@@ -58,9 +48,9 @@ test "two events have the same id just if they're the same check of the same pod
   is_correction: Bool,
 ) {
   later = if is_correction { Pod { ..other, number: pod.number } } else { other }
-  for (uid, check) in identities(Pod { ..pod, status: :pollinated }) {
-    for (later_uid, later_check) in identities(later) {
-      expect (uid == later_uid) == (check == later_check)
+  for first in events_of_pod(Pod { ..pod, status: :pollinated }) {
+    for second in events_of_pod(later) {
+      expect (first.uid == second.uid) == (first.pod_check() == second.pod_check())
     }
   }
 }
@@ -99,8 +89,8 @@ test "marks leave the pods' events alone, and no two events share an id" {
   expect file.starts_with(render(sample(), today, Moment.epoch()).trim_suffix("END:VCALENDAR\r\n"))
 
   // Nine plants are grown. Two of their crosses have a pod on the plant, and one has given seed.
-  expect file.count("BEGIN:VEVENT") == 3 + 9 * 9 - 3
-  expect Set.of(file.lines().filter(line => line.starts_with("UID:"))).size == 3 + 9 * 9 - 3
+  uids = read_events(file).map(event => event.uid)
+  expect uids.size == 3 + 9 * 9 - 3 and Set.of(uids).size == uids.size
 }
 
 test "a name can't break out of its line" {

@@ -1,10 +1,7 @@
-// Short ways for tests to write records.
-import io
+// Records for tests: short ways to write them, generated families, and the sample collection.
 import json
-import system { FakeDisk }
 import time { Date }
 import ./collection { Collection }
-import ./labels
 import ./plant { Cross, Parents, Plant, PlantId }
 import ./pod { Pod, PodNumber, Status }
 import ./records { Records }
@@ -63,86 +60,3 @@ pub fn attempt(number: Int, seed: Int, pollen: Int, status: Status) -> Pod {
 pub const sample_json: [u8] = embed "../sample/collection.json"
 
 pub fn sample() -> Collection { Collection.of(json.decode_saved<Records>(sample_json)) }
-
-// The sample collection is in the folder "sample".
-pub fn sample_disk() -> FakeDisk {
-  var disk = FakeDisk.new()
-  disk.files["sample/collection.json"] = copy sample_json
-  disk
-}
-
-// Reads the sample folder's records without opening it, which would rewrite its calendar.
-pub fn saved_records() -> Records {
-  json.decode_saved<Records>(io.read("sample/collection.json"))
-}
-
-// Whether a calendar file has just the checks that are left on these pods.
-pub fn lists_checks(calendar: Str, pods: [Pod]) -> Bool {
-  var expected = List<Text>(), found = List<Text>()
-  for pod in pods {
-    if pod.status is :pollinated { expected.push("{pod.first_check} {pod.number} has it set?") }
-    if pod.status is :pollinated | :swelling {
-      expected.push("{pod.ripe} {pod.number} is it ripe?")
-    }
-  }
-
-  var date = ""
-  for line in calendar.replace("\r\n ", "").lines() {
-    if line.strip_prefix("DTSTART;VALUE=DATE:") is some(digits) {
-      date = "{digits[..4]}-{digits[4..6]}-{digits[6..]}"
-    }
-
-    if line.strip_prefix("SUMMARY:Pod ") is some(summary) {
-      found.push("{date} {summary.cut(' ').0}{summary.cut_last(':').1 else ""}")
-    }
-  }
-
-  found.sorted() == expected.sorted()
-}
-
-// The values of one property, for each event in the sample folder's calendar.
-pub fn calendar_values(prefix: Str) -> List<Text> {
-  io.read_text("sample/pods.ics")
-    .lines()
-    .filter_map(line => line.strip_prefix(prefix).map(value => "{value}"))
-}
-
-// The UID and the day of each event in the sample folder's calendar that isn't a pod's.
-pub fn planned_events() -> List<Text> {
-  var found = List<Text>(), uid = ""
-  for line in io.read_text("sample/pods.ics").lines() {
-    if line.strip_prefix("UID:") is some(text) { uid = text }
-    if line.strip_prefix("DTSTART;VALUE=DATE:") is some(date) and not uid.contains("pod") {
-      found.push("{uid} {date}")
-    }
-  }
-
-  found
-}
-
-// This takes today to be 8 January 2027.
-pub fn is_calendar_current() -> Bool {
-  steps = Collection.of(saved_records()).plan(day("2027-01-08")).filter_map(entry => {
-    date = "{try entry.step.first_day()}".replace("-", "")
-    "orchid-cross-{entry.cross.seed}-{entry.cross.pollen} {date}"
-  })
-
-  lists_checks(io.read_text("sample/pods.ics"), saved_records().pods) and planned_events() == steps
-}
-
-// Reads the ancestry on one label from a folder's labels.html.
-pub fn label_ancestry(title: Str, folder: Path = "sample") -> Text? {
-  page = io.read_text("{folder}/labels.html")
-  label = try page.cut_text("<h2>{title}</h2>").1
-  (try label.cut_text("'ancestry'>").1).cut_text("</p>").0
-}
-
-pub fn are_labels_current() -> Bool {
-  io.read_text("sample/labels.html") == labels.render(Collection.of(saved_records())).text()
-}
-
-// Makes the folder "new", with just these plants in it.
-pub fn save_plants(plants: List<Plant>) {
-  io.make_folders("new")
-  io.save("new/collection.json", json.encode(Records { plants }))
-}

@@ -1,10 +1,12 @@
 import file_details
 import sim
 import system { FakeDisk }
-import ./fixtures {
-  are_labels_current, attempt, bred, is_calendar_current, sample, sample_disk, saved_records, wild,
+import ./fixtures { attempt, bred, sample, wild }
+import ./folders {
+  are_labels_current, is_calendar_current, sample_disk, save_records, saved_events, saved_records,
 }
 import ./pod { PodNumber }
+import ./readers { lists_checks }
 
 with Fs, Disk, FileInfo, FileControl = sample_disk()
 
@@ -57,7 +59,7 @@ test "on a failing disk, a pod that was accepted is in the calendar unless a pro
 
   Disk.restart(Sim.below(9))
   expect book.calendar_problem is not none
-    or fixtures.lists_checks(io.read_text("sample/pods.ics"), book.collection.records.pods)
+    or lists_checks(saved_events(), book.collection.records.pods)
 }
 
 test "after a power cut at any point in a change, opening mends the calendar and the labels" {
@@ -96,7 +98,7 @@ test "whichever step of a deletion fails, the files hold what she sees, or a pro
 test "a change doesn't wipe out a plant that was put in the file while it was open" {
   var book = Studbook.open("sample", today)
   theirs = sample().records.after(:put_plant(wild(10, "A")))
-  io.save("sample/collection.json", json.encode(theirs))
+  save_records(theirs)
   expect book.apply(:remove_pod(PodNumber(4)), today) fails Refusal { .. }
   expect saved_records() == theirs and book.collection.records == sample().records
 }
@@ -112,9 +114,7 @@ test "a file that became unreadable while it was open is left alone" {
 test "a file that was only laid out afresh, or was deleted, doesn't stop a change" {
   var book = Studbook.open("sample", today)
   io.remove("sample/collection.json")
-  if each(true, false) {
-    io.save("sample/collection.json", json.encode(sample().records))
-  }
+  if each(true, false) { save_records(sample().records) }
 
   book.apply(:put_plant(wild(10, "A")), today)
   expect saved_records() == sample().records.after(:put_plant(wild(10, "A")))

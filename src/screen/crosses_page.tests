@@ -1,6 +1,7 @@
 import io
 import time
-import ../fixtures { bred, cross, day, id, sample_disk, save_plants, saved_records, wild }
+import ../fixtures { bred, cross, day, id, wild }
+import ../folders { sample_disk, save_plants, saved_records }
 import ../plant { Plant }
 import ./driver { Driver }
 

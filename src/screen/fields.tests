@@ -1,4 +1,4 @@
-import ../fixtures { sample_disk }
+import ../folders { sample_disk }
 import ./driver { Driver, paste }
 
 with Fs, Disk, FileInfo, FileControl = sample_disk()

@@ -1,4 +1,5 @@
-import ../fixtures { calendar_values, cross, label_ancestry, sample, sample_disk, saved_records }
+import ../fixtures { cross, sample }
+import ../folders { event_days, label_ancestry, sample_disk, saved_records }
 import ./driver { Driver }
 
 with Fs, Disk, FileInfo, FileControl = sample_disk()
@@ -97,7 +98,7 @@ test "Alt keys leave a pod's form, its page and its delete box as they are" {
   screen.press("d\x1bf")
   expect screen.shows("Delete the record of pod 3?") and saved_records() == sample().records
   expect label_ancestry("Pod 3") is not none
-  expect calendar_values("DTSTART;VALUE=DATE:")[0] == "20270104"
+  expect event_days()[0] == "20270104"
 }
 
 test "Alt-D in a form neither deletes a packet nor unmarks a cross" {

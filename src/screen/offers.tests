@@ -1,8 +1,7 @@
 // The days that the pod and pollen forms show and save, against a plain model.
-import io
-import json
 import time { days_between }
-import ../fixtures { attempt, day, id, packet, sample, sample_disk, saved_records }
+import ../fixtures { attempt, day, id, packet, sample }
+import ../folders { sample_disk, save_records, saved_records }
 import ../pod { Pod }
 import ../records { Records }
 import ./driver { Driver }
@@ -46,7 +45,7 @@ fn save_sample_with(entries: [Entry]) -> Records {
     }
   }
 
-  io.save("sample/collection.json", json.encode(records))
+  save_records(records)
   records
 }
 

@@ -1,7 +1,6 @@
 import io
-import ../fixtures {
-  cross, day, flowering, planned_events, sample, sample_disk, save_plants, saved_records,
-}
+import ../fixtures { cross, day, flowering, sample }
+import ../folders { planned_events, sample_disk, save_plants, saved_events, saved_records }
 import ../plant { Plant }
 import ./driver { Driver, down, escape }
 
@@ -11,8 +10,6 @@ fn Driver.mark(edit self, seed: Str, donor: Str) {
   @go_to(seed, donor)
   @press("m5")
 }
-
-fn event_count() -> Int { io.read_text("sample/pods.ics").count("BEGIN:VEVENT") }
 
 fn reopen_on(date: Str) -> Driver {
   var screen = Driver.new(today: date)
@@ -36,11 +33,11 @@ test "a wanted cross has a step once its pollen parent's figure is long enough" 
     + "overlap, and no pollen is stored. Pollen that keeps 1 day would do."
   expect screen.shows(no_step) and not screen.shows("Pda. Tan Chay Yan × Ple. teres")
   screen.press("\r")
-  expect screen.app.dialog is none and event_count() == 3
+  expect screen.app.dialog is none and saved_events().size == 3
 
   screen.set_figure("Pda. Tan Chay Yan", "90")
   expect screen.shows("Collect pollen from 2027-02-01 to 2027-02-28, for use on 2027-03-01.")
-  expect event_count() == 4 and planned_events() == ["orchid-cross-1-7 20270201"]
+  expect saved_events().size == 4 and planned_events() == ["orchid-cross-1-7 20270201"]
   screen.press("1")
   expect screen.highlighted == "○ Mar★13%" and screen.shows("Not suggested")
   screen.press("5")
@@ -112,7 +109,7 @@ test "the plan is in order of first day and then of name, and those with no step
   expect screen.shows(
     plan.map(((seed, donor, rest)) => "{seed} × {donor} Kinship {rest}").join(" ")
   )
-  expect event_count() == 7
+  expect saved_events().size == 7
 }
 
 test "a seed parent's crosses on one day are in order of the pollen parent's name, in any case" {
@@ -130,7 +127,7 @@ test "Enter records a pollination, and the cross stays in the plan and stays sel
   events: List<Text> = ["orchid-cross-9-3 20270108", "orchid-cross-1-1 20270301"]
   expect planned_events() == events
   screen.press("\r\r")
-  expect planned_events() == events[1..] and event_count() == 3 + 2 + 1
+  expect planned_events() == events[1..] and saved_events().size == 3 + 2 + 1
   expect screen.shows("Saved pod 5.") and saved_records().pods[4].pollinated == day("2027-01-08")
   expect screen.highlighted.contains("Mandai Pink × Ple. Miss Joaquim")
   expect screen.highlighted.contains("No step: its pod is on the plant.")

@@ -1,6 +1,6 @@
 import io
-import json
-import ../fixtures { bred, label_ancestry, sample, sample_disk, save_plants, saved_records, wild }
+import ../fixtures { bred, sample, wild }
+import ../folders { label_ancestry, sample_disk, save_plants, save_records, saved_records }
 import ../plant { Plant }
 import ./driver { Driver, down, escape }
 
@@ -120,7 +120,7 @@ test "a wild species of unknown counts as blank, whether it's typed or was saved
   was_saved = each(false, true)
   if was_saved {
     plant = Plant { ..wild(10, "unknown"), name: "Market Vanda" }
-    io.save("sample/collection.json", json.encode(sample().records.after(:put_plant(plant))))
+    save_records(sample().records.after(:put_plant(plant)))
   }
 
   var screen = open_page()

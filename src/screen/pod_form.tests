@@ -1,6 +1,8 @@
 import io
-import json
-import ../fixtures { attempt, calendar_values, label_ancestry, sample, sample_disk, saved_records }
+import ../fixtures { attempt, sample }
+import ../folders {
+  event_days, event_uids, label_ancestry, sample_disk, save_records, saved_events, saved_records,
+}
 import ./driver { Driver, down, paste }
 
 with Fs, Disk, FileInfo, FileControl = sample_disk()
@@ -53,9 +55,8 @@ test "a pod goes by its tag's number everywhere, and the next goes on from it" {
   expect screen.shows("Saved pod 120.") and label_ancestry("Pod 120") is not none
   screen.press("4")
   expect screen.shows("120 Mandai Pink × Ple. Miss Joaquim") and screen.shows("Pod 120, pollinated")
-  expect calendar_values("DTSTART;VALUE=DATE:")
-    == ["20270104", "20270116", "20270122", "20270502", "20270508"]
-  summaries = calendar_values("SUMMARY:")
+  expect event_days() == ["20270104", "20270116", "20270122", "20270502", "20270508"]
+  summaries = saved_events().map(event => event.summary)
   expect summaries[2] == "Pod 120 on Mandai Pink: has it set?"
   expect summaries[4] == "Pod 120 on Mandai Pink: is it ripe?"
   expect screen.offer() == "121"
@@ -69,7 +70,7 @@ test "old attempts are copied in under lower numbers, also after reopening" {
   screen.copy_in_seed_pod("57")
   screen.go_to("Ple. teres", "Ple. hookeriana")
   expect screen.highlighted.contains("✓seed") and label_ancestry("Pod 57") is not none
-  expect calendar_values("UID:").size == 5 and screen.offer() == "121"
+  expect event_uids().size == 5 and screen.offer() == "121"
   screen = Driver.new()
   screen.copy_in_seed_pod("58")
   expect screen.shows("Saved pod 58.") and screen.offer() == "121"
@@ -149,7 +150,7 @@ test "a long number is shown in full as soon as it's scrolled into sight" {
     records = records.after(:add_pod(attempt(number, 1, 2, :failed)))
   }
 
-  io.save("sample/collection.json", json.encode(records))
+  save_records(records)
   var screen = Driver.new()
   screen.copy_in_seed_pod("999999")
   screen = Driver.new()
@@ -164,7 +165,8 @@ test "undo takes a numbered pollination back, and the offer with it" {
   screen.pollinate("1200")
   screen.press("u4")
   expect not screen.shows("1200") and label_ancestry("Pod 1200") is none
-  expect calendar_values("SUMMARY:Pod 1200").is_empty() and saved_records() == sample().records
+  expect not saved_events().any(event => event.summary.starts_with("Pod 1200"))
+  expect saved_records() == sample().records
   expect screen.offer() == "5"
   screen.pollinate("120")
   expect screen.offer() == "121"
@@ -173,13 +175,12 @@ test "undo takes a numbered pollination back, and the offer with it" {
 test "editing a pod leaves its number and its events' UIDs alone" {
   var screen = Driver.new()
   screen.pollinate("120")
-  ids = calendar_values("UID:")
+  ids = event_uids()
   screen.press("4e")
   expect screen.shows("Pollinated on 2027-01-08") and not screen.shows("Pod number")
   screen.fill(["=", "=", "2027-01-05"])
-  expect screen.shows("Saved pod 120.") and calendar_values("UID:") == ids
-  expect calendar_values("DTSTART;VALUE=DATE:")
-    == ["20270104", "20270116", "20270119", "20270502", "20270505"]
+  expect screen.shows("Saved pod 120.") and event_uids() == ids
+  expect event_days() == ["20270104", "20270116", "20270119", "20270502", "20270505"]
 }
 
 test "a deleted pod's number is refused, also after reopening" {
@@ -196,10 +197,7 @@ test "a deleted pod's number is refused, also after reopening" {
 
 test "if there's no next number, she can still give one that she skipped" {
   records = sample().records.after(:add_pod(attempt(9, 1, 2, :failed)))
-  io.save("sample/collection.json", json.encode(Records {
-    ..records,
-    highest_pod_number: 0xffff_ffff,
-  }))
+  save_records(Records { ..records, highest_pod_number: 0xffff_ffff })
 
   var screen = Driver.new()
   screen.open_form()
@@ -256,13 +254,11 @@ test "what she types or pastes replaces the date or the number that's there" {
   screen.open_form()
   screen.press("\t\t2027-01-05\t10\t60\t\t120\r")
   expect screen.shows("Saved pod 120.") and screen.offer() == "121"
-  expect calendar_values("DTSTART;VALUE=DATE:")
-    == ["20270104", "20270115", "20270116", "20270306", "20270502"]
+  expect event_days() == ["20270104", "20270115", "20270116", "20270306", "20270502"]
 
   screen.press("4\x1b[He\t\t\t\t{paste("150")}\r")
   expect screen.shows("Saved pod 3.")
-  expect calendar_values("DTSTART;VALUE=DATE:")
-    == ["20270115", "20270116", "20270203", "20270306", "20270502"]
+  expect event_days() == ["20270115", "20270116", "20270203", "20270306", "20270502"]
 }
 
 test "after a key that moves or deletes, she edits the date or the number that's there" {
@@ -270,8 +266,7 @@ test "after a key that moves or deletes, she edits the date or the number that's
   screen.open_form()
   screen.press("\t\t\x7f5\t\t\x7f\x7f35\t\t\x1b[D1\r")
   expect screen.shows("Saved pod 15.") and "{saved_records().pods[4].pollinated}" == "2027-01-05"
-  expect calendar_values("DTSTART;VALUE=DATE:")
-    == ["20270104", "20270116", "20270119", "20270502", "20270520"]
+  expect event_days() == ["20270104", "20270116", "20270119", "20270502", "20270520"]
 }
 
 fn ripening_day(number: u32) -> Text {

@@ -1,4 +1,5 @@
-import ../fixtures { calendar_values, sample, sample_disk }
+import ../fixtures { sample }
+import ../folders { event_days, event_uids, sample_disk }
 import ./driver { Driver, down }
 
 with Fs, Disk, FileInfo, FileControl = sample_disk()
@@ -131,12 +132,12 @@ test "a new pod comes after every pod that there has been, unless that one was u
 
 test "a corrected pod's events move, and keep their ids" {
   var screen = Driver.new()
-  ids = calendar_values("UID:")
+  ids = event_uids()
   screen.press("4{down}e")
   screen.fill(["Ple. teres", "Ple. Miss Joaquim", "2027-01-03"])
-  expect screen.shows("Saved pod 4.") and calendar_values("UID:") == ids
-  expect calendar_values("DTSTART;VALUE=DATE:") == ["20270104", "20270117", "20270503"]
+  expect screen.shows("Saved pod 4.") and event_uids() == ids
+  expect event_days() == ["20270104", "20270117", "20270503"]
   screen.press("u")
-  expect calendar_values("UID:") == ids
-  expect calendar_values("DTSTART;VALUE=DATE:") == ["20270104", "20270116", "20270502"]
+  expect event_uids() == ids
+  expect event_days() == ["20270104", "20270116", "20270502"]
 }

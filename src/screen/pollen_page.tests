@@ -1,4 +1,5 @@
-import ../fixtures { day, sample, sample_disk }
+import ../fixtures { day, sample }
+import ../folders { sample_disk }
 import ./driver { Driver, down }
 
 with Fs, Disk, FileInfo, FileControl = sample_disk()

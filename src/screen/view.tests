@@ -1,9 +1,11 @@
 import io
-import ../fixtures {
-  are_labels_current, is_calendar_current, bred, label_ancestry, save_plants, wild, sample,
-  sample_disk, saved_records,
+import ../fixtures { bred, sample, wild }
+import ../folders {
+  are_labels_current, is_calendar_current, label_ancestry, sample_disk, save_plants, saved_events,
+  saved_records,
 }
 import ../plant { Plant }
+import ../readers { read_fraction }
 import ../records { Records }
 import ./app { App }
 import ./driver { Driver, escape }
@@ -150,8 +152,8 @@ test "labels that can't be written stop no change, and every page says so until 
   expect screen.shows("The labels are out of date")
   screen.press("4g")
   expect saved_records().pods[2].status is :gave_seed
-  calendar = io.read_text("sample/pods.ics")
-  expect calendar.count("BEGIN:VEVENT") == 2 and calendar.count("SUMMARY:Pod 4 ") == 2
+  events = saved_events()
+  expect events.size == 2 and events.all(event => event.summary.starts_with("Pod 4 "))
   screen.press(each("1", "2", "3", "4", "5", "?"))
   expect screen.shows("The labels are out of date") and not screen.shows("pods.ics is out of date")
 
@@ -253,12 +255,6 @@ fn panel_text(screen: Driver, columns: Int) -> Text {
     .replace(" ", "")
 }
 
-// The value of the fraction that a share begins with. A float is exact for so few generations.
-fn fraction_in(share: Str) -> F64? {
-  (above, below) = share[..share.skip(0, ascii_set("0123456789/"))].cut('/')
-  (try above.to_float()) / (try (below else "1").to_float())
-}
-
 test "both pages show the unknown share, and the fractions on the Plants page add up to one" (
   line: Line,
   columns: Columns,
@@ -281,8 +277,9 @@ test "both pages show the unknown share, and the fractions on the Plants page ad
   screen.press("2")
   shares = (panel_text(screen, columns - 4).cut_text("Ancestry:").1 else "").split(',').list()
   expect shares.last()?.ends_with("unknownparentage") == true
-  expect fraction_in(shares[shares.size - 1]) == unknown
-  expect shares.filter_map(share => fraction_in(share)).sum() == 1.0
+  fractions = shares.map(share => share[..share.skip(0, ascii_set("0123456789/"))])
+  expect read_fraction(fractions[fractions.size - 1]) == unknown
+  expect fractions.filter_map(text => read_fraction(text)).sum() == 1.0
 
   fraction = shares[shares.size - 1].trim_suffix("unknownparentage")
   expect summary.contains("{fraction}{wording.percent(unknown)}unknownparentage")
