@@ -4,6 +4,7 @@ import server/scenarios {
   HostProcess, becomes_true, read_file, run_command, start_command, write_file,
 }
 import ./fixtures { sample_json }
+import ./screen/keys { home }
 
 const leave_full_screen = "\x1b[?1049l"
 
@@ -174,7 +175,7 @@ test "a mark outlasts a kill, and opening writes its event as of that day" with 
 test "Alt and a key in a form leaves it open, and the pod behind it alone" with scenarios {
   with_sample(() => {
     program = open("sample --today 2027-01-08")
-    program.type_text("4aMandai Pink\x1b[H")
+    program.type_text("4aMandai Pink{home}")
 
     // A terminal sends Alt as an Esc before the key, even if that key is Esc.
     program.type_text(each("\x1bf", "\x1b\x1b"))

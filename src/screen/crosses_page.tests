@@ -4,6 +4,7 @@ import ../fixtures { bred, cross, day, id, wild }
 import ../folders { sample_disk, save_plants, saved_records }
 import ../plant { Plant }
 import ./driver { Driver }
+import ./keys { page_down, page_up }
 
 with Fs, Disk, FileInfo, FileControl = sample_disk()
 
@@ -144,9 +145,9 @@ test "a short screen keeps the table, and leaves the details to the report" {
 
 test "a screenful each way leads back to the start" {
   var screen = Driver.new(size: (80, 20))
-  screen.press("]\x1b[6~")
+  screen.press("]{page_down}")
   expect selected(screen) == "Ple. Miss Joaquim × V. dearei"
-  screen.press("[\x1b[5~")
+  screen.press("[{page_up}")
   expect selected(screen) == "Mandai Pink × Mandai Pink"
 }
 

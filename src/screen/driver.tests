@@ -4,14 +4,8 @@ import ../fixtures { day }
 import ../studbook { Studbook }
 import ./app { App }
 import ./keyboard
+import ./keys { clear, down, home }
 import ./view
-
-pub const down = "\x1b[B"
-
-// Esc, in a form that other keys can follow at once. After a bare "\x1b", a key counts as Alt.
-pub const escape = "\x1b[27u"
-
-pub fn paste(text: Str) -> Text { "\x1b[200~{text}\x1b[201~" }
 
 // `text` and `highlighted` are from the last frame.
 pub data Driver { app: App, session: ui.Session, text: Text = "", highlighted: Text = "" }
@@ -47,7 +41,9 @@ pub fn Driver.field(self, title: Str) -> Str {
 // Types over the open form's fields, from the one that has the focus, and then presses Enter. A
 // field that's given as "=" is left as it is.
 pub fn Driver.fill(edit self, fields: [Str]) {
-  @press(fields.map(field => if field == "=" { Text() } else { "\x15{field}" }).join("\t") + "\r")
+  @press(
+    fields.map(field => if field == "=" { Text() } else { "{clear}{field}" }).join("\t") + "\r"
+  )
 }
 
 // Types over a plant's keeping time, and goes back to the page that was open.
@@ -55,7 +51,7 @@ pub fn Driver.set_figure(edit self, name: Str, days: Str) {
   page = @app.page
   collection = @app.book.collection
   row = collection.by_name.find_where(id => collection.name(id) == name) else panic("no such plant")
-  @press("2\x1b[H{down.repeat(row)}e")
+  @press("2{home}{down.repeat(row)}e")
   @fill(["=", "=", "=", "=", "=", "=", days])
   @press("{page.key}")
 }

@@ -1,5 +1,6 @@
 import ../folders { sample_disk }
-import ./driver { Driver, paste }
+import ./driver { Driver }
+import ./keys { alt, backspace, delete, down, end, home, left, paste, right, shift_tab, up }
 
 with Fs, Disk, FileInfo, FileControl = sample_disk()
 
@@ -9,7 +10,7 @@ table Field        | title: Str            | is_numeric: Bool | keys: Str {
   pod_day          | "Pollinated on"       | true             | "p\t\t"
   pod_check        | "First check (days)"  | true             | "4a\t\t\t"
   pod_ripening     | "Ripe after (days)"   | true             | "p\t\t\t\t"
-  pod_number       | "Pod number"          | true             | "p\x1b[A"
+  pod_number       | "Pod number"          | true             | "p{up}"
   saved_pod_day    | "Pollinated on"       | true             | "4e\t\t"
   saved_pod_check  | "First check (days)"  | true             | "4e\t\t\t"
   saved_ripening   | "Ripe after (days)"   | true             | "4e\t\t\t\t"
@@ -20,21 +21,21 @@ table Field        | title: Str            | is_numeric: Bool | keys: Str {
   saved_keeping    | "Keeps for (days)"    | true             | "3e\t\t"
   plant_name       | "Name"                | false            | "2e"
   plant_months     | "Flowering months"    | false            | "2e\t\t\t\t"
-  plant_figure     | "Pollen keeps (days)" | true             | "2e\x1b[Z90\r2e\x1b[Z"
+  plant_figure     | "Pollen keeps (days)" | true             | "2e{shift_tab}90\r2e{shift_tab}"
 }
 
 table Stroke     | keys: Str {
   digit          | "7"
-  paste_digits   | "\x1b[200~120\x1b[201~"
-  left           | "\x1b[D"
-  right          | "\x1b[C"
-  home           | "\x1b[H"
-  end            | "\x1b[F"
-  backspace      | "\x7f"
-  delete         | "\x1b[3~"
+  paste_digits   | paste("120")
+  left           | left
+  right          | right
+  home           | home
+  end            | end
+  backspace      | backspace
+  delete         | delete
   unused_keys    | "\x1bq\x1b[15~\x14\x1b[1;2D"
-  tab_and_back   | "\t\x1b[Z"
-  arrow_and_back | "\x1b[A\x1b[B"
+  tab_and_back   | "\t{shift_tab}"
+  arrow_and_back | "{up}{down}"
 }
 
 type Strokes = List<Stroke> where it.size <= 8
@@ -79,10 +80,10 @@ test "each other key that moves or deletes starts an edit too" {
     ("\x06", "2027-01-087"),  // Ctrl-F
     ("\x08", "2027-01-07"),   // Ctrl-H
     ("\x0b", "2027-01-087"),  // Ctrl-K
-    ("\x1bb", "2027-01-708"),
-    ("\x1bd", "2027-01-087"),
-    ("\x1bf", "2027-01-087"),
-    ("\x1b\x7f", "2027-01-7"),
+    (alt("b"), "2027-01-708"),
+    (alt("d"), "2027-01-087"),
+    (alt("f"), "2027-01-087"),
+    (alt(backspace), "2027-01-7"),
     ("\x1b[1;3C", "2027-01-087"),  // Alt-Right
     ("\x1b[1;5D", "2027-01-708"),  // Ctrl-Left
   )
@@ -94,6 +95,6 @@ test "each other key that moves or deletes starts an edit too" {
 
 test "the same number, typed or pasted over itself, is there once" {
   var screen = Driver.new()
-  screen.press("p\x1b[Z{each("5", paste("5"))}0")
+  screen.press("p{shift_tab}{each("5", paste("5"))}0")
   expect screen.field("Pod number") == "50"
 }

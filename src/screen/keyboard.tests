@@ -1,6 +1,7 @@
 import ../fixtures { cross, sample }
 import ../folders { event_days, label_ancestry, sample_disk, saved_records }
 import ./driver { Driver }
+import ./keys { alt, backspace, home }
 
 with Fs, Disk, FileInfo, FileControl = sample_disk()
 
@@ -51,7 +52,7 @@ test "Alt with any key, anywhere, changes no record, closes nothing and doesn't 
   screen.press("\t".repeat(each(0, 4, 5)))
   (records, whereabouts) = (saved_records(), screen.whereabouts())
   for key in every_key() {
-    screen.press("\x1b{key}")
+    screen.press(alt(key))
     expect (key, screen.whereabouts()) == (key, whereabouts)
     expect saved_records() == records
   }
@@ -72,7 +73,7 @@ test "whatever she presses in a form or a box, no record changes until she accep
 
     // These are Enter, the keypad's Enter and Esc.
     if key is "\r" | "\x1bOM" | "\x1b" and not has_alt { break }
-    screen.press(if has_alt { "\x1b{key}" } else { key })
+    screen.press(if has_alt { alt(key) } else { key })
     expect screen.app.dialog is not none and saved_records() == records
   }
 }
@@ -86,16 +87,16 @@ test "Esc alone closes each form and box, and changes no record" {
 
 test "Alt keys leave a pod's form, its page and its delete box as they are" {
   var screen = Driver.new()
-  screen.press("4aMandai Pink\x1b[H")
-  for key in ["f", "b", "q", "u", "\x7f", "\x1b", "\x1bf", "\x1b\x1b"] {
-    screen.press("\x1b{key}")
+  screen.press("4aMandai Pink{home}")
+  for key in ["f", "b", "q", "u", backspace, "\x1b", "\x1bf", "\x1b\x1b"] {
+    screen.press(alt(key))
     expect screen.shows("Seed parent Mandai Pink")
   }
 
   screen.press("\x1b")
   expect screen.app.dialog is none
-  screen.press("\x1bf")
-  screen.press("d\x1bf")
+  screen.press(alt("f"))
+  screen.press("d" + alt("f"))
   expect screen.shows("Delete the record of pod 3?") and saved_records() == sample().records
   expect label_ancestry("Pod 3") is not none
   expect event_days()[0] == "20270104"
@@ -103,12 +104,12 @@ test "Alt keys leave a pod's form, its page and its delete box as they are" {
 
 test "Alt-D in a form neither deletes a packet nor unmarks a cross" {
   var screen = Driver.new()
-  screen.press("3e\x1b[H\x1bd")
+  screen.press("3e{home}" + alt("d"))
   expect screen.app.dialog is some(:pollen(_)) and not screen.shows("Delete")
   screen.press("\x1b")
   expect saved_records() == sample().records
 
   screen.go_to("Mandai Pink", "Ple. Miss Joaquim")
-  screen.press("m5\r\x1bd")
+  screen.press("m5\r" + alt("d"))
   expect screen.app.dialog is some(:pod(_)) and saved_records().wanted == [cross(9, 3)]
 }

@@ -5,6 +5,7 @@ import ../folders { sample_disk, save_records, saved_records }
 import ../pod { Pod }
 import ../records { Records }
 import ./driver { Driver }
+import ./keys { backspace, clear, end, left, shift_tab }
 
 with Fs, Disk, FileInfo, FileControl = sample_disk()
 
@@ -52,7 +53,7 @@ fn save_sample_with(entries: [Entry]) -> Records {
 // Each way to open either form, the plant that it then names, and a saved record's days.
 table Form    | is_pod: Bool | plant: Int? | saved: Str? | keys: Str {
   pollinate   | true         | 9           | none        | "p"
-  add_pod     | true         | none        | none        | "4a\tteres\x1b[Z"
+  add_pod     | true         | none        | none        | "4a\tteres{shift_tab}"
   plan_pod    | true         | 9           | none        | "m5\r"
   edit_pod    | true         | 6           | "120"       | "4e"
   store       | false        | 8           | none        | "/\tsanderiana\rs"
@@ -92,25 +93,25 @@ test "a form shows and saves its plant's offer, unless the days are hers or are 
   screen.press(form.keys)
 
   // So that any ripening time comes after the first check.
-  if form.is_pod { screen.press("\t\t\t0\x1b[Z\x1b[Z\x1b[Z") }
+  if form.is_pod { screen.press("\t\t\t0{shift_tab}{shift_tab}{shift_tab}") }
 
   for step in edits {
     shown = hers else offer(records, form.is_pod, plant)
     var keys = ""
     match step {
       :name(typed) => {
-        screen.press("\x15{typed.text}")
+        screen.press("{clear}{typed.text}")
         plant = typed.plant
       }
       :type_days(days) => (keys, hers) = ("{days}", "{days}")
       :type_the_same | :delete_a_digit if shown.is_empty() => {}
       :type_the_same => (keys, hers) = (shown, shown)
-      :delete_a_digit => (keys, hers) = ("\x1b[F\x7f", shown[..shown.size - 1])
-      :move_the_cursor => keys = "\x1b[D\x1b[F"
+      :delete_a_digit => (keys, hers) = ("{end}{backspace}", shown[..shown.size - 1])
+      :move_the_cursor => keys = "{left}{end}"
     }
 
     if not keys.is_empty() {
-      screen.press("\t".repeat(tabs) + keys + "\x1b[Z".repeat(tabs))
+      screen.press("\t".repeat(tabs) + keys + shift_tab.repeat(tabs))
     }
 
     expect screen.field(title).to_int() == (hers else offer(records, form.is_pod, plant)).to_int()

@@ -2,7 +2,8 @@ import io
 import ../fixtures { cross, day, flowering, sample }
 import ../folders { planned_events, sample_disk, save_plants, saved_events, saved_records }
 import ../plant { Plant }
-import ./driver { Driver, down, escape }
+import ./driver { Driver }
+import ./keys { clear, down, escape, home }
 
 with Fs, Disk, FileInfo, FileControl = sample_disk()
 
@@ -164,7 +165,7 @@ test "a cross whose pollen parent has left the table has the table's reason" {
 
 test "after d a neighbor is selected, and undo selects the cross that it puts back" {
   var screen = Driver.new()
-  screen.press("mlmlm5\x1b[H{down}d")
+  screen.press("mlmlm5{home}{down}d")
   expect screen.highlighted.contains("Mandai Pink × Ple. hookeriana")
   screen.press("d")
   expect screen.highlighted.contains("Mandai Pink × Mandai Pink")
@@ -180,7 +181,7 @@ test "the selected cross is shown in full, however long its names or the plan" {
   }))
 
   var screen = Driver.new("new")
-  screen.press("lm".repeat(11) + "5\x1b[H")
+  screen.press("lm".repeat(11) + "5{home}")
   for at in 1..12 {
     shown = screen.highlighted.words().filter(word => word is not "Kinship" | "0%").join(" ")
     expect shown.starts_with("{words}10 × {words}{at + 10} No step: their flowering")
@@ -194,7 +195,7 @@ test "a mark leaves the labels alone, and its event keeps its UID when its plant
   labels = io.read_text("sample/labels.html")
   screen.press("m")
   expect io.read_text("sample/labels.html") == labels
-  screen.press("2e\x15Zed\r")
+  screen.press("2e{clear}Zed\r")
   expect planned_events() == ["orchid-cross-9-9 20270108"]
   expect io.read_text("sample/pods.ics").contains("SUMMARY:Pollinate Zed × Zed")
 }

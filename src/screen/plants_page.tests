@@ -2,7 +2,8 @@ import io
 import ../fixtures { bred, sample, wild }
 import ../folders { label_ancestry, sample_disk, save_plants, save_records, saved_records }
 import ../plant { Plant }
-import ./driver { Driver, down, escape }
+import ./driver { Driver }
+import ./keys { clear, down, escape, home }
 
 with Fs, Disk, FileInfo, FileControl = sample_disk()
 
@@ -67,7 +68,7 @@ test "a correction reaches a plant's descendants" {
   var screen = open_page()
   screen.press("{down.repeat(5)}e")
   screen.fill(["Zed", ""])
-  screen.press("\x1b[H")
+  screen.press(home)
   expect screen.shows("Ancestry: 1/4 Papilionanthe hookeriana, 3/4 unknown parentage")
 }
 
@@ -99,7 +100,7 @@ test "a form can be sent again after a full disk" {
 
 test "a plant is still selected when its new name is undone" {
   var screen = open_page()
-  screen.press("e\x15Zed\rud")
+  screen.press("e{clear}Zed\rud")
   expect screen.shows("Delete Mandai Pink?")
 }
 
@@ -175,7 +176,7 @@ test "a plant's keeping time is the form's last field, and is a number of days o
   expect screen.app.dialog is none and saved_records().plants[9].keeping_days == days
 
   // Another correction leaves it alone.
-  screen.press("e\x15Zed\r")
+  screen.press("e{clear}Zed\r")
   expect saved_records().plants[9] is Plant { name: "Zed", .. }
   expect saved_records().plants[9].keeping_days == days
 }

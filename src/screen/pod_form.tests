@@ -3,12 +3,10 @@ import ../fixtures { attempt, sample }
 import ../folders {
   event_days, event_uids, label_ancestry, sample_disk, save_records, saved_events, saved_records,
 }
-import ./driver { Driver, down, paste }
+import ./driver { Driver }
+import ./keys { backspace, clear, down, end, home, left, paste, right, shift_tab, up }
 
 with Fs, Disk, FileInfo, FileControl = sample_disk()
-
-const right = "\x1b[C"
-const back_tab = "\x1b[Z"
 
 fn Driver.open_form(edit self) {
   @go_to("Mandai Pink", "Ple. Miss Joaquim")
@@ -22,7 +20,9 @@ fn Driver.pollinate(edit self, number: Str) {
 }
 
 fn Driver.copy_in_seed_pod(edit self, number: Str) {
-  @press("4aPle. teres\tPle. hookeriana\t\x152025-03-10\t\t\t{right.repeat(2)}\t\x15{number}\r")
+  @press(
+    "4aPle. teres\tPle. hookeriana\t{clear}2025-03-10\t\t\t{right.repeat(2)}\t{clear}{number}\r"
+  )
 }
 
 // Reads the number in the form, which it opens and closes.
@@ -40,7 +40,7 @@ fn files() -> List<Text> {
 test "each page's form offers the next number, and blank means that one too" {
   var screen = Driver.new()
   screen.go_to("Mandai Pink", "Ple. Miss Joaquim")
-  screen.press(each("p", "4amandai\tjoaquim{back_tab}", "m5\r"))
+  screen.press(each("p", "4amandai\tjoaquim{shift_tab}", "m5\r"))
   expect screen.shows("Pod number 5 ")
   screen.press("\r")
   expect screen.shows("Saved pod 5.")
@@ -156,7 +156,7 @@ test "a long number is shown in full as soon as it's scrolled into sight" {
   screen = Driver.new()
   screen.press("4")
   expect not screen.shows("999999")
-  screen.press("\x1b[F")
+  screen.press(end)
   expect screen.shows("999999 Ple. teres × Ple. hookeriana gave seed")
 }
 
@@ -237,7 +237,7 @@ test "a number is accepted just if no pod has had it, and no other pod's record 
       }
       :delete(row) => {
         if before.pods.is_empty() { continue }
-        screen.press("4\x1b[H{down.repeat(Int(row % 6))}d\r")
+        screen.press("4{home}{down.repeat(Int(row % 6))}d\r")
         history.push(used)
       }
       :undo => {
@@ -256,7 +256,7 @@ test "what she types or pastes replaces the date or the number that's there" {
   expect screen.shows("Saved pod 120.") and screen.offer() == "121"
   expect event_days() == ["20270104", "20270115", "20270116", "20270306", "20270502"]
 
-  screen.press("4\x1b[He\t\t\t\t{paste("150")}\r")
+  screen.press("4{home}e\t\t\t\t{paste("150")}\r")
   expect screen.shows("Saved pod 3.")
   expect event_days() == ["20270115", "20270116", "20270203", "20270306", "20270502"]
 }
@@ -264,7 +264,7 @@ test "what she types or pastes replaces the date or the number that's there" {
 test "after a key that moves or deletes, she edits the date or the number that's there" {
   var screen = Driver.new()
   screen.open_form()
-  screen.press("\t\t\x7f5\t\t\x7f\x7f35\t\t\x1b[D1\r")
+  screen.press("\t\t{backspace}5\t\t{backspace}{backspace}35\t\t{left}1\r")
   expect screen.shows("Saved pod 15.") and "{saved_records().pods[4].pollinated}" == "2027-01-05"
   expect event_days() == ["20270104", "20270116", "20270119", "20270502", "20270520"]
 }
@@ -288,14 +288,14 @@ test "a new pod's ripening time follows its seed parent, unless she has typed it
   screen.go_to("Mandai Pink", "Ple. hookeriana")
   screen.press("p")
   expect screen.field(ripening) == "60"
-  screen.press("\x15V. sanderiana")
+  screen.press("{clear}V. sanderiana")
   expect screen.field(ripening) == "120"
   screen.press("\r")
   expect ripening_day(7) == "2027-05-08"
 
-  screen.press("4a\t\t\t\t45{back_tab.repeat(4)}Mandai Pink\tV. dearei\r")
+  screen.press("4a\t\t\t\t45{shift_tab.repeat(4)}Mandai Pink\tV. dearei\r")
   expect ripening_day(8) == "2027-02-22"
-  screen.press("\x1b[Ae")
+  screen.press("{up}e")
   screen.fill(["Mandai Pink"])
   expect screen.shows("Saved pod 7.") and screen.shows("7 Mandai Pink × Ple. hookeriana")
   expect ripening_day(7) == "2027-05-08"

@@ -1,10 +1,9 @@
 import ../fixtures { sample }
 import ../folders { event_days, event_uids, sample_disk }
-import ./driver { Driver, down }
+import ./driver { Driver }
+import ./keys { clear, down, home, right }
 
 with Fs, Disk, FileInfo, FileControl = sample_disk()
-
-const right = "\x1b[C"
 
 test "a pollination is followed through to a seedling, and the table keeps up" {
   var screen = Driver.new()
@@ -34,7 +33,7 @@ test "a failed pod frees the cross for another try, until the third" {
 
 test "a past attempt is entered with its outcome" {
   var screen = Driver.new()
-  screen.press("4amandai\tmandai\t\x152019-05-04\t\t\t{right.repeat(3)}\r1")
+  screen.press("4amandai\tmandai\t{clear}2019-05-04\t\t\t{right.repeat(3)}\r1")
   expect screen.shows("Attempts: 2019-05-04 failed")
 }
 
@@ -118,7 +117,7 @@ test "a new pod comes after every pod that there has been, unless that one was u
       :delete(row) | :mark_failed(row) => {
         if screen.app.collection().records.pods.is_empty() { continue }
         key = if act is :delete(_) { "d\r" } else { "f" }
-        screen.press("4\x1b[H{down.repeat(Int(row % 6))}{key}")
+        screen.press("4{home}{down.repeat(Int(row % 6))}{key}")
         highest.push(so_far)
       }
       :undo => {

@@ -1,6 +1,7 @@
 import ../fixtures { day, sample }
 import ../folders { sample_disk }
-import ./driver { Driver, down }
+import ./driver { Driver }
+import ./keys { clear, down }
 
 with Fs, Disk, FileInfo, FileControl = sample_disk()
 
@@ -98,7 +99,7 @@ test "a new packet's keeping time follows its plant" {
   screen.go_to("Mandai Pink", "V. sanderiana")
   screen.press("s")
   expect screen.field(keeping) == "180"
-  screen.press("\x15V. dearei")
+  screen.press("{clear}V. dearei")
   expect screen.field(keeping) == "120"
   screen.fill(["Ple. teres"])
   expect screen.field(keeping) == "how long you trust it" and screen.shows("Give the keeping time")

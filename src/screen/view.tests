@@ -8,7 +8,8 @@ import ../plant { Plant }
 import ../readers { read_fraction }
 import ../records { Records }
 import ./app { App }
-import ./driver { Driver, escape }
+import ./driver { Driver }
+import ./keys { clear, down, escape, page_down }
 import ./wording
 
 with Fs, Disk, FileInfo, FileControl = sample_disk()
@@ -26,7 +27,7 @@ test "every page's name, the pods to check and the date fit on the top row" {
 
 test "every page and form can be drawn at any size" (columns: u8, rows: u8) {
   var screen = Driver.new(size: (Int(columns), Int(rows) / 4))
-  for keys in ["5", "1]m", "\x1b[6~", "\r", "\rp", "{escape}2", "e", "{escape}3", "4", "5", "?"] {
+  for keys in ["5", "1]m", page_down, "\r", "\rp", "{escape}2", "e", "{escape}3", "4", "5", "?"] {
     screen.press(keys)
   }
 
@@ -40,7 +41,7 @@ table Step       | keys: Str {
   pollen         | "{escape}3"
   pods           | "{escape}4"
   plan           | "{escape}5"
-  down           | "\x1b[B"
+  down           | down
   right          | "]"
   enter          | "\r"
   reverse_cross  | "r"
@@ -50,9 +51,9 @@ table Step       | keys: Str {
   store          | "s\t\t9\r"
   fail_pod       | "f"
   raise_seedling | "grSeedling\r"
-  reparent       | "e\t\x15\t\x15mandai\r"
+  reparent       | "e\t{clear}\t{clear}mandai\r"
   stop_growing   | "e\t\t\t\t\t \r"
-  set_figure     | "{escape}2e\t\t\t\t\t\t\x1590\r"
+  set_figure     | "{escape}2e\t\t\t\t\t\t{clear}90\r"
   delete         | "d\r"
   undo           | "u"
   ask_to_delete  | "d"
@@ -211,7 +212,7 @@ fn selection(app: App) -> Text {
 // Each of these corrects or deletes the selected record, or in the table adds a plant.
 table Slip      | keys: Str {
   add_plant     | "1aAda\r"
-  rename_plant  | "2e\x15Zed\r"
+  rename_plant  | "2e{clear}Zed\r"
   delete_plant  | "2d\r"
   change_pollen | "3e\t\t9\r"
   delete_pollen | "3d\r"
