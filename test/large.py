@@ -16,6 +16,11 @@ from fractions import Fraction
 
 PLANTS, SPECIES, PACKETS, PODS, MARKS = 3000, 40, 1000, 5000, 500
 TAGS = [999999, 7000, 6000]
+CLEAR = "\x15"  # Ctrl-U
+POD_FORM = [
+    "Seed parent", "Pollen parent", "Pollinated on", "First check", "Ripe after", "Outcome",
+    "Pod number",
+]
 
 rng = random.Random(1)
 plants = []
@@ -81,6 +86,10 @@ def press(keys, expected):
     return seconds
 
 
+def tabs(start, end):
+    return "\t" * (POD_FORM.index(end) - POD_FORM.index(start))
+
+
 try:
     press("", "quit")
     press("/plant 3000\tplant 2999\r", "Plant 3000 × Plant 2999")
@@ -98,13 +107,15 @@ try:
     times = []
     for number in TAGS:
         press("p", "Pod number")
-        times.append(press("\t" * 6 + f"\x15{number}\r", f"Saved pod {number}."))
+        keys = tabs("Seed parent", "Pod number") + f"{CLEAR}{number}\r"
+        times.append(press(keys, f"Saved pod {number}."))
     assert min(times) < 1, "a pod with its own number should take under a second"
     # A seed parent that's typed gets its own 121 days, and Alt-F and Alt-Esc leave its form open.
     seed = pods[0]["seed_parent"]
     press("4a", "Pod number")
     press(f"plant {seed}\x1bf\x1b\x1b", f"→ Plant {seed}")
-    press("\tplant 1" + "\t" * 5 + "8000\r", "Saved pod 8000.")
+    keys = tabs("Seed parent", "Pollen parent") + "plant 1"
+    press(keys + tabs("Pollen parent", "Pod number") + "8000\r", "Saved pod 8000.")
     with open("nursery/collection.json", encoding="utf-8") as file:
         pod = json.load(file)["pods"][-1]
     assert (pod["seed_parent"], pod["ripe"]) == (seed, "2027-05-09")

@@ -29,7 +29,8 @@ fn main() {
   terminal = Exec.stream(child, :input) else panic("it has no terminal")
   var screen = tui.Pane.new(80, 24, 0)
   wait_for(terminal, edit screen, "Press a to add one")
-  terminal.add("aJoaquim\t\t\t\tall year\r".bytes)
+  to_flowering_months = "\t\t\t\t"
+  terminal.add("aJoaquim{to_flowering_months}all year\r".bytes)
   wait_for(terminal, edit screen, "● now 50%")
   terminal.add("q".bytes)
 

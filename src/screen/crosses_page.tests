@@ -120,18 +120,22 @@ test "Enter opens the full report, and Esc goes back to the table" {
 
 test "/ goes to a cross by its parents' names, if they're in the table" {
   var screen = Driver.new()
-  screen.press("/dear\ttan\r/\tsander\r")
+  screen.go_to("dear", "tan")
+  screen.go_to("", "sander")
   expect selected(screen) == "V. dearei × V. sanderiana"
   screen.press("/insig\r")
   expect screen.shows("You don't grow V. insignis.")
-  screen.fill(["mandai", "insig"])
+  screen.fill([(:seed, "mandai"), (:pollen, "insig")])
   expect screen.shows("You have no pollen from V. insignis.")
   expect selected(screen) == "V. dearei × V. sanderiana"
 }
 
 test "a friend's plant is a pollen parent only" {
   var screen = Driver.new()
-  screen.press("3ainsig\t\t30\r1/\tinsig\rr")
+  screen.press("3a")
+  screen.fill([(:donor, "insig"), (:keeping_days, "30")])
+  screen.go_to("", "insig")
+  screen.press("r")
   expect selected(screen) == "Mandai Pink × V. insignis" and screen.highlighted.trim() == "◆ now"
   expect screen.shows("can't carry a pod")
 }
@@ -168,12 +172,13 @@ test "a long fraction doesn't push the unknown share's name out of the summary" 
 
 test "a parent with no flowering months is given as the reason, the seed parent first" {
   var screen = Driver.new()
-  screen.press("aNewcomer\tVanda coerulea\r/mandai\tnewcomer\r")
+  screen.add_plant("Newcomer", [(:species, "Vanda coerulea")])
+  screen.go_to("mandai", "newcomer")
   expect screen.shows(
     "Not suggested: the pollen parent has no flowering months on record, and no │ "
       + "│ pollen is stored."
   )
-  screen.press("/newcomer\tnewcomer\r")
+  screen.go_to("newcomer", "newcomer")
   expect screen.shows("Not suggested: the seed parent has no flowering months on record.")
 }
 

@@ -32,18 +32,61 @@ pub fn Driver.press(edit self, keys: Str) {
 // Runs of spaces don't matter.
 pub fn Driver.shows(self, words: Str) -> Bool { @text.words().list().join(" ").contains(words) }
 
+pub table Field | title: Str {
+  plant_name    | "Name"
+  species       | "Wild species"
+  seed          | "Seed parent"
+  pollen        | "Pollen parent"
+  months        | "Flowering months"
+  grown         | "Grown"
+  figure        | "Pollen keeps (days)"
+  donor         | "From plant"
+  collected     | "Collected on"
+  keeping_days  | "Keeps for (days)"
+  pollinated    | "Pollinated on"
+  check_days    | "First check (days)"
+  ripening_days | "Ripe after (days)"
+  outcome       | "Outcome (← →)"
+  pod_number    | "Pod number"
+}
+
 // What the open form shows in this field, which is its hint if it's blank.
-pub fn Driver.field(self, title: Str) -> Str {
-  rows = @text.split_text("│").filter_map(row => row.trim().strip_prefix(title))
+pub fn Driver.field(self, field: Field) -> Str {
+  rows = @text.split_text("│").filter_map(row => row.trim().strip_prefix(field.title))
   (rows.first() else panic("no such field in\n{@text}")).trim()
 }
 
-// Types over the open form's fields, from the one that has the focus, and then presses Enter. A
-// field that's given as "=" is left as it is.
-pub fn Driver.fill(edit self, fields: [Str]) {
-  @press(
-    fields.map(field => if field == "=" { Text() } else { "{clear}{field}" }).join("\t") + "\r"
-  )
+// Presses Tab until the field has the focus. Returns false if that leads round to where it began.
+pub fn Driver.try_tab_to(edit self, field: Field) -> Bool {
+  start = @session.focused_name()
+  while @session.focused_name() != field.title {
+    @press("\t")
+    if @session.focused_name() == start { return false }
+  }
+
+  true
+}
+
+pub fn Driver.tab_to(edit self, field: Field) {
+  if not @try_tab_to(field) { panic("no such field in\n{@text}") }
+}
+
+// Unlike `fill`, this neither clears the field nor presses Enter.
+pub fn Driver.press_in(edit self, field: Field, keys: Str) {
+  @tab_to(field)
+  @press(keys)
+}
+
+// Types over these fields of the open form, and then presses Enter.
+pub fn Driver.fill(edit self, answers: [(Field, Str)]) {
+  for (field, text) in answers { @press_in(field, "{clear}{text}") }
+  @press("\r")
+}
+
+// This works in the table and on the Plants page.
+pub fn Driver.add_plant(edit self, name: Str, answers: [(Field, Str)] = []) {
+  @press("a{name}")
+  @fill(answers)
 }
 
 // Types over a plant's keeping time, and goes back to the page that was open.
@@ -52,9 +95,12 @@ pub fn Driver.set_figure(edit self, name: Str, days: Str) {
   collection = @app.book.collection
   row = collection.by_name.find_where(id => collection.name(id) == name) else panic("no such plant")
   @press("2{home}{down.repeat(row)}e")
-  @fill(["=", "=", "=", "=", "=", "=", days])
+  @fill([(:figure, days)])
   @press("{page.key}")
 }
 
-// Opens the table at this cross.
-pub fn Driver.go_to(edit self, seed: Str, donor: Str) { @press("1/{seed}\t{donor}\r") }
+// Opens the table at this cross. A parent that's blank stays as it is.
+pub fn Driver.go_to(edit self, seed: Str, pollen: Str) {
+  @press("1/")
+  @fill([(:seed, seed), (:pollen, pollen)])
+}

@@ -1,27 +1,27 @@
 import ../folders { sample_disk }
-import ./driver { Driver }
+import ./driver { Driver, Field }
 import ./keys { alt, backspace, delete, down, end, home, left, paste, right, shift_tab, up }
 
 with Fs, Disk, FileInfo, FileControl = sample_disk()
 
-// Each form's fields for a number or a date, and some of its others, with the keys that lead there.
-table Field        | title: Str            | is_numeric: Bool | keys: Str {
-  pod_seed         | "Seed parent"         | false            | "p"
-  pod_day          | "Pollinated on"       | true             | "p\t\t"
-  pod_check        | "First check (days)"  | true             | "4a\t\t\t"
-  pod_ripening     | "Ripe after (days)"   | true             | "p\t\t\t\t"
-  pod_number       | "Pod number"          | true             | "p{up}"
-  saved_pod_day    | "Pollinated on"       | true             | "4e\t\t"
-  saved_pod_check  | "First check (days)"  | true             | "4e\t\t\t"
-  saved_ripening   | "Ripe after (days)"   | true             | "4e\t\t\t\t"
-  packet_plant     | "From plant"          | false            | "3e"
-  packet_day       | "Collected on"        | true             | "3a\t"
-  packet_days      | "Keeps for (days)"    | true             | "]s\t\t"
-  saved_packet_day | "Collected on"        | true             | "3e\t"
-  saved_keeping    | "Keeps for (days)"    | true             | "3e\t\t"
-  plant_name       | "Name"                | false            | "2e"
-  plant_months     | "Flowering months"    | false            | "2e\t\t\t\t"
-  plant_figure     | "Pollen keeps (days)" | true             | "2e{shift_tab}90\r2e{shift_tab}"
+// Each form's fields for a number or a date, and some of its others, with the keys that open it.
+table Place        | field: Field   | is_numeric: Bool | keys: Str {
+  pod_seed         | :seed          | false            | "p"
+  pod_day          | :pollinated    | true             | "p"
+  pod_check        | :check_days    | true             | "4a"
+  pod_ripening     | :ripening_days | true             | "p"
+  pod_number       | :pod_number    | true             | "p"
+  saved_pod_day    | :pollinated    | true             | "4e"
+  saved_pod_check  | :check_days    | true             | "4e"
+  saved_ripening   | :ripening_days | true             | "4e"
+  packet_plant     | :donor         | false            | "3e"
+  packet_day       | :collected     | true             | "3a"
+  packet_days      | :keeping_days  | true             | "]s"
+  saved_packet_day | :collected     | true             | "3e"
+  saved_keeping    | :keeping_days  | true             | "3e"
+  plant_name       | :plant_name    | false            | "2e"
+  plant_months     | :months        | false            | "2e"
+  plant_figure     | :figure        | true             | "2e"
 }
 
 table Stroke     | keys: Str {
@@ -43,16 +43,18 @@ type Strokes = List<Stroke> where it.size <= 8
 test "typing replaces a number or a date that she has just moved to, and otherwise edits" (
   strokes: Strokes,
 ) {
-  field = each(Field.all)
+  place = each(Place.all)
   var screen = Driver.new()
-  screen.press(field.keys)
-  var text: Text = screen.field(field.title)
+  if place is :plant_figure { screen.set_figure("Mandai Pink", "90") }
+  screen.press(place.keys)
+  screen.tab_to(place.field)
+  var text: Text = screen.field(place.field)
   var cursor = text.size, has_just_come = true
   for stroke in strokes {
     screen.press(stroke.keys)
     match stroke {
       :digit | :paste_digits => {
-        if has_just_come and field.is_numeric { (text, cursor) = ("", 0) }
+        if has_just_come and place.is_numeric { (text, cursor) = ("", 0) }
         typed = if stroke is :digit { "7" } else { "120" }
         text.insert(cursor, typed)
         cursor += typed.size
@@ -68,7 +70,7 @@ test "typing replaces a number or a date that she has just moved to, and otherwi
     }
 
     has_just_come = stroke is :tab_and_back | :arrow_and_back
-    if not text.is_empty() { expect screen.field(field.title) == text.trim() }
+    if not text.is_empty() { expect screen.field(place.field) == text.trim() }
   }
 }
 
@@ -89,12 +91,45 @@ test "each other key that moves or deletes starts an edit too" {
   )
 
   var screen = Driver.new()
-  screen.press("p\t\t{key}7")
-  expect screen.field("Pollinated on") == edited
+  screen.press("p")
+  screen.press_in(:pollinated, "{key}7")
+  expect screen.field(:pollinated) == edited
 }
 
 test "the same number, typed or pasted over itself, is there once" {
   var screen = Driver.new()
-  screen.press("p{shift_tab}{each("5", paste("5"))}0")
-  expect screen.field("Pod number") == "50"
+  screen.press("p")
+  screen.press_in(:pod_number, "{each("5", paste("5"))}0")
+  expect screen.field(:pod_number) == "50"
+}
+
+fn expect_order(opening: Str, order: [Field]) {
+  (forward, back) = each(("\t", shift_tab), (down, up))
+  var screen = Driver.new()
+  screen.press(opening)
+  for field in order {
+    expect screen.session.focused_name() == field.title
+    screen.press(forward)
+  }
+
+  for field in reverse order {
+    screen.press(back)
+    expect screen.session.focused_name() == field.title
+  }
+}
+
+test "Tab and the arrows go round each form's fields in order" {
+  expect_order("/", [:seed, :pollen])
+  expect_order("a", [:plant_name, :species, :seed, :pollen, :months, :grown, :figure])
+  expect_order("s", [:donor, :collected, :keeping_days])
+  expect_order("p", [
+    :seed,
+    :pollen,
+    :pollinated,
+    :check_days,
+    :ripening_days,
+    :outcome,
+    :pod_number,
+  ])
+  expect_order("4e", [:seed, :pollen, :pollinated, :check_days, :ripening_days, :outcome])
 }

@@ -1,6 +1,6 @@
 import ../fixtures { cross, sample }
 import ../folders { event_days, label_ancestry, sample_disk, saved_records }
-import ./driver { Driver }
+import ./driver { Driver, Field }
 import ./keys { alt, backspace, home }
 
 with Fs, Disk, FileInfo, FileControl = sample_disk()
@@ -49,7 +49,15 @@ fn Driver.whereabouts(self) -> Text {
 
 test "Alt with any key, anywhere, changes no record, closes nothing and doesn't quit" {
   var screen = open(each(Place.all))
-  screen.press("\t".repeat(each(0, 4, 5)))
+  if screen.app.dialog is some(dialog) and dialog is not :delete(_, _) {
+    screen.tab_to(match dialog {
+      :plant(_) => each(Field.plant_name, :months, :grown)
+      :pollen(_) => each(Field.donor, :collected, :keeping_days)
+      :pod(_) => each(Field.seed, :ripening_days, :outcome)
+      else => each(Field.seed, :pollen)
+    })
+  }
+
   (records, whereabouts) = (saved_records(), screen.whereabouts())
   for key in every_key() {
     screen.press(alt(key))

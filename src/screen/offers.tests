@@ -4,8 +4,8 @@ import ../fixtures { attempt, day, id, packet, sample }
 import ../folders { sample_disk, save_records, saved_records }
 import ../pod { Pod }
 import ../records { Records }
-import ./driver { Driver }
-import ./keys { backspace, clear, end, left, shift_tab }
+import ./driver { Driver, Field }
+import ./keys { backspace, clear, end, left }
 
 with Fs, Disk, FileInfo, FileControl = sample_disk()
 
@@ -53,10 +53,10 @@ fn save_sample_with(entries: [Entry]) -> Records {
 // Each way to open either form, the plant that it then names, and a saved record's days.
 table Form    | is_pod: Bool | plant: Int? | saved: Str? | keys: Str {
   pollinate   | true         | 9           | none        | "p"
-  add_pod     | true         | none        | none        | "4a\tteres{shift_tab}"
+  add_pod     | true         | none        | none        | "4a"
   plan_pod    | true         | 9           | none        | "m5\r"
   edit_pod    | true         | 6           | "120"       | "4e"
-  store       | false        | 8           | none        | "/\tsanderiana\rs"
+  store       | false        | 8           | none        | "s"
   add_packet  | false        | none        | none        | "3a"
   edit_packet | false        | 6           | "120"       | "3e"
 }
@@ -87,20 +87,23 @@ test "a form shows and saves its plant's offer, unless the days are hers or are 
   edits: Edits,
 ) {
   (form, records) = (each(Form.all), save_sample_with(entries))
-  (title, tabs) = if form.is_pod { ("Ripe after (days)", 4) } else { ("Keeps for (days)", 2) }
+  plant_field: Field = if form.is_pod { :seed } else { :donor }
+  days_field: Field = if form.is_pod { :ripening_days } else { :keeping_days }
   var screen = Driver.new(), plant = form.plant
   var hers: Text? = form.saved.map(days => "{days}")
+  if form is :store { screen.go_to("", "sanderiana") }
   screen.press(form.keys)
+  if form is :add_pod { screen.press_in(:pollen, "teres") }
 
   // So that any ripening time comes after the first check.
-  if form.is_pod { screen.press("\t\t\t0{shift_tab}{shift_tab}{shift_tab}") }
+  if form.is_pod { screen.press_in(:check_days, "0") }
 
   for step in edits {
     shown = hers else offer(records, form.is_pod, plant)
     var keys = ""
     match step {
       :name(typed) => {
-        screen.press("{clear}{typed.text}")
+        screen.press_in(plant_field, "{clear}{typed.text}")
         plant = typed.plant
       }
       :type_days(days) => (keys, hers) = ("{days}", "{days}")
@@ -111,10 +114,12 @@ test "a form shows and saves its plant's offer, unless the days are hers or are 
     }
 
     if not keys.is_empty() {
-      screen.press("\t".repeat(tabs) + keys + shift_tab.repeat(tabs))
+      screen.press_in(days_field, keys)
+      screen.tab_to(plant_field)
     }
 
-    expect screen.field(title).to_int() == (hers else offer(records, form.is_pod, plant)).to_int()
+    expect screen.field(days_field).to_int()
+      == (hers else offer(records, form.is_pod, plant)).to_int()
   }
 
   days = (hers else offer(records, form.is_pod, plant)).to_int()

@@ -60,11 +60,11 @@ test "Enter stores the pollen, and the step moves on only if that packet will la
   screen.press("\r")
   expect screen.shows("Pollinate on 2027-03-01, with stored pollen.")
   expect planned_events() == ["orchid-cross-1-7 20270301"]
-  screen.press("1/Ple. teres\ttan chay\r")
+  screen.go_to("Ple. teres", "tan chay")
   expect screen.highlighted == "◆ Mar★13%"
 
   screen.press("5u\r")
-  screen.fill(["=", "=", "5"])
+  screen.fill([(:keeping_days, "5")])
   expect saved_records().packets.size == 3 and screen.shows(collect)
   screen = reopen_on("2027-03-01")
   expect screen.shows("Collect pollen from 2028-02-01 to 2028-02-29, for use on 2028-03-01.")
@@ -115,7 +115,7 @@ test "the plan is in order of first day and then of name, and those with no step
 
 test "a seed parent's crosses on one day are in order of the pollen parent's name, in any case" {
   var screen = Driver.new()
-  screen.press("aapricot\t\t\t\tJan\r")
+  screen.add_plant("apricot", [(:months, "Jan")])
   for donor in ["Ple. hookeriana", "apricot", "Mandai Pink"] { screen.mark("Mandai Pink", donor) }
   expect screen.app.collection().plan(day("2027-01-08")).map(entry => entry.cross)
     == [cross(9, 10), cross(9, 9), cross(9, 2)]
@@ -141,12 +141,14 @@ test "Enter records a pollination, and the cross stays in the plan and stays sel
 
 test "a wanted cross keeps its plants on record, and can be unmarked after it has left the table" {
   var screen = Driver.new()
-  screen.press("aNewcomer\tVanda coerulea\t\t\tJan\r")
+  screen.add_plant("Newcomer", [(:species, "Vanda coerulea"), (:months, "Jan")])
   screen.mark("Newcomer", "Mandai Pink")
   screen.press("2d\r")
   expect screen.shows("can't be deleted") and screen.shows("Newcomer × Mandai Pink.")
 
-  screen.press("{escape}e\t\t\t\t\t \r5")
+  screen.press("{escape}e")
+  screen.press_in(:grown, " \r")
+  screen.press("5")
   marked = saved_records()
   expect screen.shows("Newcomer × Mandai Pink Kinship 0% No step: you don't grow the seed parent.")
   screen.press("d2d\r")
@@ -158,7 +160,10 @@ test "a wanted cross keeps its plants on record, and can be unmarked after it ha
 test "a cross whose pollen parent has left the table has the table's reason" {
   var screen = Driver.new()
   screen.mark("Ple. teres", "Mandai Pink")
-  screen.press("2e\t\t\t\t\t \t90\r5")
+  screen.press("2e")
+  screen.press_in(:grown, " ")
+  screen.fill([(:figure, "90")])
+  screen.press("5")
   expect screen.shows("No step: you don't grow the pollen parent, and have none of its pollen.")
   expect not screen.shows("would do")
 }
@@ -210,14 +215,14 @@ test "the calendar is as of the day that it's written, and not of the day that i
 
 test "a new plant's cross doesn't take over the UID of a deleted plant's" {
   var screen = Driver.new()
-  screen.press("aFirst\t\t\t\tJan\r")
+  screen.add_plant("First", [(:months, "Jan")])
   screen.mark("First", "Mandai Pink")
   expect planned_events() == ["orchid-cross-10-9 20270108"]
   screen.press("d2d\r")
   expect saved_records().plants == sample().records.plants
 
   screen = Driver.new()
-  screen.press("aSecond\t\t\t\tJan\r")
+  screen.add_plant("Second", [(:months, "Jan")])
   screen.mark("Second", "Mandai Pink")
   expect planned_events() == ["orchid-cross-11-9 20270108"]
 }

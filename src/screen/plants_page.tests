@@ -2,7 +2,7 @@ import io
 import ../fixtures { bred, sample, wild }
 import ../folders { label_ancestry, sample_disk, save_plants, save_records, saved_records }
 import ../plant { Plant }
-import ./driver { Driver }
+import ./driver { Driver, Field }
 import ./keys { clear, down, escape, home }
 
 with Fs, Disk, FileInfo, FileControl = sample_disk()
@@ -24,41 +24,44 @@ test "plants are listed by name, with the ancestry of the one that's selected" {
 test "plants are added to an empty collection, with parents given by part of a name" {
   io.make_folders("new")
   var screen = open_page("new")
-  screen.press("aBorneo\tVanda dearei\t\t\tjul-sep\r")
-  screen.press("aquince\t\tborn")
+  screen.add_plant("Borneo", [(:species, "Vanda dearei"), (:months, "jul-sep")])
+  screen.press("aquince")
+  screen.press_in(:seed, "born")
   expect screen.shows("→ Borneo")
-  screen.press("\t\t1 2\t \r")
+  screen.press_in(:months, "1 2")
+  screen.press_in(:grown, " \r")
   expect screen.highlighted.contains("quince") and screen.highlighted.contains("not grown")
   expect screen.shows("Ancestry: 1/2 Vanda dearei, 1/2 unknown parentage")
   expect open_page("new").shows("Borneo wild species Jul-Sep quince Borneo × unknown")
 }
 
-test "a form that's refused stays open and says why" {
-  (keys, reason) = each(
-    (" ", "A plant needs a name."),
-    ("MANDAI PINK", "There's already a plant called"),
-    ("New\t\tzzz", "No plant is called zzz."),
-    ("New\t\tple.", "Several plants match"),
-    ("New\tVanda\tmandai", "not both"),
-    ("New\t\t\t\tspring", "Write months like"),
-  )
-
+fn expect_refusal(name: Str, answers: [(Field, Str)], reason: Str) {
   var screen = open_page()
-  screen.press("a{keys}\r")
+  screen.add_plant(name, answers)
   expect screen.shows(reason) and screen.app.dialog is not none
   expect screen.app.collection().records == sample().records
 }
 
+test "a form that's refused stays open and says why" {
+  expect_refusal(" ", [], "A plant needs a name.")
+  expect_refusal("MANDAI PINK", [], "There's already a plant called")
+  expect_refusal("New", [(:seed, "zzz")], "No plant is called zzz.")
+  expect_refusal("New", [(:seed, "ple.")], "Several plants match")
+  expect_refusal("New", [(:species, "Vanda"), (:seed, "mandai")], "not both")
+  expect_refusal("New", [(:months, "spring")], "Write months like")
+}
+
 test "a whole name can be chosen though a longer one contains it" {
   var screen = open_page()
-  screen.press("aMandai\raNew\t\tmandai\r")
+  screen.add_plant("Mandai")
+  screen.add_plant("New", [(:seed, "mandai")])
   expect screen.shows("New Mandai × unknown")
 }
 
 test "a correction can't make a plant its own ancestor" {
   var screen = open_page()
   screen.press("{down.repeat(5)}e")
-  screen.fill(["=", "", "mandai"])
+  screen.fill([(:species, ""), (:seed, "mandai")])
   expect screen.shows("A plant can't be its own ancestor.")
   screen.press("\x1b")
   expect screen.app.dialog is none and screen.app.collection().records == sample().records
@@ -67,7 +70,7 @@ test "a correction can't make a plant its own ancestor" {
 test "a correction reaches a plant's descendants" {
   var screen = open_page()
   screen.press("{down.repeat(5)}e")
-  screen.fill(["Zed", ""])
+  screen.fill([(:plant_name, "Zed"), (:species, "")])
   screen.press(home)
   expect screen.shows("Ancestry: 1/4 Papilionanthe hookeriana, 3/4 unknown parentage")
 }
@@ -106,14 +109,19 @@ test "a plant is still selected when its new name is undone" {
 
 test "a parent that's typed as unknown, as the list shows it, is unknown" {
   var screen = open_page()
-  if each(true, false) { screen.press("aUnknown collector's Vanda\tVanda tricolor\r") }
-  screen.press("aKid\t\tdearei\tunknown\r")
+  if each(true, false) {
+    screen.add_plant("Unknown collector's Vanda", [(:species, "Vanda tricolor")])
+  }
+
+  screen.add_plant("Kid", [(:seed, "dearei"), (:pollen, "unknown")])
   expect screen.shows("Ancestry: 1/2 Vanda dearei, 1/2 unknown parentage")
 }
 
 test "a plant that's really called Unknown can still be a parent" {
   var screen = open_page()
-  screen.press("aUnknown\tVanda tricolor\raKid\t\tdearei\tunknown\re\r")
+  screen.add_plant("Unknown", [(:species, "Vanda tricolor")])
+  screen.add_plant("Kid", [(:seed, "dearei"), (:pollen, "unknown")])
+  screen.press("e\r")
   expect screen.shows("Ancestry: 1/2 Vanda dearei, 1/2 Vanda tricolor")
 }
 
@@ -125,14 +133,21 @@ test "a wild species of unknown counts as blank, whether it's typed or was saved
   }
 
   var screen = open_page()
-  screen.press(if was_saved { down } else { "aMarket Vanda\t Unknown \t\t\tJan\r" })
+  if was_saved {
+    screen.press(down)
+  } else {
+    screen.add_plant("Market Vanda", [(:species, " Unknown "), (:months, "Jan")])
+  }
+
   expect screen.shows("Ancestry: 1 unknown parentage │")
   expect screen.highlighted.contains("unknown × unknown")
   expect label_ancestry("Market Vanda") == "1 unknown parentage"
   screen.press("e")
   expect screen.app.dialog is some(:plant(form)) and form.species == ""
 
-  screen.press("{escape}1/mandai\tmarket\r\r")
+  screen.press(escape)
+  screen.go_to("mandai", "market")
+  screen.press("\r")
   expect screen.shows(
     "1/8 12.5% Papilionanthe hookeriana 1/8 12.5% Papilionanthe teres 3/4 75% unknown parentage Kin"
   )
@@ -140,14 +155,14 @@ test "a wild species of unknown counts as blank, whether it's typed or was saved
 }
 
 test "a wild species of unknown may have parents, and any other text is a species" {
-  (fields, ancestry) = each(
-    ("unknown\tPle. teres\tV. dearei", "1/2 Papilionanthe teres, 1/2 Vanda dearei"),
-    ("Vanda unknown", "1 Vanda unknown"),
-    ("unknown?", "1 Unknown?"),
+  (species, seed, pollen, ancestry) = each(
+    ("unknown", "Ple. teres", "V. dearei", "1/2 Papilionanthe teres, 1/2 Vanda dearei"),
+    ("Vanda unknown", "", "", "1 Vanda unknown"),
+    ("unknown?", "", "", "1 Unknown?"),
   )
 
   var screen = open_page()
-  screen.press("aNew\t{fields}\r")
+  screen.add_plant("New", [(:species, species), (:seed, seed), (:pollen, pollen)])
   expect screen.shows("Ancestry: {ancestry} │")
 }
 
@@ -170,9 +185,13 @@ test "an ancestry that doesn't fit pools its smallest species, and its label doe
 test "a plant's keeping time is the form's last field, and is a number of days or blank" {
   (typed, days) = each(("", none), ("  ", none), ("0", some(0)), (" 90 ", some(90)))
   var screen = open_page()
-  screen.press("aNewcomer\tVanda coerulea\t\t\tJan\t\t{each("-1", "soon")}\r")
+  screen.add_plant("Newcomer", [
+    (:species, "Vanda coerulea"),
+    (:months, "Jan"),
+    (:figure, each("-1", "soon")),
+  ])
   expect screen.shows("Give the keeping time") and saved_records() == sample().records
-  screen.fill([typed])
+  screen.fill([(:figure, typed)])
   expect screen.app.dialog is none and saved_records().plants[9].keeping_days == days
 
   // Another correction leaves it alone.

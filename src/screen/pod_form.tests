@@ -4,7 +4,7 @@ import ../folders {
   event_days, event_uids, label_ancestry, sample_disk, save_records, saved_events, saved_records,
 }
 import ./driver { Driver }
-import ./keys { backspace, clear, down, end, home, left, paste, right, shift_tab, up }
+import ./keys { backspace, clear, down, end, home, left, paste, right, up }
 
 with Fs, Disk, FileInfo, FileControl = sample_disk()
 
@@ -13,22 +13,26 @@ fn Driver.open_form(edit self) {
   @press("p")
 }
 
-// This leaves the focus in the number's field, if the form stays open.
 fn Driver.pollinate(edit self, number: Str) {
   @open_form()
-  @fill(["=", "=", "=", "=", "=", "=", number])
+  @fill([(:pod_number, number)])
 }
 
 fn Driver.copy_in_seed_pod(edit self, number: Str) {
-  @press(
-    "4aPle. teres\tPle. hookeriana\t{clear}2025-03-10\t\t\t{right.repeat(2)}\t{clear}{number}\r"
-  )
+  @press("4a")
+  @press_in(:outcome, right.repeat(2))
+  @fill([
+    (:seed, "Ple. teres"),
+    (:pollen, "Ple. hookeriana"),
+    (:pollinated, "2025-03-10"),
+    (:pod_number, number),
+  ])
 }
 
 // Reads the number in the form, which it opens and closes.
 fn Driver.offer(edit self) -> Text {
   @open_form()
-  number: Text = @field("Pod number")
+  number: Text = @field(:pod_number)
   @press("\x1b")
   number
 }
@@ -40,7 +44,13 @@ fn files() -> List<Text> {
 test "each page's form offers the next number, and blank means that one too" {
   var screen = Driver.new()
   screen.go_to("Mandai Pink", "Ple. Miss Joaquim")
-  screen.press(each("p", "4amandai\tjoaquim{shift_tab}", "m5\r"))
+  opening = each("p", "4a", "m5\r")
+  screen.press(opening)
+  if opening == "4a" {
+    screen.press_in(:seed, "mandai")
+    screen.press_in(:pollen, "joaquim")
+  }
+
   expect screen.shows("Pod number 5 ")
   screen.press("\r")
   expect screen.shows("Saved pod 5.")
@@ -87,7 +97,7 @@ test "another pod's number is refused with its cross, and just the number has to
   before = files()
   screen.pollinate(typed)
   expect screen.shows(name) and screen.shows("Pod number {typed} ") and files() == before
-  screen.fill([" 007 "])
+  screen.fill([(:pod_number, " 007 ")])
   expect screen.shows("Saved pod 7.")
   screen.press("4")
   expect screen.shows("7 Mandai Pink × Ple. Miss Joaquim") and screen.offer() == "8"
@@ -131,7 +141,7 @@ test "the largest number is shown in full, and the one that's offered after it i
   expect screen.shows("999999 Mandai Pink × Ple. Miss Joaquim") and screen.offer() == "1000000"
   screen.pollinate("1000001")
   expect screen.shows("from 1 to 999999.")
-  screen.fill([each("1000000", " 01000000", "")])
+  screen.fill([(:pod_number, each("1000000", " 01000000", ""))])
   expect screen.shows("Saved pod 1000000.")
   screen.pollinate("1000000")
   expect screen.shows("Pod 1000000 is already on record:")
@@ -178,7 +188,7 @@ test "editing a pod leaves its number and its events' UIDs alone" {
   ids = event_uids()
   screen.press("4e")
   expect screen.shows("Pollinated on 2027-01-08") and not screen.shows("Pod number")
-  screen.fill(["=", "=", "2027-01-05"])
+  screen.fill([(:pollinated, "2027-01-05")])
   expect screen.shows("Saved pod 120.") and event_uids() == ids
   expect event_days() == ["20270104", "20270116", "20270119", "20270502", "20270505"]
 }
@@ -201,9 +211,9 @@ test "if there's no next number, she can still give one that she skipped" {
 
   var screen = Driver.new()
   screen.open_form()
-  screen.fill(["=", "=", "=", "=", "=", "=", "="])
+  screen.press_in(:pod_number, "\r")
   expect screen.shows("There's no number left")
-  screen.fill(["7"])
+  screen.fill([(:pod_number, "7")])
   expect screen.shows("Saved pod 7.")
 }
 
@@ -223,7 +233,8 @@ test "a number is accepted just if no pod has had it, and no other pod's record 
       :give(_) | :leave_blank => {
         number = if act is :give(tag) { tag } else { (used.max() else 0) + 1 }
         screen.press("1p")
-        screen.fill(["=", "=", "=", "=", "=", "=", if act is :give(_) { "{number}" } else { "" }])
+        typed: Text = if act is :give(_) { "{number}" } else { "" }
+        screen.fill([(:pod_number, typed)])
         if number == 0 or used.has(number) {
           expect screen.app.dialog is not none and saved_records() == before
           screen.press("\x1b")
@@ -252,11 +263,15 @@ test "a number is accepted just if no pod has had it, and no other pod's record 
 test "what she types or pastes replaces the date or the number that's there" {
   var screen = Driver.new()
   screen.open_form()
-  screen.press("\t\t2027-01-05\t10\t60\t\t120\r")
+  screen.press_in(:pollinated, "2027-01-05")
+  screen.press_in(:check_days, "10")
+  screen.press_in(:ripening_days, "60")
+  screen.press_in(:pod_number, "120\r")
   expect screen.shows("Saved pod 120.") and screen.offer() == "121"
   expect event_days() == ["20270104", "20270115", "20270116", "20270306", "20270502"]
 
-  screen.press("4{home}e\t\t\t\t{paste("150")}\r")
+  screen.press("4{home}e")
+  screen.press_in(:ripening_days, "{paste("150")}\r")
   expect screen.shows("Saved pod 3.")
   expect event_days() == ["20270115", "20270116", "20270203", "20270306", "20270502"]
 }
@@ -264,7 +279,9 @@ test "what she types or pastes replaces the date or the number that's there" {
 test "after a key that moves or deletes, she edits the date or the number that's there" {
   var screen = Driver.new()
   screen.open_form()
-  screen.press("\t\t{backspace}5\t\t{backspace}{backspace}35\t\t{left}1\r")
+  screen.press_in(:pollinated, "{backspace}5")
+  screen.press_in(:ripening_days, "{backspace}{backspace}35")
+  screen.press_in(:pod_number, "{left}1\r")
   expect screen.shows("Saved pod 15.") and "{saved_records().pods[4].pollinated}" == "2027-01-05"
   expect event_days() == ["20270104", "20270116", "20270119", "20270502", "20270520"]
 }
@@ -275,28 +292,30 @@ fn ripening_day(number: u32) -> Text {
 }
 
 test "a new pod's ripening time follows its seed parent, unless she has typed it" {
-  ripening = "Ripe after (days)"
   var screen = Driver.new()
   screen.open_form()
-  screen.press("\t\t\t\t60\r4a")
-  expect screen.field(ripening) == "120"
+  screen.press_in(:ripening_days, "60\r")
+  screen.press("4a")
+  expect screen.field(:ripening_days) == "120"
   screen.press("mandai")
-  expect screen.field(ripening) == "60"
-  screen.press("\tPle. teres\r")
+  expect screen.field(:ripening_days) == "60"
+  screen.fill([(:pollen, "Ple. teres")])
   expect ripening_day(6) == "2027-03-09"
 
   screen.go_to("Mandai Pink", "Ple. hookeriana")
   screen.press("p")
-  expect screen.field(ripening) == "60"
+  expect screen.field(:ripening_days) == "60"
   screen.press("{clear}V. sanderiana")
-  expect screen.field(ripening) == "120"
+  expect screen.field(:ripening_days) == "120"
   screen.press("\r")
   expect ripening_day(7) == "2027-05-08"
 
-  screen.press("4a\t\t\t\t45{shift_tab.repeat(4)}Mandai Pink\tV. dearei\r")
+  screen.press("4a")
+  screen.press_in(:ripening_days, "45")
+  screen.fill([(:seed, "Mandai Pink"), (:pollen, "V. dearei")])
   expect ripening_day(8) == "2027-02-22"
   screen.press("{up}e")
-  screen.fill(["Mandai Pink"])
+  screen.fill([(:seed, "Mandai Pink")])
   expect screen.shows("Saved pod 7.") and screen.shows("7 Mandai Pink × Ple. hookeriana")
   expect ripening_day(7) == "2027-05-08"
 }

@@ -1,7 +1,7 @@
 import ../fixtures { sample }
 import ../folders { event_days, event_uids, sample_disk }
-import ./driver { Driver }
-import ./keys { clear, down, home, right }
+import ./driver { Driver, Field }
+import ./keys { down, home, right }
 
 with Fs, Disk, FileInfo, FileControl = sample_disk()
 
@@ -33,7 +33,12 @@ test "a failed pod frees the cross for another try, until the third" {
 
 test "a past attempt is entered with its outcome" {
   var screen = Driver.new()
-  screen.press("4amandai\tmandai\t{clear}2019-05-04\t\t\t{right.repeat(3)}\r1")
+  screen.press("4a")
+  screen.press_in(:seed, "mandai")
+  screen.press_in(:pollen, "mandai")
+  screen.press_in(:pollinated, "2019-05-04")
+  screen.press_in(:outcome, "{right.repeat(3)}\r")
+  screen.press("1")
   expect screen.shows("Attempts: 2019-05-04 failed")
 }
 
@@ -49,7 +54,7 @@ test "a pod that's due is first in the list, and is counted until she has checke
 test "a seed parent's ripening time is offered again" {
   var screen = Driver.new()
   screen.press("p")
-  screen.fill(["=", "=", "=", "=", "75"])
+  screen.fill([(:ripening_days, "75")])
   screen.press("lp")
   expect screen.shows("Ripe after (days) 75")
 }
@@ -64,7 +69,7 @@ test "a pod's dates have to be in order, and on the calendar" {
   (ripening_days, reason) = each(("13", "can't be after"), ("9999999", "end of the calendar"))
   var screen = Driver.new()
   screen.press("p")
-  screen.fill(["=", "=", "=", "=", ripening_days])
+  screen.fill([(:ripening_days, ripening_days)])
   expect screen.shows(reason) and screen.app.collection().records == sample().records
 }
 
@@ -88,13 +93,17 @@ test "a deleted pod's number isn't used again, but an undone pollination's is" {
   screen.press("\r")
 
   screen = Driver.new()
-  screen.press("4amandai\tjoaquim\r")
+  parents = [(Field.seed, "mandai"), (Field.pollen, "joaquim")]
+  screen.press("4a")
+  screen.fill(parents)
   expect screen.shows("Saved pod 5.")
-  screen.press("uamandai\tjoaquim\r")
+  screen.press("ua")
+  screen.fill(parents)
   expect screen.shows("Saved pod 5.")
   screen.press("d\r".repeat(4))
   expect screen.app.collection().records.pods.is_empty()
-  screen.press("amandai\tjoaquim\r")
+  screen.press("a")
+  screen.fill(parents)
   expect screen.shows("Saved pod 6.")
 }
 
@@ -133,7 +142,7 @@ test "a corrected pod's events move, and keep their ids" {
   var screen = Driver.new()
   ids = event_uids()
   screen.press("4{down}e")
-  screen.fill(["Ple. teres", "Ple. Miss Joaquim", "2027-01-03"])
+  screen.fill([(:seed, "Ple. teres"), (:pollen, "Ple. Miss Joaquim"), (:pollinated, "2027-01-03")])
   expect screen.shows("Saved pod 4.") and event_uids() == ids
   expect event_days() == ["20270104", "20270117", "20270503"]
   screen.press("u")

@@ -9,10 +9,11 @@ test "storing pollen opens a cross, but only if it keeps until the seed parent f
   var screen = Driver.new()
 
   // V. dearei flowers from 1 July, which is 174 days away.
-  screen.press("jjjjjlls\t\t173\r")
+  screen.press("jjjjjlls")
+  screen.fill([(:keeping_days, "173")])
   expect screen.shows("V. dearei × Ple. hookeriana") and screen.shows("won't keep until")
   screen.press("3e")
-  screen.fill(["=", "=", "174"])
+  screen.fill([(:keeping_days, "174")])
   expect screen.shows("Ple. hookeriana 2027-01-08 174 days 174 days left")
   screen.press("1")
   expect screen.highlighted.trim() == "◆ Jul"
@@ -52,17 +53,19 @@ test "deleting a packet withdraws the crosses that needed it" {
 }
 
 test "pollen needs a plant, a date that has come, and a keeping time that she states" {
-  (fields, reason) = each(
-    (["", "=", "30"], "Name the plant"),
-    (["mandai", "8 Jan", "30"], "Write the date like 2027-01-08."),
-    (["mandai", "2027-01-09", "30"], "2027-01-09 hasn't come yet."),
-    (["mandai", "=", "="], "Give the keeping time"),
-    (["mandai", "=", "-1"], "Give the keeping time"),
+  (donor, collected, days, reason) = each(
+    ("", "", "30", "Name the plant"),
+    ("mandai", "8 Jan", "30", "Write the date like 2027-01-08."),
+    ("mandai", "2027-01-09", "30", "2027-01-09 hasn't come yet."),
+    ("mandai", "", "", "Give the keeping time"),
+    ("mandai", "", "-1", "Give the keeping time"),
   )
 
   var screen = Driver.new()
   screen.press("3a")
-  screen.fill(fields)
+  screen.press_in(:donor, donor)
+  screen.press_in(:collected, collected)
+  screen.press_in(:keeping_days, "{days}\r")
   expect screen.shows(reason) and screen.app.collection().records == sample().records
 }
 
@@ -94,15 +97,15 @@ test "a plant's figure is offered before its last packet's, and alters no packet
 }
 
 test "a new packet's keeping time follows its plant" {
-  keeping = "Keeps for (days)"
   var screen = Driver.new()
   screen.go_to("Mandai Pink", "V. sanderiana")
   screen.press("s")
-  expect screen.field(keeping) == "180"
+  expect screen.field(:keeping_days) == "180"
   screen.press("{clear}V. dearei")
-  expect screen.field(keeping) == "120"
-  screen.fill(["Ple. teres"])
-  expect screen.field(keeping) == "how long you trust it" and screen.shows("Give the keeping time")
+  expect screen.field(:keeping_days) == "120"
+  screen.fill([(:donor, "Ple. teres")])
+  expect screen.field(:keeping_days) == "how long you trust it"
+    and screen.shows("Give the keeping time")
   expect screen.app.collection().records == sample().records
 
   screen.press("\x1b")

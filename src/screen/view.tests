@@ -8,7 +8,7 @@ import ../plant { Plant }
 import ../readers { read_fraction }
 import ../records { Records }
 import ./app { App }
-import ./driver { Driver }
+import ./driver { Driver, Field }
 import ./keys { clear, down, escape, page_down }
 import ./wording
 
@@ -48,17 +48,37 @@ table Step       | keys: Str {
   next           | "n"
   mark           | "m"
   pollinate      | "p\r"
-  store          | "s\t\t9\r"
+  store          | "s"
   fail_pod       | "f"
   raise_seedling | "grSeedling\r"
-  reparent       | "e\t{clear}\t{clear}mandai\r"
-  stop_growing   | "e\t\t\t\t\t \r"
-  set_figure     | "{escape}2e\t\t\t\t\t\t{clear}90\r"
+  reparent       | "e"
+  stop_growing   | "e"
+  set_figure     | "{escape}2e"
   delete         | "d\r"
   undo           | "u"
   ask_to_delete  | "d"
   open_form      | "e"
   write          | "w"
+}
+
+fn Driver.take_step(edit self, step: Step) {
+  @press(step.keys)
+  match step {
+    :store => @aim_at(:keeping_days, "9\r")
+    :reparent => {
+      @aim_at(:species, clear)
+      @aim_at(:seed, "{clear}mandai\r")
+    }
+    :stop_growing => @aim_at(:grown, " \r")
+    :set_figure => @aim_at(:figure, "{clear}90\r")
+    else => {}
+  }
+}
+
+// A step may come on any page. If its field isn't there, the keys go wherever the focus is.
+fn Driver.aim_at(edit self, field: Field, keys: Str) {
+  _ = @try_tab_to(field)
+  @press(keys)
 }
 
 type Steps = List<Step> where it.size <= 40
@@ -69,7 +89,7 @@ test "after any keys, what's shown is what's saved, and undo leads back to the s
 ) {
   var screen = Driver.new()
   for step in steps {
-    screen.press(step.keys)
+    screen.take_step(step)
     expect saved_records() == screen.app.collection().records
     expect is_calendar_current() and are_labels_current()
   }
@@ -87,7 +107,7 @@ test "whatever happens, each file matches the records, or the screen says that i
   var screen = Driver.new()
   for happening in happenings {
     match happening {
-      :press(step) => screen.press(step.keys)
+      :press(step) => screen.take_step(step)
       :reopen => screen = Driver.new()
       :lock_labels => Fs.denied.push("sample/labels.html")
       :lock_calendar => Fs.denied.push("sample/pods.ics")
@@ -137,7 +157,7 @@ test "a correction reaches the labels at once, and undo takes it out" {
   var screen = Driver.new()
   if each(true, false) { screen.press("w") }
   screen.press("2e")
-  screen.fill(["=", "=", "=", "V. sanderiana"])
+  screen.fill([(:pollen, "V. sanderiana")])
   expect label_ancestry("Mandai Pink")
     == "1/2 Vanda sanderiana, 1/4 Papilionanthe hookeriana, 1/4 Papilionanthe teres"
   expect label_ancestry("Pod 4")
@@ -181,7 +201,7 @@ test "if both files are behind, she's told of both, until each has been written"
 // A question holds a packet's position, and a form an id, which an undo could take away.
 test "the records can't change under an open question" {
   var screen = Driver.new()
-  (keys, highest_pod_number) = each(("s\t\t9\r3", u32(0)), ("p\r4", u32(5)), ("2aZed\r", u32(0)))
+  (keys, highest_pod_number) = each(("]s\r3", u32(0)), ("p\r4", u32(5)), ("2aZed\r", u32(0)))
   screen.press(keys)
   recorded = saved_records()
   screen.press("du")
@@ -214,7 +234,7 @@ table Slip      | keys: Str {
   add_plant     | "1aAda\r"
   rename_plant  | "2e{clear}Zed\r"
   delete_plant  | "2d\r"
-  change_pollen | "3e\t\t9\r"
+  change_pollen | "3e"
   delete_pollen | "3d\r"
   set_pod       | "4s"
   harvest_pod   | "4g"
@@ -230,11 +250,12 @@ test "undo goes back to the record that was selected, and a new plant leaves the
   rows_down: u8,
 ) {
   var screen = Driver.new()
-  for step in steps { screen.press(step.keys) }
-  screen.press("{escape}{escape}{slip.keys[..1]}{Step.down.keys.repeat(Int(rows_down % 10))}")
+  for step in steps { screen.take_step(step) }
+  screen.press("{escape}{escape}{slip.keys[..1]}{down.repeat(Int(rows_down % 10))}")
   (records, selected) = (saved_records(), selection(screen.app))
 
   screen.press(slip.keys)
+  if slip is :change_pollen { screen.aim_at(:keeping_days, "9\r") }
   if slip is :add_plant { expect selection(screen.app) == selected }
 
   // A slip that was refused leaves nothing of its own to undo.
