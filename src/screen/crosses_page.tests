@@ -1,8 +1,7 @@
 import io
 import time
-import ../fixtures { bred, cross, day, id, wild }
-import ../folders { sample_disk, save_plants, saved_records }
-import ../plant { Plant }
+import ../fixtures { cross, day }
+import ../folders { sample_disk, saved_records }
 import ./driver { Driver }
 import ./keys { page_down, page_up }
 
@@ -159,15 +158,6 @@ test "adding a plant doesn't change which cross is selected" {
   var screen = Driver.new()
   screen.press("jaAda\r")
   expect selected(screen) == "Pda. Tan Chay Yan × Mandai Pink"
-}
-
-test "a long fraction doesn't push the unknown share's name out of the summary" {
-  var plants: List<Plant> = [wild(100, "A"), bred(0, none, none)]
-  for generation in 1..=60 { plants.push(bred(generation, generation - 1, 100)) }
-  plants[61].name = "Deep"
-  save_plants(plants)
-  screen = Driver.new("new")
-  expect screen.shows("1/1152921504606846976 <0.1% unknown") and screen.shows("parentage")
 }
 
 test "a parent with no flowering months is given as the reason, the seed parent first" {

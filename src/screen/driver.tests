@@ -104,3 +104,9 @@ pub fn Driver.go_to(edit self, seed: Str, pollen: Str) {
   @press("1/")
   @fill([(:seed, seed), (:pollen, pollen)])
 }
+
+// Marks the cross, and opens the plan.
+pub fn Driver.mark(edit self, seed: Str, pollen: Str) {
+  @go_to(seed, pollen)
+  @press("m5")
+}

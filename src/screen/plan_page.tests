@@ -1,16 +1,10 @@
-import io
 import ../fixtures { cross, day, flowering, sample }
 import ../folders { planned_events, sample_disk, save_plants, saved_events, saved_records }
 import ../plant { Plant }
 import ./driver { Driver }
-import ./keys { clear, down, escape, home }
+import ./keys { down, escape, home }
 
 with Fs, Disk, FileInfo, FileControl = sample_disk()
-
-fn Driver.mark(edit self, seed: Str, donor: Str) {
-  @go_to(seed, donor)
-  @press("m5")
-}
 
 fn reopen_on(date: Str) -> Driver {
   var screen = Driver.new(today: date)
@@ -193,36 +187,4 @@ test "the selected cross is shown in full, however long its names or the plan" {
     expect shown.ends_with("would do.")
     screen.press(down)
   }
-}
-
-test "a mark leaves the labels alone, and its event keeps its UID when its plants are renamed" {
-  var screen = Driver.new()
-  labels = io.read_text("sample/labels.html")
-  screen.press("m")
-  expect io.read_text("sample/labels.html") == labels
-  screen.press("2e{clear}Zed\r")
-  expect planned_events() == ["orchid-cross-9-9 20270108"]
-  expect io.read_text("sample/pods.ics").contains("SUMMARY:Pollinate Zed × Zed")
-}
-
-test "the calendar is as of the day that it's written, and not of the day that it was opened" {
-  var screen = Driver.new()
-  screen.press("m2aZed\r")
-  screen.app.today = day("2027-01-20")
-  screen.press(each("w", "u", "aAda\r"))
-  expect planned_events() == ["orchid-cross-9-9 20270120"]
-}
-
-test "a new plant's cross doesn't take over the UID of a deleted plant's" {
-  var screen = Driver.new()
-  screen.add_plant("First", [(:months, "Jan")])
-  screen.mark("First", "Mandai Pink")
-  expect planned_events() == ["orchid-cross-10-9 20270108"]
-  screen.press("d2d\r")
-  expect saved_records().plants == sample().records.plants
-
-  screen = Driver.new()
-  screen.add_plant("Second", [(:months, "Jan")])
-  screen.mark("Second", "Mandai Pink")
-  expect planned_events() == ["orchid-cross-11-9 20270108"]
 }

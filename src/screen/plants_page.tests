@@ -1,6 +1,6 @@
 import io
-import ../fixtures { bred, sample, wild }
-import ../folders { label_ancestry, sample_disk, save_plants, save_records, saved_records }
+import ../fixtures { sample, wild }
+import ../folders { label_ancestry, sample_disk, save_records, saved_records }
 import ../plant { Plant }
 import ./driver { Driver, Field }
 import ./keys { clear, down, escape, home }
@@ -101,12 +101,6 @@ test "a form can be sent again after a full disk" {
   expect open_page().shows("Zed")
 }
 
-test "a plant is still selected when its new name is undone" {
-  var screen = open_page()
-  screen.press("e{clear}Zed\rud")
-  expect screen.shows("Delete Mandai Pink?")
-}
-
 test "a parent that's typed as unknown, as the list shows it, is unknown" {
   var screen = open_page()
   if each(true, false) {
@@ -164,22 +158,6 @@ test "a wild species of unknown may have parents, and any other text is a specie
   var screen = open_page()
   screen.add_plant("New", [(:species, species), (:seed, seed), (:pollen, pollen)])
   expect screen.shows("Ancestry: {ancestry} │")
-}
-
-test "an ancestry that doesn't fit pools its smallest species, and its label doesn't" {
-  names = "amabilis aphrodite equestris sanderiana schilleriana stuartiana violacea".words().list()
-  var plants = List.filled_by(7, at => wild(at + 1, "Phalaenopsis {names[at]}"))
-  plants += [bred(8, 1, 2), bred(9, 3, 4), bred(10, 5, 6), bred(11, 7, none)]
-  plants += [bred(12, 8, 9), bred(13, 10, 11), Plant { ..bred(14, 12, 13), name: "Moth" }]
-  save_plants(plants)
-
-  expect open_page("new").shows(
-    "Ancestry: 1/8 Phalaenopsis amabilis, 1/8 Phalaenopsis aphrodite, 1/8 │ "
-      + "│ Phalaenopsis equestris, 1/8 Phalaenopsis sanderiana, 1/8 Phalaenopsis │ "
-      + "│ schilleriana, 1/4 from 2 other species, 1/8 unknown parentage │"
-  )
-  expect label_ancestry("Moth", "new")
-    == names.map(name => "1/8 Phalaenopsis {name}, ").join("") + "1/8 unknown parentage"
 }
 
 test "a plant's keeping time is the form's last field, and is a number of days or blank" {

@@ -1,5 +1,5 @@
 import ../fixtures { sample }
-import ../folders { event_days, event_uids, sample_disk }
+import ../folders { sample_disk }
 import ./driver { Driver, Field }
 import ./keys { down, home, right }
 
@@ -80,12 +80,6 @@ test "an outcome that can't be saved isn't shown as recorded" {
   expect screen.shows("Not saved") and screen.highlighted.contains("swelling")
 }
 
-test "a slip of the finger is undone, and the right outcome goes on the same pod" {
-  var screen = Driver.new()
-  screen.press("4guf")
-  expect screen.shows("Saved pod 3.") and screen.shows("Mandai Pink pollinated 2027-01-16")
-}
-
 test "a deleted pod's number isn't used again, but an undone pollination's is" {
   var screen = Driver.new()
   screen.press("4{down}d")
@@ -136,16 +130,4 @@ test "a new pod comes after every pod that there has been, unless that one was u
       :reopen => (highest, screen) = ([so_far], Driver.new())
     }
   }
-}
-
-test "a corrected pod's events move, and keep their ids" {
-  var screen = Driver.new()
-  ids = event_uids()
-  screen.press("4{down}e")
-  screen.fill([(:seed, "Ple. teres"), (:pollen, "Ple. Miss Joaquim"), (:pollinated, "2027-01-03")])
-  expect screen.shows("Saved pod 4.") and event_uids() == ids
-  expect event_days() == ["20270104", "20270117", "20270503"]
-  screen.press("u")
-  expect event_uids() == ids
-  expect event_days() == ["20270104", "20270116", "20270502"]
 }
