@@ -1,6 +1,6 @@
-import ../folders { sample_disk }
+import ../folders { event_days, sample_disk, saved_records }
 import ./driver { Driver, Field }
-import ./keys { alt, backspace, delete, down, end, home, left, paste, right, shift_tab, up }
+import ./keys { alt, backspace, delete, down, end, escape, home, left, paste, right, shift_tab, up }
 
 with Fs, Disk, FileInfo, FileControl = sample_disk()
 
@@ -132,4 +132,34 @@ test "Tab and the arrows go round each form's fields in order" {
     :pod_number,
   ])
   expect_order("4e", [:seed, :pollen, :pollinated, :check_days, :ripening_days, :outcome])
+}
+
+test "what she types or pastes replaces the date or the number that's there" {
+  var screen = Driver.new()
+  screen.go_to("Mandai Pink", "Ple. Miss Joaquim")
+  screen.press("p")
+  screen.press_in(:pollinated, "2027-01-05")
+  screen.press_in(:check_days, "10")
+  screen.press_in(:ripening_days, "60")
+  screen.press_in(:pod_number, "120\r")
+  expect screen.shows("Saved pod 120.")
+  screen.press("p")
+  expect screen.field(:pod_number) == "121"
+  expect event_days() == ["20270104", "20270115", "20270116", "20270306", "20270502"]
+
+  screen.press("{escape}4{home}e")
+  screen.press_in(:ripening_days, "{paste("150")}\r")
+  expect screen.shows("Saved pod 3.")
+  expect event_days() == ["20270115", "20270116", "20270203", "20270306", "20270502"]
+}
+
+test "after a key that moves or deletes, she edits the date or the number that's there" {
+  var screen = Driver.new()
+  screen.go_to("Mandai Pink", "Ple. Miss Joaquim")
+  screen.press("p")
+  screen.press_in(:pollinated, "{backspace}5")
+  screen.press_in(:ripening_days, "{backspace}{backspace}35")
+  screen.press_in(:pod_number, "{left}1\r")
+  expect screen.shows("Saved pod 15.") and "{saved_records().pods[4].pollinated}" == "2027-01-05"
+  expect event_days() == ["20270104", "20270116", "20270119", "20270502", "20270520"]
 }

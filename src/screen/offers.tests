@@ -1,13 +1,103 @@
-// The days that the pod and pollen forms show and save, against a plain model.
+// The days that the pod and pollen forms offer, show and save.
 import time { days_between }
 import ../fixtures { attempt, day, id, packet, sample }
 import ../folders { sample_disk, save_records, saved_records }
-import ../pod { Pod }
+import ../pod { Pod, PodNumber }
 import ../records { Records }
 import ./driver { Driver, Field }
-import ./keys { backspace, clear, end, left }
+import ./keys { backspace, clear, end, left, up }
 
 with Fs, Disk, FileInfo, FileControl = sample_disk()
+
+test "a seed parent's ripening time is offered again" {
+  var screen = Driver.new()
+  screen.press("p")
+  screen.fill([(:ripening_days, "75")])
+  screen.press("lp")
+  expect screen.shows("Ripe after (days) 75")
+}
+
+fn ripening_day(number: u32) -> Text {
+  pod = saved_records().pods.first_where(pod => pod.number == PodNumber(number))
+  "{pod?.ripe else panic("no such pod")}"
+}
+
+test "a new pod's ripening time follows its seed parent, unless she has typed it" {
+  var screen = Driver.new()
+  screen.go_to("Mandai Pink", "Ple. Miss Joaquim")
+  screen.press("p")
+  screen.press_in(:ripening_days, "60\r")
+  screen.press("4a")
+  expect screen.field(:ripening_days) == "120"
+  screen.press("mandai")
+  expect screen.field(:ripening_days) == "60"
+  screen.fill([(:pollen, "Ple. teres")])
+  expect ripening_day(6) == "2027-03-09"
+
+  screen.go_to("Mandai Pink", "Ple. hookeriana")
+  screen.press("p")
+  expect screen.field(:ripening_days) == "60"
+  screen.press("{clear}V. sanderiana")
+  expect screen.field(:ripening_days) == "120"
+  screen.press("\r")
+  expect ripening_day(7) == "2027-05-08"
+
+  screen.press("4a")
+  screen.press_in(:ripening_days, "45")
+  screen.fill([(:seed, "Mandai Pink"), (:pollen, "V. dearei")])
+  expect ripening_day(8) == "2027-02-22"
+  screen.press("{up}e")
+  screen.fill([(:seed, "Mandai Pink")])
+  expect screen.shows("Saved pod 7.") and screen.shows("7 Mandai Pink × Ple. hookeriana")
+  expect ripening_day(7) == "2027-05-08"
+}
+
+test "the keeping time that she last stated for a plant is offered again" {
+  var screen = Driver.new()
+  screen.press("]s")
+  expect screen.shows("From plant V. dearei") and screen.shows("Keeps for (days) 120")
+}
+
+test "a plant's figure is offered before its last packet's, and alters no packet" {
+  var screen = Driver.new()
+  screen.set_figure("V. sanderiana", "30")
+  expect screen.app.collection().records.packets == sample().records.packets
+  screen.go_to("Ple. teres", "V. sanderiana")
+  expect screen.highlighted.trim() == "◆ Mar"
+  screen.press("s")
+  expect screen.shows("Keeps for (days) 30")
+
+  screen.press("\x1b")
+  screen.go_to("Mandai Pink", "V. dearei")
+  screen.press("s")
+  expect screen.shows("Keeps for (days) 120")
+
+  screen.press("\x1b")
+  screen.set_figure("V. sanderiana", "")
+  screen.go_to("Ple. teres", "V. sanderiana")
+  screen.press("s")
+  expect screen.shows("Keeps for (days) 180")
+}
+
+test "a new packet's keeping time follows its plant" {
+  var screen = Driver.new()
+  screen.go_to("Mandai Pink", "V. sanderiana")
+  screen.press("s")
+  expect screen.field(:keeping_days) == "180"
+  screen.press("{clear}V. dearei")
+  expect screen.field(:keeping_days) == "120"
+  screen.fill([(:donor, "Ple. teres")])
+  expect screen.field(:keeping_days) == "how long you trust it"
+    and screen.shows("Give the keeping time")
+  expect screen.app.collection().records == sample().records
+
+  screen.press("\x1b")
+  screen.set_figure("V. dearei", "30")
+  screen.press("3adearei\r")
+  expect screen.shows("V. dearei 2027-01-08 30 days")
+  screen.go_to("Mandai Pink", "V. dearei")
+  expect screen.shows("Suggested now") and screen.shows("30 days to spare")
+}
 
 // What she may type for a plant, and the one plant of the sample's that it stands for.
 table Typed | text: Str       | plant: Int? {

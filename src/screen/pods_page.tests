@@ -1,7 +1,7 @@
 import ../fixtures { sample }
 import ../folders { sample_disk }
-import ./driver { Driver, Field }
-import ./keys { down, home, right }
+import ./driver { Driver }
+import ./keys { down, right }
 
 with Fs, Disk, FileInfo, FileControl = sample_disk()
 
@@ -51,14 +51,6 @@ test "a pod that's due is first in the list, and is counted until she has checke
   expect not screen.shows("to check")
 }
 
-test "a seed parent's ripening time is offered again" {
-  var screen = Driver.new()
-  screen.press("p")
-  screen.fill([(:ripening_days, "75")])
-  screen.press("lp")
-  expect screen.shows("Ripe after (days) 75")
-}
-
 test "saving a pod's form as it opened changes nothing" {
   var screen = Driver.new()
   screen.press("4" + "e\r{down}".repeat(4))
@@ -78,56 +70,4 @@ test "an outcome that can't be saved isn't shown as recorded" {
   Fs.free_bytes = 0
   screen.press("4g")
   expect screen.shows("Not saved") and screen.highlighted.contains("swelling")
-}
-
-test "a deleted pod's number isn't used again, but an undone pollination's is" {
-  var screen = Driver.new()
-  screen.press("4{down}d")
-  expect screen.shows("Delete the record of pod 4?")
-  screen.press("\r")
-
-  screen = Driver.new()
-  parents = [(Field.seed, "mandai"), (Field.pollen, "joaquim")]
-  screen.press("4a")
-  screen.fill(parents)
-  expect screen.shows("Saved pod 5.")
-  screen.press("ua")
-  screen.fill(parents)
-  expect screen.shows("Saved pod 5.")
-  screen.press("d\r".repeat(4))
-  expect screen.app.collection().records.pods.is_empty()
-  screen.press("a")
-  screen.fill(parents)
-  expect screen.shows("Saved pod 6.")
-}
-
-type Act = pollinate | delete(u8) | mark_failed(u8) | undo | reopen
-type Acts = List<Act> where it.size <= 20
-
-test "a new pod comes after every pod that there has been, unless that one was undone" (
-  acts: Acts,
-) {
-  // This has the highest number so far, after each change that can still be undone.
-  var highest: List<Int> = [4], screen = Driver.new()
-  for act in acts {
-    so_far = highest[highest.size - 1]
-    match act {
-      :pollinate => {
-        screen.press("1p\r")
-        expect screen.shows("Saved pod {so_far + 1}.")
-        highest.push(so_far + 1)
-      }
-      :delete(row) | :mark_failed(row) => {
-        if screen.app.collection().records.pods.is_empty() { continue }
-        key = if act is :delete(_) { "d\r" } else { "f" }
-        screen.press("4{home}{down.repeat(Int(row % 6))}{key}")
-        highest.push(so_far)
-      }
-      :undo => {
-        screen.press("u")
-        if highest.size > 1 { _ = highest.pop() }
-      }
-      :reopen => (highest, screen) = ([so_far], Driver.new())
-    }
-  }
 }

@@ -1,7 +1,7 @@
 import ../fixtures { day, sample }
 import ../folders { sample_disk }
 import ./driver { Driver }
-import ./keys { clear, down }
+import ./keys { down }
 
 with Fs, Disk, FileInfo, FileControl = sample_disk()
 
@@ -67,51 +67,4 @@ test "pollen needs a plant, a date that has come, and a keeping time that she st
   screen.press_in(:collected, collected)
   screen.press_in(:keeping_days, "{days}\r")
   expect screen.shows(reason) and screen.app.collection().records == sample().records
-}
-
-test "the keeping time that she last stated for a plant is offered again" {
-  var screen = Driver.new()
-  screen.press("]s")
-  expect screen.shows("From plant V. dearei") and screen.shows("Keeps for (days) 120")
-}
-
-test "a plant's figure is offered before its last packet's, and alters no packet" {
-  var screen = Driver.new()
-  screen.set_figure("V. sanderiana", "30")
-  expect screen.app.collection().records.packets == sample().records.packets
-  screen.go_to("Ple. teres", "V. sanderiana")
-  expect screen.highlighted.trim() == "◆ Mar"
-  screen.press("s")
-  expect screen.shows("Keeps for (days) 30")
-
-  screen.press("\x1b")
-  screen.go_to("Mandai Pink", "V. dearei")
-  screen.press("s")
-  expect screen.shows("Keeps for (days) 120")
-
-  screen.press("\x1b")
-  screen.set_figure("V. sanderiana", "")
-  screen.go_to("Ple. teres", "V. sanderiana")
-  screen.press("s")
-  expect screen.shows("Keeps for (days) 180")
-}
-
-test "a new packet's keeping time follows its plant" {
-  var screen = Driver.new()
-  screen.go_to("Mandai Pink", "V. sanderiana")
-  screen.press("s")
-  expect screen.field(:keeping_days) == "180"
-  screen.press("{clear}V. dearei")
-  expect screen.field(:keeping_days) == "120"
-  screen.fill([(:donor, "Ple. teres")])
-  expect screen.field(:keeping_days) == "how long you trust it"
-    and screen.shows("Give the keeping time")
-  expect screen.app.collection().records == sample().records
-
-  screen.press("\x1b")
-  screen.set_figure("V. dearei", "30")
-  screen.press("3adearei\r")
-  expect screen.shows("V. dearei 2027-01-08 30 days")
-  screen.go_to("Mandai Pink", "V. dearei")
-  expect screen.shows("Suggested now") and screen.shows("30 days to spare")
 }

@@ -1,10 +1,13 @@
+// A pod's number: what the form offers and accepts, and where it's shown.
 import io
 import ../fixtures { attempt, sample }
 import ../folders {
   event_days, event_uids, label_ancestry, sample_disk, save_records, saved_events, saved_records,
 }
-import ./driver { Driver }
-import ./keys { backspace, clear, down, end, home, left, paste, right, up }
+import ../pod { Pod, PodNumber }
+import ../records { Records }
+import ./driver { Driver, Field }
+import ./keys { down, end, home, right }
 
 with Fs, Disk, FileInfo, FileControl = sample_disk()
 
@@ -260,62 +263,54 @@ test "a number is accepted just if no pod has had it, and no other pod's record 
   }
 }
 
-test "what she types or pastes replaces the date or the number that's there" {
+test "a deleted pod's number isn't used again, but an undone pollination's is" {
   var screen = Driver.new()
-  screen.open_form()
-  screen.press_in(:pollinated, "2027-01-05")
-  screen.press_in(:check_days, "10")
-  screen.press_in(:ripening_days, "60")
-  screen.press_in(:pod_number, "120\r")
-  expect screen.shows("Saved pod 120.") and screen.offer() == "121"
-  expect event_days() == ["20270104", "20270115", "20270116", "20270306", "20270502"]
-
-  screen.press("4{home}e")
-  screen.press_in(:ripening_days, "{paste("150")}\r")
-  expect screen.shows("Saved pod 3.")
-  expect event_days() == ["20270115", "20270116", "20270203", "20270306", "20270502"]
-}
-
-test "after a key that moves or deletes, she edits the date or the number that's there" {
-  var screen = Driver.new()
-  screen.open_form()
-  screen.press_in(:pollinated, "{backspace}5")
-  screen.press_in(:ripening_days, "{backspace}{backspace}35")
-  screen.press_in(:pod_number, "{left}1\r")
-  expect screen.shows("Saved pod 15.") and "{saved_records().pods[4].pollinated}" == "2027-01-05"
-  expect event_days() == ["20270104", "20270116", "20270119", "20270502", "20270520"]
-}
-
-fn ripening_day(number: u32) -> Text {
-  pod = saved_records().pods.first_where(pod => pod.number == PodNumber(number))
-  "{pod?.ripe else panic("no such pod")}"
-}
-
-test "a new pod's ripening time follows its seed parent, unless she has typed it" {
-  var screen = Driver.new()
-  screen.open_form()
-  screen.press_in(:ripening_days, "60\r")
-  screen.press("4a")
-  expect screen.field(:ripening_days) == "120"
-  screen.press("mandai")
-  expect screen.field(:ripening_days) == "60"
-  screen.fill([(:pollen, "Ple. teres")])
-  expect ripening_day(6) == "2027-03-09"
-
-  screen.go_to("Mandai Pink", "Ple. hookeriana")
-  screen.press("p")
-  expect screen.field(:ripening_days) == "60"
-  screen.press("{clear}V. sanderiana")
-  expect screen.field(:ripening_days) == "120"
+  screen.press("4{down}d")
+  expect screen.shows("Delete the record of pod 4?")
   screen.press("\r")
-  expect ripening_day(7) == "2027-05-08"
 
+  screen = Driver.new()
+  parents = [(Field.seed, "mandai"), (Field.pollen, "joaquim")]
   screen.press("4a")
-  screen.press_in(:ripening_days, "45")
-  screen.fill([(:seed, "Mandai Pink"), (:pollen, "V. dearei")])
-  expect ripening_day(8) == "2027-02-22"
-  screen.press("{up}e")
-  screen.fill([(:seed, "Mandai Pink")])
-  expect screen.shows("Saved pod 7.") and screen.shows("7 Mandai Pink × Ple. hookeriana")
-  expect ripening_day(7) == "2027-05-08"
+  screen.fill(parents)
+  expect screen.shows("Saved pod 5.")
+  screen.press("ua")
+  screen.fill(parents)
+  expect screen.shows("Saved pod 5.")
+  screen.press("d\r".repeat(4))
+  expect screen.app.collection().records.pods.is_empty()
+  screen.press("a")
+  screen.fill(parents)
+  expect screen.shows("Saved pod 6.")
+}
+
+type Chore = pollinate | delete(u8) | mark_failed(u8) | undo | reopen
+type Chores = List<Chore> where it.size <= 20
+
+test "a new pod comes after every pod that there has been, unless that one was undone" (
+  chores: Chores,
+) {
+  // This has the highest number so far, after each change that can still be undone.
+  var highest: List<Int> = [4], screen = Driver.new()
+  for chore in chores {
+    so_far = highest[highest.size - 1]
+    match chore {
+      :pollinate => {
+        screen.press("1p\r")
+        expect screen.shows("Saved pod {so_far + 1}.")
+        highest.push(so_far + 1)
+      }
+      :delete(row) | :mark_failed(row) => {
+        if screen.app.collection().records.pods.is_empty() { continue }
+        key = if chore is :delete(_) { "d\r" } else { "f" }
+        screen.press("4{home}{down.repeat(Int(row % 6))}{key}")
+        highest.push(so_far)
+      }
+      :undo => {
+        screen.press("u")
+        if highest.size > 1 { _ = highest.pop() }
+      }
+      :reopen => (highest, screen) = ([so_far], Driver.new())
+    }
+  }
 }
