@@ -47,10 +47,14 @@ pub fn is_calendar_current() -> Bool {
   lists_checks(saved_events(), saved_records().pods) and planned_events() == steps
 }
 
-// Reads the ancestry on one label from a folder's labels.html.
-pub fn label_ancestry(title: Str, folder: Path = "sample") -> Text? {
+// The markup that follows one label's title, in a folder's labels.html.
+pub fn saved_label(title: Str, folder: Path = "sample") -> Text? {
   page = io.read_text("{folder}/labels.html")
-  label = try page.cut_text("<h2>{title}</h2>").1
+  (try page.cut_text("<h2>{title}</h2>").1).cut_text("</article>").0
+}
+
+pub fn label_ancestry(title: Str, folder: Path = "sample") -> Text? {
+  label = try saved_label(title, folder)
   (try label.cut_text("'ancestry'>").1).cut_text("</p>").0
 }
 

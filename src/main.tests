@@ -58,6 +58,23 @@ test "it says so if there's no terminal" with scenarios {
   })
 }
 
+test "a day that doesn't exist is refused before the folder is made" with scenarios {
+  with_sample(() => {
+    result = run_command("new --today 2027-02-30")
+    expect result.exit_code == 2 and result.stderr.contains("--today")
+    expect result.stderr.contains("must be a date") and not has_folder("new")
+
+    _ = run_command("new --today 2027-02-28")
+    expect has_folder("new")
+  })
+}
+
+fn has_folder(name: Str) -> Bool {
+  var is_there = false
+  scenarios.main_host().edit_disk(disk => is_there = disk.folders.has(name))
+  is_there
+}
+
 test "a second copy can't open a collection until the first has ended" with scenarios {
   with_sample(() => {
     first = open("sample")

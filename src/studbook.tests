@@ -1,7 +1,7 @@
 import file_details
 import sim
 import system { FakeDisk }
-import ./fixtures { attempt, bred, sample, wild }
+import ./fixtures { attempt, bred, day, sample, wild }
 import ./folders {
   are_labels_current, is_calendar_current, sample_disk, save_records, saved_events, saved_records,
 }
@@ -192,4 +192,19 @@ test "without its records, a folder opens just if that loses nothing, and keeps 
     expect Studbook.open("left", today).collection.records == Records {}
     expect before.all((path, bytes) => Fs.files.get(path) == bytes)
   }
+}
+
+// An empty collection is known by these exact bytes, so don't write them afresh to pass the test.
+const empty_labels: [u8] = embed "../test/empty/labels.html"
+const empty_calendar: [u8] = embed "../test/empty/pods.ics"
+
+test "an empty collection that an earlier version wrote opens on any day, and stays as it was" {
+  expect (empty_labels.size, empty_calendar.size) == (491, 82)
+  io.make_folders("empty")
+  io.save("empty/labels.html", empty_labels)
+  io.save("empty/pods.ics", empty_calendar)
+
+  before = copy Fs.files
+  date = day(each("2027-01-08", "1999-12-31", "2028-02-29", "9999-12-31"))
+  expect Studbook.open("empty", date).collection.records == Records {} and Fs.files == before
 }

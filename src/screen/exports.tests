@@ -3,7 +3,7 @@ import io
 import ../fixtures { day, sample }
 import ../folders {
   are_labels_current, event_days, event_uids, is_calendar_current, label_ancestry, planned_events,
-  sample_disk, saved_events, saved_records,
+  sample_disk, saved_events, saved_label, saved_records,
 }
 import ../pod { Pod }
 import ./driver { Driver }
@@ -154,4 +154,17 @@ test "whatever happens, each file matches the records, or the screen says that i
     expect screen.shows("pods.ics is out of date") or is_calendar_current()
     Fs.denied = locked
   }
+}
+
+test "a label ends with its plant's flowering months, if it has any, or its pod's date" {
+  (title, ending) = each(
+    ("Mandai Pink", "<p>Flowers May, Nov-Jan</p>"),
+    ("Ple. Miss Joaquim", "<p>Flowers all year</p>"),
+    ("Pod 2", "<p>Pollinated 2026-08-02</p>"),
+    ("Zed", "<p>unknown × unknown</p><p class='ancestry'>1 unknown parentage</p><p></p>"),
+  )
+
+  var screen = Driver.new()
+  screen.add_plant("Zed")
+  expect saved_label(title) is some(label) and label.ends_with(ending)
 }

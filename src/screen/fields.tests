@@ -1,6 +1,8 @@
 import ../folders { event_days, sample_disk, saved_records }
 import ./driver { Driver, Field }
-import ./keys { alt, backspace, delete, down, end, escape, home, left, paste, right, shift_tab, up }
+import ./keys {
+  alt, backspace, clear, delete, down, end, escape, home, left, paste, right, shift_tab, up,
+}
 
 with Fs, Disk, FileInfo, FileControl = sample_disk()
 
@@ -162,4 +164,14 @@ test "after a key that moves or deletes, she edits the date or the number that's
   screen.press_in(:pod_number, "{left}1\r")
   expect screen.shows("Saved pod 15.") and "{saved_records().pods[4].pollinated}" == "2027-01-05"
   expect event_days() == ["20270104", "20270116", "20270119", "20270502", "20270520"]
+}
+
+test "the line below a plant's field says what the name stands for, as she types it" {
+  var screen = Driver.new()
+  screen.press("4aPda")
+  expect screen.shows("→ Pda. Josephine van Brero or Pda. Tan Chay")
+  screen.press("x")
+  expect screen.shows("→ no such plant │")
+  screen.press("{clear}Ple. Miss Joaquim{alt(backspace)}")
+  expect screen.field(:seed) == "Ple. Miss" and screen.shows("→ Ple. Miss Joaquim │")
 }

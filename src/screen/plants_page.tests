@@ -3,7 +3,7 @@ import ../fixtures { sample, wild }
 import ../folders { label_ancestry, sample_disk, save_records, saved_records }
 import ../plant { Plant }
 import ./driver { Driver, Field }
-import ./keys { clear, down, escape, home }
+import ./keys { clear, down, end, escape, home }
 
 with Fs, Disk, FileInfo, FileControl = sample_disk()
 
@@ -180,4 +180,30 @@ test "a plant's keeping time is the form's last field, and is a number of days o
 
 test "a file from before there were keeping times opens with none" {
   expect sample().records.plants.all(plant => plant.keeping_days is none)
+}
+
+fn Driver.expect_kept(edit self, use: Str) {
+  @press("2{end}d\r")
+  expect @shows("Delete Zed?") and @shows("This plant can't be deleted: {use}")
+}
+
+test "a deletion's refusal names a wanted cross first, then an offspring, a pod or pollen" {
+  var screen = Driver.new()
+  screen.add_plant("Zed", [(:species, "Vanda coerulea"), (:months, "Jan")])
+  screen.press("3a")
+  screen.fill([(:donor, "Zed"), (:keeping_days, "30")])
+  screen.expect_kept("its pollen is in store.")
+
+  screen.press("{escape}4a")
+  screen.fill([(:seed, "Zed"), (:pollen, "Ple. teres")])
+  screen.expect_kept("it's a parent of pod 5.")
+
+  screen.press(escape)
+  screen.add_plant("Kid", [(:seed, "Zed")])
+  screen.expect_kept("it's a parent of Kid.")
+
+  screen.press(escape)
+  screen.mark("Mandai Pink", "Zed")
+  screen.expect_kept("it's a parent of the wanted cross")
+  expect screen.shows("│ Mandai Pink × Zed. │")
 }

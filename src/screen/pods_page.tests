@@ -71,3 +71,23 @@ test "an outcome that can't be saved isn't shown as recorded" {
   screen.press("4g")
   expect screen.shows("Not saved") and screen.highlighted.contains("swelling")
 }
+
+test "finished pods and a cross's attempts are listed from the latest back, however they're entered" {
+  var screen = Driver.new()
+  screen.go_to("Pda. Tan Chay Yan", "Ple. Miss Joaquim")
+  for date in ["2026-12-01", "2025-01-20"] {
+    screen.press("p")
+    screen.press_in(:outcome, right.repeat(3))
+    screen.fill([(:pollinated, date)])
+  }
+
+  screen.press("4")
+  rows = screen.text.lines().filter(line => line.contains("×"))
+  expect rows.filter_map(row => row.trim().cut(' ').0.to_int()) == [3, 4, 5, 2, 1, 6]
+
+  screen.press("1")
+  expect screen.highlighted.starts_with("✗fail")
+  expect screen.shows("Attempts: 2026-12-01 failed, 2026-07-12 failed, 2025-01-20 failed")
+  screen.press("r")
+  expect screen.shows("Suggested now") and screen.shows("Attempts: none")
+}

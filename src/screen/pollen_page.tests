@@ -68,3 +68,26 @@ test "pollen needs a plant, a date that has come, and a keeping time that she st
   screen.press_in(:keeping_days, "{days}\r")
   expect screen.shows(reason) and screen.app.collection().records == sample().records
 }
+
+fn friends_cross(today: Str) -> Driver {
+  var screen = Driver.new(today: today)
+  screen.go_to("Mandai Pink", "Friend")
+  screen
+}
+
+test "a friend's plant is never in flower, so its cross lasts only as long as its packet" {
+  var screen = Driver.new()
+  screen.press("aFriend")
+  screen.press_in(:grown, " ")
+  screen.fill([(:species, "Vanda coerulea"), (:months, "Jan")])
+  screen.press("3a")
+  screen.fill([(:donor, "Friend"), (:keeping_days, "1")])
+  expect screen.shows("Friend 2027-01-08 1 day 1 day left")
+
+  screen = friends_cross("2027-01-08")
+  expect screen.shows("Suggested now, with pollen stored on 2027-01-08 (1 day to spare).")
+  expect screen.shows("pollen{" ·".repeat(12)} │")
+  expect friends_cross("2027-01-09").shows("(0 days to spare)")
+  screen = friends_cross("2027-01-10")
+  expect screen.shows("Not suggested: the stored pollen is past its keeping time.")
+}
