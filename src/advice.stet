@@ -1,6 +1,6 @@
 // Whether a cross is worth making, given its timing and what came of earlier attempts.
 import time { Date }
-import ./plant { Plant, PlantId }
+import ./plant { Cross, Plant }
 import ./pod { Pod }
 import ./timing { Chance, Packet }
 
@@ -68,7 +68,7 @@ pub fn advise(seed: Plant, donor: Plant, packets: [Packet], pods: [Pod], today: 
     }
   }
 
-  tried = attempts(pods, seed.id, donor.id)
+  tried = attempts(pods, Cross { seed: seed.id, pollen: donor.id })
   if tried.any(pod => pod.status.is_on_plant) { return :pod_on_plant }
   if tried.any(pod => pod.status is :gave_seed) { return :already_made }
 
@@ -79,6 +79,4 @@ pub fn advise(seed: Plant, donor: Plant, packets: [Packet], pods: [Pod], today: 
 }
 
 // The reverse cross isn't counted, since a cross often takes in one direction only.
-pub fn attempts(pods: [Pod], seed: PlantId, donor: PlantId) -> List<Pod> {
-  pods.filter(pod => pod.seed_parent == seed and pod.pollen_parent == donor)
-}
+pub fn attempts(pods: [Pod], cross: Cross) -> List<Pod> { pods.filter(pod => pod.cross() == cross) }

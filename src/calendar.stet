@@ -48,13 +48,13 @@ pub fn render(collection: Collection, today: Date, now: Moment) -> Text {
 
 fn check_lines(pod: Pod, check: Check, collection: Collection, now: Moment) -> List<Text> {
   summary = "Pod {pod.number} on {collection.name(pod.seed_parent)}: {check.purpose.question}"
-  cross = collection.cross_name(pod.seed_parent, pod.pollen_parent)
+  cross = collection.cross_name(pod.cross())
   uid = "orchid-pod-{pod.number}-{check.purpose.name}"
   event_lines(uid, check.date, summary, "{cross}, pollinated on {pod.pollinated}", now)
 }
 
 fn step_lines(cross: Cross, action: Action, collection: Collection, now: Moment) -> List<Text> {
-  name = collection.cross_name(cross.seed, cross.pollen)
+  name = collection.cross_name(cross)
   summary = match action {
     :collect(_) => "Collect pollen for {name}"
     :pollinate(_) => "Pollinate {name}"

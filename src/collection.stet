@@ -7,7 +7,7 @@ import ./ancestry { Ancestry, entry, wild_source }
 import ./kinship { Kinship }
 import ./pedigree { Pedigree, has_every_parent, has_loop, is_on_record }
 import ./plan { Entry, NextStep }
-import ./plant { Cross, Plant, PlantId }
+import ./plant { Cross, Parents, Plant, PlantId }
 import ./pod { Pod }
 import ./records { Records, Refusal }
 
@@ -15,7 +15,7 @@ import ./records { Records, Refusal }
 pub type Collection {
   pub readonly records: Records,
   pub readonly pedigree: Pedigree,
-  pub readonly kinship: Kinship,
+  kinship: Kinship,
   // These three are in order of name. The last two are the table's rows and columns.
   pub readonly by_name: List<PlantId>,
   pub readonly seed_parents: List<PlantId>,
@@ -197,14 +197,28 @@ pub fn Collection.name(self, id: PlantId?) -> Str {
   if id is some(known) { @plant(known).name } else { unknown_parent }
 }
 
-// By custom, the seed parent is written first.
-pub fn Collection.cross_name(self, seed: PlantId?, pollen: PlantId?) -> Text {
-  "{@name(seed)} × {@name(pollen)}"
+pub fn Collection.cross_name(self, cross: Cross) -> Text {
+  @join_names(Parents { seed: cross.seed, pollen: cross.pollen })
 }
 
 pub fn Collection.parentage(self, plant: Plant) -> Text {
   if plant.species() is not none { return "wild species" }
-  @cross_name(plant.parents().seed, plant.parents().pollen)
+  @join_names(plant.parents())
+}
+
+// By custom, the seed parent is written first.
+fn Collection.join_names(self, parents: Parents) -> Text {
+  "{@name(parents.seed)} × {@name(parents.pollen)}"
+}
+
+pub fn Collection.kinship_of(self, cross: Cross) -> F64 {
+  @kinship.between(@pedigree.position(cross.seed), @pedigree.position(cross.pollen))
+}
+
+// A whole row of the table costs no more than one of its crosses.
+pub fn Collection.kinship_row(self, seed: PlantId, pollen_parents: [PlantId]) -> List<F64> {
+  row = @kinship.with_all(@pedigree.position(seed))
+  pollen_parents.map(pollen => row[@pedigree.position(pollen)])
 }
 
 // This is none for an unknown parent.
@@ -239,24 +253,24 @@ pub fn Collection.ancestry(self, id: PlantId) -> read Ancestry {
   @ancestries[@pedigree.position(id)]
 }
 
-pub fn Collection.cross_ancestry(self, seed: PlantId, pollen: PlantId) -> Ancestry {
-  claim @traced(seed) is some(first)
-    and @traced(pollen) is some(second)
+pub fn Collection.cross_ancestry(self, cross: Cross) -> Ancestry {
+  claim @traced(cross.seed) is some(first)
+    and @traced(cross.pollen) is some(second)
     and result.is_bred_from(first, second)
 
-  Ancestry.of_cross(@ancestry(seed), @ancestry(pollen))
+  Ancestry.of_cross(@ancestry(cross.seed), @ancestry(cross.pollen))
 }
 
-pub fn Collection.advise(self, seed: PlantId, pollen: PlantId, today: Date) -> Advice {
+pub fn Collection.advise(self, cross: Cross, today: Date) -> Advice {
   claim every bearer in @records.plants {
     every donor in @records.plants {
-      if bearer.id == seed and donor.id == pollen {
+      if bearer.id == cross.seed and donor.id == cross.pollen {
         advice.is_right(result, bearer, donor, @records.packets, @records.pods, today)
       }
     }
   }
 
-  advice.advise(@plant(seed), @plant(pollen), @records.packets, @records.pods, today)
+  advice.advise(@plant(cross.seed), @plant(cross.pollen), @records.packets, @records.pods, today)
 }
 
 // The step follows from the right advice on this cross.
@@ -276,7 +290,7 @@ spec fn Collection.is_next_step(self, step: NextStep, cross: Cross, today: Date)
 fn Collection.next_step(self, cross: Cross, today: Date) -> NextStep {
   claim @is_next_step(result, cross, today)
 
-  verdict = @advise(cross.seed, cross.pollen, today)
+  verdict = @advise(cross, today)
   plan.next_step(verdict, @plant(cross.seed), @plant(cross.pollen), today)
 }
 

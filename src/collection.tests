@@ -8,7 +8,7 @@ fn refusal(change: Change) -> Text? {
 }
 
 test "a cross in the sample has both parents' species, and its unknown share" {
-  expect "{sample().cross_ancestry(id(7), id(9))}"
+  expect "{sample().cross_ancestry(cross(7, 9))}"
     == "1/4 Papilionanthe teres, 1/4 Vanda dearei, 1/8 Papilionanthe hookeriana, "
       + "1/8 Vanda insignis, 1/4 unknown parentage"
 }

@@ -1,7 +1,7 @@
 // How closely two plants are related, as far as the records go. Wild plants and unknown parents
 // count as unrelated to one another.
 import ./pedigree { Pedigree }
-import ./plant { Plant, PlantId }
+import ./plant { Cross, Plant, PlantId }
 
 // The coefficient of kinship is the chance that a gene from each of two plants is a copy of the
 // same forebear's gene. It's also the inbreeding coefficient of their seedlings.
@@ -66,13 +66,9 @@ fn row(members: [Member], plant: Size) -> List<F64> {
 pub data SharedForebear { id: PlantId, above_seed: Int, above_pollen: Int }
 
 // Lists the plants that are on both sides of a cross, the nearest first.
-pub fn shared_forebears(
-  pedigree: Pedigree,
-  seed: PlantId,
-  pollen: PlantId,
-) -> List<SharedForebear> {
-  pollen_side = generations_above(pedigree, pollen)
-  var shared = generations_above(pedigree, seed).filter_map((id, above_seed) => {
+pub fn shared_forebears(pedigree: Pedigree, cross: Cross) -> List<SharedForebear> {
+  pollen_side = generations_above(pedigree, cross.pollen)
+  var shared = generations_above(pedigree, cross.seed).filter_map((id, above_seed) => {
     pollen_side.get(id).map(above_pollen => SharedForebear { id, above_seed, above_pollen })
   })
 

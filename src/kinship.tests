@@ -1,4 +1,4 @@
-import ./fixtures { Births, bred, family, id, wild }
+import ./fixtures { Births, bred, cross, family, id, wild }
 
 // 4 and 5 are siblings from reverse crosses, 6 is their half sibling, and 7 is their offspring.
 fn textbook_family() -> Pedigree {
@@ -20,7 +20,7 @@ fn textbook_family() -> Pedigree {
 fn closeness(first: Int, second: Int) -> (Relationship, F64) {
   pedigree = textbook_family()
   (seed, pollen) = (id(first), id(second))
-  shared = shared_forebears(pedigree, seed, pollen)
+  shared = shared_forebears(pedigree, Cross { seed, pollen })
   coefficient = Kinship.of(pedigree).between(pedigree.position(seed), pedigree.position(pollen))
   (relationship(pedigree.plant(seed), pedigree.plant(pollen), shared), coefficient)
 }
@@ -40,7 +40,7 @@ test "the textbook relationships have their usual coefficients" {
 }
 
 test "shared forebears come nearest first, and can include one of the two plants" {
-  expect shared_forebears(textbook_family(), id(7), id(4)) == [
+  expect shared_forebears(textbook_family(), cross(7, 4)) == [
     SharedForebear { id: id(4), above_seed: 1, above_pollen: 0 },
     SharedForebear { id: id(1), above_seed: 2, above_pollen: 1 },
     SharedForebear { id: id(2), above_seed: 2, above_pollen: 1 },
@@ -68,7 +68,8 @@ test "kinship matches the textbook, and is zero only with no shared forebear" (b
       expected = plain_kinship(plants, seed.id, pollen.id)
       expect kinship.between(first, second) == expected
       expect kinship.with_all(first)[second] == expected
-      expect shared_forebears(pedigree, seed.id, pollen.id).is_empty() == (expected == 0.0)
+      shared = shared_forebears(pedigree, Cross { seed: seed.id, pollen: pollen.id })
+      expect shared.is_empty() == (expected == 0.0)
     }
   }
 }

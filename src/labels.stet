@@ -36,8 +36,8 @@ fn plant_label(plant: Plant, collection: Collection) -> Html {
 fn pod_label(pod: Pod, collection: Collection) -> Html {
   label(
     "Pod {pod.number}",
-    collection.cross_name(pod.seed_parent, pod.pollen_parent),
-    collection.cross_ancestry(pod.seed_parent, pod.pollen_parent),
+    collection.cross_name(pod.cross()),
+    collection.cross_ancestry(pod.cross()),
     "Pollinated {pod.pollinated}",
   )
 }

@@ -1,6 +1,6 @@
 // One pollination, and what has become of its seed pod.
 import time { Date }
-import ./plant { PlantId }
+import ./plant { Cross, PlantId }
 
 // The number to write on the flower's tag.
 pub type PodNumber = distinct u32
@@ -25,6 +25,7 @@ pub table Status | words: Str   | is_on_plant: Bool {
   failed         | "failed"     | false
 }
 
+// The fields' names are the keys in collection.json. For both parents together, use `cross`.
 pub data Pod {
   number: PodNumber,
   seed_parent: PlantId,
@@ -34,6 +35,8 @@ pub data Pod {
   ripe: Date,
   status: Status = :pollinated,
 } where pollinated <= first_check <= ripe, "must be pollinated, checked and ripe in that order"
+
+pub fn Pod.cross(self) -> Cross { Cross { seed: @seed_parent, pollen: @pollen_parent } }
 
 pub table Purpose | question: Str {
   setting         | "has it set?"

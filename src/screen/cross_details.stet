@@ -5,50 +5,49 @@ import extra/tui { Run, Style }
 import ../ancestry { Ancestry, Share }
 import ../collection { Collection }
 import ../plan
-import ../plant { Plant }
+import ../plant { Cross }
 import ./styles
 import ./wording { rows_needed }
 
 const summary_share_rows = 5
 
 // The panel grows if the advice needs more than two rows, so that it can't crowd out the shares.
-pub fn show_summary(collection: Collection, seed: Plant, donor: Plant, today: Date, columns: Size) {
-  advice = advice_runs(collection, seed, donor, today)
+pub fn show_summary(collection: Collection, cross: Cross, today: Date, columns: Size) {
+  advice = advice_runs(collection, cross, today)
   advice_rows = max(tui.wrap(advice, max(columns - 4, 1)).size, 2)
-  title = collection.cross_name(seed.id, donor.id)
+  title = collection.cross_name(cross)
   ui.panel(title, height: :fixed(10 + advice_rows), padding: (1, 0), () => {
     ui.styled_text(advice)
     ui.spacer()
     ui.row(height: :fixed(summary_share_rows), gap: 2, () => {
-      ancestry = collection.cross_ancestry(seed.id, donor.id)
+      ancestry = collection.cross_ancestry(cross)
       ui.with_size((width, _) => show_main_shares(ancestry, width))
-      ui.column(width: :fixed(30), () => show_seasons(seed, donor, today))
+      ui.column(width: :fixed(30), () => show_seasons(collection, cross, today))
     })
 
-    (closeness, forebears) = wording.of_kinship(collection, seed, donor)
-    for line in [closeness, forebears, wording.of_attempts(collection, seed, donor)] {
-      ui.label(line)
-    }
+    (closeness, forebears) = wording.of_kinship(collection, cross)
+    for line in [closeness, forebears, wording.of_attempts(collection, cross)] { ui.label(line) }
   })
 }
 
-pub fn show_report(collection: Collection, seed: Plant, donor: Plant, today: Date) {
+pub fn show_report(collection: Collection, cross: Cross, today: Date) {
   ui.column(gap: 1, () => {
-    ui.text(collection.cross_name(seed.id, donor.id), style: styles.heading)
-    ui.styled_text(advice_runs(collection, seed, donor, today))
-    shares = collection.cross_ancestry(seed.id, donor.id).shares()
+    ui.text(collection.cross_name(cross), style: styles.heading)
+    ui.styled_text(advice_runs(collection, cross, today))
+    shares = collection.cross_ancestry(cross).shares()
     ui.column(() => for share in shares { ui.text(share_line(share)) })
-    (closeness, forebears) = wording.of_kinship(collection, seed, donor)
-    ui.text("{closeness}\n{forebears}\n{wording.of_attempts(collection, seed, donor)}")
+    (closeness, forebears) = wording.of_kinship(collection, cross)
+    ui.text("{closeness}\n{forebears}\n{wording.of_attempts(collection, cross)}")
   })
 }
 
-fn advice_runs(collection: Collection, seed: Plant, donor: Plant, today: Date) -> List<Run> {
-  verdict = collection.advise(seed.id, donor.id, today)
-  sentence = wording.of_advice(verdict, seed, donor, collection.records.packets, today)
+fn advice_runs(collection: Collection, cross: Cross, today: Date) -> List<Run> {
+  (seed, pollen) = (collection.plant(cross.seed), collection.plant(cross.pollen))
+  verdict = collection.advise(cross, today)
+  sentence = wording.of_advice(verdict, seed, pollen, collection.records.packets, today)
   style = if verdict is :suggested(_, _) { styles.good } else { styles.plain }
   var runs: List<Run> = [Run { text: sentence, style }]
-  if wording.of_collecting(plan.next_step(verdict, seed, donor, today)) is some(line) {
+  if wording.of_collecting(plan.next_step(verdict, seed, pollen, today)) is some(line) {
     runs.push(Run { text: "\n{line}" })
   }
 
@@ -79,15 +78,16 @@ fn share_line(share: Share, is_exact: Bool = true) -> Text {
   "{fraction.pad_start(6)} {wording.percent(share.approximate()).pad_start(6)}  {share.name()}"
 }
 
-fn show_seasons(seed: Plant, donor: Plant, today: Date) {
+fn show_seasons(collection: Collection, cross: Cross, today: Date) {
+  (seed, pollen) = (collection.plant(cross.seed), collection.plant(cross.pollen))
   show_year("", month => Run {
     text: time.month_names[month - 1][..1],
     style: if month == today.month { styles.open_tab } else { styles.muted },
   })
 
-  for (title, plant) in [("seed", seed), ("pollen", donor)] {
+  for (title, plant) in [("seed", seed), ("pollen", pollen)] {
     show_year(title, month => {
-      is_shared = donor.is_growing and donor.season.has(month) and seed.season.has(month)
+      is_shared = pollen.is_growing and pollen.season.has(month) and seed.season.has(month)
       Run {
         text: if plant.is_growing and plant.season.has(month) { "●" } else { "·" },
         style: if is_shared { styles.good } else { styles.plain },

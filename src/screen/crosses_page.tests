@@ -9,8 +9,7 @@ with Fs, Disk, FileInfo, FileControl = sample_disk()
 
 fn selected(screen: Driver) -> Text {
   collection = screen.app.collection()
-  (seed, donor) = screen.app.grid.selection(collection) else panic("the table is empty")
-  collection.cross_name(seed, donor)
+  collection.cross_name(screen.app.grid.selection(collection) else panic("the table is empty"))
 }
 
 test "each cell says when the cross can be made, and how close its parents are" {
@@ -36,8 +35,8 @@ test "every cell is in its seed parent's row, and agrees with the sentence below
   collection = screen.app.book.collection
   screen.press("")
   for seed in collection.seed_parents {
-    for donor in collection.pollen_parents {
-      expect screen.shows("╭ {collection.cross_name(seed, donor)} ─")
+    for pollen in collection.pollen_parents {
+      expect screen.shows("╭ {collection.cross_name(Cross { seed, pollen })} ─")
       expect screen.highlighted.trim().starts_with(mark_for(screen))
       expect screen.text.lines().any(line => {
         line.starts_with(collection.name(seed)) and line.contains(screen.highlighted.trim())

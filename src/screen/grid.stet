@@ -40,10 +40,10 @@ fn Axis.scroll_to_selection(edit self, plants: [PlantId], room: Int) {
   @first_shown = min(@first_shown, plants.size - @count_shown).clamp(at - @count_shown + 1, at)
 }
 
-// Returns the selected seed parent and pollen parent, or none if the table is empty.
-pub fn Grid.selection(self, collection: Collection) -> (PlantId, PlantId)? {
+// Returns none if the table is empty.
+pub fn Grid.selection(self, collection: Collection) -> Cross? {
   seed = try collection.seed_parents.get(@rows.position(collection.seed_parents))
-  (seed, collection.pollen_parents[@columns.position(collection.pollen_parents)])
+  Cross { seed, pollen: collection.pollen_parents[@columns.position(collection.pollen_parents)] }
 }
 
 pub fn Grid.select_if_shown(edit self, cross: Cross, collection: Collection) {
@@ -68,15 +68,15 @@ pub fn Grid.show(edit self, collection: Collection, today: Date) {
   })
 }
 
-fn Grid.handle_moves(edit self, seeds: [PlantId], donors: [PlantId]) {
-  if ui.is_pressed(:up) or ui.is_pressed(:char('k')) { @rows.move(seeds, -1) }
-  if ui.is_pressed(:down) or ui.is_pressed(:char('j')) { @rows.move(seeds, 1) }
-  if ui.is_pressed(:left) or ui.is_pressed(:char('h')) { @columns.move(donors, -1) }
-  if ui.is_pressed(:right) or ui.is_pressed(:char('l')) { @columns.move(donors, 1) }
-  if ui.is_pressed(:page_up) { @rows.move(seeds, -@rows.count_shown) }
-  if ui.is_pressed(:page_down) { @rows.move(seeds, @rows.count_shown) }
-  if ui.is_pressed(:char('[')) { @columns.move(donors, -@columns.count_shown) }
-  if ui.is_pressed(:char(']')) { @columns.move(donors, @columns.count_shown) }
+fn Grid.handle_moves(edit self, seed_parents: [PlantId], pollen_parents: [PlantId]) {
+  if ui.is_pressed(:up) or ui.is_pressed(:char('k')) { @rows.move(seed_parents, -1) }
+  if ui.is_pressed(:down) or ui.is_pressed(:char('j')) { @rows.move(seed_parents, 1) }
+  if ui.is_pressed(:left) or ui.is_pressed(:char('h')) { @columns.move(pollen_parents, -1) }
+  if ui.is_pressed(:right) or ui.is_pressed(:char('l')) { @columns.move(pollen_parents, 1) }
+  if ui.is_pressed(:page_up) { @rows.move(seed_parents, -@rows.count_shown) }
+  if ui.is_pressed(:page_down) { @rows.move(seed_parents, @rows.count_shown) }
+  if ui.is_pressed(:char('[')) { @columns.move(pollen_parents, -@columns.count_shown) }
+  if ui.is_pressed(:char(']')) { @columns.move(pollen_parents, @columns.count_shown) }
 }
 
 fn Axis.shown(self, plants: [PlantId]) -> [PlantId] {
@@ -86,7 +86,7 @@ fn Axis.shown(self, plants: [PlantId]) -> [PlantId] {
 fn Axis.counter(self, plants: [PlantId]) -> Text { "{@position(plants) + 1}/{plants.size}" }
 
 fn Grid.draw_names(self, edit frame: Frame, collection: Collection, name_width: Int) {
-  (seed, donor) = @selection(collection) else panic("the table isn't empty")
+  selection = @selection(collection) else panic("the table isn't empty")
   room = max(name_width - 1, 0)
   across = "pollen parent → {@columns.counter(collection.pollen_parents)}"
   down = "seed parent ↓ {@rows.counter(collection.seed_parents)}"
@@ -94,13 +94,13 @@ fn Grid.draw_names(self, edit frame: Frame, collection: Collection, name_width: 
   frame.put(0, 1, tui.truncate(down, room), styles.muted)
 
   for row, id in @rows.shown(collection.seed_parents) {
-    style = if id == seed { styles.heading } else { styles.plain }
+    style = if id == selection.seed { styles.heading } else { styles.plain }
     frame.put(0, header_rows + row, tui.truncate(collection.name(id), room), style)
   }
 
   // Neighbors often share a genus, so the rest of the name gets a row to itself.
   for column, id in @columns.shown(collection.pollen_parents) {
-    style = if id == donor { styles.heading } else { styles.plain }
+    style = if id == selection.pollen { styles.heading } else { styles.plain }
     left = name_width + column * column_width
     (genus, rest) = collection.name(id).cut(' ')
     frame.put(left, 0, tui.truncate(genus, cell_width), style)
@@ -110,18 +110,20 @@ fn Grid.draw_names(self, edit frame: Frame, collection: Collection, name_width: 
 
 fn Grid.draw_cells(self, edit frame: Frame, collection: Collection, name_width: Int, today: Date) {
   selection = @selection(collection)
+  pollen_parents = @columns.shown(collection.pollen_parents)
   for row, seed in @rows.shown(collection.seed_parents) {
-    kinships = collection.kinship.with_all(collection.pedigree.position(seed))
-    for column, donor in @columns.shown(collection.pollen_parents) {
-      advice = collection.advise(seed, donor, today)
-      (word, style) = summarize(advice, collection.plant(seed), collection.plant(donor), today)
-      kinship = short_percent(kinships[collection.pedigree.position(donor)])
-      star = if collection.is_wanted(Cross { seed, pollen: donor }) { "★" } else { "" }
+    kinships = collection.kinship_row(seed, pollen_parents)
+    for column, pollen in pollen_parents {
+      cross = Cross { seed, pollen }
+      advice = collection.advise(cross, today)
+      (word, style) = summarize(advice, collection.plant(seed), collection.plant(pollen), today)
+      kinship = short_percent(kinships[column])
+      star = if collection.is_wanted(cross) { "★" } else { "" }
       frame.put(
         name_width + column * column_width,
         header_rows + row,
         word + star + kinship.pad_start(4 - star.char_count()),
-        Style { ..style, reverse: selection == (seed, donor) },
+        Style { ..style, reverse: selection == cross },
       )
     }
   }

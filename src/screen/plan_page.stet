@@ -27,8 +27,7 @@ pub fn show(edit app: App) {
   if step is :act(action) and ui.is_pressed(:enter, help: "record the step") {
     app.dialog = match action {
       :collect(_) => :pollen(PollenForm.from_plant(cross.pollen, collection.value, app.today))
-      :pollinate(_) =>
-        :pod(PodForm.for_cross(cross.seed, cross.pollen, collection.value, app.today))
+      :pollinate(_) => :pod(PodForm.for_cross(cross, collection.value, app.today))
     }
   }
 
@@ -45,10 +44,9 @@ fn show_empty() {
 // Long names and reasons wrap, so each entry is shown in full.
 fn show_entry(entry: Entry, collection: Collection, today: Date) {
   (seed, donor) = (collection.plant(entry.cross.seed), collection.plant(entry.cross.pollen))
-  pedigree = collection.pedigree
-  kinship = collection.kinship.between(pedigree.position(seed.id), pedigree.position(donor.id))
+  kinship = collection.kinship_of(entry.cross)
   ui.row(gap: 2, () => {
-    ui.text(collection.cross_name(seed.id, donor.id), width: :fill)
+    ui.text(collection.cross_name(entry.cross), width: :fill)
     ui.label("Kinship {wording.percent(kinship)}", width: :fixed(14))
   })
 

@@ -3,7 +3,7 @@ import time { Date, days_between }
 import unicode
 import extra/term_ui as ui
 import ../collection { Collection }
-import ../plant { PlantId }
+import ../plant { Cross, PlantId }
 import ../pod { Pod, PodNumber, Status }
 import ../records { Change, Records, Refusal, invalid_pod_number }
 import ./fields {
@@ -33,16 +33,11 @@ pub fn PodForm.new(records: Records, today: Date) -> PodForm {
   PodForm { number: :typed(Numeric(offered)), pollinated: Numeric("{today}") }
 }
 
-pub fn PodForm.for_cross(
-  seed: PlantId,
-  pollen: PlantId,
-  collection: Collection,
-  today: Date,
-) -> PodForm {
+pub fn PodForm.for_cross(cross: Cross, collection: Collection, today: Date) -> PodForm {
   PodForm {
     ..PodForm(collection.records, today),
-    seed: collection.name(seed),
-    pollen: collection.name(pollen),
+    seed: collection.name(cross.seed),
+    pollen: collection.name(cross.pollen),
   }
 }
 

@@ -29,7 +29,7 @@ pub fn show(edit app: App) {
 
   pod = pods.get(app.pod_row) else return
   ui.panel("Pod {pod.number}, pollinated on {pod.pollinated}", padding: (1, 0), () => {
-    ui.text(collection.cross_name(pod.seed_parent, pod.pollen_parent))
+    ui.text(collection.cross_name(pod.cross()))
     ui.label(
       "s it's swelling  g it gave seed  f it failed  r raise a seedling",
       style: styles.muted,
@@ -42,7 +42,7 @@ pub fn show(edit app: App) {
 fn show_cell(pod: Pod, column: Size, collection: Collection, today: Date) {
   text: Text = match column {
     0 => "{pod.number}"
-    1 => collection.cross_name(pod.seed_parent, pod.pollen_parent)
+    1 => collection.cross_name(pod.cross())
     2 => pod.status.words
     else => next_check(pod, today)
   }

@@ -5,7 +5,7 @@ import ../advice { Advice }
 import ../collection { Collection }
 import ../kinship
 import ../plan { NextStep }
-import ../plant { Plant }
+import ../plant { Cross, Plant }
 import ../timing { Chance, Packet }
 
 pub fn of_advice(
@@ -79,20 +79,20 @@ fn obstacle(seed: Plant, donor: Plant, packets: [Packet], today: Date) -> Text {
 }
 
 // Returns a line on how close the two plants are, and one on the forebears that they share.
-pub fn of_kinship(collection: Collection, seed: Plant, donor: Plant) -> (Text, Text) {
-  pedigree = collection.pedigree
-  shared = kinship.shared_forebears(pedigree, seed.id, donor.id)
-  coefficient = collection.kinship.between(pedigree.position(seed.id), pedigree.position(donor.id))
+pub fn of_kinship(collection: Collection, cross: Cross) -> (Text, Text) {
+  shared = kinship.shared_forebears(collection.pedigree, cross)
+  relationship =
+    kinship.relationship(collection.plant(cross.seed), collection.plant(cross.pollen), shared)
   names = shared.map(forebear => collection.name(forebear.id))
   (
-    "Kinship {percent(coefficient)}: {kinship.relationship(seed, donor, shared).words}",
+    "Kinship {percent(collection.kinship_of(cross))}: {relationship.words}",
     "Shared forebears: {if names.is_empty() { "none on record" } else { names.join(", ") }}",
   )
 }
 
 // The latest attempt comes first.
-pub fn of_attempts(collection: Collection, seed: Plant, donor: Plant) -> Text {
-  pods = advice.attempts(collection.records.pods, seed.id, donor.id)
+pub fn of_attempts(collection: Collection, cross: Cross) -> Text {
+  pods = advice.attempts(collection.records.pods, cross)
   if pods.is_empty() { return "Attempts: none" }
   latest_first = pods.sorted_by(pod => pod.pollinated).reversed()
   "Attempts: {latest_first.map(pod => "{pod.pollinated} {pod.status.words}").join(", ")}"
