@@ -6,7 +6,7 @@ import ./advice { Advice }
 import ./ancestry { Ancestry, entry, wild_source }
 import ./kinship { Kinship }
 import ./pedigree { Pedigree, has_every_parent, has_loop, is_on_record }
-import ./plan { Entry, NextStep }
+import ./plan { Outlook }
 import ./plant { Cross, Parents, Plant, PlantId }
 import ./pod { Pod }
 import ./records { Records, Refusal }
@@ -273,38 +273,37 @@ pub fn Collection.advise(self, cross: Cross, today: Date) -> Advice {
   advice.advise(@plant(cross.seed), @plant(cross.pollen), @records.packets, @records.pods, today)
 }
 
-// The step follows from the right advice on this cross.
-spec fn Collection.is_next_step(self, step: NextStep, cross: Cross, today: Date) -> Bool {
+// The advice is right for this cross, and the step follows from it.
+spec fn Collection.is_outlook(self, outlook: Outlook, today: Date) -> Bool {
   every bearer in @records.plants {
     every donor in @records.plants {
-      if bearer.id == cross.seed and donor.id == cross.pollen {
-        any verdict: Advice {
-          advice.is_right(verdict, bearer, donor, @records.packets, @records.pods, today)
-            and plan.is_right(step, verdict, bearer, donor, today)
-        }
+      if bearer.id == outlook.cross.seed and donor.id == outlook.cross.pollen {
+        advice.is_right(outlook.verdict, bearer, donor, @records.packets, @records.pods, today)
+          and plan.is_right(outlook.step, outlook.verdict, bearer, donor, today)
       }
     }
   }
 }
 
-fn Collection.next_step(self, cross: Cross, today: Date) -> NextStep {
-  claim @is_next_step(result, cross, today)
+pub fn Collection.outlook(self, cross: Cross, today: Date) -> Outlook {
+  claim result.cross == cross and @is_outlook(result, today)
 
   verdict = @advise(cross, today)
-  plan.next_step(verdict, @plant(cross.seed), @plant(cross.pollen), today)
+  step = plan.next_step(verdict, @plant(cross.seed), @plant(cross.pollen), today)
+  Outlook { cross, verdict, step }
 }
 
 // Returns the wanted crosses by their steps' first days, and then those that have no step.
-pub fn Collection.plan(self, today: Date) -> List<Entry> {
+pub fn Collection.plan(self, today: Date) -> List<Outlook> {
   claim result.size == @records.wanted.size
   claim every cross in @records.wanted {
     any each in result { each.cross == cross }
   }
 
-  claim every each in result { @is_next_step(each.step, each.cross, today) }
+  claim every each in result { @is_outlook(each, today) }
 
   @records.wanted
-    .map(cross => Entry { cross, step: @next_step(cross, today) })
+    .map(cross => @outlook(cross, today))
     .sorted_by(
       each => (
         each.step.first_day().map(day => Int(day.day_number())) else Int.max_value(),

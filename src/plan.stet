@@ -30,8 +30,8 @@ pub type NextStep =
   | seed_not_grown
   | no_chance(fewest_days: Int?)
 
-// A wanted cross, as it stands on some day.
-pub data Entry { cross: Cross, step: NextStep }
+// A cross as it stands on some day: what the table says of it, and what to do next.
+pub data Outlook { cross: Cross, verdict: Advice, step: NextStep }
 
 pub fn Action.first_day(self) -> Date {
   match self {

@@ -4,7 +4,6 @@ import extra/term_ui as ui
 import extra/tui { Run, Style }
 import ../ancestry { Ancestry, Share }
 import ../collection { Collection }
-import ../plan
 import ../plant { Cross }
 import ./styles
 import ./wording { rows_needed }
@@ -42,15 +41,10 @@ pub fn show_report(collection: Collection, cross: Cross, today: Date) {
 }
 
 fn advice_runs(collection: Collection, cross: Cross, today: Date) -> List<Run> {
-  (seed, pollen) = (collection.plant(cross.seed), collection.plant(cross.pollen))
-  verdict = collection.advise(cross, today)
-  sentence = wording.of_advice(verdict, seed, pollen, collection.records.packets, today)
-  style = if verdict is :suggested(_, _) { styles.good } else { styles.plain }
-  var runs: List<Run> = [Run { text: sentence, style }]
-  if wording.of_collecting(plan.next_step(verdict, seed, pollen, today)) is some(line) {
-    runs.push(Run { text: "\n{line}" })
-  }
-
+  outlook = collection.outlook(cross, today)
+  style = if outlook.verdict is :suggested(_, _) { styles.good } else { styles.plain }
+  var runs: List<Run> = [Run { text: wording.of_advice(collection, outlook, today), style }]
+  if wording.of_collecting(outlook.step) is some(line) { runs.push(Run { text: "\n{line}" }) }
   runs
 }
 

@@ -2,10 +2,9 @@
 import time { Date }
 import extra/term_ui as ui
 import extra/tui { Frame, Style }
-import ../advice { Advice }
 import ../collection { Collection }
-import ../plan
-import ../plant { Cross, Plant, PlantId }
+import ../plan { Outlook }
+import ../plant { Cross, PlantId }
 import ../season
 import ./styles
 
@@ -115,8 +114,7 @@ fn Grid.draw_cells(self, edit frame: Frame, collection: Collection, name_width: 
     kinships = collection.kinship_row(seed, pollen_parents)
     for column, pollen in pollen_parents {
       cross = Cross { seed, pollen }
-      advice = collection.advise(cross, today)
-      (word, style) = summarize(advice, collection.plant(seed), collection.plant(pollen), today)
+      (word, style) = summarize(collection.outlook(cross, today), today)
       kinship = short_percent(kinships[column])
       star = if collection.is_wanted(cross) { "★" } else { "" }
       frame.put(
@@ -130,8 +128,8 @@ fn Grid.draw_cells(self, edit frame: Frame, collection: Collection, name_width: 
 }
 
 // Each summary is five columns wide.
-fn summarize(advice: Advice, seed: Plant, donor: Plant, today: Date) -> (Text, Style) {
-  match advice {
+fn summarize(outlook: Outlook, today: Date) -> (Text, Style) {
+  match outlook.verdict {
     :suggested(chance, failures) => {
       mark = if chance.pollen is :fresh { "●" } else { "◆" }
       warning = if failures > 0 { "!" } else { " " }
@@ -141,7 +139,7 @@ fn summarize(advice: Advice, seed: Plant, donor: Plant, today: Date) -> (Text, S
     :pod_on_plant => ("  pod", styles.under_way)
     :already_made => ("✓seed", styles.under_way)
     :keeps_failing => ("✗fail", styles.bad)
-    :no_chance => match plan.next_step(advice, seed, donor, today) {
+    :no_chance => match outlook.step {
       :act(:collect(window)) => ("○ {season.short_name(window.use_on.month)}", styles.plain)
       else => ("·    ", styles.muted)
     }

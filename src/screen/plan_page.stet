@@ -2,7 +2,7 @@
 import time { Date }
 import extra/term_ui as ui
 import ../collection { Collection }
-import ../plan { Entry }
+import ../plan { Outlook }
 import ./app { App }
 import ./pod_form { PodForm }
 import ./pollen_form { PollenForm }
@@ -11,18 +11,18 @@ import ./wording
 
 pub fn show(edit app: App) {
   collection = app.book.collection
-  entries = collection.plan(app.today)
-  if entries.is_empty() { return show_empty() }
+  outlooks = collection.plan(app.today)
+  if outlooks.is_empty() { return show_empty() }
 
   // Any change, or a new day, may reorder the plan. If the cross has gone, a neighbor takes its
   // row.
-  row = entries.find_where(entry => entry.cross == app.plan_cross) else app.plan_row
+  row = outlooks.find_where(outlook => outlook.cross == app.plan_cross) else app.plan_row
   ui.separator()
-  app.plan_row = ui.list("plan", entries.size, row, at => {
-    show_entry(entries[at], collection.value, app.today)
+  app.plan_row = ui.list("plan", outlooks.size, row, at => {
+    show_outlook(outlooks[at], collection.value, app.today)
   })
 
-  Entry { cross, step } = entries[app.plan_row]
+  Outlook { cross, step, .. } = outlooks[app.plan_row]
   app.plan_cross = cross
   if step is :act(action) and ui.is_pressed(:enter, help: "record the step") {
     app.dialog = match action {
@@ -41,20 +41,19 @@ fn show_empty() {
   ui.spacer()
 }
 
-// Long names and reasons wrap, so each entry is shown in full.
-fn show_entry(entry: Entry, collection: Collection, today: Date) {
-  (seed, donor) = (collection.plant(entry.cross.seed), collection.plant(entry.cross.pollen))
-  kinship = collection.kinship_of(entry.cross)
+// Long names and reasons wrap, so each cross is shown in full.
+fn show_outlook(outlook: Outlook, collection: Collection, today: Date) {
+  kinship = collection.kinship_of(outlook.cross)
   ui.row(gap: 2, () => {
-    ui.text(collection.cross_name(entry.cross), width: :fill)
+    ui.text(collection.cross_name(outlook.cross), width: :fill)
     ui.label("Kinship {wording.percent(kinship)}", width: :fixed(14))
   })
 
-  style = match entry.step.first_day() {
+  style = match outlook.step.first_day() {
     some(day) => if day == today { styles.good } else { styles.later }
     none => styles.muted
   }
 
-  sentence = wording.of_step(entry.step, seed, donor, collection.records.packets, today)
+  sentence = wording.of_step(collection, outlook, today)
   ui.column(padding: (2, 0), () => ui.text(sentence, style: style))
 }

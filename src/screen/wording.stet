@@ -1,21 +1,15 @@
 // The sentences that describe a cross.
 import time { Date }
 import extra/tui
-import ../advice { Advice }
+import ../advice
 import ../collection { Collection }
 import ../kinship
-import ../plan { NextStep }
-import ../plant { Cross, Plant }
-import ../timing { Chance, Packet }
+import ../plan { NextStep, Outlook }
+import ../plant { Cross }
+import ../timing { Chance }
 
-pub fn of_advice(
-  verdict: Advice,
-  seed: Plant,
-  donor: Plant,
-  packets: [Packet],
-  today: Date,
-) -> Text {
-  match verdict {
+pub fn of_advice(collection: Collection, outlook: Outlook, today: Date) -> Text {
+  match outlook.verdict {
     :suggested(chance, 0) => "{of_chance(chance, today)}."
     :suggested(chance, failures) => {
       "{of_chance(chance, today)}, despite {failures.with_noun("failure", "failures")}."
@@ -23,22 +17,22 @@ pub fn of_advice(
     :pod_on_plant => "Under way: a pod of this cross is on the plant."
     :already_made => "Already made: this cross has given seed."
     :keeps_failing => "Not suggested: this cross keeps failing."
-    :no_chance => "Not suggested: {obstacle(seed, donor, packets, today)}."
+    :no_chance => "Not suggested: {obstacle(collection, outlook.cross, today)}."
   }
 }
 
-pub fn of_step(step: NextStep, seed: Plant, donor: Plant, packets: [Packet], today: Date) -> Text {
-  reason: Text = match step {
+pub fn of_step(collection: Collection, outlook: Outlook, today: Date) -> Text {
+  reason: Text = match outlook.step {
     :act(action) => return "{action}."
     :pod_on_plant => "its pod is on the plant"
     :already_made => "it has given seed"
     :keeps_failing => "it has failed three times"
     :seed_not_grown => "you don't grow the seed parent"
-    :no_chance(_) => obstacle(seed, donor, packets, today)
+    :no_chance(_) => obstacle(collection, outlook.cross, today)
   }
 
   sentence = "No step: {reason}."
-  if of_collecting(step) is some(line) { "{sentence}\n{line}" } else { sentence }
+  if of_collecting(outlook.step) is some(line) { "{sentence}\n{line}" } else { sentence }
 }
 
 // What collecting pollen could do for a cross, as a line to follow the advice.
@@ -58,20 +52,22 @@ fn of_chance(chance: Chance, today: Date) -> Text {
   "Suggested {when}, with pollen stored on {packet.collected} ({spare} to spare)"
 }
 
-fn obstacle(seed: Plant, donor: Plant, packets: [Packet], today: Date) -> Text {
+fn obstacle(collection: Collection, cross: Cross, today: Date) -> Text {
+  (seed, pollen) = (collection.plant(cross.seed), collection.plant(cross.pollen))
   if seed.season.is_empty() { return "the seed parent has no flowering months on record" }
 
-  stored = packets.filter(packet => packet.donor == donor.id and packet.collected <= today)
+  packets = collection.records.packets
+  stored = packets.filter(packet => packet.donor == pollen.id and packet.collected <= today)
   if stored.any(packet => packet.is_good_on(today)) {
     return "the stored pollen won't keep until the seed parent flowers"
   }
 
   if not stored.is_empty() { return "the stored pollen is past its keeping time" }
-  if not donor.is_growing {
+  if not pollen.is_growing {
     return "you don't grow the pollen parent, and have none of its pollen"
   }
 
-  if donor.season.is_empty() {
+  if pollen.season.is_empty() {
     return "the pollen parent has no flowering months on record, and no pollen is stored"
   }
 

@@ -1,4 +1,7 @@
-import ../fixtures { day, flowering, id }
+import ../fixtures { cross, day, flowering, id }
+import ../plant { Plant }
+import ../records { Records }
+import ../timing { Packet }
 
 // A plant flowers in one month, or has none on record.
 fn plant_of(number: Int, month: time.Month?) -> Plant {
@@ -22,8 +25,9 @@ test "the reason that's given against a cross is true of the records" (
     packets.push(Packet { donor: id(2), collected, keeping_days })
   }
 
-  if advice.advise(seed, donor, packets, [], today) is not :no_chance { return }
-  reason = obstacle(seed, donor, packets, today)
+  collection = Collection.of(Records { plants: [seed, donor], packets })
+  if collection.advise(cross(1, 2), today) is not :no_chance { return }
+  reason = obstacle(collection, cross(1, 2), today)
   expect (reason == "the seed parent has no flowering months on record") == (seed_month is none)
   expect match reason {
     "the seed parent has no flowering months on record" => true
