@@ -17,12 +17,12 @@ pub type Advice =
 pub spec fn is_right(
   advice: Advice,
   seed: Plant,
-  donor: Plant,
+  pollen: Plant,
   packets: [Packet],
   pods: [Pod],
   today: Date,
 ) -> Bool {
-  tried = pods.filter(pod => pod.seed_parent == seed.id and pod.pollen_parent == donor.id)
+  tried = pods.filter(pod => pod.seed_parent == seed.id and pod.pollen_parent == pollen.id)
   is_under_way = any pod in tried { pod.status is :pollinated | :swelling }
   has_only_failed = every pod in tried { pod.status is :failed }
   match advice {
@@ -31,50 +31,52 @@ pub spec fn is_right(
     :keeps_failing => has_only_failed and tried.size >= 3
     :no_chance => has_only_failed
       and tried.size < 3
-      and every chance: Chance { not timing.is_workable(chance, seed, donor, packets, today) }
+      and every chance: Chance { not timing.is_workable(chance, seed, pollen, packets, today) }
     :suggested(chance, failures) => has_only_failed
       and failures == tried.size
       and failures < 3
-      and timing.is_workable(chance, seed, donor, packets, today)
+      and timing.is_workable(chance, seed, pollen, packets, today)
       and every other: Chance {
-        if timing.is_workable(other, seed, donor, packets, today) { chance.date <= other.date }
+        if timing.is_workable(other, seed, pollen, packets, today) { chance.date <= other.date }
       }
   }
 }
 
-pub fn advise(seed: Plant, donor: Plant, packets: [Packet], pods: [Pod], today: Date) -> Advice {
-  claim is_right(result, seed, donor, packets, pods, today)
+pub fn advise(seed: Plant, pollen: Plant, packets: [Packet], pods: [Pod], today: Date) -> Advice {
+  claim is_right(result, seed, pollen, packets, pods, today)
   claim if result is :suggested(chance, _) {
-    timing.is_workable(chance, seed, donor, packets, today)
+    timing.is_workable(chance, seed, pollen, packets, today)
   }
 
   // A cross that she can make, and has never tried, isn't passed over.
-  claim if timing.has_plain_chance(seed, donor, packets, today) {
+  claim if timing.has_plain_chance(seed, pollen, packets, today) {
     result is :suggested(_, 0)
-      or pods.any(pod => pod.seed_parent == seed.id and pod.pollen_parent == donor.id)
+      or pods.any(pod => pod.seed_parent == seed.id and pod.pollen_parent == pollen.id)
   }
 
   // She's never told to spend a flower on a cross that's under way or has given seed.
   claim every pod in pods {
-    if result is :suggested(_, _) and pod.seed_parent == seed.id and pod.pollen_parent == donor.id {
+    if result is :suggested(_, _)
+        and pod.seed_parent == seed.id
+        and pod.pollen_parent == pollen.id {
       pod.status is :failed
     }
   }
 
   // Whatever the plant's figure, pollen that she hasn't collected never makes a cross suggested.
   claim if result is :suggested(chance, _) {
-    (donor.is_growing and donor.season.has(chance.date.month)) or any packet in packets {
-      packet.donor == donor.id and time.days_between(packet.collected, today) >= 0
+    (pollen.is_growing and pollen.season.has(chance.date.month)) or any packet in packets {
+      packet.donor == pollen.id and time.days_between(packet.collected, today) >= 0
     }
   }
 
-  tried = attempts(pods, Cross { seed: seed.id, pollen: donor.id })
+  tried = attempts(pods, Cross { seed: seed.id, pollen: pollen.id })
   if tried.any(pod => pod.status.is_on_plant) { return :pod_on_plant }
   if tried.any(pod => pod.status is :gave_seed) { return :already_made }
 
   // Every attempt that's left is a failure.
   if tried.size >= failures_to_give_up { return :keeps_failing }
-  chance = timing.next_chance(seed, donor, packets, today) else return :no_chance
+  chance = timing.next_chance(seed, pollen, packets, today) else return :no_chance
   :suggested(chance, tried.size)
 }
 

@@ -1,8 +1,8 @@
 import ./fixtures { attempt, day, flowering }
 import ./pod { Status }
 
-fn advice_with(pods: [Pod], donor_months: Str = "Jan") -> Advice {
-  advise(flowering(1, "Jan"), flowering(2, donor_months), [], pods, day("2027-01-08"))
+fn advice_with(pods: [Pod], pollen_months: Str = "Jan") -> Advice {
+  advise(flowering(1, "Jan"), flowering(2, pollen_months), [], pods, day("2027-01-08"))
 }
 
 fn after(outcomes: [Status]) -> Advice {

@@ -23,17 +23,23 @@ pub spec fn would_do(
   used: Date,
   keeping_days: Int,
   seed: Plant,
-  donor: Plant,
+  pollen: Plant,
   today: Date,
 ) -> Bool {
-  are_in_flower(collected, used, seed, donor, today)
+  are_in_flower(collected, used, seed, pollen, today)
     and days_between(collected, used) <= keeping_days
 }
 
-spec fn are_in_flower(collected: Date, used: Date, seed: Plant, donor: Plant, today: Date) -> Bool {
+spec fn are_in_flower(
+  collected: Date,
+  used: Date,
+  seed: Plant,
+  pollen: Plant,
+  today: Date,
+) -> Bool {
   today <= collected <= used
-    and donor.is_growing
-    and donor.season.flowers[collected.month - 1]
+    and pollen.is_growing
+    and pollen.season.flowers[collected.month - 1]
     and seed.is_growing
     and seed.season.flowers[used.month - 1]
 }
@@ -43,92 +49,92 @@ pub spec fn month_of(date: Date) -> Int { 12 * date.year + date.month }
 
 // The window is just the days that would do, of the pollen parent's last flowering month before the
 // day of use.
-pub spec fn is_window(window: Window, seed: Plant, donor: Plant, today: Date) -> Bool {
-  figure = donor.keeping_days else return false
+pub spec fn is_window(window: Window, seed: Plant, pollen: Plant, today: Date) -> Bool {
+  figure = pollen.keeping_days else return false
   window.first <= window.last < window.use_on
     and (every day: Date {
       (window.first <= day <= window.last)
         == (month_of(day) == month_of(window.last)
-          and would_do(day, window.use_on, figure, seed, donor, today))
+          and would_do(day, window.use_on, figure, seed, pollen, today))
     })
     and every day: Date {
-      if window.last < day < window.use_on { not donor.season.flowers[day.month - 1] }
+      if window.last < day < window.use_on { not pollen.season.flowers[day.month - 1] }
     }
 }
 
 // Returns the window for the earliest day of use, going by the pollen parent's figure.
-pub fn next_window(seed: Plant, donor: Plant, today: Date) -> Window? {
-  claim if result is some(window) { is_window(window, seed, donor, today) }
+pub fn next_window(seed: Plant, pollen: Plant, today: Date) -> Window? {
+  claim if result is some(window) { is_window(window, seed, pollen, today) }
 
   // No day of use is missed, however far off it is. Within one month, she can use fresh pollen.
   claim every collected: Date {
     every used: Date {
-      if donor.keeping_days is some(days)
-          and would_do(collected, used, days, seed, donor, today)
+      if pollen.keeping_days is some(days)
+          and would_do(collected, used, days, seed, pollen, today)
           and month_of(collected) < month_of(used) {
         result is some(window) and window.use_on <= used
       }
     }
   }
 
-  figure = try donor.keeping_days
-  wait = try waits(seed, donor, today).first_where(each => each.days() <= figure)
+  figure = try pollen.keeping_days
+  wait = try waits(seed, pollen, today).first_where(each => each.days() <= figure)
   days_to_spare = figure - wait.days()
   earliest = wait.from.with_day(wait.from.day - days_to_spare)
   Window { first: max(earliest, today), last: wait.from, use_on: wait.until }
 }
 
 // Returns the least figure that would give a window, or none if no figure would.
-pub fn fewest_days(seed: Plant, donor: Plant, today: Date) -> Int? {
+pub fn fewest_days(seed: Plant, pollen: Plant, today: Date) -> Int? {
   claim if result is some(days) {
     any collected: Date {
-      any used: Date { would_do(collected, used, days, seed, donor, today) }
+      any used: Date { would_do(collected, used, days, seed, pollen, today) }
     }
   }
 
   claim every collected: Date {
     every used: Date {
-      if are_in_flower(collected, used, seed, donor, today)
+      if are_in_flower(collected, used, seed, pollen, today)
           and month_of(collected) < month_of(used) {
         result is some(days) and days <= days_between(collected, used)
       }
     }
   }
 
-  waits(seed, donor, today).map(wait => wait.days()).min()
+  waits(seed, pollen, today).map(wait => wait.days()).min()
 }
 
 // Returns the shortest wait for each of the seed parent's flowering months, the earliest first.
-fn waits(seed: Plant, donor: Plant, today: Date) -> List<Wait> {
-  claim every wait in result { is_wait(wait, seed, donor, today) }
+fn waits(seed: Plant, pollen: Plant, today: Date) -> List<Wait> {
+  claim every wait in result { is_wait(wait, seed, pollen, today) }
   claim are_in_order(result)
   claim every collected: Date {
     every used: Date {
-      if are_in_flower(collected, used, seed, donor, today)
+      if are_in_flower(collected, used, seed, pollen, today)
           and month_of(collected) < month_of(used) {
         has_as_good(result, collected, used)
       }
     }
   }
 
-  if not (seed.is_growing and donor.is_growing) { return [] }
+  if not (seed.is_growing and pollen.is_growing) { return [] }
   var found = List<Wait>(), last_flower: Date? = none
   for ahead in 0..months_to_search {
     invariant every wait in found {
-      is_wait(wait, seed, donor, today) and month_of(wait.until) < month_of(today) + ahead
+      is_wait(wait, seed, pollen, today) and month_of(wait.until) < month_of(today) + ahead
     }
 
-    invariant is_last_flower(last_flower, month_of(today) + ahead, donor, today)
-    invariant covers(found, month_of(today) + ahead, seed, donor, today)
+    invariant is_last_flower(last_flower, month_of(today) + ahead, pollen, today)
+    invariant covers(found, month_of(today) + ahead, seed, pollen, today)
 
     start = today.with_day(1).plus_months(ahead) else break
     if seed.season.has(start.month) and last_flower is some(from) {
       found.push(Wait { from, until: start })
     }
 
-    if donor.season.has(start.month) { last_flower = start.with_day(31) }
+    if pollen.season.has(start.month) { last_flower = start.with_day(31) }
   }
 
-  proof three_years_are_enough(found, seed, donor, today)
+  proof three_years_are_enough(found, seed, pollen, today)
   found
 }

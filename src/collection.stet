@@ -262,10 +262,10 @@ pub fn Collection.cross_ancestry(self, cross: Cross) -> Ancestry {
 }
 
 pub fn Collection.advise(self, cross: Cross, today: Date) -> Advice {
-  claim every bearer in @records.plants {
-    every donor in @records.plants {
-      if bearer.id == cross.seed and donor.id == cross.pollen {
-        advice.is_right(result, bearer, donor, @records.packets, @records.pods, today)
+  claim every seed in @records.plants {
+    every pollen in @records.plants {
+      if seed.id == cross.seed and pollen.id == cross.pollen {
+        advice.is_right(result, seed, pollen, @records.packets, @records.pods, today)
       }
     }
   }
@@ -275,11 +275,11 @@ pub fn Collection.advise(self, cross: Cross, today: Date) -> Advice {
 
 // The advice is right for this cross, and the step follows from it.
 spec fn Collection.is_outlook(self, outlook: Outlook, today: Date) -> Bool {
-  every bearer in @records.plants {
-    every donor in @records.plants {
-      if bearer.id == outlook.cross.seed and donor.id == outlook.cross.pollen {
-        advice.is_right(outlook.verdict, bearer, donor, @records.packets, @records.pods, today)
-          and plan.is_right(outlook.step, outlook.verdict, bearer, donor, today)
+  every seed in @records.plants {
+    every pollen in @records.plants {
+      if seed.id == outlook.cross.seed and pollen.id == outlook.cross.pollen {
+        advice.is_right(outlook.verdict, seed, pollen, @records.packets, @records.pods, today)
+          and plan.is_right(outlook.step, outlook.verdict, seed, pollen, today)
       }
     }
   }

@@ -15,8 +15,8 @@ pub Action is Shown {
         days: Text = if first == last { "on {first}" } else { "from {first} to {last}" }
         "Collect pollen {days}, for use on {use_on}"
       }
-      :pollinate(Chance { date, pollen }) =>
-        "Pollinate on {date}, with {if pollen is :fresh { "fresh" } else { "stored" }} pollen"
+      :pollinate(Chance { date, supply }) =>
+        "Pollinate on {date}, with {if supply is :fresh { "fresh" } else { "stored" }} pollen"
     }
   }
 }
@@ -45,9 +45,9 @@ pub fn NextStep.first_day(self) -> Date? {
 }
 
 // Pollen that keeps so long, and is collected today or later, could be used on that day.
-spec fn can_reach(used: Date, days: Int?, seed: Plant, donor: Plant, today: Date) -> Bool {
+spec fn can_reach(used: Date, days: Int?, seed: Plant, pollen: Plant, today: Date) -> Bool {
   keeping_days = days else return false
-  any collected: Date { would_do(collected, used, keeping_days, seed, donor, today) }
+  any collected: Date { would_do(collected, used, keeping_days, seed, pollen, today) }
 }
 
 // The whole rule for the next step, from NOTES.md.
@@ -55,65 +55,65 @@ pub spec fn is_right(
   step: NextStep,
   verdict: Advice,
   seed: Plant,
-  donor: Plant,
+  pollen: Plant,
   today: Date,
 ) -> Bool {
-  figure: Int? = donor.keeping_days
+  figure: Int? = pollen.keeping_days
   match step {
     :pod_on_plant => verdict is :pod_on_plant
     :already_made => verdict is :already_made
     :keeps_failing => verdict is :keeps_failing
     :seed_not_grown => verdict is :no_chance and not seed.is_growing
-    :act(:collect(window)) => is_window(window, seed, donor, today)
+    :act(:collect(window)) => is_window(window, seed, pollen, today)
       and (verdict is :no_chance
         or (verdict is :suggested(chance, _) and window.use_on < chance.date))
       and every used: Date {
-        if can_reach(used, figure, seed, donor, today) { window.use_on <= used }
+        if can_reach(used, figure, seed, pollen, today) { window.use_on <= used }
       }
     :act(:pollinate(chance)) => verdict is :suggested(suggested, _)
       and chance == suggested
       and every used: Date {
-        if can_reach(used, figure, seed, donor, today) { chance.date <= used }
+        if can_reach(used, figure, seed, pollen, today) { chance.date <= used }
       }
     :no_chance(fewest) => verdict is :no_chance
       and seed.is_growing
-      and (every used: Date { not can_reach(used, figure, seed, donor, today) })
-      and (fewest is none or any used: Date { can_reach(used, fewest, seed, donor, today) })
+      and (every used: Date { not can_reach(used, figure, seed, pollen, today) })
+      and (fewest is none or any used: Date { can_reach(used, fewest, seed, pollen, today) })
       and every used: Date {
         every days: Int {
-          if can_reach(used, days, seed, donor, today) { fewest is some(least) and least <= days }
+          if can_reach(used, days, seed, pollen, today) { fewest is some(least) and least <= days }
         }
       }
   }
 }
 
 // The table's advice passes over no day on which both plants flower.
-pub spec fn heeds_fresh_pollen(verdict: Advice, seed: Plant, donor: Plant, today: Date) -> Bool {
+pub spec fn heeds_fresh_pollen(verdict: Advice, seed: Plant, pollen: Plant, today: Date) -> Bool {
   every date: Date {
-    if timing.is_workable(Chance { date, pollen: :fresh }, seed, donor, [], today) {
+    if timing.is_workable(Chance { date, supply: :fresh }, seed, pollen, [], today) {
       verdict is not :no_chance and (if verdict is :suggested(chance, _) { chance.date <= date })
     }
   }
 }
 
 // `verdict` is the table's advice on the same cross.
-pub fn next_step(verdict: Advice, seed: Plant, donor: Plant, today: Date) -> NextStep {
-  claim if heeds_fresh_pollen(verdict, seed, donor, today) {
-    is_right(result, verdict, seed, donor, today)
+pub fn next_step(verdict: Advice, seed: Plant, pollen: Plant, today: Date) -> NextStep {
+  claim if heeds_fresh_pollen(verdict, seed, pollen, today) {
+    is_right(result, verdict, seed, pollen, today)
   }
 
   match verdict {
     :pod_on_plant => :pod_on_plant
     :already_made => :already_made
     :keeps_failing => :keeps_failing
-    :suggested(chance, _) => match collecting.next_window(seed, donor, today) {
+    :suggested(chance, _) => match collecting.next_window(seed, pollen, today) {
       some(window) if window.use_on < chance.date => :act(:collect(window))
       else => :act(:pollinate(chance))
     }
     :no_chance if not seed.is_growing => :seed_not_grown
-    :no_chance => match collecting.next_window(seed, donor, today) {
+    :no_chance => match collecting.next_window(seed, pollen, today) {
       some(window) => :act(:collect(window))
-      none => :no_chance(collecting.fewest_days(seed, donor, today))
+      none => :no_chance(collecting.fewest_days(seed, pollen, today))
     }
   }
 }
@@ -122,7 +122,7 @@ pub fn next_step(verdict: Advice, seed: Plant, donor: Plant, today: Date) -> Nex
 // the promised one the table suggests the cross, for no later than it promised.
 pub proof fn a_window_keeps_its_promise(
   seed: Plant,
-  donor: Plant,
+  pollen: Plant,
   packets: [Packet],
   pods: [Pod],
   today: Date,
@@ -130,25 +130,25 @@ pub proof fn a_window_keeps_its_promise(
   later_packets: [Packet],
   later: Date,
 ) {
-  require stored.donor == donor.id, stored.keeping_days == donor.keeping_days
+  require stored.donor == pollen.id, stored.keeping_days == pollen.keeping_days
   require later_packets.has(stored)
-  claim if next_step(advice.advise(seed, donor, packets, pods, today), seed, donor, today)
+  claim if next_step(advice.advise(seed, pollen, packets, pods, today), seed, pollen, today)
         is :act(:collect(window))
       and window.first <= stored.collected <= window.last
       and stored.collected <= later <= window.use_on {
-    advice.advise(seed, donor, later_packets, pods, later) is :suggested(chance, _)
+    advice.advise(seed, pollen, later_packets, pods, later) is :suggested(chance, _)
       and chance.date <= window.use_on
   } by {
-    if next_step(advice.advise(seed, donor, packets, pods, today), seed, donor, today)
+    if next_step(advice.advise(seed, pollen, packets, pods, today), seed, pollen, today)
         is :act(:collect(window)) {
       time.epoch_day_is_monotonic(later, stored.collected)
       time.epoch_day_is_monotonic(window.use_on, later)
       prove if window.first <= stored.collected <= window.last
           and stored.collected <= later <= window.use_on {
         timing.is_workable(
-          Chance { date: window.use_on, pollen: :stored(stored) },
+          Chance { date: window.use_on, supply: :stored(stored) },
           seed,
-          donor,
+          pollen,
           later_packets,
           later,
         )

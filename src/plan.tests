@@ -2,18 +2,18 @@ import ./fixtures { attempt, day, flowering, id }
 import ./pod { Pod, Status }
 import ./timing { Packet }
 
-fn step_with(seed: Plant, donor: Plant, packets: [Packet], pods: [Pod], today: Date) -> NextStep {
-  next_step(advice.advise(seed, donor, packets, pods, today), seed, donor, today)
+fn step_with(seed: Plant, pollen: Plant, packets: [Packet], pods: [Pod], today: Date) -> NextStep {
+  next_step(advice.advise(seed, pollen, packets, pods, today), seed, pollen, today)
 }
 
 fn step_of(
   seed_months: Str,
-  donor_months: Str,
+  pollen_months: Str,
   figure: Size?,
   today: Str = "2027-01-08",
 ) -> NextStep {
-  donor = Plant { ..flowering(2, donor_months), keeping_days: figure }
-  step_with(flowering(1, seed_months), donor, [], [], day(today))
+  pollen = Plant { ..flowering(2, pollen_months), keeping_days: figure }
+  step_with(flowering(1, seed_months), pollen, [], [], day(today))
 }
 
 fn collect(first: Str, last: Str, use_on: Str) -> NextStep {
@@ -42,7 +42,7 @@ test "a leap day can put a window off by a year" {
 
 test "fresh pollen wins a tie with collecting" {
   expect step_of("Mar", "Feb-Mar", 90)
-    == :act(:pollinate(Chance { date: day("2027-03-01"), pollen: :fresh }))
+    == :act(:pollinate(Chance { date: day("2027-03-01"), supply: :fresh }))
 }
 
 test "no figure would do if a parent never flowers again" {
@@ -52,7 +52,7 @@ test "no figure would do if a parent never flowers again" {
 
 test "what came of earlier attempts is said first, and then that the seed parent isn't grown" {
   seed = Plant { ..flowering(1, "Mar"), is_growing: each(true, false) }
-  donor = Plant { ..flowering(2, "Jan"), keeping_days: 90 }
+  pollen = Plant { ..flowering(2, "Jan"), keeping_days: 90 }
   untried = if seed.is_growing {
     collect("2027-01-08", "2027-01-31", "2027-03-01")
   } else {
@@ -67,7 +67,7 @@ test "what came of earlier attempts is said first, and then that the seed parent
   )
 
   pods = List.filled_by(count, at => attempt(at, 1, 2, status))
-  expect step_with(seed, donor, [], pods, day("2027-01-08")) == expected
+  expect step_with(seed, pollen, [], pods, day("2027-01-08")) == expected
 }
 
 type Days = Int where 0 <= it <= 400
@@ -79,17 +79,17 @@ fn grown(number: Int, months: Months) -> Plant {
 }
 
 // The ticket's words, tried day by day for nine years.
-fn slow_step(verdict: Advice, seed: Plant, donor: Plant, today: Date) -> NextStep {
+fn slow_step(verdict: Advice, seed: Plant, pollen: Plant, today: Date) -> NextStep {
   days = today.through(today.plus_days(9 * 366) else panic("it's far from the last year"))
   var last_flower: Date? = none, fewest: Int? = none
   for date in days {
     if verdict is :suggested(chance, _) and chance.date == date { return :act(:pollinate(chance)) }
-    if donor.is_growing and donor.season.has(date.month) { last_flower = date }
+    if pollen.is_growing and pollen.season.has(date.month) { last_flower = date }
     if not seed.season.has(date.month) { continue }
     flower = last_flower else continue
     needed = time.days_between(flower, date)
     fewest = min(fewest else needed, needed)
-    figure = donor.keeping_days else continue
+    figure = pollen.keeping_days else continue
     window = days.filter(each => {
       each.year_month() == flower.year_month() and time.days_between(each, date) <= figure
     })
@@ -104,45 +104,51 @@ fn slow_step(verdict: Advice, seed: Plant, donor: Plant, today: Date) -> NextSte
 
 test "the step is the one that a search day by day finds" (
   seed_months: Months,
-  donor_months: Months,
-  is_donor_grown: Bool,
+  pollen_months: Months,
+  is_pollen_grown: Bool,
   figure: Days?,
   stored: (Days, Days)?,
   start: Start,
 ) {
   today = Date.from_day_number(20_000 + start)
   seed = grown(1, seed_months)
-  var donor = Plant { ..grown(2, donor_months), is_growing: is_donor_grown, keeping_days: figure }
+  var pollen = Plant {
+    ..grown(2, pollen_months),
+    is_growing: is_pollen_grown,
+    keeping_days: figure,
+  }
+
   var packets = List<Packet>()
   if stored is some((age, keeping_days)) {
     collected = Date.from_day_number(20_000 + start - age)
     packets.push(Packet { donor: id(2), collected, keeping_days })
   }
 
-  verdict = advice.advise(seed, donor, packets, [], today)
-  step = step_with(seed, donor, packets, [], today)
-  expect step == slow_step(verdict, seed, donor, today)
+  verdict = advice.advise(seed, pollen, packets, [], today)
+  step = step_with(seed, pollen, packets, [], today)
+  expect step == slow_step(verdict, seed, pollen, today)
 
   // The fewest days really would do, and they're where a leap day matters.
   :no_chance(some(fewest)) = step else return
-  donor.keeping_days = fewest
-  expect step_with(seed, donor, packets, [], today) is :act(:collect(_))
-  expect step_with(seed, donor, packets, [], today) == slow_step(verdict, seed, donor, today)
+  pollen.keeping_days = fewest
+  expect step_with(seed, pollen, packets, [], today) is :act(:collect(_))
+  expect step_with(seed, pollen, packets, [], today) == slow_step(verdict, seed, pollen, today)
 }
 
 test "pollen that's stored on any day of a window has the cross suggested by the promised day" (
   seed_months: Months,
-  donor_months: Months,
+  pollen_months: Months,
   figure: Days,
   start: Start,
 ) {
   today = Date.from_day_number(20_000 + start)
-  (seed, donor) = (grown(1, seed_months), Plant { ..grown(2, donor_months), keeping_days: figure })
-  :act(:collect(window)) = step_with(seed, donor, [], [], today) else return
+  (seed, pollen) =
+    (grown(1, seed_months), Plant { ..grown(2, pollen_months), keeping_days: figure })
+  :act(:collect(window)) = step_with(seed, pollen, [], [], today) else return
   for collected in window.first.through(window.last) {
     packet = Packet { donor: id(2), collected, keeping_days: figure }
     for date in [collected, window.use_on] {
-      expect advice.advise(seed, donor, [packet], [], date) is :suggested(chance, _)
+      expect advice.advise(seed, pollen, [packet], [], date) is :suggested(chance, _)
         and chance.date <= window.use_on
     }
   }

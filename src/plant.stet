@@ -8,7 +8,8 @@ pub type Name = Text where not it.is_blank(), "can't be blank"
 // A parent that's none is unknown. Both are the same plant after a self-pollination.
 pub data Parents { seed: PlantId? = none, pollen: PlantId? = none }
 
-// The reverse cross is another one.
+// Throughout the program, `seed` is a cross's seed parent and `pollen` is its pollen parent. The
+// reverse cross is another one.
 pub data Cross { seed: PlantId, pollen: PlantId }
 
 pub type Origin = species(Name) | bred(Parents)

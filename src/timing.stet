@@ -10,25 +10,26 @@ pub fn Packet.days_left(self, date: Date) -> Int { @keeping_days - days_between(
 
 pub fn Packet.is_good_on(self, date: Date) -> Bool { 0 <= @days_left(date) <= @keeping_days }
 
-pub type Pollen = fresh | stored(Packet)
+// Where the pollen comes from.
+pub type Supply = fresh | stored(Packet)
 
 // `date` is today, or the first day of a later month.
-pub data Chance { date: Date, pollen: Pollen }
+pub data Chance { date: Date, supply: Supply }
 
 // What the collector needs on the day: a seed parent in flower, and either a flower on the pollen
 // parent, or its pollen from a packet that she has already and that hasn't been kept too long.
 pub spec fn is_workable(
   chance: Chance,
   seed: Plant,
-  donor: Plant,
+  pollen: Plant,
   packets: [Packet],
   today: Date,
 ) -> Bool {
   month = chance.date.month
-  has_pollen = match chance.pollen {
-    :fresh => donor.is_growing and donor.season.flowers[month - 1]
+  has_pollen = match chance.supply {
+    :fresh => pollen.is_growing and pollen.season.flowers[month - 1]
     :stored(packet) => packets.has(packet)
-      and packet.donor == donor.id
+      and packet.donor == pollen.id
       and 0 <= days_between(packet.collected, today) <= packet.keeping_days
       and 0 <= days_between(packet.collected, chance.date) <= packet.keeping_days
   }
@@ -37,24 +38,24 @@ pub spec fn is_workable(
 }
 
 // The two plants flower together, or the seed parent is in flower and a packet is good today.
-pub spec fn has_plain_chance(seed: Plant, donor: Plant, packets: [Packet], today: Date) -> Bool {
-  overlaps = any index in 0..12 { seed.season.flowers[index] and donor.season.flowers[index] }
+pub spec fn has_plain_chance(seed: Plant, pollen: Plant, packets: [Packet], today: Date) -> Bool {
+  overlaps = any index in 0..12 { seed.season.flowers[index] and pollen.season.flowers[index] }
   has_packet = any packet in packets {
-    is_workable(Chance { date: today, pollen: :stored(packet) }, seed, donor, packets, today)
+    is_workable(Chance { date: today, supply: :stored(packet) }, seed, pollen, packets, today)
   }
 
   // The calendar's last year has no next one to wait for.
-  (overlaps and seed.is_growing and donor.is_growing and today.year < 9999) or has_packet
+  (overlaps and seed.is_growing and pollen.is_growing and today.year < 9999) or has_packet
 }
 
 // Returns the earliest chance. Fresh pollen wins a tie.
-pub fn next_chance(seed: Plant, donor: Plant, packets: [Packet], today: Date) -> Chance? {
-  claim if result is some(chance) { is_workable(chance, seed, donor, packets, today) }
-  claim if has_plain_chance(seed, donor, packets, today) { result is not none }
+pub fn next_chance(seed: Plant, pollen: Plant, packets: [Packet], today: Date) -> Chance? {
+  claim if result is some(chance) { is_workable(chance, seed, pollen, packets, today) }
+  claim if has_plain_chance(seed, pollen, packets, today) { result is not none }
 
   // No day that would work is missed, however far off it is, and none is earlier than this one.
   claim every other: Chance {
-    if is_workable(other, seed, donor, packets, today) {
+    if is_workable(other, seed, pollen, packets, today) {
       result is some(chance) and chance.date <= other.date
     }
   }
@@ -62,18 +63,18 @@ pub fn next_chance(seed: Plant, donor: Plant, packets: [Packet], today: Date) ->
   // A packet is chosen only if there's no fresh pollen that day, and no packet that runs out
   // sooner.
   claim every other: Chance {
-    if is_workable(other, seed, donor, packets, today)
+    if is_workable(other, seed, pollen, packets, today)
         and result is some(chance)
         and chance.date == other.date
-        and chance.pollen is :stored(chosen) {
-      other.pollen is :stored(packet) and chosen.days_left(today) <= packet.days_left(today)
+        and chance.supply is :stored(chosen) {
+      other.supply is :stored(packet) and chosen.days_left(today) <= packet.days_left(today)
     }
   }
 
   if not seed.is_growing { return none }
   first_bloom = try next_day_where(today, month => seed.season.has(month))
   together = next_day_where(today, month => {
-    donor.is_growing and donor.season.has(month) and seed.season.has(month)
+    pollen.is_growing and pollen.season.has(month) and seed.season.has(month)
   })
 
   prove every other: Chance {
@@ -83,11 +84,11 @@ pub fn next_chance(seed: Plant, donor: Plant, packets: [Packet], today: Date) ->
   }
 
   if together != first_bloom
-      and best_packet(packets, donor.id, today, first_bloom) is some(packet) {
-    return Chance { date: first_bloom, pollen: :stored(packet) }
+      and best_packet(packets, pollen.id, today, first_bloom) is some(packet) {
+    return Chance { date: first_bloom, supply: :stored(packet) }
   }
 
-  Chance { date: try together, pollen: :fresh }
+  Chance { date: try together, supply: :fresh }
 }
 
 // Of the packets that would do, this picks the one that runs out first.

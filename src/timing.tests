@@ -1,11 +1,11 @@
 import ./fixtures { day, flowering, id }
 
 // The chance of putting plant 2's pollen on plant 1, as seen on 8 January 2027.
-fn chance_of(seed_months: Str, donor_months: Str, packets: [Packet] = []) -> Chance? {
-  next_chance(flowering(1, seed_months), flowering(2, donor_months), packets, day("2027-01-08"))
+fn chance_of(seed_months: Str, pollen_months: Str, packets: [Packet] = []) -> Chance? {
+  next_chance(flowering(1, seed_months), flowering(2, pollen_months), packets, day("2027-01-08"))
 }
 
-fn fresh_on(date: Str) -> Chance { Chance { date: day(date), pollen: :fresh } }
+fn fresh_on(date: Str) -> Chance { Chance { date: day(date), supply: :fresh } }
 
 test "fresh pollen needs a month in which both plants flower" {
   expect chance_of("Dec-Jan", "Jan-Feb") == fresh_on("2027-01-08")
@@ -17,7 +17,7 @@ test "fresh pollen needs a month in which both plants flower" {
 test "stored pollen has to last until the seed parent flowers" {
   just_enough = fixtures.packet(2, "2027-01-01", 31)
   expect chance_of("Feb", "Jan", [just_enough])
-    == Chance { date: day("2027-02-01"), pollen: :stored(just_enough) }
+    == Chance { date: day("2027-02-01"), supply: :stored(just_enough) }
   expect chance_of("Feb", "Jan", [fixtures.packet(2, "2027-01-01", 30)]) is none
 }
 
@@ -29,7 +29,7 @@ test "another plant's pollen, or pollen that's dated in the future, doesn't coun
 test "fresh pollen is preferred, and then the packet that runs out first" {
   packets = [fixtures.packet(2, "2026-12-01", 300), fixtures.packet(2, "2027-01-01", 200)]
   expect chance_of("Mar-Apr", "Mar", packets) == fresh_on("2027-03-01")
-  expect chance_of("Mar-Apr", "Apr", packets)?.pollen == Pollen.stored(packets[1])
+  expect chance_of("Mar-Apr", "Apr", packets)?.supply == Supply.stored(packets[1])
 }
 
 test "there's no chance after the calendar's last year" {
@@ -40,14 +40,14 @@ type Days = Int where 0 <= it <= 400
 
 test "the chance is the first that a search day by day finds" (
   seed_months: (time.Month, time.Month),
-  donor_month: time.Month,
+  pollen_month: time.Month,
   is_growing: (Bool, Bool),
   stored: List<(Days, Days)>,
   start: Days,
 ) {
   today = Date.from_day_number(20_000 + start)
   seed = Plant { ..flowering(1, "{seed_months.0}-{seed_months.1}"), is_growing: is_growing.0 }
-  donor = Plant { ..flowering(2, "{donor_month}"), is_growing: is_growing.1 }
+  pollen = Plant { ..flowering(2, "{pollen_month}"), is_growing: is_growing.1 }
   packets = stored.map(((collected, keeping_days)) => {
     Packet { donor: id(2), collected: Date.from_day_number(20_000 + collected), keeping_days }
   })
@@ -55,7 +55,7 @@ test "the chance is the first that a search day by day finds" (
   var expected: Date? = none
   for number in reverse start..start + 400 {
     date = Date.from_day_number(20_000 + number)
-    has_fresh = donor.is_growing and date.month == donor_month
+    has_fresh = pollen.is_growing and date.month == pollen_month
     has_stored =
       stored.any(((collected, days)) => collected <= start and number <= collected + days)
     if seed.is_growing and seed.season.has(date.month) and (has_fresh or has_stored) {
@@ -63,5 +63,5 @@ test "the chance is the first that a search day by day finds" (
     }
   }
 
-  expect next_chance(seed, donor, packets, today)?.date == expected
+  expect next_chance(seed, pollen, packets, today)?.date == expected
 }

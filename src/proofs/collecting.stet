@@ -2,24 +2,24 @@
 part of collecting
 
 // `last` is the pollen parent's last day in flower, from today until the month `end`.
-spec fn is_last_flower(last: Date?, end: Int, donor: Plant, today: Date) -> Bool {
+spec fn is_last_flower(last: Date?, end: Int, pollen: Plant, today: Date) -> Bool {
   (if last is some(found) {
     today <= found
       and month_of(found) < end
       and found.day == time.month_length(found.year, found.month)
-      and donor.season.flowers[found.month - 1]
+      and pollen.season.flowers[found.month - 1]
   })
     and every day: Date {
-      if today <= day and month_of(day) < end and donor.season.flowers[day.month - 1] {
+      if today <= day and month_of(day) < end and pollen.season.flowers[day.month - 1] {
         last is some(found) and day <= found
       }
     }
 }
 
-spec fn is_wait(wait: Wait, seed: Plant, donor: Plant, today: Date) -> Bool {
-  are_in_flower(wait.from, wait.until, seed, donor, today)
+spec fn is_wait(wait: Wait, seed: Plant, pollen: Plant, today: Date) -> Bool {
+  are_in_flower(wait.from, wait.until, seed, pollen, today)
     and wait.until.day == 1
-    and is_last_flower(wait.from, month_of(wait.until), donor, today)
+    and is_last_flower(wait.from, month_of(wait.until), pollen, today)
 }
 
 spec fn are_in_order(list: [Wait]) -> Bool {
@@ -36,10 +36,10 @@ spec fn has_as_good(list: [Wait], collected: Date, used: Date) -> Bool {
 }
 
 // The waits miss no day of use before the month `end`.
-spec fn covers(list: [Wait], end: Int, seed: Plant, donor: Plant, today: Date) -> Bool {
+spec fn covers(list: [Wait], end: Int, seed: Plant, pollen: Plant, today: Date) -> Bool {
   every collected: Date {
     every used: Date {
-      if are_in_flower(collected, used, seed, donor, today)
+      if are_in_flower(collected, used, seed, pollen, today)
           and month_of(collected) < month_of(used) < end {
         any wait in list { collected <= wait.from and wait.until <= used }
       }
@@ -51,18 +51,19 @@ spec fn month_end(year: time.Year, month: time.Month) -> Date {
   Date { year, month, day: time.month_length(year, month) }
 }
 
-proof fn three_years_are_enough(list: [Wait], seed: Plant, donor: Plant, today: Date) {
-  require covers(list, month_of(today) + 36, seed, donor, today)
+proof fn three_years_are_enough(list: [Wait], seed: Plant, pollen: Plant, today: Date) {
+  require covers(list, month_of(today) + 36, seed, pollen, today)
   claim every collected: Date {
     every used: Date {
-      if are_in_flower(collected, used, seed, donor, today)
+      if are_in_flower(collected, used, seed, pollen, today)
           and month_of(collected) < month_of(used) {
         has_as_good(list, collected, used)
       }
     }
   } by {
-    if are_in_flower(collected, used, seed, donor, today) and month_of(collected) < month_of(used) {
-      any_pair_is_matched(list, collected, used, seed, donor, today)
+    if are_in_flower(collected, used, seed, pollen, today)
+        and month_of(collected) < month_of(used) {
+      any_pair_is_matched(list, collected, used, seed, pollen, today)
     }
   }
 }
@@ -74,11 +75,11 @@ proof fn any_pair_is_matched(
   collected: Date,
   used: Date,
   seed: Plant,
-  donor: Plant,
+  pollen: Plant,
   today: Date,
 ) {
-  require covers(list, month_of(today) + 36, seed, donor, today)
-  require are_in_flower(collected, used, seed, donor, today), month_of(collected) < month_of(used)
+  require covers(list, month_of(today) + 36, seed, pollen, today)
+  require are_in_flower(collected, used, seed, pollen, today), month_of(collected) < month_of(used)
   claim has_as_good(list, collected, used)
 
   if month_of(used) >= month_of(today) + 36 {

@@ -131,7 +131,7 @@ fn Grid.draw_cells(self, edit frame: Frame, collection: Collection, name_width: 
 fn summarize(outlook: Outlook, today: Date) -> (Text, Style) {
   match outlook.verdict {
     :suggested(chance, failures) => {
-      mark = if chance.pollen is :fresh { "●" } else { "◆" }
+      mark = if chance.supply is :fresh { "●" } else { "◆" }
       warning = if failures > 0 { "!" } else { " " }
       if chance.date == today { return ("{mark}{warning}now", styles.good) }
       ("{mark}{warning}{season.short_name(chance.date.month)}", styles.later)

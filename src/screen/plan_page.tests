@@ -100,9 +100,9 @@ test "the plan is in order of first day and then of name, and those with no step
 
   var screen = Driver.new()
   screen.set_figure("Pda. Tan Chay Yan", "90")
-  for (seed, donor, _) in reverse plan { screen.mark(seed, donor) }
+  for (seed, pollen, _) in reverse plan { screen.mark(seed, pollen) }
   expect screen.shows(
-    plan.map(((seed, donor, rest)) => "{seed} × {donor} Kinship {rest}").join(" ")
+    plan.map(((seed, pollen, rest)) => "{seed} × {pollen} Kinship {rest}").join(" ")
   )
   expect saved_events().size == 7
 }
@@ -110,7 +110,7 @@ test "the plan is in order of first day and then of name, and those with no step
 test "a seed parent's crosses on one day are in order of the pollen parent's name, in any case" {
   var screen = Driver.new()
   screen.add_plant("apricot", [(:months, "Jan")])
-  for donor in ["Ple. hookeriana", "apricot", "Mandai Pink"] { screen.mark("Mandai Pink", donor) }
+  for pollen in ["Ple. hookeriana", "apricot", "Mandai Pink"] { screen.mark("Mandai Pink", pollen) }
   expect screen.app.collection().plan(day("2027-01-08")).map(entry => entry.cross)
     == [cross(9, 10), cross(9, 9), cross(9, 2)]
 }

@@ -47,7 +47,7 @@ pub fn of_collecting(step: NextStep) -> Text? {
 fn of_chance(chance: Chance, today: Date) -> Text {
   month = time.month_names[chance.date.month - 1]
   when: Text = if chance.date == today { "now" } else { "from 1 {month}" }
-  :stored(packet) = chance.pollen else return "Suggested {when}, with fresh pollen"
+  :stored(packet) = chance.supply else return "Suggested {when}, with fresh pollen"
   spare = packet.days_left(chance.date).with_noun("day", "days")
   "Suggested {when}, with pollen stored on {packet.collected} ({spare} to spare)"
 }

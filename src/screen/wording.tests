@@ -12,20 +12,20 @@ type Days = Int where 0 <= it <= 400
 
 test "the reason that's given against a cross is true of the records" (
   seed_month: time.Month?,
-  donor_month: time.Month?,
+  pollen_month: time.Month?,
   is_growing: Bool,
   stored: (Days, Days)?,
 ) {
   today = day("2027-01-08")
   seed = plant_of(1, seed_month)
-  donor = Plant { ..plant_of(2, donor_month), is_growing }
+  pollen = Plant { ..plant_of(2, pollen_month), is_growing }
   var packets = List<Packet>()
   if stored is some((age, keeping_days)) {
     collected = Date.from_day_number(today.day_number() - age)
     packets.push(Packet { donor: id(2), collected, keeping_days })
   }
 
-  collection = Collection.of(Records { plants: [seed, donor], packets })
+  collection = Collection.of(Records { plants: [seed, pollen], packets })
   if collection.advise(cross(1, 2), today) is not :no_chance { return }
   reason = obstacle(collection, cross(1, 2), today)
   expect (reason == "the seed parent has no flowering months on record") == (seed_month is none)
@@ -38,9 +38,9 @@ test "the reason that's given against a cross is true of the records" (
     "you don't grow the pollen parent, and have none of its pollen" =>
       stored is none and not is_growing
     "the pollen parent has no flowering months on record, and no pollen is stored" =>
-      stored is none and is_growing and donor_month is none
+      stored is none and is_growing and pollen_month is none
     "their flowering doesn't overlap, and no pollen is stored" =>
-      stored is none and donor_month is not none and donor_month != seed_month
+      stored is none and pollen_month is not none and pollen_month != seed_month
     else => false
   }
 }
