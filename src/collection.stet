@@ -9,7 +9,8 @@ import ./pedigree { Pedigree, has_every_parent, has_loop, is_on_record }
 import ./plan { Outlook }
 import ./plant { Cross, Parents, Plant, PlantId }
 import ./pod { Pod }
-import ./records { Records, Refusal }
+import ./records { Records }
+import ./refusal { Refusal }
 
 // A Collection never changes. To make a change, edit a copy of its records and build another.
 pub type Collection {

@@ -1,6 +1,7 @@
 import ./fixtures { attempt, sample }
 import ./pod { Pod, PodNumber }
-import ./records { Records, Refusal }
+import ./records { Records }
+import ./refusal { Refusal }
 
 test "a new pod can't take another's number, whatever became of that one" {
   (number, name) = each(

@@ -2,6 +2,7 @@
 import json { Json }
 import ./plant { Cross, Plant, PlantId }
 import ./pod { NumberRange, Pod, PodNumber }
+import ./refusal { Refusal }
 import ./timing { Packet }
 
 pub data Records {
@@ -21,13 +22,6 @@ pub data Records {
 }
 
 pub Records is Json { is_saved = true }
-
-// Why something wasn't accepted, in a sentence for the collector.
-pub data Refusal { reason: Text }
-
-pub Refusal is Shown {
-  fn text(self) -> Text { @reason }
-}
 
 const max_typed_pod_number = 999_999
 

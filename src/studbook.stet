@@ -6,7 +6,8 @@ import time { Date }
 import ./calendar
 import ./collection { Collection }
 import ./labels
-import ./records { Change, Records, Refusal, is_change }
+import ./records { Change, Records, is_change }
+import ./refusal { Refusal }
 
 // A change that can be undone, and the records as they were before it.
 type Step { before: Records, change: Change }

@@ -3,7 +3,8 @@ import time { Date }
 import ../collection { Collection }
 import ../plant { Cross, Plant }
 import ../pod { Pod }
-import ../records { Change, Refusal }
+import ../records { Change }
+import ../refusal { Refusal }
 import ../studbook { Studbook }
 import ./dialogs { Dialog }
 import ./grid { Grid }

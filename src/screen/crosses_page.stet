@@ -1,7 +1,7 @@
 // The crossing table, and what can be done with the selected cross.
 import extra/term_ui as ui
 import ../plant { Cross, PlantId }
-import ../records { Refusal }
+import ../refusal { Refusal }
 import ./app { App }
 import ./cross_details
 import ./find_form { FindForm }

@@ -5,7 +5,7 @@ import extra/term_ui as ui
 import extra/tui
 import ../collection { unknown_parent }
 import ../plant { Plant, PlantId }
-import ../records { Refusal }
+import ../refusal { Refusal }
 import ./styles
 
 // Returns true when Enter is pressed in the field.

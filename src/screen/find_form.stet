@@ -1,7 +1,7 @@
 // The form for going straight to a cross in a large table.
 import ../collection { Collection }
 import ../plant { Plant }
-import ../records { Refusal }
+import ../refusal { Refusal }
 import ./fields { plant_field, read_plant }
 import ./grid { Grid }
 

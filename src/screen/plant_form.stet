@@ -3,7 +3,8 @@ import unicode
 import extra/term_ui as ui
 import ../collection { Collection }
 import ../plant { Name, Origin, Parents, Plant, PlantId, is_blank_species }
-import ../records { Change, Records, Refusal }
+import ../records { Change, Records }
+import ../refusal { Refusal }
 import ../season { Season }
 import ./fields {
   Numeric, field_row, numeric_field, plant_field, read_days, read_plant, text_field,

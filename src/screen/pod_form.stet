@@ -5,7 +5,8 @@ import extra/term_ui as ui
 import ../collection { Collection }
 import ../plant { Cross, PlantId }
 import ../pod { Pod, PodNumber, Status }
-import ../records { Change, Records, Refusal, invalid_pod_number }
+import ../records { Change, Records, invalid_pod_number }
+import ../refusal { Refusal }
 import ./fields {
   Numeric, field_row, named_plant, numeric_field, plant_field, read_days, read_past_date,
   read_required_plant,

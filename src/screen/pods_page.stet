@@ -3,7 +3,7 @@ import time { Date }
 import extra/term_ui as ui
 import ../collection { Collection }
 import ../pod { Pod, Status }
-import ../records { Refusal }
+import ../refusal { Refusal }
 import ./app { App }
 import ./plant_form { PlantForm }
 import ./pod_form { PodForm }
