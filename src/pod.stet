@@ -5,19 +5,6 @@ import ./plant { Cross, PlantId }
 // The number to write on the flower's tag.
 pub type PodNumber = distinct u32
 
-// A run of pod numbers, with both of its ends.
-pub data NumberRange { first: u32, last: u32 }
-
-pub fn NumberRange.has(self, number: u32) -> Bool { @first <= number <= @last }
-
-pub fn NumberRange.without(self, number: u32) -> List<NumberRange> {
-  if not @has(number) { return [self] }
-  var rest = List<NumberRange>()
-  if @first < number { rest.push(NumberRange { first: @first, last: number - 1 }) }
-  if number < @last { rest.push(NumberRange { first: number + 1, last: @last }) }
-  rest
-}
-
 pub table Status | words: Str   | is_on_plant: Bool {
   pollinated     | "pollinated" | true
   swelling       | "swelling"   | true

@@ -1,7 +1,4 @@
 import ./fixtures { attempt, sample }
-import ./pod { Pod, PodNumber }
-import ./records { Records }
-import ./refusal { Refusal }
 
 test "a new pod can't take another's number, whatever became of that one" {
   (number, name) = each(
@@ -18,11 +15,11 @@ test "a new pod can't take another's number, whatever became of that one" {
 
 test "a pod's number stays used, even if the pod is added to the file or taken out by hand" {
   added = sample().records.after(:add_pod(attempt(5, 1, 2, :failed)))
-  expect Records { ..added, pods: [] }.next_pod_number() == PodNumber(6)
+  expect next(Records { ..added, pods: [] }) == PodNumber(6)
   by_hand = Records { ..added, pods: [attempt(9, 1, 2, :failed)] }
-  expect by_hand.after(:remove_pod(PodNumber(9))).next_pod_number() == PodNumber(10)
-  expect Records {}.next_pod_number() == PodNumber(1)
-  expect Records { highest_pod_number: 0xffff_ffff }.next_pod_number() fails Refusal { .. }
+  expect next(by_hand.after(:remove_pod(PodNumber(9)))) == PodNumber(10)
+  expect next(Records {}) == PodNumber(1)
+  expect next(Records { highest_pod_number: 0xffff_ffff }) fails Refusal { .. }
 }
 
 fn Records.with_pods(take self, numbers: [Int]) -> Records {
@@ -55,7 +52,7 @@ test "a number that was skipped stays free, until a pod has had it" {
 test "a gap in an old file's numbers is a deleted pod's, even once later ones are skipped" {
   highest_pod_number = u32(each(0, 6))
   free: List<Int> = if highest_pod_number == 0 { [5, 6, 7, 8] } else { [7, 8] }
-  pods: List<Pod> = [attempt(1, 1, 2, :failed), attempt(4, 1, 2, :failed)]
+  pods: List<pod.Pod> = [attempt(1, 1, 2, :failed), attempt(4, 1, 2, :failed)]
   old_file = Records { plants: sample().records.plants, pods, highest_pod_number }
   expect old_file.free_numbers(8) == free and old_file.with_pods([9]).free_numbers(9) == free
 }

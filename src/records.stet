@@ -1,7 +1,8 @@
 // The collector's records as they're saved, and the changes that she can make to them.
 import json { Json }
 import ./plant { Cross, Plant, PlantId }
-import ./pod { NumberRange, Pod, PodNumber }
+import ./pod { Pod, PodNumber }
+import ./pod_numbers { NumberRange }
 import ./refusal { Refusal }
 import ./timing { Packet }
 
@@ -22,12 +23,6 @@ pub data Records {
 }
 
 pub Records is Json { is_saved = true }
-
-const max_typed_pod_number = 999_999
-
-pub fn invalid_pod_number() -> Refusal {
-  Refusal { reason: "Give the pod number as a whole number from 1 to {max_typed_pod_number}." }
-}
 
 // A `put` replaces the plant that has the same id, or else adds one. A pod is known by its number,
 // and a packet by its position.
@@ -90,83 +85,15 @@ spec fn Records.refers_to(self, id: PlantId) -> Bool {
     or (any cross in @wanted { cross.seed == id or cross.pollen == id })
 }
 
-// Whether a pod has this number, or may once have had it.
-spec fn Records.has_used(self, number: u32) -> Bool {
-  (any pod in @pods { u32(pod.number) == number })
-    or (number <= @last_used_pod_number()
-      and not any range in @skipped_pod_numbers { range.first <= number <= range.last })
-}
-
-// This has its own limit, from NOTES.md. The number that's offered may be above it.
-spec fn Records.can_give(self, number: u32) -> Bool {
-  (1 <= number <= 999_999 or Int(number) == Int(@last_used_pod_number()) + 1)
-    and not @has_used(number)
-}
-
 pub fn Records.after(take self, change: Change) -> Records {
   // Only the deletion of a plant that's in use is refused, or a number that a new pod can't have.
   claim fails == match change {
     :remove_plant(id) => (old self).refers_to(id)
-    :add_pod(pod) => not (old self).can_give(u32(pod.number))
+    :add_pod(pod) => not pod_numbers.can_give(old self, u32(pod.number))
     else => false
   }
 
   claim if succeeds { is_change(old self, change, result) }
-
-  // No record is lost, apart from the one that she corrected or deleted.
-  claim if succeeds {
-    every plant in old @plants {
-      result.plants.has(plant)
-        or (change is :put_plant(put) and put.id == plant.id)
-        or (change is :remove_plant(id) and id == plant.id)
-    }
-  }
-
-  claim if succeeds {
-    every pod in old @pods {
-      result.pods.has(pod)
-        or (change is :replace_pod(corrected) and corrected.number == pod.number)
-        or (change is :remove_pod(number) and number == pod.number)
-    }
-  }
-
-  // No change frees a number that a pod has had, or uses up any but its own pod's.
-  claim if succeeds {
-    every number: u32 {
-      if (old self).has_used(number) { result.has_used(number) }
-    }
-  }
-
-  claim if succeeds {
-    every number: u32 {
-      if result.has_used(number) {
-        (old self).has_used(number)
-          or (change is :add_pod(pod) and u32(pod.number) == number)
-          or change == :remove_pod(PodNumber(number))
-      }
-    }
-  }
-
-  claim if succeeds {
-    every cross in old @wanted { result.wanted.has(cross) or change == :unmark(cross) }
-  }
-
-  // A cross that loses its mark leaves its plants' ids used, and no change frees them.
-  claim if succeeds {
-    result.highest_wanted_id >= old @highest_wanted_id and every cross in old @wanted {
-      result.wanted.has(cross)
-        or max(u32(cross.seed), u32(cross.pollen)) <= result.highest_wanted_id
-    }
-  }
-
-  // The next pod's number moves only to pass a new pod's, so no deletion frees one.
-  claim if succeeds and result.next_pod_number() returns next {
-    (old self).next_pod_number() returns earlier
-      and Int(u32(next)) == match change {
-        :add_pod(pod) => max(Int(u32(earlier)), Int(u32(pod.number)) + 1)
-        else => Int(u32(earlier))
-      }
-  }
 
   match change {
     :put_plant(plant) => match @plants.find_where(each => each.id == plant.id) {
@@ -184,19 +111,15 @@ pub fn Records.after(take self, change: Change) -> Records {
     :replace_packet(at, packet) => @packets[at] = packet
     :remove_packet(at) => _ = @packets.remove(at)
     :add_pod(pod) => {
-      @check_new_number(pod.number)
-      @skip_to(u32(pod.number))
-      @stop_skipping(u32(pod.number))
+      pod_numbers.give(edit self, pod.number)
       @pods.push(pod)
-      @highest_pod_number = @last_used_pod_number()
     }
     :replace_pod(pod) => {
       at = @pods.find_where(each => each.number == pod.number) else panic("the pod is on record")
       @pods[at] = pod
     }
     :remove_pod(number) => {
-      @highest_pod_number = @last_used_pod_number()
-      @stop_skipping(u32(number))  // The pod may have been put in the file by hand.
+      pod_numbers.retire(edit self, number)
       @pods.retain(pod => pod.number != number)
     }
     :mark(cross) => {
@@ -212,29 +135,37 @@ pub fn Records.after(take self, change: Change) -> Records {
   self
 }
 
-fn Records.check_new_number(self, number: PodNumber) {
-  if @pods.first_where(pod => pod.number == number) is some(other) {
-    cross = @cross_name(other.seed_parent, other.pollen_parent)
-    fail Refusal { reason: "Pod {number} is already on record:\n{cross}" }
+// Only the record that she corrected or deleted goes. This follows from `is_change`, and stays as a
+// check on that function.
+pub proof fn no_other_record_is_lost(before: Records, change: Change) {
+  claim if before.after(change) returns after {
+    every plant in before.plants {
+      after.plants.has(plant)
+        or (change is :put_plant(put) and put.id == plant.id)
+        or (change is :remove_plant(id) and id == plant.id)
+    }
   }
 
-  (given, last_used) = (u32(number), @last_used_pod_number())
-  is_offered = Int(given) == Int(last_used) + 1
-  if not (is_offered or 1 <= given <= max_typed_pod_number) { fail invalid_pod_number() }
-  if given <= last_used and not @skipped_pod_numbers.any(range => range.has(given)) {
-    fail Refusal { reason: "Pod {number} was deleted, and its number can't be used again." }
+  claim if before.after(change) returns after {
+    every pod in before.pods {
+      after.pods.has(pod)
+        or (change is :replace_pod(corrected) and corrected.number == pod.number)
+        or (change is :remove_pod(number) and number == pod.number)
+    }
+  }
+
+  claim if before.after(change) returns after {
+    every cross in before.wanted { after.wanted.has(cross) or change == :unmark(cross) }
   }
 }
 
-fn Records.skip_to(edit self, number: u32) {
-  last_used = @last_used_pod_number()
-  if Int(number) > Int(last_used) + 1 {
-    @skipped_pod_numbers.push(NumberRange { first: last_used + 1, last: number - 1 })
+// A cross that loses its mark leaves its plants' ids used, and no change frees them.
+pub proof fn wanted_ids_stay_used(before: Records, change: Change) {
+  claim if before.after(change) returns after {
+    after.highest_wanted_id >= before.highest_wanted_id and every cross in before.wanted {
+      after.wanted.has(cross) or max(u32(cross.seed), u32(cross.pollen)) <= after.highest_wanted_id
+    }
   }
-}
-
-fn Records.stop_skipping(edit self, number: u32) {
-  @skipped_pod_numbers = @skipped_pod_numbers.flat_map(range => range.without(number))
 }
 
 fn Records.reserve_ids(edit self, cross: Cross) {
@@ -257,7 +188,7 @@ fn Records.use_of(self, id: PlantId) -> Text? {
   if @packets.any(packet => packet.donor == id) { "its pollen is in store" } else { none }
 }
 
-fn Records.cross_name(self, seed: PlantId, pollen: PlantId) -> Text {
+pub fn Records.cross_name(self, seed: PlantId, pollen: PlantId) -> Text {
   "{@name(seed)} × {@name(pollen)}"
 }
 
@@ -277,22 +208,6 @@ pub fn Records.next_plant_id(self) -> PlantId {
   PlantId(number_after(max(@highest_wanted_id, @plants.map(plant => u32(plant.id)).max() else 0)))
 }
 
-pub fn Records.next_pod_number(self) -> PodNumber {
-  // So a new pollination never overwrites an earlier one.
-  claim if succeeds {
-    every pod in @pods { u32(pod.number) < u32(result) }
-  }
-
-  // The number that she's offered is never refused.
-  claim if succeeds { @can_give(u32(result)) }
-
-  PodNumber(number_after(@last_used_pod_number()))
-}
-
-fn Records.last_used_pod_number(self) -> u32 {
-  max(@highest_pod_number, @pods.map(pod => u32(pod.number)).max() else 0)
-}
-
-fn number_after(highest: u32) -> u32 {
+pub fn number_after(highest: u32) -> u32 {
   highest.checked_add(1) else fail Refusal { reason: "There's no number left after {highest}." }
 }

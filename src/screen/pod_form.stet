@@ -5,7 +5,8 @@ import extra/term_ui as ui
 import ../collection { Collection }
 import ../plant { Cross, PlantId }
 import ../pod { Pod, PodNumber, Status }
-import ../records { Change, Records, invalid_pod_number }
+import ../pod_numbers
+import ../records { Change, Records }
 import ../refusal { Refusal }
 import ./fields {
   Numeric, field_row, named_plant, numeric_field, plant_field, read_days, read_past_date,
@@ -30,7 +31,7 @@ pub data PodForm {
 
 pub fn PodForm.new(records: Records, today: Date) -> PodForm {
   // If there's no next number, she's told so when she leaves the field blank.
-  offered: Text = "{records.next_pod_number()}" catch Refusal(_) { "" }
+  offered: Text = "{pod_numbers.next(records)}" catch Refusal(_) { "" }
   PodForm { number: :typed(Numeric(offered)), pollinated: Numeric("{today}") }
 }
 
@@ -84,7 +85,7 @@ pub fn PodForm.show(edit self, records: Records) -> Bool {
 spec fn stands_for(typed: Str, number: PodNumber, records: Records) -> Bool {
   digits = unicode.trim(typed)
   if digits.is_empty() {
-    records.next_pod_number() returns next and number == next
+    pod_numbers.next(records) returns next and number == next
   } else {
     digits.bytes.all(byte => byte.is_digit()) and Int(u32(number)) == value_of_digits(digits, 10)
   }
@@ -140,9 +141,9 @@ pub fn PodForm.read(self, records: Records, today: Date) -> Change {
 // Whether a new pod may have the number is decided when it's added.
 fn read_number(typed: Str, records: Records) -> PodNumber {
   digits = unicode.trim(typed)
-  if digits.is_empty() { return records.next_pod_number() }
+  if digits.is_empty() { return pod_numbers.next(records) }
   if digits.to_u64() is some(value) and u32.of(value) is some(number) { return PodNumber(number) }
-  fail invalid_pod_number()
+  fail pod_numbers.out_of_range()
 }
 
 fn days_after(date: Date, days: Int) -> Date {
