@@ -9,7 +9,8 @@ import ./pedigree { Pedigree, has_every_parent, has_loop, is_on_record }
 import ./plan { Outlook }
 import ./plant { Cross, Parents, Plant, PlantId }
 import ./pod { Pod }
-import ./records { Records }
+import ./pod_numbers { NotFree }
+import ./records { Change, PlantUse, Records }
 import ./refusal { Refusal }
 
 // A Collection never changes. To make a change, edit a copy of its records and build another.
@@ -186,6 +187,35 @@ fn check_marks(wanted: [Cross], pedigree: Pedigree) {
   }
 
   if Set.of(wanted).size < wanted.size { fail Refusal { reason: "A cross is marked twice." } }
+}
+
+// Like `Records.after`, but it says why a change is refused in words, with the plants' names.
+pub fn Collection.records_after(self, change: Change) -> Records {
+  @records.after(change) catch e {
+    reason: Text = match e {
+      PlantUse(use) => "This plant can't be deleted: {@explain_use(use)}."
+      NotFree(why) => @explain_number(why)
+    }
+
+    fail Refusal { reason }
+  }
+}
+
+fn Collection.explain_use(self, use: PlantUse) -> Text {
+  match use {
+    :wanted(cross) => "it's a parent of the wanted cross {@cross_name(cross)}"
+    :child(id) => "it's a parent of {@name(id)}"
+    :pod(number) => "it's a parent of pod {number}"
+    :packet => "its pollen is in store"
+  }
+}
+
+fn Collection.explain_number(self, why: NotFree) -> Text {
+  match why {
+    :taken(pod) => "Pod {pod.number} is already on record:\n{@cross_name(pod.cross())}"
+    :out_of_range => pod_numbers.out_of_range().reason
+    :deleted(number) => "Pod {number} was deleted, and its number can't be used again."
+  }
 }
 
 pub fn Collection.is_wanted(self, cross: Cross) -> Bool { @records.wanted.has(cross) }

@@ -3,7 +3,7 @@ import ./records { Change }
 
 fn refusal(change: Change) -> Text? {
   before = sample()
-  _ = Collection.of(before.records.after(change)) catch e { return e.reason }
+  _ = Collection.of(before.records_after(change)) catch e { return e.reason }
   none
 }
 

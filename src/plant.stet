@@ -12,6 +12,8 @@ pub data Parents { seed: PlantId? = none, pollen: PlantId? = none }
 // reverse cross is another one.
 pub data Cross { seed: PlantId, pollen: PlantId }
 
+pub fn Cross.has(self, id: PlantId) -> Bool { @seed == id or @pollen == id }
+
 pub type Origin = species(Name) | bred(Parents)
 
 pub data Plant {

@@ -1,6 +1,6 @@
 // Which numbers a new pod may have. Only this module reads or changes the records'
 // `highest_pod_number` and `skipped_pod_numbers`.
-import ./pod { PodNumber }
+import ./pod { Pod, PodNumber }
 import ./records { Change, Records, number_after }
 import ./refusal { Refusal }
 
@@ -48,6 +48,8 @@ pub fn next(records: Records) -> PodNumber {
   PodNumber(number_after(highest_used(records)))
 }
 
+pub type NotFree = taken(Pod) | out_of_range | deleted(PodNumber)
+
 pub fn out_of_range() -> Refusal {
   Refusal { reason: "Give the pod number as a whole number from 1 to {max_typed}." }
 }
@@ -56,15 +58,14 @@ fn check_free(records: Records, number: PodNumber) {
   claim succeeds == can_give(records, u32(number))
 
   if records.pods.first_where(pod => pod.number == number) is some(other) {
-    cross = records.cross_name(other.seed_parent, other.pollen_parent)
-    fail Refusal { reason: "Pod {number} is already on record:\n{cross}" }
+    fail NotFree.taken(other)
   }
 
   (given, highest) = (u32(number), highest_used(records))
   is_offered = Int(given) == Int(highest) + 1
-  if not (is_offered or 1 <= given <= max_typed) { fail out_of_range() }
+  if not (is_offered or 1 <= given <= max_typed) { fail NotFree.out_of_range }
   if given <= highest and not records.skipped_pod_numbers.any(range => range.has(given)) {
-    fail Refusal { reason: "Pod {number} was deleted, and its number can't be used again." }
+    fail NotFree.deleted(number)
   }
 }
 

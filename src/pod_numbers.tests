@@ -1,3 +1,4 @@
+import ./collection { Collection }
 import ./fixtures { attempt, sample }
 
 test "a new pod can't take another's number, whatever became of that one" {
@@ -8,7 +9,7 @@ test "a new pod can't take another's number, whatever became of that one" {
     (4, "Ple. hookeriana × Mandai Pink"),
   )
 
-  expect sample().records.after(:add_pod(attempt(number, 9, 3, :pollinated))) fails Refusal {
+  expect sample().records_after(:add_pod(attempt(number, 9, 3, :pollinated))) fails Refusal {
     reason: "Pod {number} is already on record:\n{name}",
   }
 }
@@ -44,7 +45,8 @@ test "a number that was skipped stays free, until a pod has had it" {
   deleted = each(4, 8, 12, 14)
   after = records.after(:remove_pod(PodNumber(u32(deleted))))
   expect after.free_numbers(16) == records.free_numbers(16)
-  expect after.with_pods([deleted]) fails Refusal {
+  again = Change.add_pod(attempt(deleted, 1, 2, :failed))
+  expect Collection.of(after).records_after(again) fails Refusal {
     reason: "Pod {deleted} was deleted, and its number can't be used again.",
   }
 }
@@ -52,7 +54,7 @@ test "a number that was skipped stays free, until a pod has had it" {
 test "a gap in an old file's numbers is a deleted pod's, even once later ones are skipped" {
   highest_pod_number = u32(each(0, 6))
   free: List<Int> = if highest_pod_number == 0 { [5, 6, 7, 8] } else { [7, 8] }
-  pods: List<pod.Pod> = [attempt(1, 1, 2, :failed), attempt(4, 1, 2, :failed)]
+  pods: List<Pod> = [attempt(1, 1, 2, :failed), attempt(4, 1, 2, :failed)]
   old_file = Records { plants: sample().records.plants, pods, highest_pod_number }
   expect old_file.free_numbers(8) == free and old_file.with_pods([9]).free_numbers(9) == free
 }

@@ -101,10 +101,7 @@ pub fn Records.after(take self, change: Change) -> Records {
       none => @plants.push(plant)
     }
     :remove_plant(id) => {
-      if @use_of(id) is some(use) {
-        fail Refusal { reason: "This plant can't be deleted: {use}." }
-      }
-
+      if @use_of(id) is some(use) { fail use }
       @plants.retain(plant => plant.id != id)
     }
     :add_packet(packet) => @packets.push(packet)
@@ -172,28 +169,14 @@ fn Records.reserve_ids(edit self, cross: Cross) {
   @highest_wanted_id = max(@highest_wanted_id, max(u32(cross.seed), u32(cross.pollen)))
 }
 
-fn Records.use_of(self, id: PlantId) -> Text? {
-  if @wanted.first_where(each => each.seed == id or each.pollen == id) is some(cross) {
-    return "it's a parent of the wanted cross {@cross_name(cross.seed, cross.pollen)}"
-  }
+// What keeps a plant from being deleted.
+pub type PlantUse = wanted(Cross) | child(PlantId) | pod(PodNumber) | packet
 
-  if @plants.first_where(plant => plant.is_child_of(id)) is some(child) {
-    return "it's a parent of {child.name}"
-  }
-
-  if @pods.first_where(each => each.seed_parent == id or each.pollen_parent == id) is some(pod) {
-    return "it's a parent of pod {pod.number}"
-  }
-
-  if @packets.any(packet => packet.donor == id) { "its pollen is in store" } else { none }
-}
-
-pub fn Records.cross_name(self, seed: PlantId, pollen: PlantId) -> Text {
-  "{@name(seed)} × {@name(pollen)}"
-}
-
-fn Records.name(self, id: PlantId) -> Str {
-  @plants.first_where(plant => plant.id == id)?.name else panic("a cross's plants are kept")
+fn Records.use_of(self, id: PlantId) -> PlantUse? {
+  if @wanted.first_where(each => each.has(id)) is some(cross) { return :wanted(cross) }
+  if @plants.first_where(each => each.is_child_of(id)) is some(child) { return :child(child.id) }
+  if @pods.first_where(each => each.cross().has(id)) is some(pod) { return :pod(pod.number) }
+  if @packets.any(each => each.donor == id) { :packet } else { none }
 }
 
 pub fn Records.next_plant_id(self) -> PlantId {

@@ -1,20 +1,21 @@
+import ./collection { Collection }
 import ./fixtures { cross, id, packet, sample, wild }
 
 test "a plant can be deleted only if nothing refers to it" {
   (number, use) = each((5, "it's a parent of Pda. Tan Chay Yan"), (9, "it's a parent of pod 4"))
-  expect sample().records.after(:remove_plant(id(number))) fails Refusal {
+  expect sample().records_after(:remove_plant(id(number))) fails Refusal {
     reason: "This plant can't be deleted: {use}.",
   }
 
   stored = Records { plants: [wild(1, "A")], packets: [packet(1, "2027-01-01", 9)] }
-  expect stored.after(:remove_plant(id(1))) fails Refusal { .. }
+  expect Collection.of(stored).records_after(:remove_plant(id(1))) fails Refusal { .. }
   expect stored.after(:remove_packet(0)).after(:remove_plant(id(1))) == Records {}
 }
 
 test "neither plant of a wanted cross can be deleted until it's unmarked" {
   marked = Records { plants: [wild(1, "A"), wild(2, "B")] }.after(:mark(cross(1, 2)))
   deletion = Change.remove_plant(id(each(1, 2)))
-  expect marked.after(deletion) fails Refusal {
+  expect Collection.of(marked).records_after(deletion) fails Refusal {
     reason: "This plant can't be deleted: it's a parent of the wanted cross Plant 1 × Plant 2.",
   }
 

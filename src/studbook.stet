@@ -232,7 +232,7 @@ pub fn Studbook.apply(edit self, change: Change, today: Date) {
   }
 
   before = copy @collection.records
-  @adopt(before.after(change), today)
+  @adopt(@collection.records_after(change), today)
   @earlier.push(Frozen.of(Step { before, change }))
 }
 
