@@ -84,6 +84,10 @@ pub fn give(edit records: Records, number: PodNumber) {
 // Keeps the number of a pod that's about to be deleted from being given again. The pod may have
 // been put in the file by hand, above the highest number or among the skipped ones.
 pub fn retire(edit records: Records, number: PodNumber) {
+  claim every other: u32 {
+    if other != u32(number) { is_used(records, other) == is_used(old records, other) }
+  }
+
   records.highest_pod_number = highest_used(records)
   stop_skipping(edit records, u32(number))
 }
