@@ -24,15 +24,11 @@ data Options {
 Options is cli.Cli { folder as "FOLDER", today as "--today DATE" }
 
 // Nothing is written until the records have been read, and only a checked change replaces them.
-claim before io.save(_, _, _) { studbook.load returned _ }
+claim before run_on_screen(_, _, _) { Studbook.open returned _ }
+claim never uses io.save except [Studbook.open, run_on_screen]
 claim never uses files except [files.read, io.make_folders, io.lock, studbook.write]
-
-claim never uses studbook.write except [
-  studbook.save,
-  studbook.write_calendar,
-  studbook.write_labels,
-]
-
+claim never uses studbook.write except [studbook.save, studbook.write_export]
+claim never uses studbook.write_export except [studbook.write_all]
 claim never uses studbook.save except [Studbook.adopt]
 
 // How long the program has to finish after a signal such as SIGTERM.

@@ -3,23 +3,23 @@ import file_details
 import io
 import json
 import time { Date }
-import ./calendar
 import ./collection { Collection }
-import ./labels
+import ./export { Export }
 import ./records { Change, Records, is_change }
 import ./refusal { Refusal }
 
 // A change that can be undone, and the records as they were before it.
 type Step { before: Records, change: Change }
 
+// Why an export is behind the records.
+pub data Problem { export: Export, reason: Text }
+
 // The screen copies its state for each key, so the large values are shared.
 pub type Studbook {
   folder: Path,
   pub readonly collection: Frozen<Collection>,
   earlier: List<Frozen<Step>> = [],
-  // Why pods.ics and labels.html are behind the records, if they are.
-  pub readonly calendar_problem: Refusal?,
-  pub readonly labels_problem: Refusal?,
+  pub readonly problems: List<Problem>,
 }
   // No method, now or later, shows her records that it didn't save in this folder.
   claim every method { @folder == old @folder }
@@ -30,54 +30,35 @@ pub type Studbook {
 
   // Nor does one leave the calendar or the labels behind the records without noting it.
   claim every method {
-    (@collection.records == old @collection.records and @calendar_problem == old @calendar_problem)
-      or (last write_calendar(to, shown, _, _) returned problem
+    (@collection.records == old @collection.records and @problems == old @problems)
+      or (last write_all(to, shown, _, _) returned problems
         and to == @folder
         and shown.records == @collection.records
-        and problem == @calendar_problem)
-  }
-
-  claim every method {
-    (@collection.records == old @collection.records and @labels_problem == old @labels_problem)
-      or (last write_labels(to, shown) returned problem
-        and to == @folder
-        and shown.records == @collection.records
-        and problem == @labels_problem)
+        and problems == @problems)
   }
 
 fn records_file(folder: Path) -> Path { "{folder}/collection.json" }
-fn calendar_file(folder: Path) -> Path { export_file(folder, "pods.ics") }
-fn labels_file(folder: Path) -> Path { export_file(folder, "labels.html") }
-
-// A save to such a path refuses a link, which might lead to the records.
-fn export_file(folder: Path, name: Str) -> Path {
-  folder.inside(name) else panic("the folder has a name, since it has been opened")
-}
 
 // The caller has to hold the folder's lock for as long as it uses the result.
 pub fn Studbook.open(folder: Path, today: Date) -> Studbook {
+  // Only a missing file counts as an empty collection.
   claim if succeeds {
-    result.folder == folder and any load(from) returned records {
-      from == folder and records == result.collection.records
-    }
+    result.folder == folder
+      and last read_records(from) returned found
+      and from == folder
+      and result.collection.records == (found else Records {})
   }
 
   claim if succeeds {
-    last write_calendar(to, shown, as_of, _) returned problem
+    last write_all(to, shown, as_of, _) returned problems
       and to == folder
       and as_of == today
       and shown.records == result.collection.records
-      and problem == result.calendar_problem
-  }
-
-  claim if succeeds {
-    last write_labels(to, shown) returned problem
-      and to == folder
-      and shown.records == result.collection.records
-      and problem == result.labels_problem
+      and problems == result.problems
   }
 
   // A file that can't be read is left alone, and so are the files that were made from it.
+  claim before io.save(_, _, _) { read_records(folder) returned _ }
   claim if fails { io.save never called }
   claim save never called
 
@@ -89,32 +70,26 @@ pub fn Studbook.open(folder: Path, today: Date) -> Studbook {
   }
 
   now = Clock.now()
-  collection = Collection.of(load(folder, today, now))
+  saved = read_records(folder)
+  if saved is none { check_safe_to_start_empty(folder, today, now) }
+  collection = Collection.of(saved else Records {})
 
   // The last run may have stopped between its files, or she may have edited the records.
-  calendar_problem = write_calendar(folder, collection, today, now)
-  labels_problem = write_labels(folder, collection)
-  Studbook { folder, collection: Frozen.of(collection), calendar_problem, labels_problem }
+  problems = write_all(folder, collection, today, now)
+  Studbook { folder, collection: Frozen.of(collection), problems }
 }
 
-fn load(folder: Path, today: Date, now: Moment) -> Records {
-  // Only a missing file counts as an empty collection.
-  claim if succeeds {
-    last read_records(from) returned found and from == folder and result == (found else Records {})
-  }
-
-  if read_records(folder) is some(records) { return records }
-
-  // A collection has no records file until its first change, but it does have the other two.
+// A collection has no records file until its first change, but it does have its exports. If those
+// aren't an empty collection's, the records have gone, and the exports may be all that's left.
+fn check_safe_to_start_empty(folder: Path, today: Date, now: Moment) {
   empty = Collection.of(Records {})
-  if would_lose(calendar_file(folder), calendar.render(empty, today, now))
-      or would_lose(labels_file(folder), labels.render(empty).text()) {
-    fail Refusal {
-      reason: "it's missing. Put it back, or move labels.html and pods.ics away to start afresh.",
+  for export in Export.all {
+    if would_lose(export.path(folder), export.render(empty, today, now)) {
+      fail Refusal {
+        reason: "it's missing. Put it back, or move labels.html and pods.ics away to start afresh.",
+      }
     }
   }
-
-  Records {}
 }
 
 // Whether saving this might destroy what's there. A save refuses anything but a plain file.
@@ -180,33 +155,43 @@ fn file_text(records: Records) -> Text {
   json.pretty(json.encode(records)) + "\n"
 }
 
-// Returns what went wrong, if anything. It doesn't fail, since a calendar that can't be written
-// mustn't keep her from her records.
-fn write_calendar(folder: Path, collection: Collection, today: Date, now: Moment) -> Refusal? {
-  claim before io.save(path, _, _) { path == calendar_file(folder) }
-  claim if result is none {
+// Returns what went wrong. It doesn't fail, since a file that can't be written mustn't keep her
+// from her records, or from the other file.
+fn write_all(folder: Path, collection: Collection, today: Date, now: Moment) -> List<Problem> {
+  claim before io.save(path, _, _) {
+    any export: Export { path == export.path(folder) }
+  }
+
+  claim before write_export(_, to, shown, as_of, _) {
+    to == folder and shown.records == collection.records and as_of == today
+  }
+
+  claim every export: Export { write_export(export) called }
+  claim every export: Export {
+    (write_export(export) returned _) == not result.any(problem => problem.export == export)
+  }
+
+  var problems = List<Problem>()
+  for export in Export.all {
+    write_export(export, folder, collection, today, now) catch e {
+      problems.push(Problem { export, reason: e.reason })
+    }
+  }
+
+  problems
+}
+
+fn write_export(export: Export, folder: Path, collection: Collection, today: Date, now: Moment) {
+  claim before io.save(path, _, _) { path == export.path(folder) }
+  claim if succeeds {
     any io.save(path, bytes, durable) returned _ {
-      path == calendar_file(folder)
-        and bytes == calendar.render(collection, today, now).bytes
+      path == export.path(folder)
+        and bytes == export.render(collection, today, now).bytes
         and durable
     }
   }
 
-  write(calendar_file(folder), calendar.render(collection, today, now)) catch e { return e }
-  none
-}
-
-// Like `write_calendar`, this returns what went wrong.
-fn write_labels(folder: Path, collection: Collection) -> Refusal? {
-  claim before io.save(path, _, _) { path == labels_file(folder) }
-  claim if result is none {
-    any io.save(path, bytes, durable) returned _ {
-      path == labels_file(folder) and bytes == labels.render(collection).text().bytes and durable
-    }
-  }
-
-  write(labels_file(folder), labels.render(collection).text()) catch e { return e }
-  none
+  write(export.path(folder), export.render(collection, today, now))
 }
 
 fn write(path: Path, contents: Str) {
@@ -217,7 +202,7 @@ fn write(path: Path, contents: Str) {
 spec fn Studbook.history(self) -> [Records] { @earlier.map(step => step.before) }
 
 pub fn Studbook.apply(edit self, change: Change, today: Date) {
-  claim before write_calendar(_, _, as_of, _) { as_of == today }
+  claim before write_all(_, _, as_of, _) { as_of == today }
   claim if fails {
     Records.after failed _ or Collection.of failed _ or check_unchanged failed _ or io.save failed _
   }
@@ -238,7 +223,7 @@ pub fn Studbook.apply(edit self, change: Change, today: Date) {
 
 // Returns the change that it undid.
 pub fn Studbook.undo(edit self, today: Date) -> Change {
-  claim before write_calendar(_, _, as_of, _) { as_of == today }
+  claim before write_all(_, _, as_of, _) { as_of == today }
   claim if fails and not (old @history()).is_empty() {
     Collection.of failed _ or check_unchanged failed _ or io.save failed _
   }
@@ -278,23 +263,22 @@ fn Studbook.adopt(edit self, records: Records, today: Date) {
     fail e
   }
 
-  @calendar_problem = write_calendar(@folder, checked, today, Clock.now())
-  @labels_problem = write_labels(@folder, checked)
+  @problems = write_all(@folder, checked, today, Clock.now())
   @collection = Frozen.of(checked)
 }
 
 pub fn Studbook.write_exports(edit self, today: Date, now: Moment) {
-  claim before write_calendar(_, _, as_of, _) { as_of == today }
+  claim before write_all(_, _, as_of, _) { as_of == today }
   claim before io.save(path, _, _) {
-    path == calendar_file(old @folder) or path == labels_file(old @folder)
+    any export: Export { path == export.path(old @folder) }
   }
 
-  claim write_calendar called and write_labels called
-  claim succeeds == (last write_calendar returned none and last write_labels returned none)
-  claim succeeds == (@calendar_problem is none and @labels_problem is none)
+  claim last write_all returned problems and problems == @problems
+  claim succeeds == @problems.is_empty()
 
-  @calendar_problem = write_calendar(@folder, @collection.value, today, now)
-  @labels_problem = write_labels(@folder, @collection.value)
-  reasons = [@labels_problem, @calendar_problem].filter_map(problem => problem?.reason)
+  @problems = write_all(@folder, @collection.value, today, now)
+
+  // She's told of the labels first.
+  reasons = @problems.reversed().map(problem => problem.reason)
   if not reasons.is_empty() { fail Refusal { reason: reasons.join("\n") } }
 }

@@ -14,6 +14,10 @@ const today = Date { year: 2027, month: 1, day: 8 }
 
 fn saved() -> Records { Studbook.open("sample", today).collection.records }
 
+fn Studbook.is_behind(self, export: Export) -> Bool {
+  @problems.any(problem => problem.export == export)
+}
+
 test "a change is saved, and so is undoing it" {
   var book = Studbook.open("sample", today)
   book.apply(:put_plant(wild(10, "A")), today)
@@ -46,7 +50,7 @@ test "every plant that was accepted outlasts a failing disk and a power cut" {
 
 test "opening brings the calendar up to date with the records" {
   Fs.files["sample/pods.ics"] = copy "from before an edit by hand".bytes
-  expect Studbook.open("sample", today).calendar_problem is none and is_calendar_current()
+  expect Studbook.open("sample", today).problems.is_empty() and is_calendar_current()
 }
 
 test "on a failing disk, a pod that was accepted is in the calendar unless a problem is noted" {
@@ -58,8 +62,7 @@ test "on a failing disk, a pod that was accepted is in the calendar unless a pro
   )
 
   Disk.restart(Sim.below(9))
-  expect book.calendar_problem is not none
-    or lists_checks(saved_events(), book.collection.records.pods)
+  expect book.is_behind(:calendar) or lists_checks(saved_events(), book.collection.records.pods)
 }
 
 test "after a power cut at any point in a change, opening mends the calendar and the labels" {
@@ -76,7 +79,7 @@ test "after a power cut at any point in a change, opening mends the calendar and
 
 test "any records read back from their file as they were" (records: Records) {
   save("sample", records)
-  expect load("sample", today, Clock.now()) == records
+  expect read_records("sample") == records
 }
 
 test "a file that she may not read isn't taken for an empty collection" {
@@ -91,8 +94,8 @@ test "whichever step of a deletion fails, the files hold what she sees, or a pro
   book.apply(:remove_pod(PodNumber(4)), today) catch Refusal(_) {}
   Disk.restart(each(0..4))
   expect saved_records() == book.collection.records
-  expect book.calendar_problem is not none or is_calendar_current()
-  expect book.labels_problem is not none or are_labels_current()
+  expect book.is_behind(:calendar) or is_calendar_current()
+  expect book.is_behind(:labels) or are_labels_current()
 }
 
 test "a change doesn't wipe out a plant that was put in the file while it was open" {

@@ -1,5 +1,6 @@
 // The whole screen: the open page, what surrounds it, and the keys that work on every page.
 import extra/term_ui as ui
+import ../export { Export }
 import ./app { App, Page }
 import ./crosses_page
 import ./dialogs
@@ -17,13 +18,7 @@ pub fn show(edit app: App) {
   })
 
   show_tabs(edit app)
-  if app.book.labels_problem is not none {
-    ui.label("The labels are out of date. Press w to write them again.", style: styles.bad)
-  }
-
-  if app.book.calendar_problem is not none {
-    ui.label("pods.ics is out of date. Press w to write it again.", style: styles.bad)
-  }
+  for problem in reverse app.book.problems { ui.label(warning(problem.export), style: styles.bad) }
 
   match app.page {
     :crosses => crosses_page.show(edit app)
@@ -44,6 +39,11 @@ pub fn show(edit app: App) {
   }
 
   dialogs.show(edit app)
+}
+
+table warning(export: Export) -> Str {
+  :labels   => "The labels are out of date. Press w to write them again."
+  :calendar => "pods.ics is out of date. Press w to write it again."
 }
 
 fn show_tabs(edit app: App) {
