@@ -2,8 +2,9 @@
 import ../collection { Collection }
 import ../plant { Plant }
 import ../refusal { Refusal }
-import ./fields { plant_field, read_plant }
+import ./fields { plant_field }
 import ./grid { Grid }
+import ./plant_names { read_plant }
 
 pub data FindForm { seed: Text = "", pollen: Text = "" }
 

@@ -6,9 +6,10 @@ import ../plant { Name, Origin, Parents, Plant, PlantId, is_blank_species }
 import ../records { Change, Records }
 import ../refusal { Refusal }
 import ../season { Season }
-import ./fields {
-  Numeric, field_row, numeric_field, plant_field, read_days, read_plant, text_field,
-}
+import ./fields { field_row, plant_field, text_field }
+import ./numeric { Numeric, numeric_field }
+import ./parsing { read_days }
+import ./plant_names { read_plant }
 
 // `id` is none for a new plant.
 pub data PlantForm {
@@ -62,7 +63,7 @@ pub fn PlantForm.read(self, records: Records) -> Change {
   keeping_days: Size? = if @keeping_days.text.is_blank() {
     none
   } else {
-    read_days(@keeping_days, "the keeping time")
+    read_days(@keeping_days.text, "the keeping time")
   }
 
   id = @id else records.next_plant_id()

@@ -8,10 +8,10 @@ import ../pod { Pod, PodNumber, Status }
 import ../pod_numbers
 import ../records { Change, Records }
 import ../refusal { Refusal }
-import ./fields {
-  Numeric, field_row, named_plant, numeric_field, plant_field, read_days, read_past_date,
-  read_required_plant,
-}
+import ./fields { field_row, plant_field }
+import ./numeric { Numeric, numeric_field }
+import ./parsing { read_days, read_past_date }
+import ./plant_names { named_plant, read_required_plant }
 
 const usual_ripening_days = 120
 
@@ -115,12 +115,12 @@ pub fn PodForm.read(self, records: Records, today: Date) -> Change {
 
   seed_parent = read_required_plant(records.plants, @seed, "seed parent")
   pollen_parent = read_required_plant(records.plants, @pollen, "pollen parent")
-  pollinated = read_past_date(@pollinated, today)
-  first_check = days_after(pollinated, read_days(@check_days, "the first check"))
+  pollinated = read_past_date(@pollinated.text, today)
+  first_check = days_after(pollinated, read_days(@check_days.text, "the first check"))
   ripening_days = if @ripening_days.is_offer {
     offered_ripening(seed_parent, records.pods)
   } else {
-    read_days(@ripening_days, "the ripening time")
+    read_days(@ripening_days.text, "the ripening time")
   }
 
   ripe = days_after(pollinated, ripening_days)

@@ -4,10 +4,10 @@ import ../collection { Collection }
 import ../plant { PlantId }
 import ../records { Change, Records }
 import ../timing { Packet }
-import ./fields {
-  Numeric, missing_days, named_plant, numeric_field, plant_field, read_days, read_past_date,
-  read_required_plant,
-}
+import ./fields { plant_field }
+import ./numeric { Numeric, numeric_field }
+import ./parsing { missing_days, read_days, read_past_date }
+import ./plant_names { named_plant, read_required_plant }
 
 // `at` is the packet's position in the records, or none for a new packet.
 pub data PollenForm {
@@ -64,11 +64,11 @@ pub fn PollenForm.read(self, records: Records, today: Date) -> Change {
   }
 
   donor = read_required_plant(records.plants, @donor, "plant that the pollen came from")
-  collected = read_past_date(@collected, today)
+  collected = read_past_date(@collected.text, today)
   keeping_days = if @keeping_days.is_offer {
     offered_keeping(donor, records) else fail missing_days("the keeping time")
   } else {
-    read_days(@keeping_days, "the keeping time")
+    read_days(@keeping_days.text, "the keeping time")
   }
 
   packet = Packet { donor, collected, keeping_days }
