@@ -22,8 +22,19 @@ pub fn plant_field(title: Str, edit value: Text, hint: Str, plants: [Plant]) -> 
   is_entered
 }
 
+// This and `choice_field` leave Enter to the dialog.
+pub fn checkbox_field(title: Str, edit is_checked: Bool, words: Str) -> Bool {
+  field_row(title, () => ui.checkbox(title, words, edit is_checked))
+  false
+}
+
+pub fn choice_field(title: Str, edit chosen: Size, choices: [Str]) -> Bool {
+  field_row(title, () => ui.tabs(title, choices, edit chosen))
+  false
+}
+
 // The control has to be named after the title.
-pub fn field_row(title: Str, control: fn()) {
+fn field_row(title: Str, control: fn()) {
   ui.row(() => {
     style = if ui.has_focus(title) { styles.heading } else { styles.plain }
     ui.label(title, style: style, width: :fixed(20))

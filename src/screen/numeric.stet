@@ -3,50 +3,45 @@ import extra/term_ui as ui
 import extra/tui
 import ./fields { text_field }
 
-// A number or a date in a form.
 pub type Numeric {
-  pub readonly text: Text,
-  // An offer follows the rest of the form, until she types or deletes in it.
-  pub readonly is_offer: Bool = false,
+  pub text: Text,
   // Whether she has typed, deleted or moved the cursor since she last came to the field.
   is_editing: Bool = false,
 }
 
+// What she did in the field during one pass over the screen.
+pub data Input { has_entered: Bool, has_written: Bool }
+
 pub fn Numeric.new(take text: Text = "") -> Numeric { Numeric { text } }
 
-pub fn Numeric.offered() -> Numeric { Numeric { text: "", is_offer: true } }
-
-pub fn Numeric.update_offer(edit self, days: Int?) {
-  if @is_offer {
-    @text = if days is some(number) { "{number}" } else { "" }
-  }
+pub fn numeric_field(title: Str, edit value: Numeric, hint: Str) -> Bool {
+  value.show(title, hint).has_entered
 }
 
-// Like `text_field`, but the first thing that she types or pastes replaces what's there.
-pub fn numeric_field(title: Str, edit value: Numeric, hint: Str) -> Bool {
+pub fn Numeric.show(edit self, title: Str, hint: Str) -> Input {
+  var has_typed = false
+
   // Each handler makes a key cost another pass over the screen, so only the focused field has one.
   if ui.has_focus(title) {
     ui.intercept_keys(event => {
-      value.prepare_for(event)
+      has_typed = event is :key(:char(_), :plain) | :paste(_)
+      if has_typed and not @is_editing { @text.clear() }
+      if has_typed or (event is :key(key, mods) and moves_or_deletes(key, mods)) {
+        @is_editing = true
+      }
+
       false
     })
   } else {
-    value.is_editing = false
+    @is_editing = false
   }
 
-  before = copy value.text
-  is_entered = text_field(title, edit value.text, hint)
-  if value.text != before { value.is_offer = false }
-  is_entered
-}
+  before = copy @text
+  has_entered = text_field(title, edit @text, hint)
 
-fn Numeric.prepare_for(edit self, event: tui.Event) {
-  if event is :key(:char(_), :plain) | :paste(_) {
-    if not @is_editing { @text.clear() }
-    (@is_editing, @is_offer) = (true, false)
-  } else if event is :key(key, mods) and moves_or_deletes(key, mods) {
-    @is_editing = true
-  }
+  // Typing counts even if the text comes out the same. A key that deletes counts only if there was
+  // something to delete.
+  Input { has_entered, has_written: has_typed or @text != before }
 }
 
 // These are `ui.text_input`'s keys. One that it ignores mustn't count, or what she types next would

@@ -111,8 +111,8 @@ table Typed | text: Str       | plant: Int? {
   blank     | ""              | none
 }
 
-type Days = Int where 14 <= it <= 400
-type Entry = pod(Typed, Days) | packet(Typed, Days) | figure(Typed, Days)
+type DayCount = Int where 14 <= it <= 400
+type Entry = pod(Typed, DayCount) | packet(Typed, DayCount) | figure(Typed, DayCount)
 type Entries = List<Entry> where it.size <= 8
 
 // Adds these to the sample. Each is dated earlier than the last, and each pod's number is lower, so
@@ -169,7 +169,7 @@ fn offer(records: Records, is_pod: Bool, plant: Int?) -> Text {
   days
 }
 
-type Edit = name(Typed) | type_days(Days) | type_the_same | delete_a_digit | move_the_cursor
+type Edit = name(Typed) | type_days(DayCount) | type_the_same | delete_a_digit | move_the_cursor
 type Edits = List<Edit> where it.size <= 5
 
 test "a form shows and saves its plant's offer, unless the days are hers or are on record" (

@@ -1,12 +1,11 @@
 // The form for adding a plant or correcting one.
 import unicode
-import extra/term_ui as ui
 import ../collection { Collection }
 import ../plant { Name, Origin, Parents, Plant, PlantId, is_blank_species }
 import ../records { Change, Records }
 import ../refusal { Refusal }
 import ../season { Season }
-import ./fields { field_row, plant_field, text_field }
+import ./fields { checkbox_field, plant_field, text_field }
 import ./numeric { Numeric, numeric_field }
 import ./parsing { read_days }
 import ./plant_names { read_plant }
@@ -45,15 +44,11 @@ pub fn PlantForm.show(edit self, plants: [Plant]) -> Bool {
     plant_field("Seed parent", edit @seed, parent_hint, plants),
     plant_field("Pollen parent", edit @pollen, parent_hint, plants),
     text_field("Flowering months", edit @months, "such as Nov-Feb, Jun or all year"),
+    checkbox_field("Grown", edit @is_growing, "in my collection (Space changes this)"),
+    numeric_field("Pollen keeps (days)", edit @keeping_days, "how long you trust it, or blank"),
   ]
 
-  field_row(
-    "Grown",
-    () => ui.checkbox("Grown", "in my collection (Space changes this)", edit @is_growing),
-  )
-  is_last_entered =
-    numeric_field("Pollen keeps (days)", edit @keeping_days, "how long you trust it, or blank")
-  entered.has(true) or is_last_entered
+  entered.has(true)
 }
 
 pub fn PlantForm.read(self, records: Records) -> Change {

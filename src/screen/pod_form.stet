@@ -1,15 +1,15 @@
 // The form for a pollination, whether it's today's or an attempt from years ago.
 import time { Date, days_between }
 import unicode
-import extra/term_ui as ui
 import ../collection { Collection }
 import ../plant { Cross, PlantId }
 import ../pod { Pod, PodNumber, Status }
 import ../pod_numbers
 import ../records { Change, Records }
 import ../refusal { Refusal }
-import ./fields { field_row, plant_field }
+import ./fields { choice_field, plant_field }
 import ./numeric { Numeric, numeric_field }
+import ./offers { Days, days_field }
 import ./parsing { read_days, read_past_date }
 import ./plant_names { named_plant, read_required_plant }
 
@@ -25,7 +25,7 @@ pub data PodForm {
   pollen: Text = "",
   pollinated: Numeric,
   check_days: Numeric = Numeric("14"),
-  ripening_days: Numeric = Numeric.offered(),
+  ripening_days: Days = Days.offered(),
   status: Size = 0,
 }
 
@@ -50,7 +50,7 @@ pub fn PodForm.of(pod: Pod, collection: Collection) -> PodForm {
     pollen: collection.name(pod.pollen_parent),
     pollinated: Numeric("{pod.pollinated}"),
     check_days: Numeric("{days_between(pod.pollinated, pod.first_check)}"),
-    ripening_days: Numeric("{days_between(pod.pollinated, pod.ripe)}"),
+    ripening_days: Days.recorded(days_between(pod.pollinated, pod.ripe)),
     status: Int(pod.status),
   }
 }
@@ -64,22 +64,25 @@ fn offered_ripening(seed: PlantId?, pods: [Pod]) -> Int {
 // Returns true when the form is submitted.
 pub fn PodForm.show(edit self, records: Records) -> Bool {
   plants = records.plants
-  @ripening_days.update_offer(offered_ripening(named_plant(plants, @seed), records.pods))
-  var entered: List<Bool> = [
+  offer = offered_ripening(named_plant(plants, @seed), records.pods)
+  entered = [
     plant_field("Seed parent", edit @seed, "part of its name", plants),
     plant_field("Pollen parent", edit @pollen, "part of its name", plants),
     numeric_field("Pollinated on", edit @pollinated, "year-month-day"),
     numeric_field("First check (days)", edit @check_days, "days after pollination"),
-    numeric_field("Ripe after (days)", edit @ripening_days, "days after pollination"),
+    days_field("Ripe after (days)", edit @ripening_days, "days after pollination", offer),
+    choice_field("Outcome (← →)", edit @status, Status.all.map(status => status.words)),
+    number_field("Pod number", edit @number, "blank for the next one"),
   ]
 
-  outcome = "Outcome (← →)"
-  field_row(outcome, () => ui.tabs(outcome, Status.all.map(status => status.words), edit @status))
-  if edit @number is :typed(field) {
-    entered.push(numeric_field("Pod number", edit field, "blank for the next one"))
-  }
-
   entered.has(true)
+}
+
+fn number_field(title: Str, edit number: NumberField, hint: Str) -> Bool {
+  match edit number {
+    :typed(field) => numeric_field(title, edit field, hint)
+    :recorded(_) => false
+  }
 }
 
 spec fn stands_for(typed: Str, number: PodNumber, records: Records) -> Bool {
@@ -120,7 +123,7 @@ pub fn PodForm.read(self, records: Records, today: Date) -> Change {
   ripening_days = if @ripening_days.is_offer {
     offered_ripening(seed_parent, records.pods)
   } else {
-    read_days(@ripening_days.text, "the ripening time")
+    read_days(@ripening_days.text(), "the ripening time")
   }
 
   ripe = days_after(pollinated, ripening_days)

@@ -6,6 +6,7 @@ import ../records { Change, Records }
 import ../timing { Packet }
 import ./fields { plant_field }
 import ./numeric { Numeric, numeric_field }
+import ./offers { Days, days_field }
 import ./parsing { missing_days, read_days, read_past_date }
 import ./plant_names { named_plant, read_required_plant }
 
@@ -14,7 +15,7 @@ pub data PollenForm {
   at: Size? = none,
   donor: Text = "",
   collected: Numeric,
-  keeping_days: Numeric = Numeric.offered(),
+  keeping_days: Days = Days.offered(),
 }
 
 pub fn PollenForm.new(today: Date) -> PollenForm { PollenForm { collected: Numeric("{today}") } }
@@ -29,7 +30,7 @@ pub fn PollenForm.of(at: Size, collection: Collection) -> PollenForm {
     at,
     donor: collection.name(packet.donor),
     collected: Numeric("{packet.collected}"),
-    keeping_days: Numeric("{packet.keeping_days}"),
+    keeping_days: Days.recorded(packet.keeping_days),
   }
 }
 
@@ -42,11 +43,11 @@ fn offered_keeping(donor: PlantId?, records: Records) -> Size? {
 // Returns true when the form is submitted.
 pub fn PollenForm.show(edit self, records: Records) -> Bool {
   plants = records.plants
-  @keeping_days.update_offer(offered_keeping(named_plant(plants, @donor), records))
+  offer = offered_keeping(named_plant(plants, @donor), records)
   entered = [
     plant_field("From plant", edit @donor, "part of its name", plants),
     numeric_field("Collected on", edit @collected, "year-month-day"),
-    numeric_field("Keeps for (days)", edit @keeping_days, "how long you trust it"),
+    days_field("Keeps for (days)", edit @keeping_days, "how long you trust it", offer),
   ]
 
   entered.has(true)
@@ -68,7 +69,7 @@ pub fn PollenForm.read(self, records: Records, today: Date) -> Change {
   keeping_days = if @keeping_days.is_offer {
     offered_keeping(donor, records) else fail missing_days("the keeping time")
   } else {
-    read_days(@keeping_days.text, "the keeping time")
+    read_days(@keeping_days.text(), "the keeping time")
   }
 
   packet = Packet { donor, collected, keeping_days }
