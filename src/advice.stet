@@ -13,7 +13,7 @@ pub type Advice =
   | keeps_failing
   | no_chance
 
-// The whole rule for one cross. It has its own limit of three failures, from NOTES.md.
+// The whole rule for one cross. It has its own limit of three failures, from README.md.
 pub spec fn is_right(
   advice: Advice,
   seed: Plant,
@@ -44,10 +44,8 @@ pub spec fn is_right(
 
 pub fn advise(seed: Plant, pollen: Plant, packets: [Packet], pods: [Pod], today: Date) -> Advice {
   claim is_right(result, seed, pollen, packets, pods, today)
-  claim if result is :suggested(chance, _) {
-    timing.is_workable(chance, seed, pollen, packets, today)
-  }
 
+  // The claims below follow from that one, and stay as checks on `is_right` and `is_workable`.
   // A cross that she can make, and has never tried, isn't passed over.
   claim if timing.has_plain_chance(seed, pollen, packets, today) {
     result is :suggested(_, 0)

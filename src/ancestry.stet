@@ -82,8 +82,8 @@ proof fn powers_multiply(m: Int, n: Int) {
   claim power(2, m) * power(2, n) == power(2, m + n)
 }
 
-// A parent's entry in a list that's in the pedigree's order.
-pub spec fn entry(pedigree: Pedigree, traced: [Ancestry], parent: PlantId?) -> Ancestry? {
+// A parent's ancestry, from a list that's in the pedigree's order.
+pub spec fn find_traced(pedigree: Pedigree, traced: [Ancestry], parent: PlantId?) -> Ancestry? {
   traced.get(try pedigree.find(try parent))
 }
 
@@ -97,8 +97,8 @@ pub fn trace_all(pedigree: Pedigree) -> List<Ancestry> {
   claim every at, plant in pedigree.plants {
     if plant.origin is :bred(parents) {
       result[at].is_bred_from(
-        entry(pedigree, result, parents.seed),
-        entry(pedigree, result, parents.pollen),
+        find_traced(pedigree, result, parents.seed),
+        find_traced(pedigree, result, parents.pollen),
       )
     }
   }
@@ -109,8 +109,8 @@ pub fn trace_all(pedigree: Pedigree) -> List<Ancestry> {
     invariant every at in 0..done {
       if pedigree.plants[at].origin is :bred(parents) {
         traced[at].is_bred_from(
-          entry(pedigree, traced, parents.seed),
-          entry(pedigree, traced, parents.pollen),
+          find_traced(pedigree, traced, parents.seed),
+          find_traced(pedigree, traced, parents.pollen),
         )
       }
     }
@@ -126,8 +126,8 @@ pub fn trace_all(pedigree: Pedigree) -> List<Ancestry> {
 
 fn of_parents(pedigree: Pedigree, traced: [Ancestry], parents: Parents) -> Ancestry {
   claim result.is_bred_from(
-    entry(pedigree, traced, parents.seed),
-    entry(pedigree, traced, parents.pollen),
+    find_traced(pedigree, traced, parents.seed),
+    find_traced(pedigree, traced, parents.pollen),
   )
 
   Ancestry.of_cross(

@@ -3,7 +3,7 @@ import big
 import time { Date }
 import unicode
 import ./advice { Advice }
-import ./ancestry { Ancestry, entry, wild_source }
+import ./ancestry { Ancestry, find_traced, wild_source }
 import ./kinship { Kinship }
 import ./pedigree { Pedigree, has_every_parent, has_loop, is_on_record }
 import ./plan { Outlook }
@@ -39,8 +39,8 @@ pub type Collection {
   claim every at, plant in @pedigree.plants {
     if plant.origin is :bred(parents) {
       @ancestries[at].is_bred_from(
-        entry(@pedigree, @ancestries, parents.seed),
-        entry(@pedigree, @ancestries, parents.pollen),
+        find_traced(@pedigree, @ancestries, parents.seed),
+        find_traced(@pedigree, @ancestries, parents.pollen),
       )
     }
   }
@@ -128,13 +128,13 @@ pub fn Collection.of(take records: Records) -> Collection {
   }
 }
 
-fn ids_where(plants: [Plant], is_wanted: fn(Plant) -> Bool) -> List<PlantId> {
-  claim every plant in plants { not is_wanted(plant) or result.has(plant.id) }
+fn ids_where(plants: [Plant], is_included: fn(Plant) -> Bool) -> List<PlantId> {
+  claim every plant in plants { not is_included(plant) or result.has(plant.id) }
   claim every id in result {
-    any plant in plants { plant.id == id and is_wanted(plant) }
+    any plant in plants { plant.id == id and is_included(plant) }
   }
 
-  plants.filter(is_wanted).map(plant => plant.id)
+  plants.filter(is_included).map(plant => plant.id)
 }
 
 table explain(flaw: pedigree.Flaw) -> Str {
@@ -253,7 +253,9 @@ pub fn Collection.kinship_row(self, seed: PlantId, pollen_parents: [PlantId]) ->
 }
 
 // This is none for an unknown parent.
-spec fn Collection.traced(self, id: PlantId?) -> Ancestry? { entry(@pedigree, @ancestries, id) }
+spec fn Collection.traced(self, id: PlantId?) -> Ancestry? {
+  find_traced(@pedigree, @ancestries, id)
+}
 
 pub fn Collection.ancestry(self, id: PlantId) -> read Ancestry {
   claim identical(@traced(id), some(result))

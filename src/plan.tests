@@ -78,7 +78,7 @@ fn grown(number: Int, months: Months) -> Plant {
   flowering(number, months.map(month => "{month}").join(" "))
 }
 
-// The ticket's words, tried day by day for nine years.
+// The rule for the next step in NOTES.md, tried day by day for nine years.
 fn slow_step(verdict: Advice, seed: Plant, pollen: Plant, today: Date) -> NextStep {
   days = today.through(today.plus_days(9 * 366) else panic("it's far from the last year"))
   var last_flower: Date? = none, fewest: Int? = none

@@ -2,7 +2,7 @@
 import time { Date, days_between }
 import ./plant { Plant, PlantId }
 
-// `keeping_days` is the collector's own figure for this packet.
+// `keeping_days` is the keeping time that she stated for this packet, whatever its plant's figure.
 pub data Packet { donor: PlantId, collected: Date, keeping_days: Size }
 
 // This is 0 on the packet's last good day, and negative after it.
@@ -51,7 +51,6 @@ pub spec fn has_plain_chance(seed: Plant, pollen: Plant, packets: [Packet], toda
 // Returns the earliest chance. Fresh pollen wins a tie.
 pub fn next_chance(seed: Plant, pollen: Plant, packets: [Packet], today: Date) -> Chance? {
   claim if result is some(chance) { is_workable(chance, seed, pollen, packets, today) }
-  claim if has_plain_chance(seed, pollen, packets, today) { result is not none }
 
   // No day that would work is missed, however far off it is, and none is earlier than this one.
   claim every other: Chance {
@@ -59,6 +58,9 @@ pub fn next_chance(seed: Plant, pollen: Plant, packets: [Packet], today: Date) -
       result is some(chance) and chance.date <= other.date
     }
   }
+
+  // This follows from the last claim. It stays as a check that `is_workable` isn't too strict.
+  claim if has_plain_chance(seed, pollen, packets, today) { result is not none }
 
   // A packet is chosen only if there's no fresh pollen that day, and no packet that runs out
   // sooner.

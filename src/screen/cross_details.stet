@@ -5,8 +5,9 @@ import extra/tui { Run, Style }
 import ../ancestry { Ancestry, Share }
 import ../collection { Collection }
 import ../plant { Cross }
+import ./layout { rows_needed }
 import ./styles
-import ./wording { rows_needed }
+import ./wording
 
 const summary_share_rows = 5
 

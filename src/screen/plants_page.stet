@@ -2,9 +2,10 @@
 import extra/term_ui as ui
 import ../ancestry { Ancestry, Share }
 import ./app { App }
+import ./layout { rows_needed }
 import ./plant_form { PlantForm }
 import ./styles
-import ./wording { percent, rows_needed }
+import ./wording { percent }
 
 const columns = [
   ui.TableColumn { title: "Plant", width: :weighted(2) },

@@ -1,6 +1,5 @@
 // The sentences that describe a cross.
 import time { Date }
-import extra/tui
 import ../advice
 import ../collection { Collection }
 import ../kinship
@@ -93,9 +92,6 @@ pub fn of_attempts(collection: Collection, cross: Cross) -> Text {
   latest_first = pods.sorted_by(pod => pod.pollinated).reversed()
   "Attempts: {latest_first.map(pod => "{pod.pollinated} {pod.status.words}").join(", ")}"
 }
-
-// The height of a paragraph once it has been wrapped.
-pub fn rows_needed(text: Str, width: Size) -> Size { tui.wrap([tui.Run { text }], width).size }
 
 // Rounding never makes a part look like nothing, or like the whole.
 pub fn percent(fraction: F64) -> Text {
