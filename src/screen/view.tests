@@ -1,11 +1,33 @@
 import io
 import ../fixtures { sample }
-import ../folders { sample_disk, saved_records }
+import ../folders { label_ancestry, sample_disk, saved_events, saved_records }
 import ../records { Records }
 import ./driver { Driver }
-import ./keys { escape, page_down }
+import ./keys { down, escape, page_down }
 
 with Fs, Disk, FileInfo, FileControl = sample_disk()
+
+test "the example in README.md runs as it's shown" {
+  var screen = Driver.new()
+  screen.press(down)
+  expect screen.highlighted == "● now  3%" and screen.shows("╭ Pda. Tan Chay Yan × Mandai Pink ─")
+  screen.press("p\r")
+  expect screen.shows("Saved pod 5.")
+  expect label_ancestry("Pod 5")
+    == "1/4 Papilionanthe teres, 1/4 Vanda dearei, 1/8 Papilionanthe hookeriana, "
+      + "1/8 Vanda insignis, 1/4 unknown parentage"
+
+  reminders = saved_events().map(event => "{event.day} {event.summary}")
+  expect reminders.has("20270122 Pod 5 on Pda. Tan Chay Yan: has it set?")
+  expect reminders.has("20270508 Pod 5 on Pda. Tan Chay Yan: is it ripe?")
+  screen.press("4")
+  expect screen.highlighted.contains("2027-01-22 has it set?")
+
+  screen.press("2")
+  screen.add_plant("Blue Vanda", [(:species, "Vanda coerulea"), (:months, "Jan-Mar")])
+  screen.go_to("Blue Vanda", "Blue Vanda")
+  expect screen.shows("╭ Blue Vanda × Blue Vanda ─")
+}
 
 test "the help fits on one screen" {
   var screen = Driver.new()
