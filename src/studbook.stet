@@ -65,24 +65,35 @@ pub fn Studbook.open(folder: Path, today: Date) -> Studbook {
   // Without the records, nothing is saved over a file unless it holds those very bytes.
   claim before io.save(path, bytes, _) {
     (any read_records(from) returned found { from == folder and found is not none })
-      or (any io.read(from, _) returned held { from == path and held == bytes })
-      or (any file_details.metadata(of, _) returned found { of == path and found?.kind != :file })
+      or is_harmless_save(path, bytes)
   }
 
   now = Clock.now()
   saved = read_records(folder)
-  if saved is none { check_safe_to_start_empty(folder, today, now) }
+  is_missing = saved is none
   collection = Collection.of(saved else Records {})
+  if is_missing { check_safe_to_start_empty(folder, collection, today, now) }
 
   // The last run may have stopped between its files, or she may have edited the records.
   problems = write_all(folder, collection, today, now)
   Studbook { folder, collection: Frozen.of(collection), problems }
 }
 
+// The file has been read and holds these bytes, or has been found not to be a plain file.
+spec fn is_harmless_save(path: Path, bytes: [u8]) -> Bool {
+  (any io.read(from, _) returned held { from == path and held == bytes })
+    or (any file_details.metadata(of, _) returned found { of == path and found?.kind != :file })
+}
+
 // A collection has no records file until its first change, but it does have its exports. If those
 // aren't an empty collection's, the records have gone, and the exports may be all that's left.
-fn check_safe_to_start_empty(folder: Path, today: Date, now: Moment) {
-  empty = Collection.of(Records {})
+fn check_safe_to_start_empty(folder: Path, empty: Collection, today: Date, now: Moment) {
+  claim if succeeds {
+    every export: Export {
+      is_harmless_save(export.path(folder), export.render(empty, today, now).bytes)
+    }
+  }
+
   for export in Export.all {
     if would_lose(export.path(folder), export.render(empty, today, now)) {
       fail Refusal {
@@ -94,6 +105,8 @@ fn check_safe_to_start_empty(folder: Path, today: Date, now: Moment) {
 
 // Whether saving this might destroy what's there. A save refuses anything but a plain file.
 fn would_lose(path: Path, contents: Str) -> Bool {
+  claim result or is_harmless_save(path, contents.bytes)
+
   {
     file_details.metadata(path, follow: false)?.kind == :file and io.read(path) != contents.bytes
   } catch io.Error(_) {
