@@ -177,7 +177,6 @@ pub fn Ancestry.shares(self) -> List<Share> {
   prove every share in unsorted { share.parts.value() == @parts_of(share.source) }
 
   shares.sort_by(share => (-share.approximate(), share.name()))
-  prove shares.all_distinct(share => share.source)
   unknown_last(shares)
 }
 

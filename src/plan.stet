@@ -141,8 +141,6 @@ pub proof fn a_window_keeps_its_promise(
   } by {
     if next_step(advice.advise(seed, pollen, packets, pods, today), seed, pollen, today)
         is :act(:collect(window)) {
-      time.epoch_day_is_monotonic(later, stored.collected)
-      time.epoch_day_is_monotonic(window.use_on, later)
       prove if window.first <= stored.collected <= window.last
           and stored.collected <= later <= window.use_on {
         timing.is_workable(
